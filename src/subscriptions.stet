@@ -1,0 +1,67 @@
+// Who has asked to hear about which events.
+import bytes { Bytes }
+
+pub type Name = Text where it.size > 0, "can't be empty"
+
+// A pattern is a kind of event, such as "invoice.paid", or the start of one and then a star.
+pub type Pattern = Name where it.bytes.find_or_end('*') >= it.size - 1, "can only have a * last"
+pub type Patterns = List<Pattern> where it.size > 0, "can't be empty"
+
+// `payload` is JSON, which is passed on as it was written.
+pub data Event is Bytes { id: Name, account: Name, kind: Name, payload: Text }
+
+// An id only has to be unique within its account.
+pub data Subscription is Bytes { account: Name, id: Name, url: Text, kinds: Patterns }
+
+pub type Subscriptions { by_account: Map<Text, Map<Text, Subscription>> = Map() }
+  claim every account, listed in @by_account {
+    every id, subscription in listed { subscription.account == account and subscription.id == id }
+  }
+
+pub Subscriptions is Bytes
+
+pub fn Subscriptions.new() -> Subscriptions { Subscriptions {} }
+
+fn fits(pattern: Str, kind: Str) -> Bool {
+  if pattern.strip_suffix("*") is some(start) { kind.starts_with(start) } else { kind == pattern }
+}
+
+pub fn Subscription.wants(self, event: Event) -> Bool {
+  @account == event.account and @kinds.any(pattern => fits(pattern, event.kind))
+}
+
+pub fn Subscriptions.find(self, account: Str, id: Str) -> read Subscription? {
+  (try @by_account.get(account)).get(id)
+}
+
+// Replaces any subscription that has the same account and id.
+pub fn Subscriptions.put(edit self, take subscription: Subscription) {
+  edit listed = @by_account.get_or_insert(subscription.account, Map())
+  listed[copy subscription.id] = subscription
+}
+
+pub fn Subscriptions.remove(edit self, account: Str, id: Str) {
+  edit listed = @by_account.get(account) else return
+  listed.swap_remove(id)
+  if listed.is_empty() { @by_account.swap_remove(account) }
+}
+
+// Returns the address of each subscription that wants the event, by the subscription's id.
+pub fn Subscriptions.targets(self, event: Event) -> Map<Text, Text> {
+  claim every id: Text {
+    result.has(id) == (@find(event.account, id) is some(found) and found.wants(event))
+  }
+
+  // An event only goes to an address that its own account gave.
+  claim every id, url in result {
+    @find(event.account, id) is some(found) and found.account == event.account and found.url == url
+  }
+
+  var targets = Map<Text, Text>()
+  listed = @by_account.get(event.account) else return targets
+  for id, subscription in listed {
+    if subscription.wants(event) { targets[id] = subscription.url }
+  }
+
+  targets
+}
