@@ -1,0 +1,63 @@
+// One endpoint's backlog. Every post begins at `start`, so this is where the order is kept.
+import bytes { Bytes }
+import ./pacing { Pace }
+
+// Names a delivery, which is an event and one subscription that matched it.
+pub data Key is Bytes { event: Text, subscription: Text }
+
+// A post that has been started, and whose reply hasn't been recorded.
+pub data Post is Bytes { key: Key, started_at: Moment }
+
+pub type Endpoint {
+  pub readonly backlog: Deque<Key> = Deque(),
+  pub readonly in_flight: Post? = none,
+  pub readonly pace: Pace,
+}
+  // What's being posted is always the oldest delivery that hasn't succeeded or been given up.
+  claim if @in_flight is some(post) { @backlog.first() == post.key }
+
+pub Endpoint is Bytes
+
+pub fn Endpoint.new(now: Moment) -> Endpoint { Endpoint { pace: Pace { next_at: now } } }
+
+pub fn Endpoint.add(edit self, take key: Key) {
+  claim @backlog.into_list() == (old @backlog).into_list() + [old key]
+  claim @in_flight == old @in_flight and @pace == old @pace
+
+  @backlog.push_back(key)
+}
+
+// Returns when the next post may start, or none if there's nothing to post or one is in flight.
+pub fn Endpoint.due_at(self) -> Moment? {
+  if @in_flight is none and not @backlog.is_empty() { @pace.next_at } else { none }
+}
+
+// Starts a post if one is due, and returns whether it did.
+pub fn Endpoint.start(edit self, now: Moment) -> Bool {
+  // There's one post at a time, and none before the wait is over.
+  claim result == old (@in_flight is none and @backlog.size > 0 and @pace.next_at <= now)
+  claim if result { @in_flight is not none } else { @in_flight == old @in_flight }
+  claim @backlog == old @backlog and @pace == old @pace
+
+  due = @due_at() else return false
+  if now < due { return false }
+  @in_flight = Post { key: @backlog[0], started_at: now }
+  true
+}
+
+// Ends the post that's in flight. Its delivery stays first, until `remove_first`.
+pub fn Endpoint.finish(edit self, pace: Pace) {
+  claim @backlog == old @backlog and @in_flight is none and @pace == pace
+
+  @in_flight = none
+  @pace = pace
+}
+
+// Makes way for the next delivery, once the first has succeeded or been given up.
+pub fn Endpoint.remove_first(edit self) {
+  require @in_flight is none and @backlog.size > 0
+  claim @backlog.into_list() == (old @backlog).into_list()[1..]
+  claim @in_flight is none and @pace == old @pace
+
+  @backlog.pop_front()
+}
