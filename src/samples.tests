@@ -1,5 +1,6 @@
 // Values that several modules' tests use.
 import ./pacing { Policy, Reply }
+import ./subscriptions { Event, Name }
 
 pub const policy = Policy {
   timeout: 10s,
@@ -13,3 +14,7 @@ pub const policy = Policy {
 pub const start = Moment.epoch()
 
 pub fn status(code: u16) -> Reply { :status(code, 0s) }
+
+pub fn event(id: Name, account: Name = "ann") -> Event {
+  Event { id, account, kind: "invoice.paid", payload: "1" }
+}

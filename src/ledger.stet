@@ -1,0 +1,117 @@
+// All that the worker has to remember. It only changes by `apply`, so applying the saved changes
+// again brings it back.
+import bytes { Bytes }
+import ./endpoints { Endpoint, Key }
+import ./pacing { Pace, Reply, Status }
+import ./subscriptions { Event, Subscription, Subscriptions }
+
+pub data Accepted is Bytes { event: Event, at: Moment }
+pub data Attempt is Bytes { at: Moment, reply: Reply }
+
+pub data Delivery is Bytes {
+  url: Text,
+  status: Status = :pending,
+  since: Moment,  // when it got that status
+  failures: Size = 0,
+  attempts: List<Attempt> = [],
+}
+
+// How a post ended, and what that made of its delivery and its endpoint.
+pub data Outcome is Bytes { reply: Reply, status: Status, pace: Pace }
+
+// A change holds what was decided, so that other options at the next start can't alter the past.
+pub type Change =
+  | subscribed(Subscription)
+  | unsubscribed(account: Text, id: Text)
+  | accepted(Event, targets: Map<Text, Text>, at: Moment)
+  | started(url: Text, at: Moment)
+  | finished(url: Text, Outcome, at: Moment)
+
+pub Change is Bytes { is_saved = true }
+
+// The change doesn't fit the ledger as it is.
+pub data Impossible {}
+
+pub type Ledger {
+  pub readonly subscriptions: Subscriptions = Subscriptions.new(),
+  pub readonly events: Map<Text, Accepted> = Map(),
+  pub readonly deliveries: Map<Key, Delivery> = Map(),
+  pub readonly endpoints: Map<Text, Endpoint> = Map(),
+  // How many pairs of an event and a matching subscription there have ever been.
+  pub readonly matched: Size = 0,
+}
+  // Each pair has one record, and so one status.
+  claim @matched == @deliveries.size
+  claim every key, _ in @deliveries { @events.has(key.event) }
+
+  // As many are waiting at the endpoints as are counted as pending.
+  claim @deliveries.values().count(delivery => delivery.status is :pending)
+    == @endpoints.values().sum(endpoint => endpoint.backlog.size)
+
+pub Ledger is Bytes { is_saved = true }
+
+pub fn Ledger.new() -> Ledger { Ledger {} }
+
+pub data Counts { pending: Size = 0, delivered: Size = 0, abandoned: Size = 0 }
+
+pub fn Ledger.counts(self) -> Counts {
+  claim result.pending + result.delivered + result.abandoned == @matched
+  claim result.pending == @endpoints.values().sum(endpoint => endpoint.backlog.size)
+
+  Counts {
+    pending: @deliveries.count((_, delivery) => delivery.status is :pending),
+    delivered: @deliveries.count((_, delivery) => delivery.status is :delivered),
+    abandoned: @deliveries.count((_, delivery) => delivery.status is :abandoned(_)),
+  }
+}
+
+pub fn Ledger.apply(edit self, change: Change) {
+  match change {
+    :subscribed(subscription) => @subscriptions.put(subscription)
+    :unsubscribed(account, id) => @subscriptions.remove(account, id)
+    :accepted(event, targets, at) => @accept(event, targets, at)
+    :started(url, at) => @start(url, at)
+    :finished(url, outcome, at) => @finish(url, outcome, at)
+  }
+}
+
+fn Ledger.accept(edit self, event: Event, targets: Map<Text, Text>, now: Moment) {
+  claim fails == (old @events).has(event.id)
+  claim if succeeds { @matched == old @matched + targets.size }
+
+  if @events.has(event.id) { fail Impossible {} }
+  @events[event.id] = Accepted { event, at: now }
+  for subscription, url in targets {
+    invariant @events.has(event.id) and @matched == old @matched + targets.size - _rest.size()
+
+    @add_delivery(Key { event: event.id, subscription }, url, now)
+  }
+}
+
+fn Ledger.add_delivery(edit self, key: Key, url: Str, now: Moment) {
+  require @events.has(key.event) and not @deliveries.has(key)
+
+  @deliveries[key] = Delivery { url, since: now }
+  @endpoints.get_or_insert(url, Endpoint.new(now)).add(key)
+  @matched += 1
+}
+
+fn Ledger.start(edit self, url: Str, now: Moment) {
+  edit endpoint = @endpoints.get(url) else fail Impossible {}
+  if not endpoint.start(now) { fail Impossible {} }
+}
+
+fn Ledger.finish(edit self, url: Str, outcome: Outcome, now: Moment) {
+  edit endpoint = @endpoints.get(url) else fail Impossible {}
+  post = endpoint.in_flight else fail Impossible {}
+  edit delivery = @deliveries.get(post.key) else fail Impossible {}
+  if delivery.status is not :pending { fail Impossible {} }
+
+  delivery.attempts.push(Attempt { at: post.started_at, reply: outcome.reply })
+  if pacing.meaning(outcome.reply) is :failure { delivery.failures += 1 }
+  endpoint.finish(outcome.pace)
+  if outcome.status is not :pending {
+    (delivery.status, delivery.since) = (outcome.status, now)
+    endpoint.remove_first()
+  }
+}
