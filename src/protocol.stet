@@ -1,0 +1,51 @@
+// The JSON that the worker reads, answers and posts.
+import client
+import json { Json }
+import ./subscriptions { Event, Name, Patterns, Subscription }
+
+// A line that can't be read is a request too, so that it's answered in its turn.
+pub type Request =
+  | subscribe(Subscription)
+  | unsubscribe(account: Text, id: Text)
+  | publish(Event)
+  | unreadable(reason: Text)
+
+pub type Answer = done | accepted(Matched) | duplicate | refused(Refusal)
+pub data Matched { deliveries: Size }
+pub data Refusal { reason: Text }
+pub Answer is Json { tag = :member("result") }
+
+pub fn refusal(reason: Str) -> Answer { :refused(Refusal { reason }) }
+
+type Line = subscribe(SubscribeLine) | unsubscribe(UnsubscribeLine) | event(EventLine)
+data SubscribeLine { account: Name, id: Name, url: Text, kinds: Patterns }
+data UnsubscribeLine { account: Name, id: Name }
+data EventLine { id: Name, account: Name, kind: Name, payload: json.RawJson }
+Line is Json { tag = :member("type") }
+
+pub fn parse(text: [u8]) -> Request {
+  line = json.decode<Line>(text) catch e { return :unreadable("{e}") }
+  match line {
+    :subscribe(SubscribeLine { account, id, url, kinds }) => {
+      address = endpoint_address(url) catch e { return :unreadable("\"url\": {e}") }
+      :subscribe(Subscription { account, id, url: address, kinds })
+    }
+    :unsubscribe(UnsubscribeLine { account, id }) => :unsubscribe(account, id)
+    :event(EventLine { id, account, kind, payload }) =>
+      :publish(Event { id, account, kind, payload: payload.text() })
+  }
+}
+
+// An endpoint is known by its address, so two spellings of one have to share a backlog.
+fn endpoint_address(url: Str) -> Text {
+  address = "{client.normalize_url(url)}"
+  client.validate_url(address)
+  address
+}
+
+// Returns what's posted for an event. It's the same at each attempt, so a repeat can be dropped.
+pub fn body(event: Event, subscription: Str) -> Text {
+  head = `"id":` + json.quote(event.id) + `,"subscription":` + json.quote(subscription)
+  about = `"account":` + json.quote(event.account) + `,"kind":` + json.quote(event.kind)
+  "\{{head},{about},\"payload\":{event.payload}}"
+}

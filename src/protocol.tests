@@ -1,0 +1,41 @@
+fn subscribe_to(url: Str) -> Request {
+  parse(`{"type":"subscribe","account":"ann","id":"s","kinds":["*"],"url":` + json.quote(url) + "}")
+}
+
+test "an event's payload is posted exactly as it was written" {
+  line = `{"id":"e\"1","account":"ann","kind":"k","payload":{"n": 1.50},"type":"event"}`
+  :publish(event) = parse(line) else panic("it's an event")
+  expect body(event, "s")
+    == `{"id":"e\"1","subscription":"s","account":"ann","kind":"k","payload":{"n": 1.50}}`
+}
+
+test "an address has one spelling" {
+  url = each("https://ann.example/in", "HTTPS://Ann.Example.:443/x/../in#top")
+  expect subscribe_to(url) is :subscribe(made) and made.url == "https://ann.example/in"
+}
+
+test "an address with no path is the same as its root" {
+  expect subscribe_to("https://ann.example") == subscribe_to("https://ann.example/")
+}
+
+test "an address that can't be called is refused" {
+  url = each("", "ann.example", "ftp://ann.example/", "https://me:secret@ann.example/")
+  expect subscribe_to(url) is :unreadable(reason) and reason.starts_with(`"url": `)
+}
+
+test "a bad line says what's wrong" {
+  expect parse(`{"type":"event","id":"","account":"a","kind":"k","payload":1}`)
+    == :unreadable(`"id": can't be empty`)
+  expect parse(each("", "[]", `{"type":"event","id":"e"}`, `{"type":"eve`)) is :unreadable(_)
+}
+
+test "a damaged line is refused, or else gives a body that's JSON" (position: u16, byte: u8) {
+  var line = copy `{"type":"event","id":"e","account":"a","kind":"k","payload":[{"n":"x"}]}`.bytes
+  line[Int(position) % line.size] = byte
+  if parse(line) is :publish(event) { _ = json.parse(body(event, "s")) }
+}
+
+test "an answer is one object" {
+  expect json.encode(Answer.done) == `{"result":"done"}`
+  expect json.encode(refusal("no")) == `{"result":"refused","reason":"no"}`
+}
