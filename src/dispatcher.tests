@@ -1,0 +1,63 @@
+import json
+import ./ledger { Counts }
+import ./samples { event, policy, start, status }
+import ./subscriptions { Subscription }
+
+// Each of the account's subscriptions has the same name as its endpoint.
+fn dispatcher_for(urls: [Str], max_in_flight: pacing.Count = 9) -> Dispatcher {
+  var dispatcher = Dispatcher.new(Ledger.new(), policy, max_in_flight, start)
+  for url in urls {
+    subscription = Subscription { account: "ann", id: url, url, kinds: ["*"] }
+    expect dispatcher.handle(:subscribe(subscription), start) == :done
+  }
+
+  dispatcher
+}
+
+fn Dispatcher.publish_all(edit self, ids: [Str], now: Moment = start) {
+  for id in ids { expect @handle(:publish(event(id)), now) is :accepted(_) }
+}
+
+// Starts the calls that are due, and describes each as "event>endpoint".
+fn Dispatcher.posts(edit self, now: Moment = start) -> List<Text> {
+  @start_due(now).map(call => "{json.parse(call.body).at("id").text()}>{call.url}")
+}
+
+test "a failing endpoint keeps its order, and doesn't hold up another" {
+  var dispatcher = dispatcher_for(["a", "b"])
+  dispatcher.publish_all(["e1", "e2"])
+  expect dispatcher.posts() == ["e1>a", "e1>b"]
+
+  dispatcher.record_reply("a", status(500), start)
+  dispatcher.record_reply("b", status(200), start)
+  expect dispatcher.posts() == ["e2>b"] and dispatcher.next_due() == start + 1s
+  expect dispatcher.posts(start + 1s) == ["e1>a"]
+}
+
+test "endpoints take turns when there isn't room for them all" {
+  var dispatcher = dispatcher_for(["a", "b"], max_in_flight: 1)
+  dispatcher.publish_all(["e1", "e2"])
+  for (post, url) in [("e1>a", "a"), ("e1>b", "b"), ("e2>a", "a"), ("e2>b", "b")] {
+    expect dispatcher.posts() == [post] and not dispatcher.is_finished()
+    dispatcher.record_reply(url, status(200), start)
+  }
+
+  expect dispatcher.is_finished() and dispatcher.ledger.counts() == Counts { delivered: 4 }
+}
+
+test "an event that comes twice is counted once" {
+  var dispatcher = dispatcher_for(["a"])
+  dispatcher.publish_all(["e1"])
+  expect dispatcher.handle(:publish(event("e1")), start) == :duplicate
+  expect dispatcher.handle(:publish(event("e1", account: "bob")), start) is :refused(_)
+  expect dispatcher.ledger.counts() == Counts { pending: 1 }
+}
+
+test "a post that was in flight at a crash is made again, once it's had time to end" {
+  var crashed = dispatcher_for(["a"])
+  crashed.publish_all(["e1", "e2"])
+  expect crashed.posts() == ["e1>a"]
+
+  var dispatcher = Dispatcher.new(crashed.ledger, policy, 9, start)
+  expect dispatcher.posts(start + 9s).is_empty() and dispatcher.posts(start + 10s) == ["e1>a"]
+}
