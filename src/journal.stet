@@ -1,0 +1,51 @@
+// Keeps the ledger on disk, as a snapshot and the changes that were made since.
+import bytes
+import server/wal
+import ./ledger { Change, Ledger }
+
+const log_name = "journal"
+
+// A record's first byte says which kind it is.
+const snapshot_mark: u8 = 'S'
+const changes_mark: u8 = 'C'
+
+pub unique type Journal { log: wal.BlockingLog }
+
+// Creates the folder if it's missing, and keeps other workers out of it.
+pub fn open(folder: Path) -> (Journal, Ledger) {
+  var saved = Ledger.new()
+  log = wal.open_blocking(folder, log_name, record => replay(edit saved, record))
+  (Journal { log }, saved)
+}
+
+// Reads the ledger without changing anything, even while a worker is running.
+pub fn read(folder: Path) -> Ledger {
+  var saved = Ledger.new()
+  wal.read(folder, log_name, record => replay(edit saved, record))
+  saved
+}
+
+fn replay(edit saved: Ledger, record: [u8]) -> Bool {
+  match record.first() else return false {
+    journal.snapshot_mark => saved = bytes.try_decode<Ledger>(record[1..]) else return false
+    journal.changes_mark => {
+      changes = bytes.try_decode<List<Change>>(record[1..]) else return false
+      for change in changes {
+        saved.apply(change) catch _ { return false }
+      }
+    }
+    else => return false
+  }
+
+  true
+}
+
+// Saves all of the changes or none, and returns once they would survive a power cut. `current` is
+// the ledger with those changes applied.
+pub fn Journal.save(edit self, changes: List<Change>, current: Ledger) {
+  claim if succeeds and changes.size > 0 { wal.BlockingLog.append returned _ }
+
+  if changes.is_empty() { return }
+  @log.append([changes_mark] + bytes.encode(changes))
+  @log.checkpoint_if_due(put => put([snapshot_mark] + bytes.encode(current)))
+}
