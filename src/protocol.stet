@@ -23,7 +23,20 @@ data UnsubscribeLine { account: Name, id: Name }
 data EventLine { id: Name, account: Name, kind: Name, payload: json.RawJson }
 Line is Json { tag = :member("type") }
 
-pub fn parse(text: [u8]) -> Request {
+// Returns a request for each line that this chunk of input completes, and keeps the start of the
+// next line in `unread`. The end of the input, which is none, completes a line too.
+pub fn take_requests(edit unread: List<u8>, chunk: List<u8>?) -> List<Request> {
+  some(piece) = chunk else {
+    return if unread.is_empty() { [] } else { [parse(replace(edit unread, []))] }
+  }
+
+  (lines, rest) = piece.cut_last('\n')
+  unread.extend(lines)
+  next_line = rest else return []
+  replace(edit unread, copy next_line).split('\n').map(line => parse(line))
+}
+
+fn parse(text: [u8]) -> Request {
   line = json.decode<Line>(text) catch e { return :unreadable("{e}") }
   match line {
     :subscribe(SubscribeLine { account, id, url, kinds }) => {

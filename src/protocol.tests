@@ -39,3 +39,16 @@ test "an answer is one object" {
   expect json.encode(Answer.done) == `{"result":"done"}`
   expect json.encode(refusal("no")) == `{"result":"refused","reason":"no"}`
 }
+
+test "the lines are the same wherever the input is cut" {
+  line = `{"type":"unsubscribe","account":"ann","id":"s"}`
+  input = "{line}\r\n\n{line}{each("", "\n")}"
+  cut = each(0..=input.size)
+  var unread = List<u8>(), requests = List<Request>()
+  for chunk in [input.bytes[..cut], input.bytes[cut..]] {
+    requests += take_requests(edit unread, copy chunk)
+  }
+
+  requests += take_requests(edit unread, none)
+  expect requests is [:unsubscribe("ann", "s"), :unreadable(_), :unsubscribe("ann", "s")]
+}
