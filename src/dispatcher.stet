@@ -16,7 +16,8 @@ pub type Dispatcher {
   pub readonly ledger: Ledger,
   policy: Policy,
   max_in_flight: pacing.Count,
-  pub readonly in_flight: Size = 0,
+  in_flight: Size = 0,
+  is_draining: Bool = false,
   // Has one turn for each endpoint that has a backlog and no post in flight.
   turns: Heap<Turn> = Heap(),
   turns_given: Size = 0,
@@ -68,6 +69,7 @@ pub fn Dispatcher.handle(edit self, request: Request, now: Moment) -> Answer {
     :subscribe(subscription) => @change(:subscribed(subscription))
     :unsubscribe(account, id) => @change(:unsubscribed(account, id))
     :publish(event) => return @publish(event, now)
+    :drain => @drain()
     :unreadable(reason) => return protocol.refusal(reason)
   }
 
@@ -87,15 +89,22 @@ fn Dispatcher.publish(edit self, event: Event, now: Moment) -> Answer {
   :accepted(protocol.Matched { deliveries: targets.size })
 }
 
+// From now on no call is started. Events are still accepted, and wait for the next run.
+pub fn Dispatcher.drain(edit self) { @is_draining = true }
+
+pub fn Dispatcher.is_drained(self) -> Bool { @is_draining and @in_flight == 0 }
+
 // Returns when a call can next be started, or none if that takes a request or a reply.
 pub fn Dispatcher.next_due(self) -> Moment? {
-  if @in_flight < @max_in_flight { @turns.peek()?.due } else { none }
+  if @in_flight < @max_in_flight and not @is_draining { @turns.peek()?.due } else { none }
 }
 
 pub fn Dispatcher.is_finished(self) -> Bool { @in_flight == 0 and @turns.peek() is none }
 
 // Starts every call that's due and has room. Each needs one `record_reply`.
 pub fn Dispatcher.start_due(edit self, now: Moment) -> List<Call> {
+  claim if old @is_draining { result.is_empty() }
+
   var calls = List<Call>()
   while @next_due() is some(due) and due <= now {
     turn = @turns.pop(is_sooner) else panic("a turn is due")

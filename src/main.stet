@@ -4,6 +4,7 @@
 // want it. README.md has the details.
 import cli
 import io
+import sockets
 import ./pacing { Count, Policy, Wait }
 import ./worker
 
@@ -35,7 +36,10 @@ fn run(folder: Path, options: Run) {
     give_up_after: options.give_up_after,
   }
 
-  counts = worker.run(folder, policy, options.max_in_flight)
+  counts = sockets.receive_signals([:term, :int], signals => {
+    worker.run(folder, policy, options.max_in_flight, signals)
+  })
+
   Log.line("{counts.delivered} delivered, {counts.abandoned} abandoned, {counts.pending} pending")
 }
 

@@ -8,6 +8,7 @@ pub type Request =
   | subscribe(Subscription)
   | unsubscribe(account: Text, id: Text)
   | publish(Event)
+  | drain
   | unreadable(reason: Text)
 
 pub type Answer = done | accepted(Matched) | duplicate | refused(Refusal)
@@ -17,7 +18,7 @@ pub Answer is Json { tag = :member("result") }
 
 pub fn refusal(reason: Str) -> Answer { :refused(Refusal { reason }) }
 
-type Line = subscribe(SubscribeLine) | unsubscribe(UnsubscribeLine) | event(EventLine)
+type Line = subscribe(SubscribeLine) | unsubscribe(UnsubscribeLine) | event(EventLine) | drain
 data SubscribeLine { account: Name, id: Name, url: Text, kinds: Patterns }
 data UnsubscribeLine { account: Name, id: Name }
 data EventLine { id: Name, account: Name, kind: Name, payload: json.RawJson }
@@ -46,6 +47,7 @@ fn parse(text: [u8]) -> Request {
     :unsubscribe(UnsubscribeLine { account, id }) => :unsubscribe(account, id)
     :event(EventLine { id, account, kind, payload }) =>
       :publish(Event { id, account, kind, payload: payload.text() })
+    :drain => :drain
   }
 }
 

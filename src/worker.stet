@@ -1,8 +1,10 @@
 // Runs the dispatcher against the real world. One task owns the ledger and the journal. It hears
 // from a task that reads the input and from a pool of senders, so it never waits for either.
+import error
 import io
 import json
 import queue
+import sockets
 import system
 import tasks
 import web
@@ -12,11 +14,7 @@ import ./ledger { Counts }
 import ./pacing { Policy, Reply }
 import ./protocol { Answer, Request }
 
-type News =
-  | requests(List<Request>)
-  | replied(url: Text, Reply)
-  | input_ended
-  | stream_failed(io.Error)
+type News = requests(List<Request>) | replied(url: Text, Reply) | input_ended | stop
 
 shared port Inbox = queue.Queue<News> { handle }
 shared port Calls = queue.Queue<Call> { handle }
@@ -39,12 +37,15 @@ type Worker {
   journal: Journal,
   clock: SteadyClock,
   has_input_ended: Bool = false,
-  is_draining: Bool = false,
-  stream_failure: io.Error? = none,
 }
 
-// Works until the input has ended and nothing is pending.
-pub fn run(folder: Path, policy: Policy, max_in_flight: pacing.Count) -> Counts {
+// Works until it has drained, or until the input has ended and nothing is pending.
+pub fn run(
+  folder: Path,
+  policy: Policy,
+  max_in_flight: pacing.Count,
+  signals: sockets.SignalQueue,
+) -> Counts {
   (log, saved) = journal.open(folder)
   clock = SteadyClock { date: Clock.now(), began: Clock.monotonic() }
   var worker = Worker {
@@ -56,34 +57,46 @@ pub fn run(folder: Path, policy: Policy, max_in_flight: pacing.Count) -> Counts 
   with Inbox = queue.Queue<News>.new(max_in_flight),
       Calls = queue.Queue<Call>.new(max_in_flight),
       Answers = queue.Queue<List<Answer>>.new(1) {
-    tasks.cancel_when(
-      () => worker.coordinate(),
-      () => {
-        _ = tasks.all(read_input, () => tasks.each_index(max_in_flight, _ => send_calls(policy)))
-      },
-    )
+    (journal_failure, stream_failure) =
+      tasks.race(() => worker.work(), () => serve(policy, max_in_flight, signals))
+    if journal_failure is some(failure) { fail failure }
+    if stream_failure is some(failure) { fail failure }
   }
 
-  if worker.stream_failure is some(failure) { fail failure }
   worker.dispatcher.ledger.counts()
+}
+
+// If the journal fails, the ledger in memory is ahead of it, so the worker can't go on.
+fn Worker.work(edit self) -> error.Error? {
+  failure: error.Error? = {
+    @coordinate()
+    none
+  } catch e {
+    e
+  }
+
+  queue.close(answers)
+  failure
+}
+
+// Runs the tasks that do the waiting, until it's canceled.
+fn serve(policy: Policy, senders: Int, signals: sockets.SignalQueue) -> io.Error? {
+  (failure, _, _) = tasks.all(
+    read_input,
+    () => while signals.next() is not none { _ = queue.put(inbox, :stop) },
+    () => tasks.each_index(senders, _ => send_calls(policy)),
+  )
+
+  failure
 }
 
 fn Worker.coordinate(edit self) {
   loop {
     @handle_news(queue.drain(inbox))
-    if @is_done() { return }
+    if @dispatcher.is_drained() or (@has_input_ended and @dispatcher.is_finished()) { return }
 
-    due = if @is_draining { none } else { @dispatcher.next_due() }
-    wait = due.map(at => at - @clock.now()) else forever
+    wait = @dispatcher.next_due().map(at => at - @clock.now()) else forever
     _ = tasks.limit_waits(wait, () => queue.wait_for_item(inbox))
-  }
-}
-
-fn Worker.is_done(self) -> Bool {
-  if @is_draining {
-    @dispatcher.in_flight == 0
-  } else {
-    @has_input_ended and @dispatcher.is_finished()
   }
 }
 
@@ -96,11 +109,11 @@ fn Worker.handle_news(edit self, take all_news: List<News>) {
       :requests(requests) => answered = requests.map(request => @dispatcher.handle(request, now))
       :replied(url, reply) => @dispatcher.record_reply(url, reply, now)
       :input_ended => @has_input_ended = true
-      :stream_failed(failure) => (@is_draining, @stream_failure) = (true, failure)
+      :stop => @dispatcher.drain()
     }
   }
 
-  started: List<Call> = if @is_draining { [] } else { @dispatcher.start_due(now) }
+  started = @dispatcher.start_due(now)
   changes = @dispatcher.take_unsaved()
   @journal.save(changes, @dispatcher.ledger)
   release(answered, started)
@@ -116,28 +129,35 @@ fn release(take answered: List<Answer>?, take started: List<Call>) {
   }
 }
 
-fn read_input() {
+fn read_input() -> io.Error? {
   answer_requests() catch failure {
-    _ = queue.put(inbox, :stream_failed(failure))
-    return
+    _ = queue.put(inbox, :stop)
+    return failure
   }
 
   _ = queue.put(inbox, :input_ended)
+  none
 }
 
 // Hands over the lines that have come, and prints their answers before it reads any more.
 fn answer_requests() {
   var unread = List<u8>(), has_ended = false
   while not has_ended {
-    chunk = io.read_stdin_chunk()
+    chunk = io.read_stdin_chunk() catch io.Error { reason: :canceled, .. } { return }
     has_ended = chunk is none
     requests = protocol.take_requests(edit unread, chunk)
     if requests.is_empty() { continue }
 
     if not queue.put(inbox, :requests(requests)) { return }
-    :ok(batch) = queue.pop(answers) else return
-    io.write_stdout(batch.map(answer => json.encode(answer) + "\n").join(""))
+
+    // A drain can end the worker in the round that saved these requests.
+    as_cleanup(print_answers)
   }
+}
+
+fn print_answers() {
+  :ok(batch) = queue.pop(answers) else return
+  io.write_stdout(batch.map(answer => json.encode(answer) + "\n").join(""))
 }
 
 fn send_calls(policy: Policy) {
