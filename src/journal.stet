@@ -1,4 +1,5 @@
 // Keeps the ledger on disk, as a snapshot and the changes that were made since.
+import backoff
 import bytes
 import server/wal
 import ./ledger { Change, Ledger }
@@ -20,9 +21,12 @@ pub fn open(folder: Path) -> (Journal, Ledger) {
 
 // Reads the ledger without changing anything, even while a worker is running.
 pub fn read(folder: Path) -> Ledger {
-  var saved = Ledger.new()
-  wal.read(folder, log_name, record => replay(edit saved, record))
-  saved
+  // The read is busy if the worker takes a snapshot meanwhile.
+  backoff.retry(should_retry: e => e.cause is :busy, () => {
+    var saved = Ledger.new()
+    wal.read(folder, log_name, record => replay(edit saved, record))
+    saved
+  })
 }
 
 fn replay(edit saved: Ledger, record: [u8]) -> Bool {

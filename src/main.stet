@@ -1,11 +1,13 @@
-// courier run FOLDER
+// courier run|status|history FOLDER
 //
 // Reads subscriptions and events on standard input, and posts each event to the endpoints that
 // want it. README.md has the details.
 import cli
 import io
 import sockets
+import ./journal
 import ./pacing { Count, Policy, Wait }
+import ./reports
 import ./worker
 
 // Posts events to customers' endpoints, in order.
@@ -13,6 +15,8 @@ data Courier { command: Command }
 
 type Command =
   | run(folder: cli.File, Run)  // deliver the events on standard input, and those saved in FOLDER
+  | status(folder: cli.File)  // print the counts, and how each endpoint is doing
+  | history(folder: cli.File, History)  // print each delivery and its attempts
 
 data Run {
   timeout: Wait = 10s,         // how long an endpoint has to reply
@@ -22,6 +26,11 @@ data Run {
   max_failures: Count = 100,   // how often a delivery may fail before it's given up
   give_up_after: Wait = 72h,   // how long to keep a backlog for an endpoint that takes nothing
   max_in_flight: Count = 256,  // how many endpoints to post to at once
+}
+
+data History {
+  account: Text?,  // only this account's
+  event: Text?,    // only this event's
 }
 
 Courier is cli.Cli { command as "COMMAND" }
@@ -43,13 +52,19 @@ fn run(folder: Path, options: Run) {
   Log.line("{counts.delivered} delivered, {counts.abandoned} abandoned, {counts.pending} pending")
 }
 
-fn main() -> u8 {
-  courier = cli.read<Courier>("courier") catch e { return cli.report(e) }
-  match courier.command {
-    :run(folder, options) => run(folder.path(), options) catch e {
-      return io.report(1, "courier: {e}")
+fn carry_out(command: Command) {
+  match command {
+    :run(folder, options) => run(folder.path(), options)
+    :status(folder) => Console.print(reports.status(journal.read(folder.path())))
+    :history(folder, only) => {
+      saved = journal.read(folder.path())
+      io.with_stdout(add => reports.history(saved, only.account, only.event, line => add(line)))
     }
   }
+}
 
+fn main() -> u8 {
+  courier = cli.read<Courier>("courier") catch e { return cli.report(e) }
+  carry_out(courier.command) catch e { return io.report(1, "courier: {e}") }
   0
 }

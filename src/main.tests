@@ -1,4 +1,5 @@
 // These tests run the real main on a simulated machine, against fake endpoints.
+import json
 import server/scenarios {
   CommandResult, FakeResponse, PeerRequest, Peers, peer_address, run_command, set_peer,
   start_command, wait,
@@ -171,5 +172,24 @@ test "a second worker can't use the same folder" with scenarios {
     first = start_command("run state")
     wait(1s)
     expect run_command("run state").exit_code == 1 and first.exit_code() is none
+  })
+}
+
+// Returns the counts that the status command prints, as "delivered abandoned pending".
+fn counts() -> Text {
+  status = json.parse(run_command("status state").stdout)
+  ["delivered", "abandoned", "pending"].map(name => "{status.at(name).int()}").join(" ")
+}
+
+test "the status and the history can be read while the worker runs" with scenarios {
+  with_courier(() => {
+    expect run_command("status state").exit_code == 1
+
+    reply_with("a", [200, 410])
+    start_command("run state").type_text(subscribe("a") + events("e1 e2 e3"))
+    wait(1m)
+    expect counts() == "1 1 1" and run_command("status state").stdout.contains(`"paused"`)
+    expect run_command("history state").stdout.lines().size == 3
+    expect json.parse(run_command("history state --event e2").stdout).at("reason").text() == "gone"
   })
 }
