@@ -1,5 +1,6 @@
 // Turns requests, replies and the passing of time into changes to the ledger. It uses no ports. The
 // caller has to save the changes before it passes on any answer or call that came with them.
+import ./endpoints { Key }
 import ./ledger { Change, Ledger, Outcome }
 import ./pacing { Policy, Reply }
 import ./protocol { Answer, Request }
@@ -69,6 +70,7 @@ pub fn Dispatcher.handle(edit self, request: Request, now: Moment) -> Answer {
     :subscribe(subscription) => @change(:subscribed(subscription))
     :unsubscribe(account, id) => @change(:unsubscribed(account, id))
     :publish(event) => return @publish(event, now)
+    :resend(key) => return @resend(key, now)
     :drain => @drain()
     :unreadable(reason) => return protocol.refusal(reason)
   }
@@ -87,6 +89,21 @@ fn Dispatcher.publish(edit self, event: Event, now: Moment) -> Answer {
   @change(:accepted(event, targets, now))
   for url in idle { @give_turn(url, now) }
   :accepted(protocol.Matched { deliveries: targets.size })
+}
+
+// It goes to the address that the subscription has now, since a customer may have mended that.
+fn Dispatcher.resend(edit self, key: Key, now: Moment) -> Answer {
+  delivery =
+    @ledger.deliveries.get(key) else return protocol.refusal("the history has no such delivery")
+  if delivery.status is :pending { return :duplicate }
+
+  targets = @ledger.subscriptions.targets(@ledger.events[key.event].event)
+  url = targets.get(key.subscription)
+    else return protocol.refusal("that subscription no longer wants the event")
+  was_idle = not @has_backlog(url)
+  @change(:resent(key, url, now))
+  if was_idle { @give_turn(url, now) }
+  :done
 }
 
 // From now on no call is started. Events are still accepted, and wait for the next run.

@@ -61,3 +61,38 @@ test "a post that was in flight at a crash is made again, once it's had time to 
   var dispatcher = Dispatcher.new(crashed.ledger, policy, 9, start)
   expect dispatcher.posts(start + 9s).is_empty() and dispatcher.posts(start + 10s) == ["e1>a"]
 }
+
+fn Dispatcher.resend_to_a(edit self, id: Str) -> Answer {
+  @handle(:resend(Key { event: id, subscription: "a" }), start)
+}
+
+test "a resend waits behind the backlog, and is still counted once" {
+  var dispatcher = dispatcher_for(["a"])
+  dispatcher.publish_all(["e1", "e2"])
+  expect dispatcher.posts() == ["e1>a"]
+  dispatcher.record_reply("a", status(each(200, 400)), start)
+
+  expect dispatcher.resend_to_a("e1") == :done and dispatcher.resend_to_a("e1") == :duplicate
+  expect dispatcher.ledger.counts() == Counts { pending: 2 }
+  for post in ["e2>a", "e1>a"] {
+    expect dispatcher.posts() == [post]
+    dispatcher.record_reply("a", status(200), start)
+  }
+
+  expect dispatcher.ledger.counts() == Counts { delivered: 2 }
+}
+
+test "a resend follows its subscription as that is now" {
+  var dispatcher = dispatcher_for(["a"])
+  dispatcher.publish_all(["e1"])
+  expect dispatcher.posts() == ["e1>a"]
+  dispatcher.record_reply("a", status(410), start)
+
+  _ = dispatcher.handle(:unsubscribe("ann", "a"), start)
+  others = Subscription { account: "bob", id: "a", url: "bob", kinds: ["*"] }
+  _ = dispatcher.handle(:subscribe(others), start)
+  expect dispatcher.resend_to_a(each("e1", "unknown")) is :refused(_)
+
+  _ = dispatcher.handle(:subscribe(Subscription { ..others, account: "ann", url: "new" }), start)
+  expect dispatcher.resend_to_a("e1") == :done and dispatcher.posts() == ["e1>new"]
+}

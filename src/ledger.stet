@@ -11,8 +11,9 @@ pub data Attempt is Bytes { at: Moment, reply: Reply }
 pub data Delivery is Bytes {
   url: Text,
   status: Status = :pending,
-  since: Moment,  // when it got that status
-  failures: Size = 0,
+  since: Moment,       // when it got that status
+  failures: Size = 0,  // since it was last resent
+  resends: Size = 0,
   attempts: List<Attempt> = [],
 }
 
@@ -26,6 +27,7 @@ pub type Change =
   | accepted(Event, targets: Map<Text, Text>, at: Moment)
   | started(url: Text, at: Moment)
   | finished(url: Text, Outcome, at: Moment)
+  | resent(Key, url: Text, at: Moment)
 
 pub Change is Bytes { is_saved = true }
 
@@ -72,6 +74,7 @@ pub fn Ledger.apply(edit self, change: Change) {
     :accepted(event, targets, at) => @accept(event, targets, at)
     :started(url, at) => @start(url, at)
     :finished(url, outcome, at) => @finish(url, outcome, at)
+    :resent(key, url, at) => @resend(key, url, at)
   }
 }
 
@@ -114,4 +117,21 @@ fn Ledger.finish(edit self, url: Str, outcome: Outcome, now: Moment) {
     (delivery.status, delivery.since) = (outcome.status, now)
     endpoint.remove_first()
   }
+}
+
+// The delivery keeps its record, so it's still counted once, and joins the end of the backlog.
+fn Ledger.resend(edit self, key: Key, url: Str, now: Moment) {
+  claim @matched == old @matched
+
+  edit delivery = @deliveries.get(key) else fail Impossible {}
+  if delivery.status is :pending { fail Impossible {} }
+
+  delivery = Delivery {
+    url,
+    since: now,
+    resends: delivery.resends + 1,
+    attempts: delivery.attempts,
+  }
+
+  @endpoints.get_or_insert(url, Endpoint.new(now)).add(key)
 }

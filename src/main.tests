@@ -193,3 +193,15 @@ test "the status and the history can be read while the worker runs" with scenari
     expect json.parse(run_command("history state --event e2").stdout).at("reason").text() == "gone"
   })
 }
+
+test "an event that was given up can be resent in a later run" with scenarios {
+  with_courier(() => {
+    reply_with("a", [400])
+    _ = run_command("run state", input: subscribe("a") + events("e1 e2"))
+    expect counts() == "1 1 0"
+
+    resend = `{"type":"resend","event":"e1","subscription":"a"}`
+    expect run_command("run state", input: resend).stdout.lines() == [`{"result":"done"}`]
+    expect events_at("a") == "e1 e2 e1" and counts() == "2 0 0"
+  })
+}

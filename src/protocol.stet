@@ -1,6 +1,7 @@
 // The JSON that the worker reads, answers and posts.
 import client
 import json { Json }
+import ./endpoints { Key }
 import ./subscriptions { Event, Name, Patterns, Subscription }
 
 // A line that can't be read is a request too, so that it's answered in its turn.
@@ -8,6 +9,7 @@ pub type Request =
   | subscribe(Subscription)
   | unsubscribe(account: Text, id: Text)
   | publish(Event)
+  | resend(Key)
   | drain
   | unreadable(reason: Text)
 
@@ -18,10 +20,17 @@ pub Answer is Json { tag = :member("result") }
 
 pub fn refusal(reason: Str) -> Answer { :refused(Refusal { reason }) }
 
-type Line = subscribe(SubscribeLine) | unsubscribe(UnsubscribeLine) | event(EventLine) | drain
+type Line =
+  | subscribe(SubscribeLine)
+  | unsubscribe(UnsubscribeLine)
+  | event(EventLine)
+  | resend(ResendLine)
+  | drain
+
 data SubscribeLine { account: Name, id: Name, url: Text, kinds: Patterns }
 data UnsubscribeLine { account: Name, id: Name }
 data EventLine { id: Name, account: Name, kind: Name, payload: json.RawJson }
+data ResendLine { event: Name, subscription: Name }
 Line is Json { tag = :member("type") }
 
 // Returns a request for each line that this chunk of input completes, and keeps the start of the
@@ -47,6 +56,7 @@ fn parse(text: [u8]) -> Request {
     :unsubscribe(UnsubscribeLine { account, id }) => :unsubscribe(account, id)
     :event(EventLine { id, account, kind, payload }) =>
       :publish(Event { id, account, kind, payload: payload.text() })
+    :resend(ResendLine { event, subscription }) => :resend(Key { event, subscription })
     :drain => :drain
   }
 }

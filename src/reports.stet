@@ -49,6 +49,7 @@ data DeliveryReport is Json {
   status: Text,
   reason: pacing.Reason?,
   since: Moment,
+  resends: Size,
   attempts: List<AttemptReport>,
 }
 
@@ -75,6 +76,7 @@ fn delivery_report(key: Key, account: Str, delivery: Delivery) -> DeliveryReport
     },
     reason: if delivery.status is :abandoned(reason) { reason } else { none },
     since: delivery.since,
+    resends: delivery.resends,
     attempts: delivery.attempts.map(attempt => attempt_report(attempt)),
   }
 }

@@ -45,7 +45,7 @@ test "the status has the counts and each endpoint" {
 test "the history has every attempt, and why a delivery was given up" {
   expect json.normalize(history_lines(none, none)[0]) == json.normalize("""
     \{"event": "e1", "account": "ann", "subscription": "s", "url": "u", "status": "abandoned",
-      "reason": "gone", "since": "1970-01-01T00:00:01.000Z", "attempts": [
+      "reason": "gone", "since": "1970-01-01T00:00:01.000Z", "resends": 0, "attempts": [
       \{"at": "1970-01-01T00:00:00.000Z", "error": "timed out"},
       \{"at": "1970-01-01T00:00:01.000Z", "status": 410}
     ]}
