@@ -2,7 +2,7 @@
 // caller has to save the changes before it passes on any answer or call that came with them.
 import ./endpoints { Key }
 import ./ledger { Change, Ledger, Outcome }
-import ./pacing { Policy, Reply }
+import ./pacing { Pace, Policy, Reply }
 import ./protocol { Answer, Request }
 import ./subscriptions { Event }
 
@@ -138,7 +138,9 @@ pub fn Dispatcher.start_due(edit self, now: Moment) -> List<Call> {
 
 pub fn Dispatcher.record_reply(edit self, url: Str, reply: Reply, now: Moment) {
   @in_flight -= 1
+  before = @ledger.endpoints[url].pace
   @finish(url, reply, now)
+  while @is_first_expired(url, before, now) { @change(:expired(url, now)) }
   @give_turn(url, now)
 }
 
@@ -148,4 +150,10 @@ fn Dispatcher.finish(edit self, url: Str, reply: Reply, now: Moment) {
   status = pacing.status_after(reply, @ledger.deliveries[post.key].failures, @policy)
   pace = endpoint.pace.after(reply, @policy, now)
   @change(:finished(url, Outcome { reply, status, pace }, now))
+}
+
+fn Dispatcher.is_first_expired(self, url: Str, before: Pace, now: Moment) -> Bool {
+  endpoint = @ledger.endpoints[url]
+  key = endpoint.backlog.first() else return false
+  pacing.has_expired(@ledger.deliveries[key].since, before, endpoint.pace, @policy, now)
 }

@@ -96,3 +96,28 @@ test "a resend follows its subscription as that is now" {
   _ = dispatcher.handle(:subscribe(Subscription { ..others, account: "ann", url: "new" }), start)
   expect dispatcher.resend_to_a("e1") == :done and dispatcher.posts() == ["e1>new"]
 }
+
+test "an endpoint that takes nothing for long enough loses only its old deliveries" {
+  var dispatcher = dispatcher_for(["a"])
+  dispatcher.publish_all(["e1", "e2"])
+  for minute in 0..=10 {
+    now = start + 1m * minute
+    if minute == 1 { dispatcher.publish_all(["e3"], now) }
+    expect dispatcher.posts(now) == ["e1>a"]
+    dispatcher.record_reply("a", :status(429, 1m), now)
+  }
+
+  expect dispatcher.ledger.counts() == Counts { abandoned: 2, pending: 1 }
+  expect dispatcher.posts(start + 11m) == ["e3>a"]
+}
+
+test "faults on both sides of a long stop expire nothing" {
+  var dispatcher = dispatcher_for(["a"])
+  dispatcher.publish_all(["e1", "e2"])
+  for now in [start, start + 1000h] {
+    expect dispatcher.posts(now) == ["e1>a"]
+    dispatcher.record_reply("a", status(500), now)
+  }
+
+  expect dispatcher.ledger.counts() == Counts { pending: 2 }
+}

@@ -27,6 +27,7 @@ pub type Change =
   | accepted(Event, targets: Map<Text, Text>, at: Moment)
   | started(url: Text, at: Moment)
   | finished(url: Text, Outcome, at: Moment)
+  | expired(url: Text, at: Moment)
   | resent(Key, url: Text, at: Moment)
 
 pub Change is Bytes { is_saved = true }
@@ -74,6 +75,7 @@ pub fn Ledger.apply(edit self, change: Change) {
     :accepted(event, targets, at) => @accept(event, targets, at)
     :started(url, at) => @start(url, at)
     :finished(url, outcome, at) => @finish(url, outcome, at)
+    :expired(url, at) => @expire(url, at)
     :resent(key, url, at) => @resend(key, url, at)
   }
 }
@@ -117,6 +119,17 @@ fn Ledger.finish(edit self, url: Str, outcome: Outcome, now: Moment) {
     (delivery.status, delivery.since) = (outcome.status, now)
     endpoint.remove_first()
   }
+}
+
+// Gives up the first delivery in the endpoint's backlog.
+fn Ledger.expire(edit self, url: Str, now: Moment) {
+  edit endpoint = @endpoints.get(url) else fail Impossible {}
+  key = endpoint.backlog.first() else fail Impossible {}
+  edit delivery = @deliveries.get(key) else fail Impossible {}
+  if delivery.status is not :pending or endpoint.in_flight is not none { fail Impossible {} }
+
+  (delivery.status, delivery.since) = (:abandoned(:expired), now)
+  endpoint.remove_first()
 }
 
 // The delivery keeps its record, so it's still counted once, and joins the end of the backlog.

@@ -39,7 +39,7 @@ pub fn meaning(reply: Reply) -> Meaning {
 const shortest_gap = 10ms
 
 // How an endpoint has been doing. `failing_for` adds up the waits since it last took or rejected an
-// event, so unlike a date, it leaves out any time when no worker was running.
+// event, so a worker that's stopped for days adds only one wait to it.
 pub data Pace is Bytes {
   next_at: Moment,
   is_paused: Bool = false,
@@ -126,4 +126,30 @@ pub fn status_after(reply: Reply, earlier_failures: Size, policy: Policy) -> Sta
     :failure if earlier_failures + 1 >= policy.max_failures => :abandoned(:too_many_failures)
     :failure | :slow_down | :unknown => :pending
   }
+}
+
+// Returns whether a delivery that has been pending since `queued_at` is given up without another
+// try, when a reply has just changed its endpoint's pace. Age alone isn't enough, or one fault
+// after a long stop of the worker would lose a whole backlog.
+pub fn has_expired(
+  queued_at: Moment,
+  before: Pace,
+  after: Pace,
+  policy: Policy,
+  now: Moment,
+) -> Bool {
+  has_long_failed = min(before.failing_for, after.failing_for) >= policy.give_up_after
+  has_long_failed and now - queued_at >= policy.give_up_after
+}
+
+// An endpoint that has just taken an event keeps its whole backlog, however old that is.
+pub proof fn a_success_expires_nothing(
+  queued_at: Moment,
+  pace: Pace,
+  reply: Reply,
+  policy: Policy,
+  now: Moment,
+) {
+  require reply is :status(200..=299, _)
+  claim not has_expired(queued_at, pace, pace.after(reply, policy, now), policy, now)
 }
