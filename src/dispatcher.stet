@@ -106,6 +106,13 @@ fn Dispatcher.resend(edit self, key: Key, now: Moment) -> Answer {
   :done
 }
 
+// Cuts the history back. That visits all of it, so it's only done ten times in each `keep`.
+pub fn Dispatcher.forget_if_due(edit self, now: Moment) {
+  before = now - @policy.keep
+  last = @ledger.forgotten_before
+  if max(before - last, last - before) > @policy.keep / 10 { @change(:forgot(before)) }
+}
+
 // From now on no call is started. Events are still accepted, and wait for the next run.
 pub fn Dispatcher.drain(edit self) { @is_draining = true }
 

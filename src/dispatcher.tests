@@ -121,3 +121,24 @@ test "faults on both sides of a long stop expire nothing" {
 
   expect dispatcher.ledger.counts() == Counts { pending: 2 }
 }
+
+test "old history is forgotten, but not its counts or anything that's pending" {
+  var dispatcher = dispatcher_for(["a"])
+  dispatcher.publish_all(["e1", "e2", "e3"])
+  for code in [u16(200), 400, 500] {
+    expect dispatcher.posts().size == 1
+    dispatcher.record_reply("a", status(code), start)
+  }
+
+  dispatcher.forget_if_due(start + policy.keep)
+  expect dispatcher.ledger.deliveries.size == 3
+
+  dispatcher.forget_if_due(start + 2h)
+  expect dispatcher.ledger.events.keys() == ["e3"] and dispatcher.resend_to_a("e1") is :refused(_)
+  expect dispatcher.ledger.counts() == Counts { delivered: 1, abandoned: 1, pending: 1 }
+  expect dispatcher.posts(start + 2h) == ["e3>a"]
+
+  dispatcher.record_reply("a", status(200), start + 2h)
+  dispatcher.forget_if_due(start + 4h)
+  expect dispatcher.ledger.events.is_empty() and dispatcher.ledger.endpoints.is_empty()
+}

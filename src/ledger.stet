@@ -29,6 +29,7 @@ pub type Change =
   | finished(url: Text, Outcome, at: Moment)
   | expired(url: Text, at: Moment)
   | resent(Key, url: Text, at: Moment)
+  | forgot(before: Moment)
 
 pub Change is Bytes { is_saved = true }
 
@@ -42,9 +43,13 @@ pub type Ledger {
   pub readonly endpoints: Map<Text, Endpoint> = Map(),
   // How many pairs of an event and a matching subscription there have ever been.
   pub readonly matched: Size = 0,
+  // What has left the history, and the time that it was last cut back to.
+  forgotten_delivered: Size = 0,
+  forgotten_abandoned: Size = 0,
+  pub readonly forgotten_before: Moment = Moment.epoch(),
 }
-  // Each pair has one record, and so one status.
-  claim @matched == @deliveries.size
+  // Each pair has one record, and so one status, until it's forgotten.
+  claim @matched == @deliveries.size + @forgotten_delivered + @forgotten_abandoned
   claim every key, _ in @deliveries { @events.has(key.event) }
 
   // As many are waiting at the endpoints as are counted as pending.
@@ -61,10 +66,21 @@ pub fn Ledger.counts(self) -> Counts {
   claim result.pending + result.delivered + result.abandoned == @matched
   claim result.pending == @endpoints.values().sum(endpoint => endpoint.backlog.size)
 
+  kept = count_statuses(@deliveries)
   Counts {
-    pending: @deliveries.count((_, delivery) => delivery.status is :pending),
-    delivered: @deliveries.count((_, delivery) => delivery.status is :delivered),
-    abandoned: @deliveries.count((_, delivery) => delivery.status is :abandoned(_)),
+    pending: kept.pending,
+    delivered: kept.delivered + @forgotten_delivered,
+    abandoned: kept.abandoned + @forgotten_abandoned,
+  }
+}
+
+fn count_statuses(deliveries: Map<Key, Delivery>) -> Counts {
+  claim result.pending + result.delivered + result.abandoned == deliveries.size
+
+  Counts {
+    pending: deliveries.count((_, delivery) => delivery.status is :pending),
+    delivered: deliveries.count((_, delivery) => delivery.status is :delivered),
+    abandoned: deliveries.count((_, delivery) => delivery.status is :abandoned(_)),
   }
 }
 
@@ -77,6 +93,7 @@ pub fn Ledger.apply(edit self, change: Change) {
     :finished(url, outcome, at) => @finish(url, outcome, at)
     :expired(url, at) => @expire(url, at)
     :resent(key, url, at) => @resend(key, url, at)
+    :forgot(before) => @forget(before)
   }
 }
 
@@ -147,4 +164,22 @@ fn Ledger.resend(edit self, key: Key, url: Str, now: Moment) {
   }
 
   @endpoints.get_or_insert(url, Endpoint.new(now)).add(key)
+}
+
+// Drops the deliveries that ended before this time, and the older events and idle endpoints that
+// nothing needs any more.
+fn Ledger.forget(edit self, before: Moment) {
+  claim @counts() == old @counts()
+
+  total = @counts()
+  @deliveries.retain((_, delivery) => delivery.status is :pending or delivery.since >= before)
+  kept = count_statuses(@deliveries)
+  prove kept.pending == total.pending
+  @forgotten_delivered = total.delivered - kept.delivered
+  @forgotten_abandoned = total.abandoned - kept.abandoned
+  @forgotten_before = before
+
+  needed = Set.of(@deliveries.map((key, _) => key.event))
+  @events.retain((id, accepted) => accepted.at >= before or needed.has(id))
+  @endpoints.retain((_, endpoint) => endpoint.backlog.size > 0 or endpoint.pace.next_at >= before)
 }

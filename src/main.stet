@@ -25,6 +25,7 @@ data Run {
   probe_every: Wait = 5m,      // the wait between probes of a paused endpoint
   max_failures: Count = 100,   // how often a delivery may fail before it's given up
   give_up_after: Wait = 72h,   // how long to keep a backlog for an endpoint that takes nothing
+  keep: Wait = 72h,            // how long a delivery stays in the history once it has ended
   max_in_flight: Count = 256,  // how many endpoints to post to at once
 }
 
@@ -43,6 +44,7 @@ fn run(folder: Path, options: Run) {
     probe_every: options.probe_every,
     max_failures: options.max_failures,
     give_up_after: options.give_up_after,
+    keep: options.keep,
   }
 
   counts = sockets.receive_signals([:term, :int], signals => {

@@ -205,3 +205,12 @@ test "an event that was given up can be resent in a later run" with scenarios {
     expect events_at("a") == "e1 e2 e1" and counts() == "2 0 0"
   })
 }
+
+test "the history only goes back as far as it's kept" with scenarios {
+  with_courier(() => {
+    _ = run_command("run state", input: subscribe("a") + events("e1"))
+    wait(2h)
+    _ = run_command("run state --keep 1h", input: events("e2"))
+    expect run_command("history state").stdout.lines().size == 1 and counts() == "2 0 0"
+  })
+}

@@ -9,6 +9,7 @@ pub const policy = Policy {
   probe_every: 1m,
   max_failures: 8,
   give_up_after: 10m,
+  keep: 1h,
 }
 
 pub const start = Moment.epoch()

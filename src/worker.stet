@@ -113,6 +113,7 @@ fn Worker.handle_news(edit self, take all_news: List<News>) {
     }
   }
 
+  @dispatcher.forget_if_due(now)
   started = @dispatcher.start_due(now)
   changes = @dispatcher.take_unsaved()
   @journal.save(changes, @dispatcher.ledger)
