@@ -38,6 +38,11 @@ pub fn Dispatcher.new(
       dispatcher.finish(url, :interrupted, now)
     }
 
+    // The date has been set back, and the endpoint mustn't sit idle until it catches up.
+    if dispatcher.ledger.endpoints[url].pace.decided_at > now {
+      dispatcher.change(:wait_restarted(url, now))
+    }
+
     dispatcher.give_turn(url, now)
   }
 

@@ -18,7 +18,9 @@ pub type Endpoint {
 
 pub Endpoint is Bytes
 
-pub fn Endpoint.new(now: Moment) -> Endpoint { Endpoint { pace: Pace { next_at: now } } }
+pub fn Endpoint.new(now: Moment) -> Endpoint {
+  Endpoint { pace: Pace { decided_at: now, next_at: now } }
+}
 
 pub fn Endpoint.add(edit self, take key: Key) {
   claim @backlog.into_list() == (old @backlog).into_list() + [old key]
@@ -51,6 +53,15 @@ pub fn Endpoint.finish(edit self, pace: Pace) {
 
   @in_flight = none
   @pace = pace
+}
+
+// Starts the same wait again from now.
+pub fn Endpoint.restart_wait(edit self, now: Moment) {
+  claim @backlog == old @backlog
+    and @in_flight == old @in_flight
+    and @pace.is_paused == old @pace.is_paused
+
+  @pace = Pace { ..@pace, decided_at: now, next_at: now + (@pace.next_at - @pace.decided_at) }
 }
 
 // Makes way for the next delivery, once the first has succeeded or been given up.

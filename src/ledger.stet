@@ -29,6 +29,7 @@ pub type Change =
   | finished(url: Text, Outcome, at: Moment)
   | expired(url: Text, at: Moment)
   | resent(Key, url: Text, at: Moment)
+  | wait_restarted(url: Text, at: Moment)
   | forgot(before: Moment)
 
 pub Change is Bytes { is_saved = true }
@@ -93,6 +94,7 @@ pub fn Ledger.apply(edit self, change: Change) {
     :finished(url, outcome, at) => @finish(url, outcome, at)
     :expired(url, at) => @expire(url, at)
     :resent(key, url, at) => @resend(key, url, at)
+    :wait_restarted(url, at) => @restart_wait(url, at)
     :forgot(before) => @forget(before)
   }
 }
@@ -136,6 +138,11 @@ fn Ledger.finish(edit self, url: Str, outcome: Outcome, now: Moment) {
     (delivery.status, delivery.since) = (outcome.status, now)
     endpoint.remove_first()
   }
+}
+
+fn Ledger.restart_wait(edit self, url: Str, now: Moment) {
+  edit endpoint = @endpoints.get(url) else fail Impossible {}
+  endpoint.restart_wait(now)
 }
 
 // Gives up the first delivery in the endpoint's backlog.

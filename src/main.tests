@@ -1,7 +1,7 @@
 // These tests run the real main on a simulated machine, against fake endpoints.
 import json
 import server/scenarios {
-  CommandResult, FakeResponse, PeerRequest, Peers, peer_address, run_command, set_peer,
+  CommandResult, FakeResponse, PeerRequest, Peers, move_clock, peer_address, run_command, set_peer,
   start_command, wait,
 }
 
@@ -212,5 +212,22 @@ test "the history only goes back as far as it's kept" with scenarios {
     wait(2h)
     _ = run_command("run state --keep 1h", input: events("e2"))
     expect run_command("history state").stdout.lines().size == 1 and counts() == "2 0 0"
+  })
+}
+
+test "setting the date back doesn't stall an endpoint, during a run or between two" with scenarios {
+  with_courier(() => {
+    reply_with("a", [500, 500])
+    courier = start_command("run state --pause-after 1", piped_input: subscribe("a") + events("e1"))
+    wait(1m)
+    move_clock(-1000h)
+    wait(5m)
+    expect events_at("a") == "e1 e1"
+
+    courier.signal(:term)
+    expect courier.wait_for_exit(1s) == 0
+    next = start_command("run state", piped_input: "")
+    expect next.wait_for_exit(4m) is none and next.wait_for_exit(2m) == 0
+    expect events_at("a") == "e1 e1 e1"
   })
 }

@@ -42,6 +42,7 @@ const shortest_gap = 10ms
 // How an endpoint has been doing. `failing_for` adds up the waits since it last took or rejected an
 // event, so a worker that's stopped for days adds only one wait to it.
 pub data Pace is Bytes {
+  decided_at: Moment = Moment.epoch(),
   next_at: Moment,
   is_paused: Bool = false,
   failures: Size = 0,
@@ -91,7 +92,7 @@ pub fn Pace.after(self, reply: Reply, policy: Policy, now: Moment) -> Pace {
 
   is_working = signal is :success | :rejected and not is_paused
   failing_for = if is_working { 0s } else { @failing_for + wait }
-  Pace { next_at: now + wait, is_paused, failures, gap, failing_for }
+  Pace { decided_at: now, next_at: now + wait, is_paused, failures, gap, failing_for }
 }
 
 // The gap doubles when the endpoint asks us to slow down, and halves with each success. A probe's
