@@ -34,6 +34,11 @@ pub fn Endpoint.due_at(self) -> Moment? {
   if @in_flight is none and not @backlog.is_empty() { @pace.next_at } else { none }
 }
 
+// Returns whether it has been healthy and idle since this time, so that a new Endpoint would do.
+pub fn Endpoint.is_at_rest(self, since: Moment) -> Bool {
+  @backlog.is_empty() and not @pace.is_paused and @pace.failures == 0 and @pace.next_at < since
+}
+
 // Starts a post if one is due, and returns whether it did.
 pub fn Endpoint.start(edit self, now: Moment) -> Bool {
   // There's one post at a time, and none before the wait is over.

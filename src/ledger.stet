@@ -173,7 +173,7 @@ fn Ledger.resend(edit self, key: Key, url: Str, now: Moment) {
   @endpoints.get_or_insert(url, Endpoint.new(now)).add(key)
 }
 
-// Drops the deliveries that ended before this time, and the older events and idle endpoints that
+// Drops the deliveries that ended before this time, and the older events and healthy endpoints that
 // nothing needs any more.
 fn Ledger.forget(edit self, before: Moment) {
   claim @counts() == old @counts()
@@ -188,5 +188,5 @@ fn Ledger.forget(edit self, before: Moment) {
 
   needed = Set.of(@deliveries.map((key, _) => key.event))
   @events.retain((id, accepted) => accepted.at >= before or needed.has(id))
-  @endpoints.retain((_, endpoint) => endpoint.backlog.size > 0 or endpoint.pace.next_at >= before)
+  @endpoints.retain((_, endpoint) => not endpoint.is_at_rest(before))
 }

@@ -2,7 +2,7 @@
 import json
 import server/scenarios {
   CommandResult, FakeResponse, PeerRequest, Peers, move_clock, peer_address, run_command, set_peer,
-  start_command, wait,
+  set_peer_deadline, start_command, wait,
 }
 
 data Received { endpoint: Text, event: Text, at: Moment }
@@ -229,5 +229,29 @@ test "setting the date back doesn't stall an endpoint, during a run or between t
     next = start_command("run state", piped_input: "")
     expect next.wait_for_exit(4m) is none and next.wait_for_exit(2m) == 0
     expect events_at("a") == "e1 e1 e1"
+  })
+}
+
+// Fails unless the endpoint got exactly these events, in order. A repeat may follow its original.
+fn expect_in_order(endpoint: Str, ids: Str) {
+  var seen = received_by(endpoint).map(post => post.event)
+  seen.dedup()
+  expect seen.join(" ") == ids
+}
+
+test "whatever fails, an event that was answered is delivered in order, and counted once"
+    with scenarios {
+  with_courier(() => {
+    lines = (subscribe("a") + subscribe("b") + events("e1 e2")).lines().map(line => "{line}\n")
+
+    // Nothing can keep the order at an endpoint that acts on a post after it has timed out or
+    // failed.
+    for endpoint in ["a", "b"] { set_peer_deadline(endpoint, 1s) }
+    first = simulate(() => run_command("run state", input: lines.join("")))
+
+    unanswered = lines[first.stdout.count("\n")..].join("")
+    expect run_command("run state", input: unanswered).exit_code == 0
+    for endpoint in ["a", "b"] { expect_in_order(endpoint, "e1 e2") }
+    expect counts() == "4 0 0"
   })
 }
