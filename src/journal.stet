@@ -1,6 +1,7 @@
 // Keeps the ledger on disk, as a snapshot and the changes that were made since.
 import backoff
 import bytes
+import error
 import server/wal
 import ./ledger { Change, Ledger }
 
@@ -24,7 +25,14 @@ pub fn read(folder: Path) -> Ledger {
   // The read is busy if the worker takes a snapshot meanwhile.
   backoff.retry(should_retry: e => e.cause is :busy, () => {
     var saved = Ledger.new()
-    wal.read(folder, log_name, record => replay(edit saved, record))
+    wal.read(
+      folder,
+      log_name,
+      record => replay(edit saved, record),
+    ) catch error.Error { cause: :missing, .. } {
+      fail error.other("no worker has run in {folder.display()}")
+    }
+
     saved
   })
 }

@@ -183,7 +183,8 @@ fn counts() -> Text {
 
 test "the status and the history can be read while the worker runs" with scenarios {
   with_courier(() => {
-    expect run_command("status state").exit_code == 1
+    expect run_command("status state")
+      == CommandResult { exit_code: 1, stderr: "courier: no worker has run in state\n" }
 
     reply_with("a", [200, 410])
     start_command("run state").type_text(subscribe("a") + events("e1 e2 e3"))
