@@ -99,14 +99,27 @@ pub fn Ledger.apply(edit self, change: Change) {
   }
 }
 
+spec fn Ledger.is_pending_at(self, key: Key, url: Str) -> Bool {
+  @deliveries.get(key) is some(delivery) and delivery.status is :pending and delivery.url == url
+}
+
 fn Ledger.accept(edit self, event: Event, targets: Map<Text, Text>, now: Moment) {
   claim fails == (old @events).has(event.id)
   claim if succeeds { @matched == old @matched + targets.size }
+  claim if succeeds {
+    every subscription, url in targets {
+      @is_pending_at(Key { event: event.id, subscription }, url)
+    }
+  }
 
   if @events.has(event.id) { fail Impossible {} }
   @events[event.id] = Accepted { event, at: now }
   for subscription, url in targets {
     invariant @events.has(event.id) and @matched == old @matched + targets.size - _rest.size()
+
+    invariant every other, address in targets {
+      _rest.has(other) or @is_pending_at(Key { event: event.id, subscription: other }, address)
+    }
 
     @add_delivery(Key { event: event.id, subscription }, url, now)
   }
@@ -126,6 +139,12 @@ fn Ledger.start(edit self, url: Str, now: Moment) {
 }
 
 fn Ledger.finish(edit self, url: Str, outcome: Outcome, now: Moment) {
+  // The delivery that was posted gets the outcome, and only makes way if that ends it.
+  claim if succeeds and (old @endpoints[url]).in_flight is some(posted) {
+    @deliveries[posted.key].status == outcome.status
+      and (outcome.status is not :pending or @endpoints[url].backlog.first() == posted.key)
+  }
+
   edit endpoint = @endpoints.get(url) else fail Impossible {}
   post = endpoint.in_flight else fail Impossible {}
   edit delivery = @deliveries.get(post.key) else fail Impossible {}

@@ -102,6 +102,9 @@ fn Worker.coordinate(edit self) {
 
 // Everything that has happened since the last round is saved with one sync.
 fn Worker.handle_news(edit self, take all_news: List<News>) {
+  // Nothing is answered or posted until this round's changes are on disk.
+  claim before release(_, _) { Journal.save returned _ }
+
   now = @clock.now()
   var answered: List<Answer>? = none
   for news in take all_news {
