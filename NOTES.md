@@ -13,3 +13,21 @@
 4. An event that was accepted is never lost, whether the worker is drained, is killed or loses power.
 5. A customer gets every event that it subscribed to, and never another account's.
 6. A failing endpoint doesn't hold up the others.
+
+## Other rules
+- An endpoint is an address, whatever the case of its host or the spelling of its default port. Subscriptions with the same address share one backlog, even across accounts.
+- A subscription is named by its account and id. Subscribing again replaces it, and only later events are matched against the new one.
+- Deliveries that are pending when a subscription is changed or removed still go to its old address.
+- A kind in a subscription is exact, or ends in `*` to match whatever starts with the rest.
+- Event ids are shared by all accounts. An event that comes again is a `duplicate` for as long as it's in the history, and a different event with its id is refused.
+- A resend joins the end of the backlog, at the subscription's present address, with its failures back at zero. It's refused if the subscription no longer wants the event, and is a `duplicate` if the delivery is pending.
+- A resend's body is the same as the original's, so an endpoint that drops repeats will drop it.
+- Redirects aren't followed, and count as failures. So do a 401 and a 404, and a private address.
+- Retry-After is obeyed on any reply, for up to a day.
+- Slowing down doubles the gap between posts, from `--first-delay` up to `--probe-every`, and each success halves it. It doesn't count as a failure.
+- A post that was in flight at a crash is made again after `--timeout`, and doesn't count as a failure.
+- An endpoint that goes on working on a post after the timeout may finish it after later ones. The worker can't prevent that.
+- A stop of the worker adds at most one wait to the time that an endpoint has been failing, so it doesn't expire a backlog. Setting the date doesn't shorten a wait during a run, and setting it back between runs only starts the wait again.
+- Requests that are read during a drain are still answered, and their deliveries wait for the next run.
+- History is cut back ten times in each `--keep`, so a delivery can stay a little longer than that.
+- `run` exits with 1 if its folder is in use or can't be written. It drains and then exits with 1 if its input or output fails. Refused lines and abandoned deliveries don't change the exit code.
