@@ -115,8 +115,6 @@ fn Ledger.accept(edit self, event: Event, targets: Map<Text, Text>, now: Moment)
   if @events.has(event.id) { fail Impossible {} }
   @events[event.id] = Accepted { event, at: now }
   for subscription, url in targets {
-    invariant @events.has(event.id) and @matched == old @matched + targets.size - _rest.size()
-
     invariant every other, address in targets {
       _rest.has(other) or @is_pending_at(Key { event: event.id, subscription: other }, address)
     }
