@@ -37,11 +37,11 @@ An endpoint gets a POST of `{"id":…,"subscription":…,"account":…,"kind":�
 
 A paused endpoint is probed with its oldest event every 5 minutes. After a 2xx, its backlog is released slowly at first. If it takes nothing for three days, its events are given up as they reach that age.
 
-The backlog and the history are held in memory too. A million deliveries with 200-byte payloads took 1.1 GB, and 5 s to accept.
+The backlog and the history are held in memory too. A million deliveries with 200-byte payloads took 1.1 GB, and 5 s to accept. Now and then the worker stops to write all of that out, which takes twice the memory of the payloads.
 
 ## What's proved
 - An endpoint has at most one post in flight. That's always the first in its backlog, and doesn't start before the endpoint's wait is over. Recording a reply doesn't move the backlog on while that delivery is pending.
-- A reply only counts as delivered if it's a 2xx, and only a 2xx releases a paused endpoint. Each reply from a paused one sets a wait of at least the probe interval, and no wait is shorter than its Retry-After.
+- A reply only counts as delivered if it's a 2xx, and only a 2xx releases a paused endpoint. Any other reply from a paused one sets a wait of at least the probe interval, and no wait is shorter than its Retry-After.
 - Accepting an event makes a pending delivery for each subscription that was matched. Delivered, abandoned and pending always add up to the number matched, and pending to the sizes of the backlogs. Forgetting old history changes no count.
 - Matching only picks addresses that the event's own account gave, and picks each of its subscriptions that wants the event. Which kinds a pattern wants is only tested.
 - Each round saves to the journal before it releases its answers and posts.
