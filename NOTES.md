@@ -5,6 +5,7 @@
 - **Is a resend counted again?** No. It moves the delivery back to pending, which then counts by how the resend ends, even if it had been delivered before.
 - **How long is the history kept?** Events arrive endlessly, so it can't be forever. A delivery is forgotten three days after it ends (`--keep`), but stays in the counts.
 - **Should posts be signed?** The spec doesn't ask for it, so they aren't. A customer can only tell that a post is ours by a secret in its address.
+- **What if more endpoints start to hang at once than `--max-in-flight` has places for?** Rule 6 then has a limit, since nothing tells an endpoint that hangs from a healthy one until a post to it has timed out. The worker keeps to `--max-in-flight`, and never cuts a post short. So a healthy endpoint can wait for those first timeouts, if they're its own account's, or if several other accounts fill the places between them. README.md has the figures.
 
 ## Rules that must always hold
 1. An endpoint never gets an event until the previous one has succeeded or been given up.
@@ -22,6 +23,8 @@
 - Event ids are shared by all accounts. An event that comes again is a `duplicate` for as long as it's in the history, and a different event with its id is refused.
 - A resend joins the end of the backlog, at the subscription's present address, with its failures back at zero. It's refused if the subscription no longer wants the event, and is a `duplicate` if the delivery is pending.
 - A resend's body is the same as the original's, so an endpoint that drops repeats will drop it.
+- An account has to leave as many of the `--max-in-flight` places free as its healthy endpoints already hold, up to a quarter of them. A free place goes to the account that holds the fewest. A post counts against the account whose event it is.
+- An endpoint is failing if it's paused or its last post failed. Failing endpoints compete for an eighth of the places. Beyond that they come after every healthy one, and leave a quarter free, so their retries and probes can be late.
 - Redirects aren't followed, and count as failures. So do a 401 and a 404, and a private address.
 - Retry-After is obeyed on any reply, for up to a day.
 - Slowing down doubles the gap between posts, from `--first-delay` up to `--probe-every`, and each success halves it. It doesn't count as a failure.

@@ -37,6 +37,10 @@ An endpoint gets a POST of `{"id":…,"subscription":…,"account":…,"kind":�
 
 A paused endpoint is probed with its oldest event every 5 minutes. After a 2xx, its backlog is released slowly at first. If it takes nothing for three days, its events are given up as they reach that age.
 
+There are 256 places for posts in flight (`--max-in-flight`), and an endpoint that hangs keeps one until the timeout. One account gets at most 192 of them, and so do all the failing endpoints together. The rest are kept for other accounts. An endpoint only counts as failing once a post to it has failed, so healthy ones can still wait for the first timeouts:
+- behind their own account's endpoints, if that account's share is full.
+- behind other accounts', if enough of those start to hang within one timeout to fill the places. One account can't do that, even beside any number of failing endpoints, but two can. When 1,000 accounts did so at once, another was held up for four timeouts, and then not again.
+
 The backlog and the history are held in memory too. A million deliveries with 200-byte payloads took 1.1 GB, and 5 s to accept. Now and then the worker stops to write all of that out, which takes twice the memory of the payloads.
 
 ## What's proved

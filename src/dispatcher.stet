@@ -5,23 +5,15 @@ import ./ledger { Change, Ledger, Outcome }
 import ./pacing { Pace, Policy, Reply }
 import ./protocol { Answer, Request }
 import ./subscriptions { Event }
+import ./turns { Turn, Turns }
 
 pub data Call { url: Text, body: Text }
-
-// Of two endpoints that are due at once, the one with the lower `number` has waited longer.
-data Turn { due: Moment, number: Size, url: Text }
-
-fn is_sooner(a: Turn, b: Turn) -> Bool { (a.due, a.number) < (b.due, b.number) }
 
 pub type Dispatcher {
   pub readonly ledger: Ledger,
   policy: Policy,
-  max_in_flight: pacing.Count,
-  in_flight: Size = 0,
   is_draining: Bool = false,
-  // Has one turn for each endpoint that has a backlog and no post in flight.
-  turns: Heap<Turn> = Heap(),
-  turns_given: Size = 0,
+  turns: Turns,  // has one for each endpoint that has a backlog
   unsaved: List<Change> = [],
 }
 
@@ -32,7 +24,7 @@ pub fn Dispatcher.new(
   max_in_flight: pacing.Count,
   now: Moment,
 ) -> Dispatcher {
-  var dispatcher = Dispatcher { ledger: saved, policy, max_in_flight }
+  var dispatcher = Dispatcher { ledger: saved, policy, turns: Turns.new(max_in_flight) }
   for url in dispatcher.ledger.endpoints.keys() {
     if dispatcher.ledger.endpoints[url].in_flight is not none {
       dispatcher.finish(url, :interrupted, now)
@@ -61,9 +53,10 @@ pub fn Dispatcher.take_unsaved(edit self) -> List<Change> { replace(edit @unsave
 
 // A turn is never dated in the past, so that it can't jump ahead of those that are waiting.
 fn Dispatcher.give_turn(edit self, url: Str, now: Moment) {
-  due = @ledger.endpoints[url].due_at() else return
-  @turns.push(Turn { due: max(due, now), number: @turns_given, url }, is_sooner)
-  @turns_given += 1
+  endpoint = @ledger.endpoints[url]
+  due = endpoint.due_at() else return
+  account = @ledger.events[endpoint.backlog[0].event].event.account
+  @turns.add(Turn { url, account, is_failing: endpoint.pace.is_failing(), due: max(due, now) })
 }
 
 fn Dispatcher.has_backlog(self, url: Str) -> Bool {
@@ -121,35 +114,34 @@ pub fn Dispatcher.forget_if_due(edit self, now: Moment) {
 // From now on no call is started. Events are still accepted, and wait for the next run.
 pub fn Dispatcher.drain(edit self) { @is_draining = true }
 
-pub fn Dispatcher.is_drained(self) -> Bool { @is_draining and @in_flight == 0 }
+pub fn Dispatcher.is_drained(self) -> Bool { @is_draining and @turns.held() == 0 }
 
-// Returns when a call can next be started, or none if that takes a request or a reply.
+// Returns when to call `start_due` next, or none if nothing can start without a request or a reply.
 pub fn Dispatcher.next_due(self) -> Moment? {
-  if @in_flight < @max_in_flight and not @is_draining { @turns.peek()?.due } else { none }
+  if @is_draining { none } else { @turns.next_due() }
 }
 
-pub fn Dispatcher.is_finished(self) -> Bool { @in_flight == 0 and @turns.peek() is none }
+pub fn Dispatcher.is_finished(self) -> Bool { @turns.is_empty() }
 
 // Starts every call that's due and has room. Each needs one `record_reply`.
 pub fn Dispatcher.start_due(edit self, now: Moment) -> List<Call> {
   claim if old @is_draining { result.is_empty() }
 
   var calls = List<Call>()
-  while @next_due() is some(due) and due <= now {
-    turn = @turns.pop(is_sooner) else panic("a turn is due")
-    @change(:started(turn.url, now))
-    @in_flight += 1
+  if @is_draining { return calls }
+  while @turns.start_next(now) is some(url) {
+    @change(:started(url, now))
 
-    post = @ledger.endpoints[turn.url].in_flight else panic("the post has just been started")
+    post = @ledger.endpoints[url].in_flight else panic("the post has just been started")
     body = protocol.body(@ledger.events[post.key.event].event, post.key.subscription)
-    calls.push(Call { url: turn.url, body })
+    calls.push(Call { url, body })
   }
 
   calls
 }
 
 pub fn Dispatcher.record_reply(edit self, url: Str, reply: Reply, now: Moment) {
-  @in_flight -= 1
+  @turns.finish(url)
   before = @ledger.endpoints[url].pace
   @finish(url, reply, now)
   while @is_first_expired(url, before, now) { @change(:expired(url, now)) }

@@ -45,6 +45,63 @@ test "endpoints take turns when there isn't room for them all" {
   expect dispatcher.is_finished() and dispatcher.ledger.counts() == Counts { delivered: 4 }
 }
 
+// Gives 1,000 endpoints that hang an event, at the default timeout and number of places. Their
+// accounts are taken in turn from this many. Bob's endpoint answers at once, and gets an event each
+// second. Returns how many seconds each of his events waited.
+fn waits_beside_hanging(accounts: Int) -> List<Int> {
+  var dispatcher = Dispatcher.new(Ledger.new(), policy, 256, start)
+  for number in 0..=1000 {
+    (account, url) = if number < 1000 {
+      ("a{number % accounts}", "u{number}")
+    } else {
+      ("bob", "b")
+    }
+
+    _ = dispatcher.handle(:subscribe(Subscription { account, id: url, url, kinds: ["*"] }), start)
+  }
+
+  for number in 0..accounts {
+    _ = dispatcher.handle(:publish(event("h{number}", "a{number}")), start)
+  }
+
+  var hanging = Deque<(Text, Moment)>(), waits = List<Int>()
+  for second in 0..120 {
+    now = start + 1s * second
+    while hanging.first() is some((url, began)) and now - began >= policy.timeout {
+      dispatcher.record_reply(url, :no_answer("timed out"), now)
+      hanging.pop_front()
+    }
+
+    // The endpoints that hang get the first pick of the places.
+    var calls = dispatcher.start_due(now)
+    _ = dispatcher.handle(:publish(event("e{second}", "bob")), now)
+    calls += dispatcher.start_due(now)
+    while calls.pop() is some(call) {
+      if call.url != "b" {
+        hanging.push_back((call.url, now))
+        continue
+      }
+
+      waits.push(second - waits.size)
+      dispatcher.record_reply("b", status(200), now)
+      calls += dispatcher.start_due(now)
+    }
+
+    expect hanging.size <= 256
+  }
+
+  waits
+}
+
+test "a few accounts' 1,000 endpoints that hang never make another account wait" {
+  expect waits_beside_hanging(accounts: each(1, 10)) == [0; 120]
+}
+
+test "if 1,000 accounts start to hang at once, others only wait until each has been tried" {
+  waits = waits_beside_hanging(accounts: 1000)
+  expect waits.max() == 39 and waits[40..] == [0; 80]
+}
+
 test "an event that comes twice is counted once" {
   var dispatcher = dispatcher_for(["a"])
   dispatcher.publish_all(["e1"])

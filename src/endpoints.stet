@@ -36,7 +36,7 @@ pub fn Endpoint.due_at(self) -> Moment? {
 
 // Returns whether it has been healthy and idle since this time, so that a new Endpoint would do.
 pub fn Endpoint.is_at_rest(self, since: Moment) -> Bool {
-  @backlog.is_empty() and not @pace.is_paused and @pace.failures == 0 and @pace.next_at < since
+  @backlog.is_empty() and not @pace.is_failing() and @pace.next_at < since
 }
 
 // Starts a post if one is due, and returns whether it did.

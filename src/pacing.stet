@@ -50,6 +50,8 @@ pub data Pace is Bytes {
   failing_for: Duration = 0s,
 }
 
+pub fn Pace.is_failing(self) -> Bool { @is_paused or @failures > 0 }
+
 // Returns the endpoint's pace once this reply has come.
 pub fn Pace.after(self, reply: Reply, policy: Policy, now: Moment) -> Pace {
   // A 2xx releases a paused endpoint, and nothing else does.

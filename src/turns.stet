@@ -1,0 +1,132 @@
+// Decides which endpoint is posted to next. There are only so many places for posts in flight, and
+// an endpoint that hangs keeps its place until the timeout, so some places are always kept back.
+import sorted { SortedMap }
+import ./pacing { Count }
+
+// An endpoint's request for a place. `account` owns the delivery that would be posted.
+pub data Turn { url: Text, account: Text, is_failing: Bool, due: Moment }
+
+// Of two turns that are due at once, the one with the lower `number` has waited longer.
+data Numbered { turn: Turn, number: Size }
+
+fn is_sooner(a: Numbered, b: Numbered) -> Bool { (a.turn.due, a.number) < (b.turn.due, b.number) }
+
+// The lowest rank goes first: whoever holds the fewest places, and then whoever has waited longest.
+data Rank is Ordered { held: Size, due: Moment, number: Size }
+
+// One account's places, and its turns that are due.
+data Share { held: Size = 0, waiting: Deque<Numbered> = Deque() }
+
+fn Share.rank(self) -> Rank? {
+  first = try @waiting.first()
+  Rank { held: @held, due: first.turn.due, number: first.number }
+}
+
+// The places and the due turns of the healthy endpoints, or of the failing ones, by account.
+type Line {
+  shares: Map<Text, Share> = Map(),
+  by_rank: SortedMap<Rank, Text> = SortedMap.new(),  // the accounts that have a turn waiting
+  held: Size = 0,
+}
+
+fn Line.first_rank(self) -> Rank? { @by_rank.first()?.key }
+
+fn Line.join(edit self, take next: Numbered) {
+  account = copy next.turn.account
+  edit share = @shares.get_or_insert(account, Share {})
+  share.waiting.push_back(next)
+  if share.waiting.size == 1 and share.rank() is some(rank) { _ = @by_rank.put(rank, account) }
+}
+
+fn Line.take_first(edit self) -> Turn {
+  account = @by_rank.pop_first()?.value else panic("a turn is waiting")
+  edit share = @shares[account]
+  first = share.waiting.pop_front() else panic("an account that has a rank has a turn")
+  share.held += 1
+  @held += 1
+  if share.rank() is some(rank) { _ = @by_rank.put(rank, account) }
+  first.turn
+}
+
+fn Line.give_back(edit self, account: Str) {
+  edit share = @shares[account]
+  if share.rank() is some(rank) { _ = @by_rank.remove(rank) }
+  share.held -= 1
+  @held -= 1
+  if share.rank() is some(rank) {
+    _ = @by_rank.put(rank, account)
+  } else if share.held == 0 {
+    @shares.swap_remove(account)
+  }
+}
+
+pub type Turns {
+  places: Count,
+  not_yet_due: Heap<Numbered> = Heap(),
+  healthy: Line = Line {},
+  failing: Line = Line {},
+  in_flight: Map<Text, Turn> = Map(),
+  added: Size = 0,
+}
+
+pub fn Turns.new(places: Count) -> Turns { Turns { places } }
+
+// An endpoint may only have one turn, whether that's waiting or in flight.
+pub fn Turns.add(edit self, take turn: Turn) {
+  @not_yet_due.push(Numbered { turn, number: @added }, is_sooner)
+  @added += 1
+}
+
+pub fn Turns.held(self) -> Int { @healthy.held + @failing.held }
+
+pub fn Turns.is_empty(self) -> Bool {
+  @not_yet_due.is_empty() and @healthy.shares.is_empty() and @failing.shares.is_empty()
+}
+
+// An account has to leave as many places free as it already holds, up to a quarter of them.
+fn Turns.has_room_for(self, rank: Rank) -> Bool { @places - @held() > min(rank.held, @places / 4) }
+
+// Failing endpoints compete for an eighth of the places, so that a busy worker still retries them.
+// Beyond that they rank last, as if they held every place.
+fn Turns.failing_rank(self) -> Rank? {
+  rank = try @failing.first_rank()
+  if @failing.held < max(@places / 8, 1) { rank } else { Rank { ..rank, held: @places } }
+}
+
+// Returns the rank of the due turn that goes next, and whether it's a failing endpoint's. If
+// there's no room for that one, there's none for any other.
+fn Turns.next_up(self) -> (Rank, Bool)? {
+  healthy = @healthy.first_rank()
+  next = if @failing_rank() is some(failing) and not (healthy is some(rank) and rank < failing) {
+    (failing, true)
+  } else {
+    (try healthy, false)
+  }
+
+  if @has_room_for(next.0) { next } else { none }
+}
+
+// Returns when to call `start_next`, or none if there's no point until a turn is added or finished.
+pub fn Turns.next_due(self) -> Moment? {
+  if @next_up() is some((rank, _)) { return rank.due }
+  if @held() < @places { @not_yet_due.peek()?.turn.due } else { none }
+}
+
+// Gives a place to a turn that's due, if there's room for one, and returns its address.
+pub fn Turns.start_next(edit self, now: Moment) -> Text? {
+  while @not_yet_due.peek() is some(soonest) and soonest.turn.due <= now {
+    next = @not_yet_due.pop(is_sooner) else panic("a turn is due")
+    if next.turn.is_failing { @failing.join(next) } else { @healthy.join(next) }
+  }
+
+  (_, is_failing) = try @next_up()
+  turn = if is_failing { @failing.take_first() } else { @healthy.take_first() }
+  @in_flight[turn.url] = turn
+  turn.url
+}
+
+// Frees the place that this endpoint was given.
+pub fn Turns.finish(edit self, url: Str) {
+  turn = @in_flight.swap_remove(url) else panic("a reply follows a post")
+  if turn.is_failing { @failing.give_back(turn.account) } else { @healthy.give_back(turn.account) }
+}
