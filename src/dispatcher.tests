@@ -209,153 +209,3 @@ test "an endpoint stays paused after its history is forgotten" {
   dispatcher.forget_if_due(start + 2h)
   expect dispatcher.ledger.deliveries.is_empty() and dispatcher.ledger.endpoints["a"].pace.is_paused
 }
-
-// The rest of this file checks the rules in NOTES.md against a model, which sees only what a
-// customer and the sender of the events would. Two of ann's subscriptions share an endpoint.
-table Subscriber | account: Str | url: Str {
-  first          | "ann"        | "a"
-  second         | "ann"        | "a"
-  third          | "ann"        | "b"
-  other          | "bob"        | "b"
-}
-
-table Code | status: u16 {
-  ok       | 200
-  bad      | 400
-  gone     | 410
-  busy     | 429
-  broken   | 500
-}
-
-table Pause | length: Duration {
-  second    | 1s
-  minute    | 1m
-  hours     | 2h
-}
-
-type Step =
-  | publish(is_anns: Bool)
-  | reply(to: Subscriber, Code)
-  | resend(event: u8, Subscriber)
-  | pass(Pause)
-  | crash
-
-const strict_policy = Policy { ..policy, pause_after: 2, max_failures: 3, give_up_after: 1000h }
-
-data Owed { event: Text, subscription: Text, failures: Int = 0 }
-
-data Customer {
-  owed: List<Owed> = [],
-  is_busy: Bool = false,
-  failures: Int = 0,
-  paused_at: Moment? = none,  // when its last probe ended
-}
-
-type World {
-  dispatcher: Dispatcher,
-  saved: Ledger = Ledger.new(),
-  now: Moment = start,
-  events: Int = 0,
-  customers: Map<Text, Customer> = Map.of_pairs([("a", Customer {}), ("b", Customer {})]),
-  statuses: Map<(Text, Text), Text> = Map(),
-}
-
-fn World.owe(edit self, id: Str, subscriber: Subscriber) {
-  @customers[subscriber.url].owed.push(Owed { event: id, subscription: subscriber.name })
-  @statuses[(copy id, copy subscriber.name)] = "pending"
-}
-
-fn World.publish(edit self, account: Str) {
-  id = "e{@events}"
-  @events += 1
-  expect @dispatcher.handle(:publish(event(id, account)), @now) is :accepted(_)
-  for subscriber in Subscriber.all {
-    if subscriber.account == account { @owe(id, subscriber) }
-  }
-}
-
-fn World.reply(edit self, url: Str, code: Code) {
-  edit customer = @customers[url]
-  if not customer.is_busy { return }
-  @dispatcher.record_reply(url, status(code.status), @now)
-
-  customer.is_busy = false
-  customer.failures = if code is :broken | :gone { customer.failures + 1 } else { 0 }
-  is_paused = code is :gone or customer.failures >= 2 or customer.paused_at is not none
-  customer.paused_at = if is_paused and code is not :ok { @now } else { none }
-
-  if code is :broken { customer.owed[0].failures += 1 }
-  if code is :ok | :bad | :gone or customer.owed[0].failures == 3 {
-    ended = customer.owed.remove(0)
-    @statuses[(ended.event, ended.subscription)] = if code is :ok {
-      "delivered"
-    } else {
-      "abandoned"
-    }
-  }
-}
-
-fn World.take_step(edit self, step: Step) {
-  match step {
-    :publish(is_anns) => @publish(if is_anns { "ann" } else { "bob" })
-    :reply(subscriber, code) => @reply(subscriber.url, code)
-    :resend(number, subscriber) => {
-      key = Key { event: "e{number % 3}", subscription: subscriber.name }
-      if @dispatcher.handle(:resend(key), @now) is :done {
-        expect @statuses[(key.event, key.subscription)] != "pending"
-        @owe(key.event, subscriber)
-      }
-    }
-    :pass(pause) => @now += pause.length
-    :crash => {
-      @dispatcher = Dispatcher.new(@saved, strict_policy, 9, @now)
-      for _, edit customer in @customers { customer.is_busy = false }
-    }
-  }
-
-  @dispatcher.forget_if_due(@now)
-  for call in @dispatcher.start_due(@now) { @receive(call) }
-  for change in @dispatcher.take_unsaved() { @saved.apply(change) }
-  expect @saved.counts() == Counts {
-    pending: @count("pending"),
-    delivered: @count("delivered"),
-    abandoned: @count("abandoned"),
-  }
-}
-
-fn World.count(self, wanted: Str) -> Size { @statuses.count((_, found) => found == wanted) }
-
-fn World.receive(edit self, call: Call) {
-  edit customer = @customers[call.url]
-  body = json.parse(call.body)
-  expect not customer.is_busy
-  expect body.at("id").text() == customer.owed[0].event
-  expect body.at("subscription").text() == customer.owed[0].subscription
-  if customer.paused_at is some(last_probe) { expect @now - last_probe >= policy.probe_every }
-  customer.is_busy = true
-}
-
-test "the rules hold at every step, and the backlog is delivered in the end" (steps: List<Step>) {
-  var world = World { dispatcher: Dispatcher.new(Ledger.new(), strict_policy, 9, start) }
-  for subscriber in Subscriber.all {
-    made = Subscription {
-      account: subscriber.account,
-      id: subscriber.name,
-      url: subscriber.url,
-      kinds: ["*"],
-    }
-
-    _ = world.dispatcher.handle(:subscribe(made), start)
-  }
-
-  world.take_step(:publish(true))
-  for step in steps { world.take_step(step) }
-
-  for _ in 0..world.count("pending") {
-    for step in [Step.pass(:minute), :reply(:first, :ok), :reply(:third, :ok)] {
-      world.take_step(step)
-    }
-  }
-
-  expect world.count("pending") == 0 and world.dispatcher.is_finished()
-}

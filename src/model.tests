@@ -1,0 +1,425 @@
+// Checks the dispatcher against a model of README.md and NOTES.md. The model shares no logic with
+// it, and says what each answer, each post and each delivery's status has to be.
+import bytes
+import json
+import random
+import ./dispatcher { Call, Dispatcher }
+import ./endpoints { Key }
+import ./ledger { Counts, Ledger }
+import ./pacing { Count, Policy, Reply, Status }
+import ./protocol { Answer, Matched }
+import ./samples { start }
+import ./subscriptions { Event, Name, Pattern, Subscription }
+
+type Account = ann | bob
+type Slot = first | second | third  // a subscription's id
+type Address = a | b | c | d | e
+
+table Kind | text: Name {
+  paid     | "invoice.paid"
+  added    | "user.added"
+}
+
+table Interest | pattern: Pattern | wants_paid: Bool | wants_added: Bool {
+  everything   | "*"              | true             | true
+  invoices     | "invoice.*"      | true             | false
+  users        | "user.added"     | false            | true
+}
+
+table Code | status: u16 | retry_after: Duration {
+  ok       | 200         | 0s
+  bad      | 400         | 0s
+  gone     | 410         | 0s
+  busy     | 429         | 0s
+  away     | 503         | 90s
+  broken   | 500         | 0s
+  silent   | 0           | 0s
+}
+
+table Pause | length: Duration {
+  second    | 1s
+  minute    | 1m
+  hours     | 2h
+}
+
+table Room | places: Count {
+  ample    | 9
+  four     | 4
+  two      | 2
+  one      | 1
+}
+
+// A `u8` picks one of the posts in flight, or one of the latest events.
+type Step =
+  | subscribe(Account, Slot, Address, Interest)
+  | unsubscribe(Account, Slot)
+  | publish(Account, Kind)
+  | repeat(u8, is_altered: Bool)
+  | resend(u8, Slot)
+  | reply(u8, Code)
+  | outage(Address, Code)  // It gives that reply for five minutes.
+  | pass(Pause)
+  | drain
+  | restart(Room, from_snapshot: Bool)
+
+const policy = Policy { ..samples.policy, pause_after: 2, max_failures: 3, give_up_after: 3m }
+
+data Sent { event: Event, account: Account, kind: Kind, at: Moment, is_remembered: Bool = true }
+data Record { url: Text, status: Status = :pending, since: Moment, failures: Int = 0 }
+
+data Customer {
+  owed: List<Key> = [],
+  is_busy: Bool = false,
+  is_paused: Bool = false,
+  failures: Int = 0,
+  gap: Duration = 0s,
+  failing_for: Duration = 0s,
+  ready_at: Moment = start,
+}
+
+type World {
+  dispatcher: Dispatcher,
+  saved: Ledger = Ledger.new(),
+  places: Count,
+  now: Moment = start,
+  is_draining: Bool = false,
+  subscriptions: Map<(Account, Slot), (Address, Interest)> = Map(),
+  sent: Map<Text, Sent> = Map(),
+  customers: Map<Text, Customer> = Map.of(Address.all, url => (copy url.name, Customer {})),
+  records: Map<Key, Record> = Map(),  // of every delivery that there has ever been
+  forgotten: Set<Key> = Set(),
+  last_cut: Moment = start,
+  seen: Set<Text> = Set(),  // the rare cases that this run has reached
+}
+
+// Two of ann's subscriptions share an endpoint, and the third shares one with bob.
+fn World.new(room: Room) -> World {
+  places = room.places
+  var world = World { dispatcher: Dispatcher.new(Ledger.new(), policy, places, start), places }
+  world.subscribe(:ann, :first, :a, :everything)
+  world.subscribe(:ann, :second, :a, :everything)
+  world.subscribe(:ann, :third, :b, :everything)
+  world.subscribe(:bob, :first, :b, :everything)
+  world.take_step(:publish(:ann, :paid))
+  world
+}
+
+fn World.subscribe(edit self, account: Account, slot: Slot, url: Address, interest: Interest) {
+  kinds: List<Pattern> = [interest.pattern]
+  made = Subscription { account: account.name, id: slot.name, url: url.name, kinds }
+  expect @dispatcher.handle(:subscribe(made), @now) == :done
+  @subscriptions[(account, slot)] = (url, interest)
+}
+
+fn World.address_for(self, sent: Sent, slot: Slot) -> Address? {
+  (url, interest) = try @subscriptions.get((sent.account, slot))
+  is_wanted = if sent.kind is :paid { interest.wants_paid } else { interest.wants_added }
+  if is_wanted { url } else { none }
+}
+
+fn World.owe(edit self, key: Key, url: Address) {
+  @customers[url.name].owed.push(key)
+  @records[key] = Record { url: url.name, since: @now }
+}
+
+fn World.publish(edit self, account: Account, kind: Kind) {
+  id = "e{@sent.size}"
+  event = Event { id, account: account.name, kind: kind.text, payload: "[{@sent.size}]" }
+  sent = Sent { event, account, kind, at: @now }
+  @sent[id] = sent
+  answer = @dispatcher.handle(:publish(event), @now)
+
+  // No rule says in which order one event's deliveries join a backlog that they share.
+  slots = Slot.all.filter(slot => @address_for(sent, slot) is not none).sorted_by(slot => {
+    @dispatcher.ledger.deliveries.keys().find(Key { event: id, subscription: slot.name }) else -1
+  })
+
+  expect answer == :accepted(Matched { deliveries: slots.size })
+  for slot in slots {
+    url = @address_for(sent, slot) else panic("it's wanted")
+    @owe(Key { event: id, subscription: slot.name }, url)
+  }
+}
+
+fn World.recent(self, pick: u8) -> Sent {
+  @sent["e{@sent.size - 1 - Int(pick) % min(@sent.size, 8)}"]
+}
+
+fn World.resend(edit self, sent: Sent, slot: Slot) {
+  key = Key { event: sent.event.id, subscription: slot.name }
+  answer = @dispatcher.handle(:resend(key), @now)
+  if not @records.has(key) or @forgotten.has(key) {
+    expect answer is :refused(_)
+    if @forgotten.has(key) { @seen.add("a resend of what's forgotten") }
+  } else if @records[key].status is :pending {
+    expect answer == :duplicate
+  } else if @address_for(sent, slot) is some(url) {
+    expect answer == :done
+    if url.name != @records[key].url { @seen.add("a resend to a new address") }
+    @owe(key, url)
+  } else {
+    expect answer is :refused(_)
+    @seen.add("a resend that's no longer wanted")
+  }
+}
+
+fn World.end_first(edit self, url: Str, status: Status) {
+  key = @customers[url].owed.remove(0)
+  @records[key] = Record { ..@records[key], status, since: @now }
+  @seen.add("{status}")
+}
+
+fn Customer.wait(edit self, at_least: Duration, now: Moment) {
+  length = max(max(at_least, @gap), if @is_paused { 1m } else { 0s })
+  (@is_busy, @ready_at, @failing_for) = (false, now + length, @failing_for + length)
+}
+
+fn World.reply(edit self, url: Str, code: Code) {
+  if not @customers[url].is_busy { return }
+  reply: Reply = if code is :silent {
+    :no_answer("")
+  } else {
+    :status(code.status, code.retry_after)
+  }
+
+  @dispatcher.record_reply(url, reply, @now)
+
+  edit customer = @customers[url]
+  had_long_failed = customer.failing_for >= policy.give_up_after
+  has_failed = code is :broken | :silent
+  customer.failures = if has_failed or code is :gone { customer.failures + 1 } else { 0 }
+  if code is :busy | :away { customer.gap = min(max(customer.gap * 2, 1s), 1m) }
+  if code is :ok {
+    customer.gap = max(customer.gap / 2, if customer.is_paused { 1s } else { 0s })
+    if customer.gap < 10ms { customer.gap = 0s }
+  }
+
+  customer.is_paused =
+    code is :gone or customer.failures >= 2 or (customer.is_paused and code is not :ok)
+  customer.wait(if has_failed { 1s } else { code.retry_after }, @now)
+  if code is :ok | :bad and not customer.is_paused { customer.failing_for = 0s }
+  is_hopeless = had_long_failed and customer.failing_for > 0s
+
+  edit record = @records[customer.owed[0]]
+  if has_failed { record.failures += 1 }
+  if record.failures == 3 { @end_first(url, :abandoned(:too_many_failures)) }
+  if code is :ok { @end_first(url, :delivered) }
+  if code is :bad { @end_first(url, :abandoned(:rejected)) }
+  if code is :gone { @end_first(url, :abandoned(:gone)) }
+  while is_hopeless
+      and @customers[url].owed.first() is some(key)
+      and @now - @records[key].since >= 3m {
+    @end_first(url, :abandoned(:expired))
+  }
+}
+
+fn World.restart(edit self, room: Room, from_snapshot: Bool) {
+  if from_snapshot {
+    @saved = bytes.try_decode<Ledger>(bytes.encode(@saved)) else panic("a snapshot can be read")
+  }
+
+  (@places, @is_draining) = (room.places, false)
+  @dispatcher = Dispatcher.new(@saved, policy, @places, @now)
+  for _, edit customer in @customers {
+    if customer.is_busy { customer.wait(policy.timeout, @now) }
+  }
+}
+
+fn World.forget(edit self) {
+  before = @now - policy.keep
+  if @last_cut - 6m <= before <= @last_cut + 6m { return }
+  @last_cut = before
+  for key, record in @records {
+    if record.status is not :pending and record.since < before { @forgotten.add(key) }
+  }
+
+  for id, edit sent in @sent {
+    is_needed = @records.any((key, _) => key.event == id and not @forgotten.has(key))
+    if sent.at < before and not is_needed { sent.is_remembered = false }
+  }
+
+  for _, edit customer in @customers {
+    is_healthy = not customer.is_paused and customer.failures == 0
+    if is_healthy and customer.owed.is_empty() and customer.ready_at < before {
+      customer = Customer {}
+    }
+  }
+}
+
+fn World.busy(self) -> List<Text> { @customers.keys().filter(url => @customers[url].is_busy) }
+fn World.pending(self) -> Size { @records.count((_, record) => record.status is :pending) }
+
+fn World.take_step(edit self, step: Step) {
+  match step {
+    :subscribe(account, slot, url, interest) => @subscribe(account, slot, url, interest)
+    :unsubscribe(account, slot) => {
+      expect @dispatcher.handle(:unsubscribe(account.name, slot.name), @now) == :done
+      @subscriptions.swap_remove((account, slot))
+    }
+    :publish(account, kind) => @publish(account, kind)
+    :repeat(pick, is_altered) => if @recent(pick) is Sent { event, is_remembered: true, .. } {
+      again = if is_altered { Event { ..event, payload: "0" } } else { event }
+      answer = @dispatcher.handle(:publish(again), @now)
+      expect if is_altered { answer is :refused(_) } else { answer == :duplicate }
+    }
+    :resend(pick, slot) => @resend(@recent(pick), slot)
+    :reply(pick, code) => {
+      busy = @busy()
+      if not busy.is_empty() { @reply(busy[Int(pick) % busy.size], code) }
+    }
+    :outage(url, code) => for _ in 0..5 {
+      @take_step(:pass(:minute))
+      @reply(url.name, code)
+    }
+    :pass(pause) => @now += pause.length
+    :drain => {
+      expect @dispatcher.handle(:drain, @now) == :done
+      @is_draining = true
+    }
+    :restart(room, from_snapshot) => @restart(room, from_snapshot)
+  }
+
+  @dispatcher.forget_if_due(@now)
+  @forget()
+  for call in @dispatcher.start_due(@now) { @receive(call) }
+  for change in @dispatcher.take_unsaved() { @saved.apply(change) }
+  @check_nobody_is_held_up()
+  @check_history()
+}
+
+fn World.receive(edit self, call: Call) {
+  edit customer = @customers[call.url]
+  expect not @is_draining and not customer.is_busy and @now >= customer.ready_at
+  customer.is_busy = true
+
+  key = customer.owed[0]
+  event = @sent[key.event].event
+  body = json.parse(call.body)
+  expect ["id", "subscription", "account", "kind"].map(name => body.at(name).text())
+    == [key.event, key.subscription, event.account, event.kind]
+  expect call.body.ends_with(`"payload":` + event.payload + "}")
+}
+
+// Returns whose event this endpoint is owed next, unless it's failing.
+fn World.healthy_owner(self, url: Str) -> Account? {
+  customer = @customers[url]
+  if customer.is_paused or customer.failures > 0 { return none }
+  @sent[customer.owed[0].event].account
+}
+
+fn World.check_nobody_is_held_up(edit self) {
+  busy = @busy()
+  free = @places - busy.size
+  expect free >= 0 and @dispatcher.is_finished() == (@pending() == 0)
+  expect @dispatcher.is_drained() == (@is_draining and busy.is_empty())
+  if @dispatcher.is_drained() and @pending() > 0 { @seen.add("a drain that leaves a backlog") }
+
+  // The worker sleeps until then, so it mustn't spin, or sleep through the end of a wait.
+  wake_at = @dispatcher.next_due()
+  if wake_at is some(at) { expect at > @now }
+  for url, customer in @customers {
+    if @is_draining or customer.is_busy or customer.owed.is_empty() { continue }
+    if customer.ready_at > @now {
+      expect free == 0 or (wake_at is some(at) and at <= customer.ready_at)
+      continue
+    }
+
+    // It's due, so it can only be waiting for a place. Those that are kept back are for a healthy
+    // endpoint whose account holds none.
+    owner = @healthy_owner(url)
+    is_entitled = owner is not none and busy.all(other => @healthy_owner(other) != owner)
+    expect free <= if is_entitled { 0 } else { @places / 4 }
+    @seen.add(if free == 0 { "no room" } else { "a place that's kept back" })
+  }
+}
+
+fn World.check_history(self) {
+  expect @saved == @dispatcher.ledger and @saved.matched == @records.size
+  expect @saved.counts() == Counts {
+    pending: @pending(),
+    delivered: @records.count((_, record) => record.status is :delivered),
+    abandoned: @records.count((_, record) => record.status is :abandoned(_)),
+  }
+
+  for key, record in @records {
+    if @forgotten.has(key) {
+      expect not @saved.deliveries.has(key)
+    } else {
+      kept = @saved.deliveries[key]
+      expect kept.status == record.status and kept.url == record.url
+    }
+  }
+}
+
+// Once every endpoint works, all that's pending is delivered.
+fn World.recover(edit self) {
+  if @is_draining { @take_step(:restart(:one, false)) }
+  var rounds = 0
+  pending = @pending()
+  while @pending() > 0 {
+    rounds += 1
+    expect rounds <= pending + 2  // The longest wait is under two rounds.
+    @take_step(:pass(:minute))
+    for url in @busy() { @reply(url, :ok) }
+  }
+
+  @take_step(:pass(:second))
+  expect @dispatcher.is_finished()
+}
+
+test "the rules hold at every step, and the backlog is delivered in the end" (
+  room: Room,
+  steps: List<Step>,
+) {
+  var world = World.new(room)
+  for step in steps { world.take_step(step) }
+  world.recover()
+}
+
+fn one_of<T: Copy>(edit rng: random.Rng, choices: [T]) -> T { choices[rng.below(choices.size)] }
+
+fn random_step(edit rng: random.Rng) -> Step {
+  (account, slot) = (one_of(edit rng, Account.all), one_of(edit rng, Slot.all))
+  (url, code) = (one_of(edit rng, Address.all), one_of(edit rng, Code.all))
+  (pick, coin) = (u8(rng.below(256)), rng.below(2) == 0)
+  match rng.below(100) {
+    0..=11 => :subscribe(account, slot, url, one_of(edit rng, Interest.all))
+    12..=14 => :unsubscribe(account, slot)
+    15..=26 => :publish(account, one_of(edit rng, Kind.all))
+    27..=29 => :repeat(pick, coin)
+    30..=44 => :resend(pick, slot)
+    45..=74 => :reply(pick, if coin { :ok } else { code })
+    75..=78 => :outage(url, code)
+    79..=91 => :pass(if coin { :second } else { :minute })
+    92 | 93 => :pass(:hours)
+    94 => :drain
+    else => :restart(one_of(edit rng, Room.all), coin)
+  }
+}
+
+fn long_run(seed: u64) -> Set<Text> {
+  var rng = random.new(seed), world = World.new(one_of(edit rng, Room.all))
+  for _ in 0..200 { world.take_step(random_step(edit rng)) }
+  world.recover()
+  world.seen
+}
+
+test "the rules hold through a long run" (seed: u64) { _ = long_run(seed) }
+
+test "long runs reach every way for a delivery to end, to wait or to be resent" {
+  var seen = Set<Text>()
+  for seed in 0..20 { seen.add_all(long_run(u64(seed))) }
+  expect seen.keys().sorted() == [
+    "a drain that leaves a backlog",
+    "a place that's kept back",
+    "a resend of what's forgotten",
+    "a resend that's no longer wanted",
+    "a resend to a new address",
+    "abandoned(expired)",
+    "abandoned(gone)",
+    "abandoned(rejected)",
+    "abandoned(too_many_failures)",
+    "delivered",
+    "no room",
+  ]
+}
