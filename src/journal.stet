@@ -11,12 +11,16 @@ const log_name = "journal"
 const snapshot_mark: u8 = 'S'
 const changes_mark: u8 = 'C'
 
+// How much the journal has to grow before a snapshot is written.
+pub const usual_snapshot_bytes = 4 << 20
+
 pub unique type Journal { log: wal.BlockingLog }
 
 // Creates the folder if it's missing, and keeps other workers out of it.
-pub fn open(folder: Path) -> (Journal, Ledger) {
+pub fn open(folder: Path, snapshot_bytes: Int) -> (Journal, Ledger) {
   var saved = Ledger.new()
-  log = wal.open_blocking(folder, log_name, record => replay(edit saved, record))
+  var log = wal.open_blocking(folder, log_name, record => replay(edit saved, record))
+  log.set_checkpoint_size(snapshot_bytes)
   (Journal { log }, saved)
 }
 

@@ -5,8 +5,7 @@ with Fs, Disk, FileInfo, FileControl = FakeDisk.new()
 
 // Opens the journal, saves these events one at a time, and returns the ledger.
 fn accept_all(ids: [Str], checkpoint_size: Int) -> Ledger {
-  var (journal, current) = open("state")
-  journal.log.set_checkpoint_size(checkpoint_size)
+  var (journal, current) = open("state", checkpoint_size)
   for id in ids {
     changes: List<Change> = [
       :accepted(event(id), Map.of_pairs([("s", id)]), start),

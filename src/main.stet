@@ -36,7 +36,7 @@ data History {
 
 Courier is cli.Cli { command as "COMMAND" }
 
-fn run(folder: Path, options: Run) {
+fn run(folder: Path, options: Run, snapshot_bytes: Int) {
   policy = Policy {
     timeout: options.timeout,
     first_delay: options.first_delay,
@@ -48,15 +48,15 @@ fn run(folder: Path, options: Run) {
   }
 
   counts = sockets.receive_signals([:term, :int], signals => {
-    worker.run(folder, policy, options.max_in_flight, signals)
+    worker.run(folder, policy, options.max_in_flight, snapshot_bytes, signals)
   })
 
   Log.line("{counts.delivered} delivered, {counts.abandoned} abandoned, {counts.pending} pending")
 }
 
-fn carry_out(command: Command) {
+fn carry_out(command: Command, snapshot_bytes: Int) {
   match command {
-    :run(folder, options) => run(folder.path(), options)
+    :run(folder, options) => run(folder.path(), options, snapshot_bytes)
     :status(folder) => Console.print(reports.status(journal.read(folder.path())))
     :history(folder, only) => {
       saved = journal.read(folder.path())
@@ -65,8 +65,11 @@ fn carry_out(command: Command) {
   }
 }
 
-fn main() -> u8 {
+// Tests pass a small `snapshot_bytes`, so that a short run writes snapshots.
+fn run_courier(snapshot_bytes: Int) -> u8 {
   courier = cli.read<Courier>("courier") catch e { return cli.report(e) }
-  carry_out(courier.command) catch e { return io.report(1, "courier: {e}") }
+  carry_out(courier.command, snapshot_bytes) catch e { return io.report(1, "courier: {e}") }
   0
 }
+
+fn main() -> u8 { run_courier(journal.usual_snapshot_bytes) }

@@ -1,9 +1,14 @@
 // These tests run the real main on a simulated machine, against fake endpoints.
+import bytes
 import json
 import server/scenarios {
-  CommandResult, FakeResponse, PeerRequest, Peers, move_clock, peer_address, run_command, set_peer,
-  set_peer_deadline, start_command, wait,
+  CommandResult, FakeResponse, HostProcess, PeerRequest, Peers, current_failure, main_host,
+  move_clock, peer_address, power_loss, run_command, set_peer, set_peer_deadline, start_command,
+  wait,
 }
+
+import server/wal
+import ./ledger { Ledger }
 
 data Received { endpoint: Text, event: Text, at: Moment }
 
@@ -255,4 +260,62 @@ test "whatever fails, an event that was answered is delivered in order, and coun
     for endpoint in ["a", "b"] { expect_in_order(endpoint, "e1 e2") }
     expect counts() == "4 0 0"
   })
+}
+
+fn main_with_early_snapshots() -> u8 { run_courier(snapshot_bytes: 1) }
+
+// Returns the ledger in the latest snapshot, without the changes that were made since.
+fn latest_snapshot() -> Ledger? {
+  main_host().run_function(() => {
+    var found: Ledger? = none
+    wal.read("state", "journal", record => {
+      if record.first() == 'S' { found = bytes.try_decode<Ledger>(record[1..]) }
+      true
+    }) catch e {
+      panic("the journal can be read: {e}")
+    }
+
+    found
+  })
+}
+
+// Pauses one endpoint, and leaves a post in flight at another. Then passes `send` the worker and an
+// event that's larger than the last snapshot, so that the round which saves it writes another.
+// Last, cuts the power, and checks that the next run carries on exactly.
+fn with_snapshot_due(send: fn(HostProcess, Str)) {
+  scenarios.run(main_with_early_snapshots, autostart: false, () => {
+    reply_with("paused", [500])
+    Peers.scripts["slow"] = Deque.of([FakeResponse { delay_ms: 180_000 }])
+    command = "run state --pause-after 1 --timeout 4m"
+    courier = start_command(command)
+    courier.type_text(subscribe("paused") + subscribe("slow") + events("e1 e2"))
+    wait(1s)
+
+    large = events("e3").replace(`"payload":1`, `"payload":"` + "x".repeat(3000) + `"`)
+    send(courier, large)
+    power_loss()
+
+    unanswered = if courier.stdout().count("\n") == 5 { "" } else { large }
+    expect run_command(command, input: unanswered).exit_code == 0 and counts() == "6 0 0"
+    expect events_at("paused") == "e1 e1 e2 e3" and gaps_at("paused") == [300, 1, 0]
+    expect events_at("slow") == "e1 e1 e2 e3" and gaps_at("slow")[0] >= 240
+  })
+}
+
+test "a snapshot keeps a paused endpoint and a post in flight" with scenarios {
+  with_snapshot_due((courier, line) => {
+    courier.type_text(line)
+    wait(1s)
+    snapshot = latest_snapshot() else panic("there's a snapshot")
+    expect snapshot.events.has("e3")
+    expect snapshot.endpoints["{peer_address("paused")}/hook"].pace.is_paused
+    expect snapshot.endpoints["{peer_address("slow")}/hook"].in_flight is not none
+  })
+}
+
+test "a kill, a power cut or a bad disk in the middle of a snapshot loses nothing" with scenarios {
+  with_snapshot_due((courier, line) => simulate(() => {
+    courier.type_text(line)
+    wait(1s)
+  }))
 }

@@ -44,9 +44,10 @@ pub fn run(
   folder: Path,
   policy: Policy,
   max_in_flight: pacing.Count,
+  snapshot_bytes: Int,
   signals: sockets.SignalQueue,
 ) -> Counts {
-  (log, saved) = journal.open(folder)
+  (log, saved) = journal.open(folder, snapshot_bytes)
   clock = SteadyClock { date: Clock.now(), began: Clock.monotonic() }
   var worker = Worker {
     dispatcher: Dispatcher.new(saved, policy, max_in_flight, clock.now()),
