@@ -20,6 +20,13 @@ pub unique type Journal { log: wal.BlockingLog }
 pub fn open(folder: Path, snapshot_bytes: Int) -> (Journal, Ledger) {
   var saved = Ledger.new()
   var log = wal.open_blocking(folder, log_name, record => replay(edit saved, record))
+
+  // After a crash, what was replayed is only safe once it has been copied. Until then an event
+  // mustn't be answered as a duplicate, which takes no write that could fail.
+  if not log.is_ok() {
+    fail error.other("the journal in {folder.display()} can't be recovered now")
+  }
+
   log.set_checkpoint_size(snapshot_bytes)
   (Journal { log }, saved)
 }

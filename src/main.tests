@@ -3,8 +3,8 @@ import bytes
 import json
 import server/scenarios {
   CommandResult, FakeResponse, HostProcess, PeerRequest, Peers, current_failure, main_host,
-  move_clock, peer_address, power_loss, run_command, set_peer, set_peer_deadline, start_command,
-  wait,
+  move_clock, peer_address, power_loss, run_command, set_disk_fault, set_peer, set_peer_deadline,
+  start_command, wait,
 }
 
 import server/wal
@@ -318,4 +318,24 @@ test "a kill, a power cut or a bad disk in the middle of a snapshot loses nothin
     courier.type_text(line)
     wait(1s)
   }))
+}
+
+test "after a kill, nothing is answered until the disk has room to confirm it" with scenarios {
+  with_courier(() => {
+    reply_with("a", [410])
+    _ = run_command("run state", input: subscribe("a") + events("e0"))
+
+    // The kill comes as e1 is being synced.
+    lines = events("e1") + drain
+    killed = simulate(replay: "crash(Disk.sync, 2)", () => run_command("run state", input: lines))
+    expect killed.stdout == "" and counts() == "0 1 1"
+
+    // The endpoint is paused, so the worker could call e1 a duplicate without writing anything.
+    set_disk_fault(:full)
+    refused = run_command("run state", input: lines)
+    expect refused.exit_code == 1 and refused.stdout == ""
+
+    set_disk_fault(:ok)
+    expect run_command("run state", input: events("e1")).exit_code == 0 and counts() == "1 1 0"
+  })
 }
