@@ -1,6 +1,7 @@
 // All that the worker has to remember. It only changes by `apply`, so applying the saved changes
 // again brings it back.
 import bytes { Bytes }
+import ./backlogs { backlog_at, check_backlogs, each_waits_once, is_pending_at }
 import ./endpoints { Endpoint, Key }
 import ./pacing { Pace, Reply, Status }
 import ./subscriptions { Event, Subscription, Subscriptions }
@@ -57,6 +58,11 @@ pub type Ledger {
   claim @deliveries.values().count(delivery => delivery.status is :pending)
     == @endpoints.values().sum(endpoint => endpoint.backlog.size)
 
+  // Each pending delivery waits exactly once, in its own endpoint's backlog, and nothing else
+  // waits.
+  claim each_waits_once(@deliveries, @endpoints)
+  claim check_backlogs(@deliveries, @endpoints)  // the same, in a form that a reader can test
+
 pub Ledger is Bytes { is_saved = true }
 
 pub fn Ledger.new() -> Ledger { Ledger {} }
@@ -99,16 +105,12 @@ pub fn Ledger.apply(edit self, change: Change) {
   }
 }
 
-spec fn Ledger.is_pending_at(self, key: Key, url: Str) -> Bool {
-  @deliveries.get(key) is some(delivery) and delivery.status is :pending and delivery.url == url
-}
-
 fn Ledger.accept(edit self, event: Event, targets: Map<Text, Text>, now: Moment) {
   claim fails == (old @events).has(event.id)
   claim if succeeds { @matched == old @matched + targets.size }
   claim if succeeds {
     every subscription, url in targets {
-      @is_pending_at(Key { event: event.id, subscription }, url)
+      is_pending_at(@deliveries, Key { event: event.id, subscription }, url)
     }
   }
 
@@ -116,7 +118,8 @@ fn Ledger.accept(edit self, event: Event, targets: Map<Text, Text>, now: Moment)
   @events[event.id] = Accepted { event, at: now }
   for subscription, url in targets {
     invariant every other, address in targets {
-      _rest.has(other) or @is_pending_at(Key { event: event.id, subscription: other }, address)
+      _rest.has(other)
+        or is_pending_at(@deliveries, Key { event: event.id, subscription: other }, address)
     }
 
     @add_delivery(Key { event: event.id, subscription }, url, now)
@@ -206,4 +209,11 @@ fn Ledger.forget(edit self, before: Moment) {
   needed = Set.of(@deliveries.map((key, _) => key.event))
   @events.retain((id, accepted) => accepted.at >= before or needed.has(id))
   @endpoints.retain((_, endpoint) => not endpoint.is_at_rest(before))
+  prove every url: Text {
+    backlog_at(@endpoints, url) == backlog_at(old @endpoints, url)
+  }
+
+  prove every url: Text, key: Key {
+    is_pending_at(@deliveries, key, url) == is_pending_at(old @deliveries, key, url)
+  }
 }
