@@ -91,7 +91,30 @@ fn count_statuses(deliveries: Map<Key, Delivery>) -> Counts {
   }
 }
 
+// All that a change may do to the backlog at this address. Deliveries only join at the end, and
+// only leave from the front, when they've succeeded or been given up.
+pub spec fn keeps_order(change: Change, url: Str, before: [Key], after: [Key]) -> Bool {
+  match change {
+    :accepted(event, _, _) => is_joined_by(event.id, before, after)
+    :resent(key, address, _) if address == url => after == before + [key]
+    :finished(address, outcome, _) if address == url and outcome.status is not :pending =>
+      before.size > 0 and after == before[1..]
+    :expired(address, _) if address == url => before.size > 0 and after == before[1..]
+    else => after == before
+  }
+}
+
+pub spec fn is_joined_by(event: Str, before: [Key], after: [Key]) -> Bool {
+  before.is_prefix_of(after) and every at in before.size..after.size { after[at].event == event }
+}
+
 pub fn Ledger.apply(edit self, change: Change) {
+  claim if succeeds {
+    every url: Text {
+      keeps_order(change, url, backlog_at(old @endpoints, url), backlog_at(@endpoints, url))
+    }
+  }
+
   match change {
     :subscribed(subscription) => @subscriptions.put(subscription)
     :unsubscribed(account, id) => @subscriptions.remove(account, id)
@@ -114,6 +137,10 @@ fn Ledger.accept(edit self, event: Event, targets: Map<Text, Text>, now: Moment)
     }
   }
 
+  claim every url: Text {
+    is_joined_by(event.id, backlog_at(old @endpoints, url), backlog_at(@endpoints, url))
+  }
+
   if @events.has(event.id) { fail Impossible {} }
   @events[event.id] = Accepted { event, at: now }
   for subscription, url in targets {
@@ -122,12 +149,20 @@ fn Ledger.accept(edit self, event: Event, targets: Map<Text, Text>, now: Moment)
         or is_pending_at(@deliveries, Key { event: event.id, subscription: other }, address)
     }
 
+    invariant every address: Text {
+      is_joined_by(event.id, backlog_at(old @endpoints, address), backlog_at(@endpoints, address))
+    }
+
     @add_delivery(Key { event: event.id, subscription }, url, now)
   }
 }
 
 fn Ledger.add_delivery(edit self, key: Key, url: Str, now: Moment) {
   require @events.has(key.event) and not @deliveries.has(key)
+  claim every address: Text {
+    backlog_at(@endpoints, address)
+      == backlog_at(old @endpoints, address) + if address == url { [key] } else { [] }
+  }
 
   @deliveries[key] = Delivery { url, since: now }
   @endpoints.get_or_insert(url, Endpoint.new(now)).add(key)
@@ -140,6 +175,8 @@ fn Ledger.start(edit self, url: Str, now: Moment) {
 }
 
 fn Ledger.finish(edit self, url: Str, outcome: Outcome, now: Moment) {
+  claim fails == ((old @endpoints).get(url)?.in_flight is none)
+
   // The delivery that was posted gets the outcome, and only makes way if that ends it.
   claim if succeeds and (old @endpoints[url]).in_flight is some(posted) {
     @deliveries[posted.key].status == outcome.status
@@ -167,6 +204,14 @@ fn Ledger.restart_wait(edit self, url: Str, now: Moment) {
 
 // Gives up the first delivery in the endpoint's backlog.
 fn Ledger.expire(edit self, url: Str, now: Moment) {
+  claim succeeds
+    == ((old @endpoints).get(url) is some(found)
+      and found.backlog.size > 0
+      and found.in_flight is none)
+  claim if succeeds {
+    @deliveries[(old @endpoints[url]).backlog[0]].status == :abandoned(:expired)
+  }
+
   edit endpoint = @endpoints.get(url) else fail Impossible {}
   key = endpoint.backlog.first() else fail Impossible {}
   edit delivery = @deliveries.get(key) else fail Impossible {}
@@ -179,6 +224,7 @@ fn Ledger.expire(edit self, url: Str, now: Moment) {
 // The delivery keeps its record, so it's still counted once, and joins the end of the backlog.
 fn Ledger.resend(edit self, key: Key, url: Str, now: Moment) {
   claim @matched == old @matched
+  claim succeeds == ((old @deliveries).get(key) is some(found) and found.status is not :pending)
 
   edit delivery = @deliveries.get(key) else fail Impossible {}
   if delivery.status is :pending { fail Impossible {} }
@@ -197,6 +243,9 @@ fn Ledger.resend(edit self, key: Key, url: Str, now: Moment) {
 // nothing needs any more.
 fn Ledger.forget(edit self, before: Moment) {
   claim @counts() == old @counts()
+  claim every url: Text {
+    backlog_at(@endpoints, url) == backlog_at(old @endpoints, url)
+  }
 
   total = @counts()
   @deliveries.retain((_, delivery) => delivery.status is :pending or delivery.since >= before)
