@@ -53,6 +53,7 @@ pub type Ledger {
   // Each pair has one record, and so one status, until it's forgotten.
   claim @matched == @deliveries.size + @forgotten_delivered + @forgotten_abandoned
   claim every key, _ in @deliveries { @events.has(key.event) }
+  claim every id, accepted in @events { accepted.event.id == id }
 
   // As many are waiting at the endpoints as are counted as pending.
   claim @deliveries.values().count(delivery => delivery.status is :pending)

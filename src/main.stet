@@ -10,6 +10,8 @@ import ./pacing { Count, Policy, Wait }
 import ./reports
 import ./worker
 
+claim never uses network except [worker.post]
+
 // Posts events to customers' endpoints, in order.
 data Courier { command: Command }
 

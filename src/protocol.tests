@@ -52,3 +52,13 @@ test "the lines are the same wherever the input is cut" {
   requests += take_requests(edit unread, none)
   expect requests is [:unsubscribe("ann", "s"), :unreadable(_), :unsubscribe("ann", "s")]
 }
+
+test "a body names its event and subscription, whatever is in the names" (
+  event: Event,
+  subscription: Text,
+) {
+  sent = json.parse(body(Event { ..event, payload: "7" }, subscription))
+  expect ["id", "subscription", "account", "kind"].map(name => sent.at(name).text())
+    == [event.id, subscription, event.account, event.kind]
+  expect sent.at("payload").int() == 7
+}

@@ -106,6 +106,17 @@ fn Worker.handle_news(edit self, take all_news: List<News>) {
   // Nothing is answered or posted until this round's changes are on disk.
   claim before release(_, _) { Journal.save returned _ }
 
+  // What's saved is what the dispatcher changed, and what's posted is what it started.
+  claim before Journal.save(_, saved, _) {
+    last Dispatcher.take_unsaved returned taken and identical(taken, saved)
+  }
+
+  claim before release(_, released) {
+    last Dispatcher.start_due returned due and identical(due, released)
+  }
+
+  claim before Dispatcher.start_due(_, _) { not Dispatcher.take_unsaved called }
+
   now = @clock.now()
   var answered: List<Answer>? = none
   for news in take all_news {
@@ -173,6 +184,19 @@ fn send_calls(policy: Policy) {
 
 // Customers choose the addresses, so only public ones are called, and no redirect is followed.
 fn post(call: Call, timeout: Duration) -> Reply {
+  claim web.send_public.calls.size == 1
+  claim before web.send_public(to, sent) {
+    to == web.full_url(call.url)
+      and sent.method == "POST"
+      and sent.body is :json(body)
+      and body == call.body
+  }
+
+  // A status is only ever the endpoint's own.
+  claim if result is :status(code, _) {
+    last web.send_public returned :response(response) and response.status == code
+  }
+
   request = web.Request {
     method: "POST",
     body: :json(call.body),
