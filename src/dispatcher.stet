@@ -1,6 +1,6 @@
 // Turns requests, replies and the passing of time into changes to the ledger. It uses no ports. The
 // caller has to save the changes before it passes on any answer or call that came with them.
-import ./backlogs { backlog_at }
+import ./backlogs { backlog_at, is_pending_at }
 import ./endpoints { Key }
 import ./ledger { Change, Ledger, Outcome }
 import ./pacing { Pace, Policy, Reply }
@@ -77,7 +77,26 @@ pub fn Dispatcher.handle(edit self, request: Request, now: Moment) -> Answer {
   :done
 }
 
+// This subscription of the event's own account wants it, at this address.
+spec fn is_wanted_at(saved: Ledger, event: Event, subscription: Str, url: Str) -> Bool {
+  saved.subscriptions.find(event.account, subscription) is some(found)
+    and found.wants(event)
+    and found.url == url
+}
+
 fn Dispatcher.publish(edit self, event: Event, now: Moment) -> Answer {
+  claim (result is :accepted(_)) == not (old @ledger.events).has(event.id)
+  claim if result is not :accepted(_) { identical(self, old self) }
+
+  // It's kept as it came, and is pending for each subscription that wants it, and for no other.
+  claim if result is :accepted(_) { @ledger.events[event.id].event == event }
+  claim if result is :accepted(_) {
+    every subscription: Text, url: Text {
+      is_pending_at(@ledger.deliveries, Key { event: event.id, subscription }, url)
+        == is_wanted_at(old @ledger, event, subscription, url)
+    }
+  }
+
   if @ledger.events.get(event.id) is some(earlier) {
     if earlier.event == event { return :duplicate }
     return protocol.refusal("another event has that id")
@@ -92,6 +111,21 @@ fn Dispatcher.publish(edit self, event: Event, now: Moment) -> Answer {
 
 // It goes to the address that the subscription has now, since a customer may have mended that.
 fn Dispatcher.resend(edit self, key: Key, now: Moment) -> Answer {
+  // It's done just when the delivery has ended, is in the history and is still wanted.
+  claim (result is :done)
+    == old (@ledger.deliveries.get(key) is some(ended)
+      and ended.status is not :pending
+      and @ledger.subscriptions.find(@ledger.events[key.event].event.account, key.subscription)
+        is some(found)
+      and found.wants(@ledger.events[key.event].event))
+  claim if result is not :done { identical(self, old self) }
+  claim if result is :done {
+    every url: Text {
+      is_pending_at(@ledger.deliveries, key, url)
+        == is_wanted_at(old @ledger, (old @ledger.events)[key.event].event, key.subscription, url)
+    }
+  }
+
   delivery =
     @ledger.deliveries.get(key) else return protocol.refusal("the history has no such delivery")
   if delivery.status is :pending { return :duplicate }
@@ -206,11 +240,33 @@ fn Dispatcher.start_post(edit self, url: Str, now: Moment) -> Call {
   Call { url, body: protocol.body(@ledger.events[post.key.event].event, post.key.subscription) }
 }
 
+pub spec fn is_delivered(saved: Ledger, key: Key) -> Bool {
+  saved.deliveries.get(key)?.status is some(:delivered)
+}
+
 pub fn Dispatcher.record_reply(edit self, url: Str, reply: Reply, now: Moment) {
+  // The delivery that was posted counts as delivered just if the reply is a 2xx, and no other does.
+  claim every key: Key {
+    is_delivered(@ledger, key)
+      == (is_delivered(old @ledger, key)
+        or (reply is :status(200..=299, _) and (old @ledger.endpoints[url]).in_flight?.key == key))
+  }
+
+  // The endpoint waits as the reply says, so a paused one stays paused until a 2xx.
+  claim @ledger.endpoints[url].pace
+    == (old @ledger.endpoints[url].pace).after(reply, old @policy, now)
+
   @turns.finish(url)
   before = @ledger.endpoints[url].pace
   @finish(url, reply, now)
-  while @is_first_expired(url, before, now) { @change(:expired(url, now)) }
+  spec replied = @ledger
+  while @is_first_expired(url, before, now) {
+    invariant @ledger.endpoints.get(url)?.pace == replied.endpoints[url].pace
+    invariant every key: Key { is_delivered(@ledger, key) == is_delivered(replied, key) }
+
+    @change(:expired(url, now))
+  }
+
   @give_turn(url, now)
 }
 

@@ -142,6 +142,12 @@ fn Ledger.accept(edit self, event: Event, targets: Map<Text, Text>, now: Moment)
     is_joined_by(event.id, backlog_at(old @endpoints, url), backlog_at(@endpoints, url))
   }
 
+  claim if succeeds {
+    @events[event.id].event == event and every subscription: Text {
+      @deliveries.has(Key { event: event.id, subscription }) == targets.has(subscription)
+    }
+  }
+
   if @events.has(event.id) { fail Impossible {} }
   @events[event.id] = Accepted { event, at: now }
   for subscription, url in targets {
@@ -152,6 +158,11 @@ fn Ledger.accept(edit self, event: Event, targets: Map<Text, Text>, now: Moment)
 
     invariant every address: Text {
       is_joined_by(event.id, backlog_at(old @endpoints, address), backlog_at(@endpoints, address))
+    }
+
+    invariant every other: Text {
+      @deliveries.has(Key { event: event.id, subscription: other })
+        == (targets.has(other) and not _rest.has(other))
     }
 
     @add_delivery(Key { event: event.id, subscription }, url, now)

@@ -36,11 +36,24 @@ pub fn Subscriptions.find(self, account: Str, id: Str) -> read Subscription? {
 
 // Replaces any subscription that has the same account and id.
 pub fn Subscriptions.put(edit self, take subscription: Subscription) {
+  claim every account: Text, id: Text {
+    if account == old subscription.account and id == old subscription.id {
+      @find(account, id) == old subscription
+    } else {
+      @find(account, id) == (old self).find(account, id)
+    }
+  }
+
   edit listed = @by_account.get_or_insert(subscription.account, Map())
   listed[copy subscription.id] = subscription
 }
 
 pub fn Subscriptions.remove(edit self, account: Str, id: Str) {
+  claim @find(account, id) is none
+  claim every owner: Text, other: Text {
+    (owner == account and other == id) or @find(owner, other) == (old self).find(owner, other)
+  }
+
   edit listed = @by_account.get(account) else return
   listed.swap_remove(id)
   if listed.is_empty() { @by_account.swap_remove(account) }
