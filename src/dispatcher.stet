@@ -165,6 +165,7 @@ pub spec fn is_busy(saved: Ledger, url: Str) -> Bool {
 // Starts every call that's due and has room. Each needs one `record_reply`.
 pub fn Dispatcher.start_due(edit self, now: Moment) -> List<Call> {
   claim if old @is_draining { result.is_empty() }
+  claim @turns.held() == old @turns.held() + result.size  // Each call takes a place.
 
   // A call carries the first delivery in the backlog at its address, and no backlog changes.
   claim every call in result {
@@ -192,6 +193,7 @@ pub fn Dispatcher.start_due(edit self, now: Moment) -> List<Call> {
   var calls = List<Call>()
   if @is_draining { return calls }
   while @turns.start_next(now) is some(url) {
+    invariant @turns.held() == old @turns.held() + calls.size
     invariant identical(@ledger.events, old @ledger.events)
     invariant every address: Text { has_only_started(old @ledger, @ledger, address, now) }
     invariant every address: Text {

@@ -28,10 +28,16 @@ type Line {
   by_rank: SortedMap<Rank, Text> = SortedMap.new(),  // the accounts that have a turn waiting
   held: Size = 0,
 }
+  claim @held == @shares.values().sum(share => share.held)
+  claim @by_rank.is_valid()
 
-fn Line.first_rank(self) -> Rank? { @by_rank.first()?.key }
+spec fn Line.held_by(self, account: Str) -> Int { @shares.get(account)?.held else 0 }
+
+fn Line.first_rank(self) -> Rank? { @shares[try @by_rank.first()?.value].rank() }
 
 fn Line.join(edit self, take next: Numbered) {
+  claim @held == old @held and every other: Text { @held_by(other) == (old self).held_by(other) }
+
   account = copy next.turn.account
   edit share = @shares.get_or_insert(account, Share {})
   share.waiting.push_back(next)
@@ -39,6 +45,13 @@ fn Line.join(edit self, take next: Numbered) {
 }
 
 fn Line.take_first(edit self) -> Turn {
+  claim @held == old @held + 1
+  claim every other: Text {
+    @held_by(other) == (old self).held_by(other)
+      or (@held_by(other) == (old self).held_by(other) + 1
+        and (old self).first_rank()?.held == (old self).held_by(other))
+  }
+
   account = @by_rank.pop_first()?.value else panic("a turn is waiting")
   edit share = @shares[account]
   first = share.waiting.pop_front() else panic("an account that has a rank has a turn")
@@ -49,6 +62,9 @@ fn Line.take_first(edit self) -> Turn {
 }
 
 fn Line.give_back(edit self, account: Str) {
+  claim @held == old @held - 1
+    and every other: Text { @held_by(other) <= (old self).held_by(other) }
+
   edit share = @shares[account]
   if share.rank() is some(rank) { _ = @by_rank.remove(rank) }
   share.held -= 1
@@ -68,6 +84,16 @@ pub type Turns {
   in_flight: Map<Text, Turn> = Map(),
   added: Size = 0,
 }
+  claim @healthy.held + @failing.held <= @places
+
+  // The failing endpoints can't take every place, even with the help of any one account.
+  claim if @places >= 8 {
+    every account: Text { @failing.held + @healthy.held_by(account) < @places }
+  }
+
+  // Neither has more than three quarters.
+  claim @failing.held <= @places - @places / 4
+  claim every account: Text { @healthy.held_by(account) <= @places - @places / 4 }
 
 pub fn Turns.new(places: Count) -> Turns { Turns { places } }
 
@@ -114,6 +140,8 @@ pub fn Turns.next_due(self) -> Moment? {
 
 // Gives a place to a turn that's due, if there's room for one, and returns its address.
 pub fn Turns.start_next(edit self, now: Moment) -> Text? {
+  claim @held() == old @held() + Int(result is not none)
+
   while @not_yet_due.peek() is some(soonest) and soonest.turn.due <= now {
     next = @not_yet_due.pop(is_sooner) else panic("a turn is due")
     if next.turn.is_failing { @failing.join(next) } else { @healthy.join(next) }
@@ -127,6 +155,8 @@ pub fn Turns.start_next(edit self, now: Moment) -> Text? {
 
 // Frees the place that this endpoint was given.
 pub fn Turns.finish(edit self, url: Str) {
+  claim @held() == old @held() - 1
+
   turn = @in_flight.swap_remove(url) else panic("a reply follows a post")
   if turn.is_failing { @failing.give_back(turn.account) } else { @healthy.give_back(turn.account) }
 }
