@@ -26,7 +26,6 @@ pub fn check_backlogs(deliveries: Map<Key, Delivery>, endpoints: Map<Text, Endpo
 
   var is_found = List.filled(deliveries.size, false)
   for url, endpoint in endpoints {
-    invariant is_found.size == deliveries.size
     invariant every key: Key {
       if deliveries.position(key) is some(at) {
         is_found[at]
@@ -40,7 +39,6 @@ pub fn check_backlogs(deliveries: Map<Key, Delivery>, endpoints: Map<Text, Endpo
         or backlog_at(endpoints, other).count_of(key) <= Int(is_pending_at(deliveries, key, other))
     }
 
-    prove backlog_at(endpoints, url) == endpoint.backlog.into_list()
     if not mark_backlog(deliveries, url, endpoint.backlog, edit is_found) { return false }
   }
 
@@ -90,11 +88,7 @@ fn mark_backlog(
     }
 
     key = backlog[i]
-    prove keys[..i + 1] == keys[..i] + [key]
-    prove keys.count_of(key) > keys[..i].count_of(key) by {
-      prove keys == keys[..i + 1] + keys[i + 1..]
-      count_of_concat(keys[..i + 1], keys[i + 1..], key)
-    }
+    prove keys.count_of(key) > keys[..i].count_of(key)
 
     at = deliveries.position(key) else return false
     delivery = deliveries.value_at(at)
