@@ -5,7 +5,8 @@
 - **Is a resend counted again?** No. It moves the delivery back to pending, which then counts by how the resend ends, even if it had been delivered before.
 - **How long is the history kept?** Events arrive endlessly, so it can't be forever. A delivery is forgotten three days after it ends (`--keep`), but stays in the counts.
 - **Should posts be signed?** The spec doesn't ask for it, so they aren't. A customer can only tell that a post is ours by a secret in its address.
-- **What if more endpoints start to hang at once than `--max-in-flight` has places for?** Rule 6 then has a limit, since nothing tells an endpoint that hangs from a healthy one until a post to it has timed out. The worker keeps to `--max-in-flight`, and never cuts a post short. So a healthy endpoint can wait for those first timeouts, if they're its own account's, or if several other accounts fill the places between them. README.md has the figures.
+- **What if more endpoints start to hang at once than `--max-in-flight` has places for?** Rule 6 then has a limit, since nothing tells an endpoint that hangs from a healthy one until a post to it has timed out. The worker keeps to `--max-in-flight`, and never cuts a post short. So a healthy endpoint can wait for those first timeouts, if they're its own account's, or if two or more other accounts fill the places between them. README.md has the figures. Keeping places back also means that one account can post to 192 endpoints at once by default, and not 256.
+- **Does a failed probe ever move a paused endpoint's backlog on?** Only by giving up, at a 400, 410, 413 or 422, at the last allowed failure or by expiry. The endpoint stays paused, and its next event is the next probe. Rule 2 is read that way, since one bad event could otherwise keep an endpoint paused for days.
 
 ## Rules that must always hold
 1. An endpoint never gets an event until the previous one has succeeded or been given up.
@@ -13,7 +14,7 @@
 3. Every event and matching subscription is counted exactly once, as delivered, abandoned or pending.
 4. An event that was accepted is never lost, whether the worker is drained, is killed or loses power.
 5. A customer gets every event that it subscribed to, and never another account's.
-6. A failing endpoint doesn't hold up the others.
+6. A failing endpoint doesn't hold up the others. An open question above gives the limit of that.
 
 ## Other rules
 - An endpoint is an address, whatever the case of its host or the spelling of its default port. Subscriptions with the same address share one backlog, even across accounts.

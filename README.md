@@ -44,15 +44,22 @@ There are 256 places for posts in flight (`--max-in-flight`), and an endpoint th
 The backlog and the history are held in memory too. A million deliveries with 200-byte payloads took 1.1 GB, and 5 s to accept. Now and then the worker stops to write all of that out, which takes twice the memory of the payloads.
 
 ## What's proved
-- An endpoint has at most one post in flight. That's always the first in its backlog, and doesn't start before the endpoint's wait is over. Recording a reply doesn't move the backlog on while that delivery is pending.
-- A reply only counts as delivered if it's a 2xx, and only a 2xx releases a paused endpoint. Any other reply from a paused one sets a wait of at least the probe interval, and no wait is shorter than its Retry-After.
-- Accepting an event makes a pending delivery for each subscription that was matched. Delivered, abandoned and pending always add up to the number matched, and pending to the sizes of the backlogs. Forgetting old history changes no count.
-- Matching only picks addresses that the event's own account gave, and picks each of its subscriptions that wants the event. Which kinds a pattern wants is only tested.
-- Each round saves to the journal before it releases its answers and posts.
+The numbers are those of the rules in NOTES.md.
+
+- **Order (1).** Deliveries only join a backlog at its end, and only leave from its front, once they've succeeded or been given up. That holds for every change, including accepting, resending, expiring and forgetting.
+- **The call (1, 2).** Each call that's started has an endpoint's address, and the body of the first delivery in that endpoint's backlog. The endpoint had no post in flight, and its wait was over. A sender makes one POST of a call, with that address and body, and nothing else uses the network. The JSON in the body, and the queues that take a call to a sender and bring its reply back, are only tested.
+- **Replies (2, 3).** The delivery that was posted counts as delivered just if the reply is a 2xx, and no other does. Only a 2xx releases a paused endpoint. Any other reply from a paused one sets a wait of at least the probe interval, and no wait is shorter than the Retry-After that was read. Reading that header, and when a delivery is abandoned, are only tested.
+- **Counts (3).** Each pending delivery waits exactly once, in its own endpoint's backlog, and nothing else waits there. Delivered, abandoned and pending always add up to the number matched. Forgetting old history changes no count.
+- **Saving (4).** Each round saves the dispatcher's changes to the journal before it releases its answers and posts. That they can be read back is only tested.
+- **Matching (5).** An event whose id is new is accepted, and becomes pending for exactly those subscriptions of its own account that want it, at their addresses. A resend is done just if its delivery has ended, is in the history and is still wanted, and goes to the address that the same account gives now. Subscribing or unsubscribing changes no other subscription. Which kinds a pattern wants is only tested.
+- **Places (6).** Each call takes a place, and no more are held than `--max-in-flight`. A quarter of them, rounded down, is out of reach of any one account's healthy endpoints, and of all the failing endpoints together. With at least 8 places, those two can't take them all between them. Which of the two a post counts against, and that a free place is really given out, are only tested.
+
+## What's checked at run time
+- The ledger refuses a change that doesn't fit, such as a second post to an endpoint, one that's early, or a reply with no post. The worker then panics before it has saved or sent anything of that round. So the proofs above show that it never makes a wrong call, and only tests show that it doesn't panic.
+- A snapshot is checked against the ledger's rules when it's read, and so is each change that follows it.
 
 ## What's only tested
-- That these parts are joined up rightly, so that each endpoint sees its events in order, one probe at a time, and each is counted under the right heading. Generated runs compare that with a model.
-- That no answered event is lost or reordered by a kill, a power cut, a full disk or a failing endpoint, in simulation. test/deliver.py kills and drains the built program.
-- The lengths of the waits, expiry, resends, draining, taking turns between endpoints, and the JSON.
-
-It's checked at run time that only a pending delivery can end, and that only one that has ended can be resent.
+- **The parts together.** src/model.tests compares each answer, post, wait and status with a model, through changed subscriptions, resends, expiry, drains, restarts and too few places. It also checks that no endpoint waits for a place that it's entitled to.
+- **That no answered event is lost or reordered** by a kill, a power cut, a bad disk or a failing endpoint, in simulation. That includes the middle of a snapshot, with a paused endpoint and a post in flight. test/deliver.py kills and drains the built program.
+- **That endpoints that hang don't hold up another account's,** within the limit that's given above. test/hanging.py tries the built program with 1,000 of them.
+- Reading requests, the spelling of addresses, signals and the reports.
