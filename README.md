@@ -48,11 +48,11 @@ The numbers are those of the rules in NOTES.md.
 
 - **Order (1).** Deliveries only join a backlog at its end, and only leave from its front, once they've succeeded or been given up. That holds for every change, including accepting, resending, expiring and forgetting.
 - **The call (1, 2).** Each call that's started has an endpoint's address, and the body of the first delivery in that endpoint's backlog. The endpoint had no post in flight, and its wait was over. A sender makes one POST of a call, with that address and body, and nothing else uses the network. The JSON in the body, and the queues that take a call to a sender and bring its reply back, are only tested.
-- **Replies (2, 3).** The delivery that was posted counts as delivered just if the reply is a 2xx, and no other does. Only a 2xx releases a paused endpoint. Any other reply from a paused one sets a wait of at least the probe interval, and no wait is shorter than the Retry-After that was read. Reading that header, and when a delivery is abandoned, are only tested.
+- **Replies (2, 3).** The delivery that was posted counts as delivered just if the reply is a 2xx, and no other does. Only a 2xx releases a paused endpoint, and a restart or forgetting its history doesn't. Any other reply from a paused one sets a wait of at least the probe interval, and no wait is shorter than the Retry-After that was read. Reading that header, and when a delivery is abandoned, are only tested.
 - **Counts (3).** Each pending delivery waits exactly once, in its own endpoint's backlog, and nothing else waits there. Delivered, abandoned and pending always add up to the number matched. Forgetting old history changes no count.
-- **Saving (4).** Each round saves the dispatcher's changes to the journal before it releases its answers and posts. That they can be read back is only tested.
+- **Saving (4).** Each round saves the dispatcher's changes to the journal before it releases its answers and posts. That no change is left out, and that they can be read back, is only tested.
 - **Matching (5).** An event whose id is new is accepted, and becomes pending for exactly those subscriptions of its own account that want it, at their addresses. A resend is done just if its delivery has ended, is in the history and is still wanted, and goes to the address that the same account gives now. Subscribing or unsubscribing changes no other subscription. Which kinds a pattern wants is only tested.
-- **Places (6).** Each call takes a place, and no more are held than `--max-in-flight`. A quarter of them, rounded down, is out of reach of any one account's healthy endpoints, and of all the failing endpoints together. With at least 8 places, those two can't take them all between them. Which of the two a post counts against, and that a free place is really given out, are only tested.
+- **Places (6).** Each call takes a place, and no more are held than `--max-in-flight`. A quarter of them, rounded down, is out of reach of any one account's healthy endpoints, and of all the failing endpoints together. With at least 8 places, those two can't take them all between them. Which of the two a post counts against, that the option sets the number, and that a free place is really given out, are only tested.
 
 ## What's checked at run time
 - The ledger refuses a change that doesn't fit, such as a second post to an endpoint, one that's early, or a reply with no post. The worker then panics before it has saved or sent anything of that round. So the proofs above show that it never makes a wrong call, and only tests show that it doesn't panic.

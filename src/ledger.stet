@@ -109,7 +109,18 @@ pub spec fn is_joined_by(event: Str, before: [Key], after: [Key]) -> Bool {
   before.is_prefix_of(after) and every at in before.size..after.size { after[at].event == event }
 }
 
+pub spec fn Ledger.is_paused(self, url: Str) -> Bool {
+  @endpoints.get(url) is some(endpoint) and endpoint.pace.is_paused
+}
+
 pub fn Ledger.apply(edit self, change: Change) {
+  // Only the outcome of a post to it can release a paused endpoint.
+  claim every url: Text {
+    if (old self).is_paused(url) and not @is_paused(url) {
+      change is :finished(address, outcome, _) and address == url and not outcome.pace.is_paused
+    }
+  }
+
   claim if succeeds {
     every url: Text {
       keeps_order(change, url, backlog_at(old @endpoints, url), backlog_at(@endpoints, url))

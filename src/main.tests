@@ -112,6 +112,19 @@ test "an endpoint that hangs or is down doesn't hold up another" with scenarios 
   })
 }
 
+test "no more posts are in flight than there are places" with scenarios {
+  with_courier(() => {
+    input = subscribe("a") + subscribe("b") + events("e1")
+    for endpoint in ["a", "b"] {
+      Peers.scripts[endpoint] = Deque.of([FakeResponse { delay_ms: 5000 }])
+    }
+
+    (places, seconds_apart) = each((1, 5), (2, 0))
+    expect run_command("run state --max-in-flight {places}", input: input).exit_code == 0
+    expect (Peers.received[1].at - Peers.received[0].at).seconds() == seconds_apart
+  })
+}
+
 test "a private address is never called" with scenarios {
   with_courier(() => {
     private = "{peer_address("a")}/hook".replace("127.0.0.1", "localhost")
