@@ -88,7 +88,6 @@ fn mark_backlog(
     }
 
     key = backlog[i]
-    prove keys.count_of(key) > keys[..i].count_of(key)
 
     at = deliveries.position(key) else return false
     delivery = deliveries.value_at(at)

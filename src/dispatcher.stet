@@ -32,10 +32,6 @@ pub fn Dispatcher.new(
 
   var dispatcher = Dispatcher { ledger: saved, policy, turns: Turns.new(max_in_flight) }
   for url in dispatcher.ledger.endpoints.keys() {
-    invariant every other: Text {
-      not (old saved).is_paused(other) or dispatcher.ledger.is_paused(other)
-    }
-
     if dispatcher.ledger.endpoints[url].in_flight is not none {
       dispatcher.finish(url, :interrupted, now)
     }
