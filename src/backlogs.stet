@@ -88,7 +88,6 @@ fn mark_backlog(
     }
 
     key = backlog[i]
-
     at = deliveries.position(key) else return false
     delivery = deliveries.value_at(at)
     if delivery.status is not :pending or delivery.url != url or is_found[at] { return false }

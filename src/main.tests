@@ -125,6 +125,13 @@ test "no more posts are in flight than there are places" with scenarios {
   })
 }
 
+test "more places than the worker can have are refused" with scenarios {
+  with_courier(() => {
+    result = run_command("run state --max-in-flight {each("65536", "9223372036854775807")}")
+    expect result.exit_code == 2 and result.stderr.contains("--max-in-flight")
+  })
+}
+
 test "a private address is never called" with scenarios {
   with_courier(() => {
     private = "{peer_address("a")}/hook".replace("127.0.0.1", "localhost")
