@@ -1,9 +1,9 @@
 #!/usr/bin/env python3
 # Runs the built worker where it may open only a few files, and so only a few connections.
-import asyncio, json, os, resource, subprocess
+import asyncio, json, os, resource, ssl, subprocess, tempfile
 
 PROGRAM = os.environ["PROGRAM"]
-ENV = {**os.environ, "STET_TREAT_AS_PUBLIC": "127.0.0.1/32"}
+ENV = {**os.environ, "STET_TREAT_AS_PUBLIC": "127.0.0.1/32", "SSL_CERT_FILE": os.path.abspath("ca.pem")}
 
 
 # It always works, and is slow enough for the posts to overlap.
@@ -16,7 +16,7 @@ async def endpoint(reader, writer):
 
 # Posts an event to each of this many accounts, and checks that each got it at the first attempt.
 async def check(address, open_files, places, accounts):
-    folder = f"state-{open_files}-{places}"
+    folder = tempfile.mkdtemp(dir=".")
     names = [f"a{n}" for n in range(accounts)]
     lines = [dict(type="subscribe", account=a, id="s", url=f"{address}/{a}", kinds=["*"]) for a in names]
     lines += [dict(type="event", id=a, account=a, kind="k", payload=1) for a in names]
@@ -33,16 +33,36 @@ async def check(address, open_files, places, accounts):
     history = subprocess.run([PROGRAM, "history", folder], capture_output=True, check=True).stdout
     replies = [[a.get("status") for a in json.loads(line)["attempts"]] for line in history.splitlines()]
     assert replies == [[204]] * accounts, (
-        f"with {open_files} files and {places} places, {accounts - replies.count([204])} posts failed"
+        f"with {open_files} files and {places} places, {accounts - replies.count([204])} posts to {address} failed"
     )
+
+
+def make_certificate():
+    new = "openssl req -x509 -newkey ec -pkeyopt ec_paramgen_curve:P-256 -nodes -days 2"
+    for command in (
+        f"{new} -subj /CN=ca -keyout ca.key -out ca.pem",
+        f"{new} -subj /CN=endpoint -keyout endpoint.key -out endpoint.pem -CA ca.pem -CAkey ca.key"
+        " -addext subjectAltName=IP:127.0.0.1 -addext basicConstraints=CA:FALSE",
+    ):
+        subprocess.run(command.split(), capture_output=True, check=True)
+
+    context = ssl.SSLContext(ssl.PROTOCOL_TLS_SERVER)
+    context.load_cert_chain("endpoint.pem", "endpoint.key")
+    return context
 
 
 async def main():
     _, most_files = resource.getrlimit(resource.RLIMIT_NOFILE)
     resource.setrlimit(resource.RLIMIT_NOFILE, (min(most_files, 4096), most_files))
-    server = await asyncio.start_server(endpoint, "127.0.0.1", 0, backlog=1024)
-    address = f"http://127.0.0.1:{server.sockets[0].getsockname()[1]}"
-    await check(address, open_files=256, places=256, accounts=300)
+    for scheme, context in (("http", None), ("https", make_certificate())):
+        server = await asyncio.start_server(endpoint, "127.0.0.1", 0, backlog=1024, ssl=context)
+        address = f"{scheme}://127.0.0.1:{server.sockets[0].getsockname()[1]}"
+        await check(address, open_files=256, places=256, accounts=300)
+
+        # Whatever the limit and the option, only an endpoint can make a post to it fail.
+        for open_files in (48, 100, 200):
+            sizes = (open_files // 2, open_files - 1, open_files * 2, 65_535)
+            await asyncio.gather(*(check(address, open_files, places, open_files) for places in sizes))
 
 
 asyncio.run(main())
