@@ -24,7 +24,7 @@
 - Event ids are shared by all accounts. An event that comes again is a `duplicate` for as long as it's in the history, and a different event with its id is refused.
 - A resend joins the end of the backlog, at the subscription's present address, with its failures back at zero. It's refused if the subscription no longer wants the event, and is a `duplicate` if the delivery is pending.
 - A resend's body is the same as the original's, so an endpoint that drops repeats will drop it.
-- `--max-in-flight` can be at most 65,535.
+- `--max-in-flight` can be at most 65,535. Each place needs 5 open files, and the worker 32 more. Under a lower hard limit (`ulimit -Hn`) it uses fewer places and says so, or exits with 1 if there's room for none. A limit of 1,024 gives 198.
 - An account has to leave as many of the `--max-in-flight` places free as its healthy endpoints already hold, up to a quarter of them. A free place goes to the account that holds the fewest. A post counts against the account whose event it is.
 - An endpoint is failing if it's paused or its last post failed. Failing endpoints compete for an eighth of the places. Beyond that they come after every healthy one, and leave a quarter free, so their retries and probes can be late.
 - Redirects aren't followed, and count as failures. So do a 401 and a 404, and a private address.

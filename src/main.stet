@@ -3,8 +3,10 @@
 // Reads subscriptions and events on standard input, and posts each event to the endpoints that
 // want it. README.md has the details.
 import cli
+import error
 import io
 import sockets
+import unix { Process }
 import ./journal
 import ./pacing { Count, Policy, Wait }
 import ./reports
@@ -41,6 +43,24 @@ data History {
 
 Courier is cli.Cli { command as "COMMAND" }
 
+// A post tries up to four of its host's addresses at once, while it looks up more. The spare files
+// are for the journal, the standard streams and the runtime.
+const files_per_post = 5
+const spare_files = 32
+
+// A post that can't open a connection looks just like one to an endpoint that's down, and would
+// count against that endpoint. So there are never more places than the open files allow for.
+fn usable_places(wanted: Count) -> Count {
+  :ok(files, _) = Process.resource_limit(:files) else return wanted
+  most = Count.of((files - spare_files) / files_per_post)
+    else fail error.other("a limit of {files} open files is too low (see ulimit -n)")
+  if most < wanted {
+    Log.line("--max-in-flight is cut to {most}, for a limit of {files} open files (see ulimit -n)")
+  }
+
+  min(wanted, most)
+}
+
 fn run(folder: Path, options: Run, snapshot_bytes: Int) {
   policy = Policy {
     timeout: options.timeout,
@@ -52,8 +72,9 @@ fn run(folder: Path, options: Run, snapshot_bytes: Int) {
     keep: options.keep,
   }
 
+  places = usable_places(options.max_in_flight)
   counts = sockets.receive_signals([:term, :int], signals => {
-    worker.run(folder, policy, options.max_in_flight, snapshot_bytes, signals)
+    worker.run(folder, policy, places, snapshot_bytes, signals)
   })
 
   Log.line("{counts.delivered} delivered, {counts.abandoned} abandoned, {counts.pending} pending")

@@ -132,6 +132,15 @@ test "more places than the worker can have are refused" with scenarios {
   })
 }
 
+test "the worker says so if it can't open enough files for its places" with scenarios {
+  with_courier(() => {
+    // The simulated machine allows 8,192.
+    cut = "--max-in-flight is cut to 1632, for a limit of 8192 open files"
+    expect run_command("run state --max-in-flight 1633").stderr.contains(cut)
+    expect not run_command("run state --max-in-flight 1632").stderr.contains("--max-in-flight")
+  })
+}
+
 test "a private address is never called" with scenarios {
   with_courier(() => {
     private = "{peer_address("a")}/hook".replace("127.0.0.1", "localhost")
