@@ -29,6 +29,35 @@ test "a bad line says what's wrong" {
   expect parse(each("", "[]", `{"type":"event","id":"e"}`, `{"type":"eve`)) is :unreadable(_)
 }
 
+// Each of these lines has a $ in one of its texts.
+const lines_with_a_name: List<Text> = [
+  `{"type":"event","id":"$","account":"a","kind":"k","payload":1}`,
+  `{"type":"event","id":"e","account":"$","kind":"k","payload":1}`,
+  `{"type":"event","id":"e","account":"a","kind":"$","payload":1}`,
+  `{"type":"subscribe","account":"$","id":"s","url":"https://a.example/","kinds":["k"]}`,
+  `{"type":"subscribe","account":"a","id":"$","url":"https://a.example/","kinds":["k"]}`,
+  `{"type":"subscribe","account":"a","id":"s","url":"https://a.example/$","kinds":["k"]}`,
+  `{"type":"subscribe","account":"a","id":"s","url":"https://a.example/","kinds":["$"]}`,
+  `{"type":"unsubscribe","account":"$","id":"s"}`,
+  `{"type":"unsubscribe","account":"a","id":"$"}`,
+  `{"type":"resend","event":"$","subscription":"s"}`,
+  `{"type":"resend","event":"e","subscription":"$"}`,
+]
+
+test "a name with half of a character is refused, and not mistaken for another" {
+  line = each(lines_with_a_name)
+  expect parse(line.replace("$", each(`\ud83d`, `\udce9`))) is :unreadable(_)
+  expect parse(line.replace("$", each(`\ud83d\ude00`, `\ufffd`))) is not :unreadable(_)
+}
+
+test "a payload only has to be JSON, and other members are ignored" {
+  deep = "[".repeat(5000) + "]".repeat(5000)
+  payload = each(`"\ud83d"`, `{"a":1,"a":2}`, `{"type":"drain"}`, "null", "1e999", deep[..])
+  members = `"payload":` + payload + `,"url":` + payload
+  line = "\{" + members + `,"id":"e","account":"a","kind":"k","type":"event"}`
+  expect parse(line) is :publish(event) and event.payload == payload
+}
+
 test "a damaged line is refused, or else gives a body that's JSON" (position: u16, byte: u8) {
   var line = copy `{"type":"event","id":"e","account":"a","kind":"k","payload":[{"n":"x"}]}`.bytes
   line[Int(position) % line.size] = byte
