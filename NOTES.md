@@ -21,6 +21,7 @@
 - A subscription is named by its account and id. Subscribing again replaces it, and only later events are matched against the new one.
 - Deliveries that are pending when a subscription is changed or removed still go to its old address.
 - A kind in a subscription is exact, or ends in `*` to match whatever starts with the rest.
+- A line is refused if an id, an account, a kind or an address has half of a surrogate pair, such as `\ud83d`. A payload may be any JSON, and is posted as it was written.
 - Event ids are shared by all accounts. An event that comes again is a `duplicate` for as long as it's in the history, and a different event with its id is refused.
 - A resend joins the end of the backlog, at the subscription's present address, with its failures back at zero. It's refused if the subscription no longer wants the event, and is a `duplicate` if the delivery is pending.
 - A resend's body is the same as the original's, so an endpoint that drops repeats will drop it.

@@ -29,9 +29,11 @@ type Line =
 
 data SubscribeLine { account: Name, id: Name, url: Text, kinds: Patterns }
 data UnsubscribeLine { account: Name, id: Name }
-data EventLine { id: Name, account: Name, kind: Name, payload: json.RawJson }
+data EventLine { id: Name, account: Name, kind: Name }
 data ResendLine { event: Name, subscription: Name }
 Line is Json { tag = :member("type") }
+
+data PayloadMember is Json { payload: json.RawJson }
 
 // Returns a request for each line that this chunk of input completes, and keeps the start of the
 // next line in `unread`. The end of the input, which is none, completes a line too.
@@ -46,16 +48,23 @@ pub fn take_requests(edit unread: List<u8>, chunk: List<u8>?) -> List<Request> {
   replace(edit unread, copy next_line).split('\n').map(line => parse(line))
 }
 
+// Names are read strictly, since `json.decode` reads every half of a surrogate pair as the same
+// character. A payload is read apart from them, because it may be any JSON.
 fn parse(text: [u8]) -> Request {
-  line = json.decode<Line>(text) catch e { return :unreadable("{e}") }
+  line = json.decode_strict<Line>(text, ignores_unknown_names: true) catch e {
+    return :unreadable("{e}")
+  }
+
   match line {
     :subscribe(SubscribeLine { account, id, url, kinds }) => {
       address = endpoint_address(url) catch e { return :unreadable("\"url\": {e}") }
       :subscribe(Subscription { account, id, url: address, kinds })
     }
     :unsubscribe(UnsubscribeLine { account, id }) => :unsubscribe(account, id)
-    :event(EventLine { id, account, kind, payload }) =>
-      :publish(Event { id, account, kind, payload: payload.text() })
+    :event(EventLine { id, account, kind }) => {
+      member = json.decode<PayloadMember>(text) catch e { return :unreadable("{e}") }
+      :publish(Event { id, account, kind, payload: member.payload.text() })
+    }
     :resend(ResendLine { event, subscription }) => :resend(Key { event, subscription })
     :drain => :drain
   }
