@@ -250,6 +250,16 @@ test "the history only goes back as far as it's kept" with scenarios {
   })
 }
 
+test "the history is cut back while the worker has nothing else to do" with scenarios {
+  with_courier(() => {
+    start_command("run state").type_text(subscribe("a") + events("e1"))
+    wait(71h)
+    expect run_command("history state").stdout.lines().size == 1
+    wait(9h)
+    expect run_command("history state").stdout == "" and counts() == "1 0 0"
+  })
+}
+
 test "setting the date back doesn't stall an endpoint, during a run or between two" with scenarios {
   with_courier(() => {
     reply_with("a", [500, 500])
