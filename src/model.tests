@@ -284,6 +284,7 @@ fn World.take_step(edit self, step: Step) {
   for call in @dispatcher.start_due(@now) { @receive(call) }
   for change in @dispatcher.take_unsaved() { @saved.apply(change) }
   @check_nobody_is_held_up()
+  @check_nothing_is_slept_through()
   @check_history()
 }
 
@@ -331,6 +332,17 @@ fn World.check_nobody_is_held_up(edit self) {
     expect free <= if is_entitled { 0 } else { @places / 4 }
     @seen.add(if free == 0 { "no room" } else { "a place that's kept back" })
   }
+}
+
+// Whatever the passing of time gives the worker to do, it has to wake for. So a round just before
+// it would wake has to change nothing.
+fn World.check_nothing_is_slept_through(self) {
+  if @is_draining { return }  // It ends within a timeout.
+
+  asleep_at = (@dispatcher.next_due() else @now + 1000h) - 1us
+  var early = copy @dispatcher
+  early.forget_if_due(asleep_at)
+  expect early.start_due(asleep_at).is_empty() and early.take_unsaved().is_empty()
 }
 
 fn World.check_history(self) {
