@@ -35,5 +35,5 @@
 - An endpoint that goes on working on a post after the timeout may finish it after later ones. The worker can't prevent that.
 - A stop of the worker adds at most one wait to the time that an endpoint has been failing, so it doesn't expire a backlog. Setting the date doesn't shorten a wait during a run, and setting it back between runs only starts the wait again.
 - Until a drain has finished, requests are still taken and answered, and their deliveries wait for the next run.
-- History is cut back ten times in each `--keep`, so a delivery can stay a little longer than that.
+- While a worker runs, history is cut back ten times in each `--keep`, though an idle one wakes for that at most once a second. So a delivery can stay a little longer than `--keep`. Its bytes stay on disk until the next snapshot.
 - `run` exits with 1 if its folder is in use or can't be written, or if after a crash the disk has no room for a copy of the journal. It drains and then exits with 1 if its input or output fails. Refused lines and abandoned deliveries don't change the exit code.

@@ -151,14 +151,21 @@ pub fn Dispatcher.forget_if_due(edit self, now: Moment) {
   if max(before - last, last - before) > @policy.keep / 10 { @change(:forgot(before)) }
 }
 
+// Returns when to wake for the next cut, which a tiny `keep` mustn't make a busy loop of.
+fn Dispatcher.next_cut(self) -> Moment {
+  @ledger.forgotten_before + @policy.keep + max(@policy.keep / 10, 1s) + 1us
+}
+
 // From now on no call is started. Events are still accepted, and wait for the next run.
 pub fn Dispatcher.drain(edit self) { @is_draining = true }
 
 pub fn Dispatcher.is_drained(self) -> Bool { @is_draining and @turns.held() == 0 }
 
-// Returns when to call `start_due` next, or none if nothing can start without a request or a reply.
+// Returns when to call `forget_if_due` and `start_due` next, or none in a drain, which only waits
+// for replies.
 pub fn Dispatcher.next_due(self) -> Moment? {
-  if @is_draining { none } else { @turns.next_due() }
+  if @is_draining { return none }
+  if @turns.next_due() is some(turn) { min(turn, @next_cut()) } else { @next_cut() }
 }
 
 pub fn Dispatcher.is_finished(self) -> Bool { @turns.is_empty() }

@@ -200,6 +200,14 @@ test "old history is forgotten, but not its counts or anything that's pending" {
   expect dispatcher.ledger.events.is_empty() and dispatcher.ledger.endpoints.is_empty()
 }
 
+test "an idle worker sleeps for at least a second after a cut, however short or long the history" {
+  now = start + 500_000h
+  keep: pacing.Wait = each(1us, 1s, 72h, 300_000_000h)
+  var dispatcher = Dispatcher.new(Ledger.new(), Policy { ..policy, keep }, 9, now)
+  dispatcher.forget_if_due(now)
+  expect dispatcher.next_due() is some(at) and at > now + 1s
+}
+
 test "an endpoint stays paused after its history is forgotten" {
   var dispatcher = dispatcher_for(["a"])
   dispatcher.publish_all(["e1"])
