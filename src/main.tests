@@ -102,6 +102,36 @@ test "Retry-After is obeyed, and a rejected event is given up" with scenarios {
   })
 }
 
+test "a redirect isn't followed, and is a failure" with scenarios {
+  with_courier(() => {
+    headers: List<(Text, Text)> = [("location", "{peer_address(each("a", "b"))}/hook")]
+    Peers.scripts["a"] = Deque.of([FakeResponse { status: each(302, 307, 308), headers }])
+    result = run_command("run state --max-failures 1", input: subscribe("a") + events("e1"))
+    expect result.stderr.ends_with("0 delivered, 1 abandoned, 0 pending\n")
+    expect Peers.received.size == 1
+  })
+}
+
+test "an endpoint has ten seconds to reply" with scenarios {
+  with_courier(() => {
+    (delay_ms, outcome) = each((9900, "1 0 0"), (10_100, "0 1 0"))
+    Peers.scripts["a"] = Deque.of([FakeResponse { delay_ms }])
+    _ = run_command("run state --max-failures 1", input: subscribe("a") + events("e1"))
+    expect counts() == outcome
+  })
+}
+
+test "a backlog is given up once its endpoint has taken nothing for three days" with scenarios {
+  with_courier(() => {
+    reply_with("a", [500; 80])
+    input = subscribe("a") + events("e1 e2")
+    courier = start_command("run state --probe-every 1h", piped_input: input)
+    wait(72h, jumps: 1000)  // With few jumps of the clock, the probes would be late.
+    expect counts() == "0 0 2"
+    expect courier.wait_for_exit(1h) == 0 and counts() == "0 2 0"
+  })
+}
+
 test "an endpoint that hangs or is down doesn't hold up another" with scenarios {
   with_courier(() => {
     input = subscribe("a") + subscribe("b") + events("e1 e2 e3")

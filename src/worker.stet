@@ -192,6 +192,11 @@ fn post(call: Call, timeout: Duration) -> Reply {
       and body == call.body
   }
 
+  // It goes out at most once, to no other address, and gives up its place at the timeout.
+  claim before web.send_public(_, sent) {
+    sent.status_only and sent.max_redirects == 0 and sent.timeout == timeout
+  }
+
   // A status is only ever the endpoint's own.
   claim if result is :status(code, _) {
     last web.send_public returned :response(response) and response.status == code
