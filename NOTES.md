@@ -1,25 +1,29 @@
 # Notes
 
 ## Open questions
+- **May two accounts subscribe the same address?** Yes, and they share its backlog, since the spec calls an endpoint an address. That limits rules 5 and 6. An account that knows another's address can have its own events posted there. If the endpoint answers those with a 401, it's paused for both, and nine of them are enough for the other account's events to expire without one attempt. The alternatives are a backlog for each account and address, or refusing an address that another account uses.
+- **Should pending deliveries follow a subscription to its new address, and stop when it's removed?** They don't. A customer who replaces a dead address gets new events at once, but the older ones stay at the dead one for up to three days, and can't be resent until they're given up. One who unsubscribes still gets the backlog. The alternative is to move them, or to give them up at once.
+- **Is there a limit to a backlog?** No. An endpoint that works, but more slowly than its events come, never has any expire, and they're all in memory. A large backlog also makes snapshots stop the worker for longer, and a post that's still connecting then can time out and count as a failure. README.md has the figures. The alternative is to give up events past some number or age.
+- **Should a run of rejections pause an endpoint?** It doesn't. One that answers everything with a 400 after a bad deploy loses its whole backlog in seconds, and each event has to be resent by itself.
+- **How long should a drain wait for its answers to be read?** Five seconds, so that a stuck reader can't keep the worker from stopping. With a slower reader it exits with 1, and the last requests are saved but not answered.
 - **Two subscriptions of one endpoint match the same event. Is it posted once or twice?** Twice, since the spec counts each event and subscription. The body names the subscription.
 - **Is a resend counted again?** No. It moves the delivery back to pending, which then counts by how the resend ends, even if it had been delivered before.
 - **How long is the history kept?** Events arrive endlessly, so it can't be forever. A delivery is forgotten three days after it ends (`--keep`), but stays in the counts.
 - **Should posts be signed?** The spec doesn't ask for it, so they aren't. A customer can only tell that a post is ours by a secret in its address.
 - **What if more endpoints start to hang at once than `--max-in-flight` has places for?** Rule 6 then has a limit, since nothing tells an endpoint that hangs from a healthy one until a post to it has timed out. The worker keeps to `--max-in-flight`, and never cuts a post short. So a healthy endpoint can wait for those first timeouts, if they're its own account's, or if two or more other accounts fill the places between them. README.md has the figures. Keeping places back also means that one account can post to 192 endpoints at once by default, and not 256.
-- **Does a failed probe ever move a paused endpoint's backlog on?** Only by giving up, at a 400, 410, 413 or 422, at the last allowed failure or by expiry. The endpoint stays paused, and its next event is the next probe. Rule 2 is read that way, since one bad event could otherwise keep an endpoint paused for days.
+- **Does a failed probe ever move a paused endpoint's backlog on?** Only by giving up, at a 400, 410, 413 or 422, at the last allowed failure or by expiry. The endpoint stays paused, and its next event is the next probe. Rule 2 is read that way, since one bad event could otherwise keep an endpoint paused for days. Each event that a paused endpoint rejects holds the rest up for a whole wait between probes.
 
 ## Rules that must always hold
 1. An endpoint never gets an event until the previous one has succeeded or been given up.
 2. A paused endpoint gets one probe at a time, with a wait between them, and its backlog stays put until a probe succeeds.
 3. Every event and matching subscription is counted exactly once, as delivered, abandoned or pending.
 4. An event that was accepted is never lost, whether the worker is drained, is killed or loses power.
-5. A customer gets every event that it subscribed to, and never another account's.
-6. A failing endpoint doesn't hold up the others. An open question above gives the limit of that.
+5. A customer gets every event that it subscribed to, and never another account's, unless that account subscribes the same address.
+6. A failing endpoint doesn't hold up the others. The open questions above give the limits of that.
 
 ## Other rules
-- An endpoint is an address, whatever the case of its host or the spelling of its default port. Subscriptions with the same address share one backlog, even across accounts.
+- An endpoint is an address, whatever the case of its host or the spelling of its default port. Other spellings, such as `%7E` for `~`, make another endpoint. Subscriptions with the same address share one backlog.
 - A subscription is named by its account and id. Subscribing again replaces it, and only later events are matched against the new one.
-- Deliveries that are pending when a subscription is changed or removed still go to its old address.
 - A kind in a subscription is exact, or ends in `*` to match whatever starts with the rest.
 - A line is refused if an id, an account, a kind or an address has half of a surrogate pair, such as `\ud83d`. A payload may be any JSON, and is posted as it was written.
 - Event ids are shared by all accounts. An event that comes again is a `duplicate` for as long as it's in the history, and a different event with its id is refused.
@@ -29,11 +33,14 @@
 - An account has to leave as many of the `--max-in-flight` places free as its healthy endpoints already hold, up to a quarter of them. A free place goes to the account that holds the fewest. A post counts against the account whose event it is.
 - An endpoint is failing if it's paused or its last post failed. Failing endpoints compete for an eighth of the places. Beyond that they come after every healthy one, and leave a quarter free, so their retries and probes can be late.
 - Redirects aren't followed, and count as failures. So do a 401 and a 404, and a private address.
-- Retry-After is obeyed on any reply, for up to a day.
+- Retry-After is obeyed on any reply, for up to a day. A 503 is a failure if its Retry-After is 0 or has passed.
 - Slowing down doubles the gap between posts, from `--first-delay` up to `--probe-every`, and each success halves it. It doesn't count as a failure.
 - A post that was in flight at a crash is made again after `--timeout`, and doesn't count as a failure.
 - An endpoint that goes on working on a post after the timeout may finish it after later ones. The worker can't prevent that.
 - A stop of the worker adds at most one wait to the time that an endpoint has been failing, so it doesn't expire a backlog. Setting the date doesn't shorten a wait during a run, and setting it back between runs only starts the wait again.
+- A failing or paused endpoint stays in the status until it succeeds, even if nothing subscribes it any more.
+- The history's times count on from the date at which the run began, even if the date is set meanwhile.
 - Until a drain has finished, requests are still taken and answered, and their deliveries wait for the next run.
 - While a worker runs, history is cut back ten times in each `--keep`, though an idle one wakes for that at most once a second. So a delivery can stay a little longer than `--keep`. Its bytes stay on disk until the next snapshot.
+- A journal that has lost its end, as in a copy that was cut short, looks like one after a power cut. The worker goes on without the lost events, and may not say so.
 - `run` exits with 1 if its folder is in use or can't be written, or if after a crash the disk has no room for a copy of the journal. It drains and then exits with 1 if its input or output fails. Refused lines and abandoned deliveries don't change the exit code.

@@ -30,24 +30,24 @@ An endpoint gets a POST of `{"id":…,"subscription":…,"account":…,"kind":�
 | Reply | What the worker does, by default |
 |-|-|
 | 2xx | Counts the event as delivered |
-| 429, or 503 with Retry-After | Slows down, and retries |
+| 429, or 503 with a Retry-After that asks for a wait | Slows down, and retries |
 | 400, 413, 422 | Gives up the event |
 | 410 | Gives up the event, and pauses the endpoint |
 | Anything else, or none in 10 s | Retries after 1, 2, 4 and 8 s, and then pauses the endpoint. Gives up the event at its 100th failure |
 
 A paused endpoint is probed with its oldest event every 5 minutes. After a 2xx, its backlog is released slowly at first. If it takes nothing for three days, its events are given up as they reach that age.
 
-There are 256 places for posts in flight (`--max-in-flight`), and an endpoint that hangs keeps one until the timeout. One account gets at most 192 of them, and so do all the failing endpoints together. The rest are kept for other accounts. An endpoint only counts as failing once a post to it has failed, so healthy ones can still wait for the first timeouts:
+There are 256 places for posts in flight (`--max-in-flight`), or fewer if the worker may not open enough files, and an endpoint that hangs keeps one until the timeout. One account gets at most 192 of them, and so do all the failing endpoints together. The rest are kept for other accounts. An endpoint only counts as failing once a post to it has failed, so healthy ones can still wait for the first timeouts:
 - behind their own account's endpoints, if that account's share is full.
 - behind other accounts', if enough of those start to hang within one timeout to fill the places. One account can't do that, even beside any number of failing endpoints, but two can. When 1,000 accounts did so at once, another was held up for four timeouts, and then not again.
 
-The backlog and the history are held in memory too. A million deliveries with 200-byte payloads took 1.1 GB, and 5 s to accept. Now and then the worker stops to write all of that out, which takes twice the memory of the payloads.
+The backlog and the history are held in memory too. A million deliveries with 200-byte payloads took 1.1 GB, and 5 s to accept. Now and then the worker stops to write all of that out, which takes twice the memory of the payloads. With 1 GB of payloads it stopped for 4 s, and with 2 GB for 12 s. Each post in flight has its own copy of its payload.
 
 ## What's proved
 The numbers are those of the rules in NOTES.md.
 
 - **Order (1).** Deliveries only join a backlog at its end, and only leave from its front, once they've succeeded or been given up. That holds for every change, including accepting, resending, expiring and forgetting.
-- **The call (1, 2).** Each call that's started has an endpoint's address, and the body of the first delivery in that endpoint's backlog. The endpoint had no post in flight, and its wait was over. A sender makes one POST of a call, with that address and body, and nothing else uses the network. The JSON in the body, and the queues that take a call to a sender and bring its reply back, are only tested.
+- **The call (1, 2).** Each call that's started has an endpoint's address, and the body of the first delivery in that endpoint's backlog. The endpoint had no post in flight, and its wait was over. A sender makes one POST of a call, with that address and body, a timeout and no redirects, and nothing else uses the network. The JSON in the body, the clock, that a restart keeps a wait, and the queues that take a call to a sender and bring its reply back, are only tested.
 - **Replies (2, 3).** The delivery that was posted counts as delivered just if the reply is a 2xx, and no other does. Only a 2xx releases a paused endpoint, and a restart or forgetting its history doesn't. Any other reply from a paused one sets a wait of at least the probe interval, and no wait is shorter than the Retry-After that was read. Reading that header, and when a delivery is abandoned, are only tested.
 - **Counts (3).** Each pending delivery waits exactly once, in its own endpoint's backlog, and nothing else waits there. Delivered, abandoned and pending always add up to the number matched. Forgetting old history changes no count.
 - **Saving (4).** Each round saves the dispatcher's changes to the journal before it releases its answers and posts. That no change is left out, and that they can be read back, is only tested.
@@ -62,4 +62,7 @@ The numbers are those of the rules in NOTES.md.
 - **The parts together.** src/model.tests compares each answer, post, wait and status with a model, through changed subscriptions, resends, expiry, drains, restarts and too few places. It also checks that no endpoint waits for a place that it's entitled to.
 - **That no answered event is lost or reordered** by a kill, a power cut, a bad disk or a failing endpoint, in simulation. That includes the middle of a snapshot, with a paused endpoint and a post in flight. test/deliver.py kills and drains the built program.
 - **That endpoints that hang don't hold up another account's,** within the limit that's given above. test/hanging.py tries the built program with 1,000 of them.
-- Reading requests, the spelling of addresses, signals and the reports.
+- **That a low limit on open files doesn't make posts fail.** test/open_files.py tries the built program over HTTP and HTTPS.
+- Reading requests and options and passing them to the proved code, waking in time, the spelling of addresses, signals and the reports.
+
+Hosts whose names are slow to look up, or that have several addresses, haven't been tried.
