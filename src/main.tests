@@ -3,8 +3,8 @@ import bytes
 import json
 import server/scenarios {
   CommandResult, FakeResponse, HostProcess, PeerRequest, Peers, current_failure, main_host,
-  move_clock, peer_address, power_loss, run_command, set_disk_fault, set_peer, set_peer_deadline,
-  start_command, wait,
+  move_clock, peer_address, power_loss, remove_file, run_command, set_disk_fault, set_peer,
+  set_peer_deadline, start_command, wait,
 }
 
 import server/wal
@@ -345,6 +345,25 @@ fn latest_snapshot() -> Ledger? {
     }
 
     found
+  })
+}
+
+test "a folder that lacks one of the journal's files isn't called unused" with scenarios {
+  scenarios.run(main_with_early_snapshots, autostart: false, () => {
+    // A snapshot changes which of the two holds the ledger.
+    for id in ["e1", "e2"].first_items(each(1, 2)) {
+      large = events(id).replace(`"payload":1`, `"payload":"` + id.repeat(3000) + `"`)
+      expect run_command("run state", input: large).exit_code == 0
+    }
+
+    (command, lost) = (each("status state", "history state"), each("journal.0", "journal.1"))
+    remove_file("state/{lost}")
+    expect run_command(command)
+      == CommandResult { exit_code: 1, stderr: "courier: {lost} is missing from state\n" }
+
+    for name in ["journal.0", "journal.1"] { remove_file("state/{name}") }
+    expect run_command(command)
+      == CommandResult { exit_code: 1, stderr: "courier: no worker has run in state\n" }
   })
 }
 
