@@ -43,4 +43,5 @@
 - Until a drain has finished, requests are still taken and answered, and their deliveries wait for the next run.
 - While a worker runs, history is cut back ten times in each `--keep`, though an idle one wakes for that at most once a second. So a delivery can stay a little longer than `--keep`. Its bytes stay on disk until the next snapshot.
 - A journal that has lost its end, as in a copy that was cut short, looks like one after a power cut. The worker goes on without the lost events, and may not say so.
+- `status` and `history` exit with 1 if just one of journal.0 and journal.1 is missing, and name it. With neither, they say that no worker has run. `run` makes the missing file again if it was the spare one, and otherwise says that the journal is damaged.
 - `run` exits with 1 if its folder is in use or can't be written, or if after a crash the disk has no room for a copy of the journal. It drains and then exits with 1 if its input or output fails. Refused lines and abandoned deliveries don't change the exit code.

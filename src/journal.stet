@@ -2,6 +2,8 @@
 import backoff
 import bytes
 import error
+import io
+import system
 import server/wal
 import ./ledger { Change, Ledger }
 
@@ -36,16 +38,19 @@ pub fn read(folder: Path) -> Ledger {
   // The read is busy if the worker takes a snapshot meanwhile.
   backoff.retry(should_retry: e => e.cause is :busy, () => {
     var saved = Ledger.new()
-    wal.read(
-      folder,
-      log_name,
-      record => replay(edit saved, record),
-    ) catch error.Error { cause: :missing, .. } {
-      fail error.other("no worker has run in {folder.display()}")
-    }
-
+    wal.read(folder, log_name, record => replay(edit saved, record))
     saved
-  })
+  }) catch error.Error { cause: :missing, .. } {
+    fail what_is_missing(folder)
+  }
+}
+
+// The log is two files, and `wal.read` fails alike whether one is missing or both are.
+fn what_is_missing(folder: Path) -> error.Error {
+  match ["{log_name}.0", "{log_name}.1"].filter(name => not io.exists("{folder}/{name}")) {
+    [name] => error.other("{system.unquoted_line(name)} is missing from {folder.display()}")
+    else => error.other("no worker has run in {folder.display()}")
+  }
 }
 
 fn replay(edit saved: Ledger, record: [u8]) -> Bool {
