@@ -265,8 +265,8 @@ test "an event that was given up can be resent in a later run" with scenarios {
     _ = run_command("run state", input: subscribe("a") + events("e1 e2"))
     expect counts() == "1 1 0"
 
-    resend = `{"type":"resend","event":"e1","subscription":"a"}`
-    expect run_command("run state", input: resend).stdout.lines() == [`{"result":"done"}`]
+    line = `{"type":"resend","event":"e1","subscription":"a"}`
+    expect run_command("run state", input: line).stdout.lines() == [`{"result":"done"}`]
     expect events_at("a") == "e1 e2 e1" and counts() == "2 0 0"
   })
 }
@@ -425,5 +425,164 @@ test "after a kill, nothing is answered until the disk has room to confirm it" w
 
     set_disk_fault(:ok)
     expect run_command("run state", input: events("e1")).exit_code == 0 and counts() == "1 1 0"
+  })
+}
+
+// Gives ann's subscription "a" the address of this endpoint.
+fn move_to(endpoint: Str) -> Text { subscribe("a", "{peer_address(endpoint)}/hook") }
+
+fn resend(id: Str, subscription: Str = "a") -> Text {
+  `{"type":"resend",` + "\"event\":\"{id}\",\"subscription\":\"{subscription}\"}\n"
+}
+
+fn history_of(id: Str, field: Str) -> Text {
+  json.parse(run_command("history state --event {id}").stdout).at(field).json()
+}
+
+test "a backlog follows its subscription away from a dead address" with scenarios {
+  with_courier(() => {
+    reply_with("a", [500; 5])
+    courier = start_command("run state")
+    courier.type_text(subscribe("a") + events("e0 e1 e2 e3 e4"))
+    wait(1m)
+    since = history_of("e0", "since")
+    courier.type_text(move_to("new") + events("e5") + drain)
+    expect courier.wait_for_exit(1s) == 0
+    expect history_of("e0", "url") == json.quote("{peer_address("new")}/hook")
+    expect history_of("e0", "since") == since and history_of("e0", "resends") == "0"
+    expect history_of("e0", "attempts").count(`"status":500`) == 5
+
+    // The worker doesn't stay for the dead address's next probe.
+    expect start_command("run state", piped_input: "").wait_for_exit(1s) == 0
+    expect events_at("new") == "e0 e1 e2 e3 e4 e5" and events_at("a") == "e0 e0 e0 e0 e0"
+    expect counts() == "6 0 0" and run_command("status state").stdout.contains(`"paused"`)
+  })
+}
+
+test "an unsubscribe abandons the backlog, which can be resent after a subscribe" with scenarios {
+  with_courier(() => {
+    reply_with("a", [500])
+    courier = start_command("run state --pause-after 1")
+    courier.type_text(subscribe("a") + events("e0 e1 e2 e3 e4"))
+    wait(1m)
+    courier.type_text(unsubscribe_as("ann", "a"))
+    courier.close_input()
+    expect courier.wait_for_exit(1s) == 0 and events_at("a") == "e0" and counts() == "0 5 0"
+    expect history_of("e3", "reason") == `"unsubscribed"`
+
+    // The endpoint is still paused, so that's a probe.
+    expect run_command("run state", input: subscribe("a") + resend("e3")).exit_code == 0
+    expect events_at("a") == "e0 e3" and gaps_at("a") == [300] and counts() == "1 4 0"
+  })
+}
+
+// Sends this line while e0 is being posted and e1 waits, and has the post end with this status. For
+// none, the power fails first.
+fn change_in_flight(line: Str, ending: Int?) {
+  Peers.scripts["a"] = Deque.of([FakeResponse { status: ending else 200, delay_ms: 5000 }])
+  command = "run state --max-failures 1"
+  courier = start_command(command)
+  courier.type_text(subscribe("a") + events("e0 e1"))
+  wait(1s)
+  courier.type_text(line)
+  courier.close_input()
+  wait(1s)
+  expect courier.stdout().lines()[3..] == [`{"result":"done"}`] and Peers.received.size == 1
+
+  if ending is none {
+    power_loss()
+    expect run_command(command).exit_code == 0
+  } else {
+    expect courier.wait_for_exit(4s) == 0
+  }
+
+  expect events_at("a") == "e0"
+}
+
+test "a post in flight ends before its backlog is posted to a new address" with scenarios {
+  with_courier(() => {
+    ending: Int? = each(200, 400, 410, 429, 500, none)
+    change_in_flight(move_to("new"), ending)
+    expect events_at("new") == (if ending == 200 { "e1" } else { "e0 e1" }) and counts() == "2 0 0"
+  })
+}
+
+test "a post in flight at an unsubscribe is delivered, or else abandoned" with scenarios {
+  with_courier(() => {
+    ending: Int? = each(200, 400, 410, 429, 500, none)
+    change_in_flight(unsubscribe_as("ann", "a"), ending)
+    expect counts() == if ending == 200 { "1 1 0" } else { "0 2 0" }
+    if ending != 200 { expect history_of("e0", "reason") == `"unsubscribed"` }
+  })
+}
+
+fn subscribe_as(account: Str, id: Str, url: Str, kind: Str = "*") -> Text {
+  `{"type":"subscribe",`
+    + "\"account\":\"{account}\",\"id\":\"{id}\",\"url\":\"{url}\",\"kinds\":[\"{kind}\"]}\n"
+}
+
+fn unsubscribe_as(account: Str, id: Str) -> Text {
+  `{"type":"unsubscribe",` + "\"account\":\"{account}\",\"id\":\"{id}\"}\n"
+}
+
+fn event_of(account: Str, id: Str, kind: Str = "k") -> Text {
+  `{"type":"event","payload":1,`
+    + "\"account\":\"{account}\",\"id\":\"{id}\",\"kind\":\"{kind}\"}\n"
+}
+
+const done = `{"result":"done"}`
+const duplicate = `{"result":"duplicate"}`
+const accepted_once = `{"result":"accepted","deliveries":1}`
+
+// Sends each line and then a drain, and checks each answer and the counts that are left.
+fn expect_answers(left: Str, exchanges: List<(Text, Text)>) {
+  result = run_command("run state", input: exchanges.map(((line, _)) => line).join("") + drain)
+  expect result.stdout.lines().join("\n")
+    == (exchanges.map(((_, answer)) => answer) + [done]).join("\n")
+  expect result.exit_code == 0 and result.stderr.ends_with("{left}\n")
+}
+
+test "only its own deliveries follow a subscription, whatever its kinds are now" with scenarios {
+  with_courier(() => {
+    // These addresses are private, so every post fails.
+    (first, second) = ("http://10.0.0.1/old", "http://10.0.0.1/new")
+    expect_answers("0 delivered, 0 abandoned, 3 pending", [
+      (subscribe_as("ann", "billing", first, "invoice.*"), done),
+      (subscribe_as("ann", "users", first, "user.*"), done),
+      (event_of("ann", "e1", "invoice.paid"), accepted_once),
+      (event_of("ann", "e2", "user.new"), accepted_once),
+      (event_of("ann", "e3", "invoice.sent"), accepted_once),
+      (subscribe_as("ann", "billing", second, "order.*"), done),
+      (resend("e1", "billing"), duplicate),
+      (subscribe_as("ann", "users", first, "team.*"), done),
+    ])
+
+    options = "--max-failures 1 --pause-after 2 --first-delay 1ms --probe-every 10ms"
+    expect run_command("run state {options}").exit_code == 0
+    expect json.normalize(run_command("status state").stdout) == json.normalize("""
+      \{"matched": 3, "delivered": 0, "abandoned": 3, "pending": 0, "endpoints": [
+        \{"url": "{first}", "state": "retrying", "pending": 0},
+        \{"url": "{second}", "state": "paused", "pending": 0}
+      ]}
+      """)
+  })
+}
+
+test "an unsubscribe leaves another account's subscription with that id alone" with scenarios {
+  with_courier(() => {
+    no_longer = `{"result":"refused","reason":"that subscription no longer wants the event"}`
+    expect_answers("0 delivered, 1 abandoned, 2 pending", [
+      (subscribe_as("ann", "billing", "http://10.0.0.1/old"), done),
+      (subscribe_as("bob", "billing", "http://10.0.0.1/new"), done),
+      (event_of("ann", "e1"), accepted_once),
+      (event_of("ann", "e2"), accepted_once),
+      (event_of("bob", "b1"), accepted_once),
+      (unsubscribe_as("ann", "billing"), done),
+      (resend("e1", "billing"), no_longer),
+      (subscribe_as("ann", "billing", "http://10.0.0.1/old"), done),
+      (resend("e1", "billing"), done),
+      (resend("e1", "billing"), duplicate),
+      (resend("b1", "billing"), duplicate),
+    ])
   })
 }
