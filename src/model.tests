@@ -65,11 +65,23 @@ type Step =
 const policy = Policy { ..samples.policy, pause_after: 2, max_failures: 3, give_up_after: 3m }
 
 data Sent { event: Event, account: Account, kind: Kind, at: Moment, is_remembered: Bool = true }
-data Record { url: Text, status: Status = :pending, since: Moment, failures: Int = 0 }
+
+data Record {
+  url: Text,
+  status: Status = :pending,
+  since: Moment,
+  number: Int,  // counts up as deliveries are queued
+  failures: Int = 0,
+}
+
+// What has become of a post's subscription since the post began.
+type Meanwhile = nothing | moved | unsubscribed
 
 data Customer {
   owed: List<Key> = [],
+  is_in_status: Bool = false,
   is_busy: Bool = false,
+  meanwhile: Meanwhile = :nothing,
   is_paused: Bool = false,
   failures: Int = 0,
   gap: Duration = 0s,
@@ -87,6 +99,7 @@ type World {
   sent: Map<Text, Sent> = Map(),
   customers: Map<Text, Customer> = Map.of(Address.all, url => (copy url.name, Customer {})),
   records: Map<Key, Record> = Map(),  // of every delivery that there has ever been
+  queued: Int = 0,
   forgotten: Set<Key> = Set(),
   last_cut: Moment = start,
   seen: Set<Text> = Set(),  // the rare cases that this run has reached
@@ -108,7 +121,67 @@ fn World.subscribe(edit self, account: Account, slot: Slot, url: Address, intere
   kinds: List<Pattern> = [interest.pattern]
   made = Subscription { account: account.name, id: slot.name, url: url.name, kinds }
   expect @dispatcher.handle(:subscribe(made), @now) == :done
-  @subscriptions[(account, slot)] = (url, interest)
+  earlier = @subscriptions.put((account, slot), (url, interest))
+  if earlier is some((address, _)) and address != url {
+    for key in @take_owed(account, slot, :moved) { @move(key, url, @customers[url.name].owed.size) }
+  }
+}
+
+fn World.unsubscribe(edit self, account: Account, slot: Slot) {
+  expect @dispatcher.handle(:unsubscribe(account.name, slot.name), @now) == :done
+  @subscriptions.swap_remove((account, slot))
+  for key in @take_owed(account, slot, :unsubscribed) { @end(key, :abandoned(:unsubscribed)) }
+}
+
+fn World.subscription_of(self, key: Key) -> (Account, Slot) {
+  (@sent[key.event].account, Slot.from_name(key.subscription) else panic("it's a slot"))
+}
+
+// Takes the subscription's deliveries out of every backlog, except one that's being posted.
+fn World.take_owed(edit self, account: Account, slot: Slot, why: Meanwhile) -> List<Key> {
+  var taken = List<Key>()
+  for url in @customers.keys() {
+    var own = @customers[url].owed.filter(key => @subscription_of(key) == (account, slot))
+    edit customer = @customers[url]
+    if customer.is_busy and own.first() == customer.owed[0] {
+      _ = own.remove(0)
+      if customer.meanwhile is not :unsubscribed { customer.meanwhile = why }
+    }
+
+    customer.owed.retain(key => not own.has(key))
+    taken += own
+  }
+
+  taken
+}
+
+fn World.join(edit self, key: Key, url: Address, place: Int) {
+  edit customer = @customers[url.name]
+  if not customer.is_in_status { (customer.is_in_status, customer.ready_at) = (true, @now) }
+  customer.owed.insert(place, key)
+}
+
+fn World.move(edit self, key: Key, url: Address, place: Int) {
+  @join(key, url, place)
+  @records[key] = Record { ..@records[key], url: url.name, failures: 0 }
+}
+
+// The post at this address has ended without a 2xx, after its subscription had left.
+fn World.catch_up(edit self, url: Str, meanwhile: Meanwhile) {
+  key = @customers[url].owed.remove(0)
+  owner = @subscription_of(key)
+  if meanwhile is :unsubscribed {
+    if @subscriptions.has(owner) {
+      @seen.add("a post that outlasts an unsubscribe and a subscribe")
+    }
+
+    return @end(key, :abandoned(:unsubscribed))
+  }
+
+  address = @subscriptions[owner].0
+  if address.name == url { @seen.add("a post that outlasts a move there and back") }
+  owed = copy @customers[address.name].owed
+  @move(key, address, owed.find_where(other => @subscription_of(other) == owner) else owed.size)
 }
 
 fn World.address_for(self, sent: Sent, slot: Slot) -> Address? {
@@ -118,8 +191,9 @@ fn World.address_for(self, sent: Sent, slot: Slot) -> Address? {
 }
 
 fn World.owe(edit self, key: Key, url: Address) {
-  @customers[url.name].owed.push(key)
-  @records[key] = Record { url: url.name, since: @now }
+  @join(key, url, @customers[url.name].owed.size)
+  @records[key] = Record { url: url.name, since: @now, number: @queued }
+  @queued += 1
 }
 
 fn World.publish(edit self, account: Account, kind: Kind) {
@@ -163,10 +237,14 @@ fn World.resend(edit self, sent: Sent, slot: Slot) {
   }
 }
 
-fn World.end_first(edit self, url: Str, status: Status) {
-  key = @customers[url].owed.remove(0)
+fn World.end(edit self, key: Key, status: Status) {
   @records[key] = Record { ..@records[key], status, since: @now }
   @seen.add("{status}")
+}
+
+fn World.end_first(edit self, url: Str, status: Status) {
+  key = @customers[url].owed.remove(0)
+  @end(key, status)
 }
 
 fn Customer.wait(edit self, at_least: Duration, now: Moment) {
@@ -200,12 +278,19 @@ fn World.reply(edit self, url: Str, code: Code) {
   if code is :ok | :bad and not customer.is_paused { customer.failing_for = 0s }
   is_hopeless = had_long_failed and customer.failing_for > 0s
 
+  meanwhile = replace(edit customer.meanwhile, :nothing)
   edit record = @records[customer.owed[0]]
   if has_failed { record.failures += 1 }
-  if record.failures == 3 { @end_first(url, :abandoned(:too_many_failures)) }
-  if code is :ok { @end_first(url, :delivered) }
-  if code is :bad { @end_first(url, :abandoned(:rejected)) }
-  if code is :gone { @end_first(url, :abandoned(:gone)) }
+  if code is :ok {
+    @end_first(url, :delivered)
+  } else if meanwhile is not :nothing {
+    @catch_up(url, meanwhile)
+  } else {
+    if record.failures == 3 { @end_first(url, :abandoned(:too_many_failures)) }
+    if code is :bad { @end_first(url, :abandoned(:rejected)) }
+    if code is :gone { @end_first(url, :abandoned(:gone)) }
+  }
+
   while is_hopeless
       and @customers[url].owed.first() is some(key)
       and @now - @records[key].since >= 3m {
@@ -220,8 +305,15 @@ fn World.restart(edit self, room: Room, from_snapshot: Bool) {
 
   (@places, @is_draining) = (room.places, false)
   @dispatcher = Dispatcher.new(@saved, policy, @places, @now)
-  for _, edit customer in @customers {
-    if customer.is_busy { customer.wait(policy.timeout, @now) }
+
+  // No rule says in which order the posts that were in flight end.
+  for url in @busy().sorted_by(url => @saved.endpoints.position(url) else -1) {
+    @customers[url].wait(policy.timeout, @now)
+    meanwhile = replace(edit @customers[url].meanwhile, :nothing)
+    if meanwhile is not :nothing {
+      @seen.add("a crash during a post whose subscription has {meanwhile}")
+      @catch_up(url, meanwhile)
+    }
   }
 }
 
@@ -252,10 +344,7 @@ fn World.pending(self) -> Size { @records.count((_, record) => record.status is 
 fn World.take_step(edit self, step: Step) {
   match step {
     :subscribe(account, slot, url, interest) => @subscribe(account, slot, url, interest)
-    :unsubscribe(account, slot) => {
-      expect @dispatcher.handle(:unsubscribe(account.name, slot.name), @now) == :done
-      @subscriptions.swap_remove((account, slot))
-    }
+    :unsubscribe(account, slot) => @unsubscribe(account, slot)
     :publish(account, kind) => @publish(account, kind)
     :repeat(pick, is_altered) => if @recent(pick) is Sent { event, is_remembered: true, .. } {
       again = if is_altered { Event { ..event, payload: "0" } } else { event }
@@ -288,12 +377,30 @@ fn World.take_step(edit self, step: Step) {
   @check_history()
 }
 
+fn World.is_being_posted(self, owner: (Account, Slot)) -> Bool {
+  @busy().any(url => @subscription_of(@customers[url].owed[0]) == owner)
+}
+
+// However a subscription has changed, its events go to the address that it has now, one at a time,
+// and in the order in which they were queued.
+fn World.check_post(self, key: Key, url: Str) {
+  owner = @subscription_of(key)
+  expect @subscriptions.get(owner) is some((address, _)) and address.name == url
+  expect not @is_being_posted(owner)
+  for other, record in @records {
+    if record.status is :pending and @subscription_of(other) == owner {
+      expect record.number >= @records[key].number
+    }
+  }
+}
+
 fn World.receive(edit self, call: Call) {
+  key = @customers[call.url].owed.first() else panic("only what's owed is posted")
+  @check_post(key, call.url)
   edit customer = @customers[call.url]
   expect not @is_draining and not customer.is_busy and @now >= customer.ready_at
   customer.is_busy = true
 
-  key = customer.owed[0]
   event = @sent[key.event].event
   body = json.parse(call.body)
   expect ["id", "subscription", "account", "kind"].map(name => body.at(name).text())
@@ -320,6 +427,11 @@ fn World.check_nobody_is_held_up(edit self) {
   if wake_at is some(at) { expect at > @now }
   for url, customer in @customers {
     if @is_draining or customer.is_busy or customer.owed.is_empty() { continue }
+    if @is_being_posted(@subscription_of(customer.owed[0])) {
+      @seen.add("a wait for a post at another address")
+      continue
+    }
+
     if customer.ready_at > @now {
       expect free == 0 or (wake_at is some(at) and at <= customer.ready_at)
       continue
@@ -359,6 +471,14 @@ fn World.check_history(self) {
     } else {
       kept = @saved.deliveries[key]
       expect kept.status == record.status and kept.url == record.url
+      expect kept.since == record.since and kept.failures == record.failures
+    }
+  }
+
+  for url, customer in @customers {
+    expect @saved.endpoints.has(url) == customer.is_in_status
+    if customer.is_in_status {
+      expect @saved.endpoints[url].backlog.into_list() == customer.owed
     }
   }
 }
@@ -422,15 +542,21 @@ test "long runs reach every way for a delivery to end, to wait or to be resent" 
   var seen = Set<Text>()
   for seed in 0..20 { seen.add_all(long_run(u64(seed))) }
   expect seen.keys().sorted() == [
+    "a crash during a post whose subscription has moved",
+    "a crash during a post whose subscription has unsubscribed",
     "a drain that leaves a backlog",
     "a place that's kept back",
+    "a post that outlasts a move there and back",
+    "a post that outlasts an unsubscribe and a subscribe",
     "a resend of what's forgotten",
     "a resend that's no longer wanted",
     "a resend to a new address",
+    "a wait for a post at another address",
     "abandoned(expired)",
     "abandoned(gone)",
     "abandoned(rejected)",
     "abandoned(too_many_failures)",
+    "abandoned(unsubscribed)",
     "delivered",
     "no room",
   ]

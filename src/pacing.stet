@@ -108,7 +108,7 @@ fn Pace.gap_after(self, signal: Meaning, policy: Policy) -> Duration {
   }
 }
 
-pub type Reason = rejected | gone | too_many_failures | expired
+pub type Reason = rejected | gone | too_many_failures | expired | unsubscribed
 pub type Status = pending | delivered | abandoned(Reason)
 pub Status is Bytes
 
