@@ -7,20 +7,16 @@ import ./pacing { Count }
 pub data Turn { url: Text, account: Text, is_failing: Bool, due: Moment }
 
 // Of two turns that are due at once, the one with the lower `number` has waited longer.
-data Numbered { turn: Turn, number: Size }
-
-fn is_sooner(a: Numbered, b: Numbered) -> Bool { (a.turn.due, a.number) < (b.turn.due, b.number) }
+data Ticket is Ordered { due: Moment, number: Size }
+data Waiting { turn: Turn, ticket: Ticket }
 
 // The lowest rank goes first: whoever holds the fewest places, and then whoever has waited longest.
-data Rank is Ordered { held: Size, due: Moment, number: Size }
+data Rank is Ordered { held: Size, ticket: Ticket }
 
-// One account's places, and its turns that are due.
-data Share { held: Size = 0, waiting: Deque<Numbered> = Deque() }
+// One account's places, and the addresses of its turns that are due.
+data Share { held: Size = 0, waiting: SortedMap<Ticket, Text> = SortedMap.new() }
 
-fn Share.rank(self) -> Rank? {
-  first = try @waiting.first()
-  Rank { held: @held, due: first.turn.due, number: first.number }
-}
+fn Share.rank(self) -> Rank? { Rank { held: @held, ticket: (try @waiting.first()).key } }
 
 // The places and the due turns of the healthy endpoints, or of the failing ones, by account.
 type Line {
@@ -35,16 +31,29 @@ spec fn Line.held_by(self, account: Str) -> Int { @shares.get(account)?.held els
 
 fn Line.first_rank(self) -> Rank? { @shares[try @by_rank.first()?.value].rank() }
 
-fn Line.join(edit self, take next: Numbered) {
+fn Line.join(edit self, next: Waiting) {
   claim @held == old @held and every other: Text { @held_by(other) == (old self).held_by(other) }
 
-  account = copy next.turn.account
-  edit share = @shares.get_or_insert(account, Share {})
-  share.waiting.push_back(next)
-  if share.waiting.size == 1 and share.rank() is some(rank) { _ = @by_rank.put(rank, account) }
+  edit share = @shares.get_or_insert(next.turn.account, Share {})
+  if share.rank() is some(rank) { _ = @by_rank.remove(rank) }
+  _ = share.waiting.put(next.ticket, next.turn.url)
+  if share.rank() is some(rank) { _ = @by_rank.put(rank, next.turn.account) }
 }
 
-fn Line.take_first(edit self) -> Turn {
+fn Line.leave(edit self, gone: Waiting) {
+  claim @held == old @held and every other: Text { @held_by(other) == (old self).held_by(other) }
+
+  edit share = @shares[gone.turn.account]
+  if share.rank() is some(rank) { _ = @by_rank.remove(rank) }
+  _ = share.waiting.remove(gone.ticket)
+  if share.rank() is some(rank) {
+    _ = @by_rank.put(rank, gone.turn.account)
+  } else if share.held == 0 {
+    @shares.swap_remove(gone.turn.account)
+  }
+}
+
+fn Line.take_first(edit self) -> Text {
   claim @held == old @held + 1
   claim every other: Text {
     @held_by(other) == (old self).held_by(other)
@@ -54,11 +63,11 @@ fn Line.take_first(edit self) -> Turn {
 
   account = @by_rank.pop_first()?.value else panic("a turn is waiting")
   edit share = @shares[account]
-  first = share.waiting.pop_front() else panic("an account that has a rank has a turn")
+  first = share.waiting.pop_first() else panic("an account that has a rank has a turn")
   share.held += 1
   @held += 1
   if share.rank() is some(rank) { _ = @by_rank.put(rank, account) }
-  first.turn
+  first.value
 }
 
 fn Line.give_back(edit self, account: Str) {
@@ -78,7 +87,8 @@ fn Line.give_back(edit self, account: Str) {
 
 pub type Turns {
   places: Count,
-  not_yet_due: Heap<Numbered> = Heap(),
+  waiting: Map<Text, Waiting> = Map(),  // by address, whether they're due or not
+  not_yet_due: SortedMap<Ticket, Text> = SortedMap.new(),
   healthy: Line = Line {},
   failing: Line = Line {},
   in_flight: Map<Text, Turn> = Map(),
@@ -97,10 +107,22 @@ pub type Turns {
 
 pub fn Turns.new(places: Count) -> Turns { Turns { places } }
 
-// An endpoint may only have one turn, whether that's waiting or in flight.
+// An endpoint only has one turn, so it mustn't have a post in flight. If it's already waiting on
+// behalf of the same account, it keeps its place in the line.
 pub fn Turns.add(edit self, take turn: Turn) {
-  @not_yet_due.push(Numbered { turn, number: @added }, is_sooner)
+  if @waiting.get(turn.url)?.turn.account == turn.account { return }
+  @withdraw(turn.url)
+  ticket = Ticket { due: turn.due, number: @added }
   @added += 1
+  _ = @not_yet_due.put(ticket, turn.url)
+  @waiting[copy turn.url] = Waiting { turn, ticket }
+}
+
+// Takes back the endpoint's turn, if it has one that hasn't been given a place.
+pub fn Turns.withdraw(edit self, url: Str) {
+  gone = @waiting.swap_remove(url) else return
+  if @not_yet_due.remove(gone.ticket) is not none { return }
+  if gone.turn.is_failing { @failing.leave(gone) } else { @healthy.leave(gone) }
 }
 
 pub fn Turns.held(self) -> Int { @healthy.held + @failing.held }
@@ -134,23 +156,23 @@ fn Turns.next_up(self) -> (Rank, Bool)? {
 
 // Returns when to call `start_next`, or none if there's no point until a turn is added or finished.
 pub fn Turns.next_due(self) -> Moment? {
-  if @next_up() is some((rank, _)) { return rank.due }
-  if @held() < @places { @not_yet_due.peek()?.turn.due } else { none }
+  if @next_up() is some((rank, _)) { return rank.ticket.due }
+  if @held() < @places { @not_yet_due.first()?.key.due } else { none }
 }
 
 // Gives a place to a turn that's due, if there's room for one, and returns its address.
 pub fn Turns.start_next(edit self, now: Moment) -> Text? {
   claim @held() == old @held() + Int(result is not none)
 
-  while @not_yet_due.peek() is some(soonest) and soonest.turn.due <= now {
-    next = @not_yet_due.pop(is_sooner) else panic("a turn is due")
+  while @not_yet_due.first() is some(soonest) and soonest.key.due <= now {
+    next = @waiting[@not_yet_due.pop_first()?.value else panic("a turn is due")]
     if next.turn.is_failing { @failing.join(next) } else { @healthy.join(next) }
   }
 
   (_, is_failing) = try @next_up()
-  turn = if is_failing { @failing.take_first() } else { @healthy.take_first() }
-  @in_flight[turn.url] = turn
-  turn.url
+  url = if is_failing { @failing.take_first() } else { @healthy.take_first() }
+  @in_flight[url] = @waiting.swap_remove(url)?.turn else panic("a turn in a line is waiting")
+  url
 }
 
 // Frees the place that this endpoint was given.

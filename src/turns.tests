@@ -59,3 +59,37 @@ test "a turn that's waiting for room doesn't hide one that's due later" {
   expect turns.next_due() == start + 1s and turns.start_next(start) is none
   expect turns.start_next(start + 1s) == "b"
 }
+
+test "a turn that's withdrawn never starts, whether or not it was due" {
+  var turns = Turns.new(1)
+  (is_failing, due) = (each(false, true), each(start, start + 1s))
+  expect turns.offer("ann", 1) == 1
+  for url in ["b1", "b2"] { turns.add(Turn { url, account: "bob", is_failing, due }) }
+  expect turns.start_next(start) is none
+
+  for url in ["b1", "ann0", "unknown"] { turns.withdraw(url) }
+  turns.finish("ann0")
+  if each(false, true) {
+    expect turns.start_next(due) == "b2"
+    turns.finish("b2")
+  } else {
+    turns.withdraw("b2")
+  }
+
+  expect turns.is_empty() and turns.next_due() is none
+}
+
+test "an endpoint that asks again keeps its turn, unless that's for another account" {
+  var turns = Turns.new(1)
+  expect turns.offer("ann", 3) == 1
+  (account, order) = each(("ann", "ann1 ann2"), ("bob", "ann2 ann1"))
+  turns.add(Turn { url: "ann1", account, is_failing: false, due: start })
+
+  turns.finish("ann0")
+  for url in order.words() {
+    expect turns.start_next(start) is some(started) and started == url
+    turns.finish(url)
+  }
+
+  expect turns.is_empty()
+}
