@@ -2,7 +2,6 @@
 
 ## Open questions
 - **May two accounts subscribe the same address?** Yes, and they share its backlog, since the spec calls an endpoint an address. That limits rules 5 and 6. An account that knows another's address can have its own events posted there. If the endpoint answers those with a 401, it's paused for both, and nine of them are enough for the other account's events to expire without one attempt. The alternatives are a backlog for each account and address, or refusing an address that another account uses.
-- **Should pending deliveries follow a subscription to its new address, and stop when it's removed?** They don't. A customer who replaces a dead address gets new events at once, but the older ones stay at the dead one for up to three days, and can't be resent until they're given up. One who unsubscribes still gets the backlog. The alternative is to move them, or to give them up at once.
 - **Is there a limit to a backlog?** No. An endpoint that works, but more slowly than its events come, never has any expire, and they're all in memory. A large backlog also makes snapshots stop the worker for longer, and a post that's still connecting then can time out and count as a failure. README.md has the figures. The alternative is to give up events past some number or age.
 - **Should a run of rejections pause an endpoint?** It doesn't. One that answers everything with a 400 after a bad deploy loses its whole backlog in seconds, and each event has to be resent by itself.
 - **How long should a drain wait for its answers to be read?** Five seconds, so that a stuck reader can't keep the worker from stopping. With a slower reader it exits with 1, and the last requests are saved but not answered.
@@ -20,10 +19,19 @@
 4. An event that was accepted is never lost, whether the worker is drained, is killed or loses power.
 5. A customer gets every event that it subscribed to, and never another account's, unless that account subscribes the same address.
 6. A failing endpoint doesn't hold up the others. The open questions above give the limits of that.
+7. However often its address changes, a subscription's deliveries are posted in the order in which they were queued.
+8. Once an unsubscribe or a new address has been answered, no post for that subscription starts at the address that it left, even after a kill, unless it subscribes there again.
+
+For rules 1 and 2, an endpoint has given up a delivery that moved away from it.
 
 ## Other rules
 - An endpoint is an address, whatever the case of its host or the spelling of its default port. Other spellings, such as `%7E` for `~`, make another endpoint. Subscriptions with the same address share one backlog.
 - A subscription is named by its account and id. Subscribing again replaces it, and only later events are matched against the new one.
+- When a subscribe changes the endpoint, the subscription's pending deliveries move to the end of the new one's backlog, in their order, whatever its kinds are now. They keep their age and attempts, with their failures back at zero, and it isn't a resend.
+- An unsubscribe abandons its pending deliveries, with the reason `unsubscribed`. They can be resent after subscribing again.
+- A post that's in flight at either request is left to finish, and the request is answered without waiting for it. A 2xx counts as delivered, at the old address. After any other ending, even a 400, a 410 or a crash, its delivery moves ahead of the subscription's others, or is abandoned. That's so even if the subscription has come back meanwhile. Until then it's pending, so a resend of it is a `duplicate`.
+- Until that post ends, none of the subscription's other events is posted. If one is first at the new endpoint, those behind it wait too.
+- Each endpoint keeps its own pause and wait, whoever leaves or takes it. The reply to a post that was left behind counts toward the old one's.
 - A kind in a subscription is exact, or ends in `*` to match whatever starts with the rest.
 - A line is refused if an id, an account, a kind or an address has half of a surrogate pair, such as `\ud83d`. A payload may be any JSON, and is posted as it was written.
 - Event ids are shared by all accounts. An event that comes again is a `duplicate` for as long as it's in the history, and a different event with its id is refused.
@@ -35,7 +43,7 @@
 - Redirects aren't followed, and count as failures. So do a 401 and a 404, and a private address.
 - Retry-After is obeyed on any reply, for up to a day. A 503 is a failure if its Retry-After is 0 or has passed.
 - Slowing down doubles the gap between posts, from `--first-delay` up to `--probe-every`, and each success halves it. It doesn't count as a failure.
-- A post that was in flight at a crash is made again after `--timeout`, and doesn't count as a failure.
+- A post that was in flight at a crash is made again after `--timeout`, and doesn't count as a failure. That wait is the endpoint's, so a delivery that moves to another doesn't have it.
 - An endpoint that goes on working on a post after the timeout may finish it after later ones. The worker can't prevent that.
 - A stop of the worker adds at most one wait to the time that an endpoint has been failing, so it doesn't expire a backlog. Setting the date doesn't shorten a wait during a run, and setting it back between runs only starts the wait again.
 - A failing or paused endpoint stays in the status until it succeeds, even if nothing subscribes it any more.

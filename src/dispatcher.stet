@@ -2,10 +2,10 @@
 // caller has to save the changes before it passes on any answer or call that came with them.
 import ./backlogs { backlog_at, is_pending_at }
 import ./endpoints { Key }
-import ./ledger { Change, Ledger, Outcome }
-import ./pacing { Pace, Policy, Reply }
+import ./ledger { Change, Fate, Ledger, Move, Outcome, belongs_to }
+import ./pacing { Pace, Policy, Reply, Status }
 import ./protocol { Answer, Request }
-import ./subscriptions { Event }
+import ./subscriptions { Event, Owner, Subscription }
 import ./turns { Turn, Turns }
 
 pub data Call { url: Text, body: Text }
@@ -14,7 +14,7 @@ pub type Dispatcher {
   pub readonly ledger: Ledger,
   policy: Policy,
   is_draining: Bool = false,
-  turns: Turns,  // has one for each endpoint that has a backlog
+  turns: Turns,  // has one for each endpoint that has a backlog, unless that's held back
   unsaved: List<Change> = [],
 }
 
@@ -40,10 +40,9 @@ pub fn Dispatcher.new(
     if dispatcher.ledger.endpoints[url].pace.decided_at > now {
       dispatcher.change(:wait_restarted(url, now))
     }
-
-    dispatcher.give_turn(url, now)
   }
 
+  for url in dispatcher.ledger.endpoints.keys() { dispatcher.update_turn(url, now) }
   dispatcher
 }
 
@@ -57,10 +56,13 @@ fn Dispatcher.change(edit self, take change: Change) {
 
 pub fn Dispatcher.take_unsaved(edit self) -> List<Change> { replace(edit @unsaved, []) }
 
+// Gives the endpoint a turn if it has something to post, and otherwise takes back any that it had.
 // A turn is never dated in the past, so that it can't jump ahead of those that are waiting.
-fn Dispatcher.give_turn(edit self, url: Str, now: Moment) {
-  endpoint = @ledger.endpoints[url]
-  due = endpoint.due_at() else return
+fn Dispatcher.update_turn(edit self, url: Str, now: Moment) {
+  endpoint = @ledger.endpoints.get(url) else return
+  due = endpoint.due_at() else return @turns.withdraw(url)
+  if @ledger.is_held_back(endpoint.backlog[0]) { return @turns.withdraw(url) }
+
   account = @ledger.events[endpoint.backlog[0].event].event.account
   @turns.add(Turn { url, account, is_failing: endpoint.pace.is_failing(), due: max(due, now) })
 }
@@ -71,8 +73,8 @@ fn Dispatcher.has_backlog(self, url: Str) -> Bool {
 
 pub fn Dispatcher.handle(edit self, request: Request, now: Moment) -> Answer {
   match request {
-    :subscribe(subscription) => @change(:subscribed(subscription))
-    :unsubscribe(account, id) => @change(:unsubscribed(account, id))
+    :subscribe(subscription) => @subscribe(subscription, now)
+    :unsubscribe(account, id) => @unsubscribe(Owner { account, id }, now)
     :publish(event) => return @publish(event, now)
     :resend(key) => return @resend(key, now)
     :drain => @drain()
@@ -80,6 +82,45 @@ pub fn Dispatcher.handle(edit self, request: Request, now: Moment) -> Answer {
   }
 
   :done
+}
+
+fn Dispatcher.address_of(self, owner: Owner) -> Text? {
+  @ledger.subscriptions.find(owner.account, owner.id)?.url
+}
+
+// Returns the subscription whose event is being posted to this address.
+fn Dispatcher.poster_at(self, url: Str) -> Owner? {
+  @ledger.owner_of(try @ledger.endpoints.get(url)?.in_flight?.key)
+}
+
+// A subscription's deliveries all wait at its address, so they go along when that changes.
+fn Dispatcher.subscribe(edit self, subscription: Subscription, now: Moment) {
+  owner = Owner { account: subscription.account, id: subscription.id }
+  earlier = @address_of(owner)
+  @change(:subscribed(subscription))
+  from = earlier else return
+  if from == subscription.url or not @has_backlog(from) { return }
+
+  // A post that was in flight at an unsubscribe is still abandoned.
+  if @poster_at(from) == owner and not @ledger.left_posts.has(owner) {
+    @change(:left_post(owner, :move))
+  }
+
+  @change(:moved(Move { batch: :all_of(owner), from, to: subscription.url }, now))
+  @update_turn(from, now)
+  @update_turn(subscription.url, now)
+}
+
+fn Dispatcher.unsubscribe(edit self, owner: Owner, now: Moment) {
+  url = @address_of(owner) else return
+  @change(:unsubscribed(owner.account, owner.id))
+  if @poster_at(url) == owner or @ledger.left_posts.has(owner) {
+    @change(:left_post(owner, :abandon))
+  }
+
+  if not @has_backlog(url) { return }
+  @change(:abandoned(owner, url, now))
+  @update_turn(url, now)
 }
 
 // This subscription of the event's own account wants it, at this address.
@@ -110,7 +151,7 @@ fn Dispatcher.publish(edit self, event: Event, now: Moment) -> Answer {
   targets = @ledger.subscriptions.targets(event)
   idle = Set.of(targets.values().filter(url => not @has_backlog(url)))
   @change(:accepted(event, targets, now))
-  for url in idle { @give_turn(url, now) }
+  for url in idle { @update_turn(url, now) }
   :accepted(protocol.Matched { deliveries: targets.size })
 }
 
@@ -140,7 +181,7 @@ fn Dispatcher.resend(edit self, key: Key, now: Moment) -> Answer {
     else return protocol.refusal("that subscription no longer wants the event")
   was_idle = not @has_backlog(url)
   @change(:resent(key, url, now))
-  if was_idle { @give_turn(url, now) }
+  if was_idle { @update_turn(url, now) }
   :done
 }
 
@@ -272,6 +313,8 @@ pub fn Dispatcher.record_reply(edit self, url: Str, reply: Reply, now: Moment) {
 
   @turns.finish(url)
   before = @ledger.endpoints[url].pace
+  owner = @poster_at(url) else panic("a reply follows a post")
+  has_left = @ledger.left_posts.has(owner)
   @finish(url, reply, now)
   spec replied = @ledger
   while @is_first_expired(url, before, now) {
@@ -281,15 +324,42 @@ pub fn Dispatcher.record_reply(edit self, url: Str, reply: Reply, now: Moment) {
     @change(:expired(url, now))
   }
 
-  @give_turn(url, now)
+  @update_turn(url, now)
+  if has_left and @address_of(owner) is some(next) { @update_turn(next, now) }
 }
 
 fn Dispatcher.finish(edit self, url: Str, reply: Reply, now: Moment) {
   endpoint = @ledger.endpoints[url]
   post = endpoint.in_flight else panic("a reply follows a post")
-  status = pacing.status_after(reply, @ledger.deliveries[post.key].failures, @policy)
+  owner = @ledger.owner_of(post.key)
+  fate: Fate? = @ledger.left_posts.get(owner)
+  usual = pacing.status_after(reply, @ledger.deliveries[post.key].failures, @policy)
+  status: Status = match fate {
+    some(:move) if usual is not :delivered => :pending
+    some(:abandon) if usual is not :delivered => :abandoned(:unsubscribed)
+    else => usual
+  }
+
   pace = endpoint.pace.after(reply, @policy, now)
   @change(:finished(url, Outcome { reply, status, pace }, now))
+  if fate is not none and status is :pending { @move_ahead(post.key, url, now) }
+}
+
+// Moves a delivery to its subscription's address, ahead of the others that have gone there.
+fn Dispatcher.move_ahead(edit self, key: Key, from: Str, now: Moment) {
+  owner = @ledger.owner_of(key)
+  to = @address_of(owner) else panic("an unsubscribe would have changed the post's fate")
+  var ahead_of: Key? = none
+  if @ledger.endpoints.get(to) is some(endpoint) {
+    for other in endpoint.backlog {
+      if other != key and belongs_to(other, owner, @ledger.events) {
+        ahead_of = other
+        break
+      }
+    }
+  }
+
+  @change(:moved(Move { batch: :only(Set.of([key])), from, to, ahead_of }, now))
 }
 
 fn Dispatcher.is_first_expired(self, url: Str, before: Pace, now: Moment) -> Bool {

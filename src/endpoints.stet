@@ -29,6 +29,27 @@ pub fn Endpoint.add(edit self, take key: Key) {
   @backlog.push_back(key)
 }
 
+pub fn Endpoint.is_posting(self, key: Key) -> Bool { @in_flight is some(post) and post.key == key }
+
+// Takes out the deliveries that are picked, except one that's being posted, and returns them in
+// their order.
+pub fn Endpoint.take_out(edit self, is_picked: fn(Key) -> Bool) -> List<Key> {
+  posted = @in_flight?.key
+  taken = @backlog.filter(key => posted != key and is_picked(key)).into_list()
+  if not taken.is_empty() { @backlog.retain(key => posted == key or not is_picked(key)) }
+  taken
+}
+
+// Puts these deliveries ahead of that one, or else at the end.
+pub fn Endpoint.insert_all(edit self, take keys: List<Key>, ahead_of: Key?) {
+  require not (ahead_of is some(key) and @is_posting(key))
+
+  var joined = replace(edit @backlog, Deque()).into_list()
+  place = if ahead_of is some(next) and joined.find(next) is some(at) { at } else { joined.size }
+  joined.replace_range(place, place, keys)
+  @backlog = Deque.of(joined)
+}
+
 // Returns when the next post may start, or none if there's nothing to post or one is in flight.
 pub fn Endpoint.due_at(self) -> Moment? {
   if @in_flight is none and not @backlog.is_empty() { @pace.next_at } else { none }

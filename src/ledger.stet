@@ -4,7 +4,7 @@ import bytes { Bytes }
 import ./backlogs { backlog_at, check_backlogs, each_waits_once, is_pending_at }
 import ./endpoints { Endpoint, Key }
 import ./pacing { Pace, Reply, Status }
-import ./subscriptions { Event, Subscription, Subscriptions }
+import ./subscriptions { Event, Owner, Subscription, Subscriptions }
 
 pub data Accepted is Bytes { event: Event, at: Moment }
 pub data Attempt is Bytes { at: Moment, reply: Reply }
@@ -21,6 +21,15 @@ pub data Delivery is Bytes {
 // How a post ended, and what that made of its delivery and its endpoint.
 pub data Outcome is Bytes { reply: Reply, status: Status, pace: Pace }
 
+// Which of a backlog's deliveries a change is for. It's never for one that's being posted.
+pub type Batch = all_of(Owner) | only(Set<Key>)
+
+// The deliveries keep their order, and go ahead of the one that's named, or else at the end.
+pub data Move is Bytes { batch: Batch, from: Text, to: Text, ahead_of: Key? = none }
+
+// What's done with a delivery whose subscription left during its post, unless that ends in a 2xx.
+pub type Fate = move | abandon
+
 // A change holds what was decided, so that other options at the next start can't alter the past.
 pub type Change =
   | subscribed(Subscription)
@@ -32,6 +41,9 @@ pub type Change =
   | resent(Key, url: Text, at: Moment)
   | wait_restarted(url: Text, at: Moment)
   | forgot(before: Moment)
+  | moved(Move, at: Moment)
+  | abandoned(Owner, url: Text, at: Moment)
+  | left_post(Owner, Fate)
 
 pub Change is Bytes { is_saved = true }
 
@@ -49,6 +61,8 @@ pub type Ledger {
   forgotten_delivered: Size = 0,
   forgotten_abandoned: Size = 0,
   pub readonly forgotten_before: Moment = Moment.epoch(),
+  // The subscriptions that have left an address while a post to it was in flight, until it ends.
+  pub readonly left_posts: Map<Owner, Fate> = Map(),
 }
   // Each pair has one record, and so one status, until it's forgotten.
   claim @matched == @deliveries.size + @forgotten_delivered + @forgotten_abandoned
@@ -67,6 +81,26 @@ pub type Ledger {
 pub Ledger is Bytes { is_saved = true }
 
 pub fn Ledger.new() -> Ledger { Ledger {} }
+
+pub fn Ledger.owner_of(self, key: Key) -> Owner {
+  Owner { account: @events[key.event].event.account, id: key.subscription }
+}
+
+// Returns whether this delivery has to wait for its subscription's post to an address that it left.
+pub fn Ledger.is_held_back(self, key: Key) -> Bool {
+  not @left_posts.is_empty() and @left_posts.has(@owner_of(key))
+}
+
+pub fn belongs_to(key: Key, owner: Owner, events: Map<Text, Accepted>) -> Bool {
+  key.subscription == owner.id and events.get(key.event)?.event.account == owner.account
+}
+
+fn Batch.has(self, key: Key, events: Map<Text, Accepted>) -> Bool {
+  match self {
+    :all_of(owner) => belongs_to(key, owner, events)
+    :only(keys) => keys.has(key)
+  }
+}
 
 pub data Counts { pending: Size = 0, delivered: Size = 0, abandoned: Size = 0 }
 
@@ -137,6 +171,9 @@ pub fn Ledger.apply(edit self, change: Change) {
     :resent(key, url, at) => @resend(key, url, at)
     :wait_restarted(url, at) => @restart_wait(url, at)
     :forgot(before) => @forget(before)
+    :moved(move, at) => @move(move, at)
+    :abandoned(owner, url, at) => @abandon(owner, url, at)
+    :left_post(owner, fate) => @left_posts[owner] = fate
   }
 }
 
@@ -193,8 +230,9 @@ fn Ledger.add_delivery(edit self, key: Key, url: Str, now: Moment) {
 }
 
 fn Ledger.start(edit self, url: Str, now: Moment) {
-  edit endpoint = @endpoints.get(url) else fail Impossible {}
-  if not endpoint.start(now) { fail Impossible {} }
+  first = @endpoints.get(url)?.backlog.first() else fail Impossible {}
+  if @is_held_back(first) { fail Impossible {} }
+  if not @endpoints[url].start(now) { fail Impossible {} }
 }
 
 fn Ledger.finish(edit self, url: Str, outcome: Outcome, now: Moment) {
@@ -217,6 +255,34 @@ fn Ledger.finish(edit self, url: Str, outcome: Outcome, now: Moment) {
   if outcome.status is not :pending {
     (delivery.status, delivery.since) = (outcome.status, now)
     endpoint.remove_first()
+  }
+
+  if @is_held_back(post.key) { @left_posts.swap_remove(@owner_of(post.key)) }
+}
+
+// The deliveries keep their records, with their age and their attempts.
+fn Ledger.move(edit self, move: Move, now: Moment) {
+  if move.ahead_of is some(next) and @endpoints.get(move.to)?.in_flight?.key == next {
+    fail Impossible {}
+  }
+
+  edit source = @endpoints.get(move.from) else fail Impossible {}
+  keys = source.take_out(key => move.batch.has(key, @events))
+  if keys.is_empty() { return }
+  for key in keys {
+    edit delivery = @deliveries[key]
+    (delivery.url, delivery.failures) = (move.to, 0)
+  }
+
+  @endpoints.get_or_insert(move.to, Endpoint.new(now)).insert_all(keys, move.ahead_of)
+}
+
+// Gives up the subscription's deliveries at this address, except one that's being posted.
+fn Ledger.abandon(edit self, owner: Owner, url: Str, now: Moment) {
+  edit endpoint = @endpoints.get(url) else fail Impossible {}
+  for key in endpoint.take_out(key => belongs_to(key, owner, @events)) {
+    edit delivery = @deliveries[key]
+    (delivery.status, delivery.since) = (:abandoned(:unsubscribed), now)
   }
 }
 

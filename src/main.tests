@@ -516,6 +516,32 @@ test "a post in flight at an unsubscribe is delivered, or else abandoned" with s
   })
 }
 
+test "whatever fails, an address that was left gets no further post, and nothing is lost"
+    with scenarios {
+  scenarios.run(main_with_early_snapshots, autostart: false, () => {
+    Peers.scripts["a"] = Deque.of([FakeResponse { status: 400, delay_ms: 5000 }])
+
+    // If the line is lost unanswered, no retry is due before the next worker has been sent it.
+    courier = start_command("run state --first-delay 1m")
+    courier.type_text(subscribe("a") + events("e0 e1"))
+    wait(1s)
+
+    is_moved = each(true, false)
+    line = if is_moved { move_to("new") } else { unsubscribe_as("ann", "a") }
+    if is_moved { set_peer_deadline("new", 1s) }
+    simulate(() => {
+      courier.type_text(line)
+      wait(6s)
+    })
+
+    power_loss()
+    unanswered = if courier.stdout().count("\n") == 4 { "" } else { line }
+    expect run_command("run state", input: unanswered).exit_code == 0 and events_at("a") == "e0"
+    expect_in_order("new", if is_moved { "e0 e1" } else { "" })
+    expect counts() == if is_moved { "2 0 0" } else { "0 2 0" }
+  })
+}
+
 fn subscribe_as(account: Str, id: Str, url: Str, kind: Str = "*") -> Text {
   `{"type":"subscribe",`
     + "\"account\":\"{account}\",\"id\":\"{id}\",\"url\":\"{url}\",\"kinds\":[\"{kind}\"]}\n"

@@ -53,6 +53,7 @@ table Room | places: Count {
 type Step =
   | subscribe(Account, Slot, Address, Interest)
   | unsubscribe(Account, Slot)
+  | come_back(u8, by_way_of: Address?)  // A post's subscription moves or is removed, and returns.
   | publish(Account, Kind)
   | repeat(u8, is_altered: Bool)
   | resend(u8, Slot)
@@ -131,6 +132,19 @@ fn World.unsubscribe(edit self, account: Account, slot: Slot) {
   expect @dispatcher.handle(:unsubscribe(account.name, slot.name), @now) == :done
   @subscriptions.swap_remove((account, slot))
   for key in @take_owed(account, slot, :unsubscribed) { @end(key, :abandoned(:unsubscribed)) }
+}
+
+fn World.come_back(edit self, pick: u8, by_way_of: Address?) {
+  busy = @busy()
+  if busy.is_empty() { return }
+  (account, slot) = @subscription_of(@customers[busy[Int(pick) % busy.size]].owed[0])
+  (url, interest) = @subscriptions.get((account, slot)) else return
+  @take_step(match by_way_of {
+    some(other) => :subscribe(account, slot, other, interest)
+    none => :unsubscribe(account, slot)
+  })
+
+  @subscribe(account, slot, url, interest)
 }
 
 fn World.subscription_of(self, key: Key) -> (Account, Slot) {
@@ -345,6 +359,7 @@ fn World.take_step(edit self, step: Step) {
   match step {
     :subscribe(account, slot, url, interest) => @subscribe(account, slot, url, interest)
     :unsubscribe(account, slot) => @unsubscribe(account, slot)
+    :come_back(pick, by_way_of) => @come_back(pick, by_way_of)
     :publish(account, kind) => @publish(account, kind)
     :repeat(pick, is_altered) => if @recent(pick) is Sent { event, is_remembered: true, .. } {
       again = if is_altered { Event { ..event, payload: "0" } } else { event }
@@ -514,7 +529,7 @@ fn random_step(edit rng: random.Rng) -> Step {
   (account, slot) = (one_of(edit rng, Account.all), one_of(edit rng, Slot.all))
   (url, code) = (one_of(edit rng, Address.all), one_of(edit rng, Code.all))
   (pick, coin) = (u8(rng.below(256)), rng.below(2) == 0)
-  match rng.below(100) {
+  match rng.below(104) {
     0..=11 => :subscribe(account, slot, url, one_of(edit rng, Interest.all))
     12..=14 => :unsubscribe(account, slot)
     15..=26 => :publish(account, one_of(edit rng, Kind.all))
@@ -525,6 +540,7 @@ fn random_step(edit rng: random.Rng) -> Step {
     79..=91 => :pass(if coin { :second } else { :minute })
     92 | 93 => :pass(:hours)
     94 => :drain
+    95..=98 => :come_back(pick, if coin { url } else { none })
     else => :restart(one_of(edit rng, Room.all), coin)
   }
 }

@@ -13,6 +13,9 @@ pub data Event is Bytes { id: Name, account: Name, kind: Name, payload: Text }
 // An id only has to be unique within its account.
 pub data Subscription is Bytes { account: Name, id: Name, url: Text, kinds: Patterns }
 
+// Names the subscription that a delivery belongs to.
+pub data Owner is Bytes { account: Text, id: Text }
+
 pub type Subscriptions { by_account: Map<Text, Map<Text, Subscription>> = Map() }
   claim every account, listed in @by_account {
     every id, subscription in listed { subscription.account == account and subscription.id == id }
