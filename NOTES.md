@@ -31,6 +31,7 @@ For rules 1 and 2, an endpoint has given up a delivery that moved away from it.
 - An unsubscribe abandons its pending deliveries, with the reason `unsubscribed`. They can be resent after subscribing again.
 - A post that's in flight at either request is left to finish, and the request is answered without waiting for it. A 2xx counts as delivered, at the old address. After any other ending, even a 400, a 410 or a crash, its delivery moves ahead of the subscription's others, or is abandoned. That's so even if the subscription has come back meanwhile. Until then it's pending, so a resend of it is a `duplicate`.
 - Until that post ends, none of the subscription's other events is posted. If one is first at the new endpoint, those behind it wait too.
+- In an old folder, a delivery that was left behind is placed by the time at which it was queued, and then by its event's place in the history. So it can be out of order if the date was set back between runs, or if it was queued in the same instant as a resend. It never goes ahead of a delivery that the new endpoint has already been tried with, since rule 1 comes first.
 - Each endpoint keeps its own pause and wait, whoever leaves or takes it. The reply to a post that was left behind counts toward the old one's.
 - A kind in a subscription is exact, or ends in `*` to match whatever starts with the rest.
 - A line is refused if an id, an account, a kind or an address has half of a surrogate pair, such as `\ud83d`. A payload may be any JSON, and is posted as it was written.

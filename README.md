@@ -24,6 +24,13 @@ It prints one line for each, in order, once the request is on disk. That line's 
 
 A drain, SIGTERM or Ctrl-C lets the posts in flight finish, and exits with the rest saved. If the input ends without a drain, the worker goes on until nothing is pending.
 
+A subscription's pending deliveries follow it. If you subscribe again with a new address, they move to the end of that endpoint's backlog, in order. If you unsubscribe, they're abandoned, and can be resent after you subscribe again. A post in flight is left to finish first, and counts if it gets a 2xx.
+
+## Folders from earlier releases
+They open with nothing lost, but an earlier release can't be relied on to read a folder once this one has run in it.
+
+Earlier releases left deliveries behind at a subscription's old address. The first `run` moves them to its present one, ahead of those of its deliveries that were queued later, unless that endpoint has already been tried with one. If the subscription has been removed, they're abandoned as `unsubscribed`, and stay in the history to be resent. Until that run, `status` and `history` show them where they were.
+
 ## Posts and replies
 An endpoint gets a POST of `{"id":…,"subscription":…,"account":…,"kind":…,"payload":…}`. It may get one again after a timeout or a crash, and can tell by the first two fields. Only public addresses are called. To try a local one, set `STET_TREAT_AS_PUBLIC=127.0.0.1/32`.
 

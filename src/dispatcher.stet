@@ -5,6 +5,7 @@ import ./endpoints { Key }
 import ./ledger { Change, Fate, Ledger, Move, Outcome, belongs_to }
 import ./pacing { Pace, Policy, Reply, Status }
 import ./protocol { Answer, Request }
+import ./strays
 import ./subscriptions { Event, Owner, Subscription }
 import ./turns { Turn, Turns }
 
@@ -42,6 +43,7 @@ pub fn Dispatcher.new(
     }
   }
 
+  for change in strays.changes(dispatcher.ledger, now) { dispatcher.change(change) }
   for url in dispatcher.ledger.endpoints.keys() { dispatcher.update_turn(url, now) }
   dispatcher
 }
