@@ -612,3 +612,49 @@ test "an unsubscribe leaves another account's subscription with that id alone" w
     ])
   })
 }
+
+const in_use = `{"result":"refused","reason":"another account uses that address"}`
+
+test "an address is kept to one account, until that has left it" with scenarios {
+  with_courier(() => {
+    address = "https://hooks.example/in"
+    expect_answers("0 delivered, 0 abandoned, 2 pending", [
+      (subscribe_as("ann", "billing", address, "invoice.*"), done),
+      (subscribe_as("bob", "all", "https://HOOKS.example:443/in"), in_use),
+      (event_of("bob", "b1", "invoice.paid"), `{"result":"accepted","deliveries":0}`),
+      (subscribe_as("ann", "users", address, "user.*"), done),
+      (subscribe_as("bob", "all", "{address}?account=bob"), done),
+      (subscribe_as("bob", "all", address, "user.*"), in_use),
+      (event_of("bob", "b2", "invoice.paid"), accepted_once),
+      (event_of("ann", "a1", "invoice.paid"), accepted_once),
+    ])
+
+    expect_answers("0 delivered, 1 abandoned, 1 pending", [
+      (subscribe_as("bob", "all", address), in_use),
+      (unsubscribe_as("ann", "billing"), done),
+      (subscribe_as("bob", "all", address), in_use),
+      (unsubscribe_as("ann", "users"), done),
+      (subscribe_as("bob", "all", address), done),
+      (subscribe_as("ann", "billing", address), in_use),
+      (subscribe_as("cat", "all", "{address}?account=bob"), done),
+    ])
+  })
+}
+
+test "an address isn't free until the last post of the account that left it has ended"
+    with scenarios {
+  with_courier(() => {
+    Peers.scripts["a"] = Deque.of([FakeResponse { status: 500, delay_ms: 5000 }])
+    courier = start_command("run state")
+    courier.type_text(subscribe("a") + events("e1"))
+    wait(1s)
+    bobs = subscribe_as("bob", "a", "{peer_address("a")}/hook")
+    courier.type_text(each(unsubscribe_as("ann", "a"), move_to("new")) + bobs)
+    wait(5s)
+    courier.type_text(bobs + event_of("bob", "b1"))
+    courier.close_input()
+    expect courier.wait_for_exit(1m) == 0
+    expect courier.stdout().lines()[2..] == [done, in_use, done, accepted_once]
+    expect events_at("a") == "e1 b1" and gaps_at("a") == [6]
+  })
+}
