@@ -102,26 +102,44 @@ type World {
   records: Map<Key, Record> = Map(),  // of every delivery that there has ever been
   queued: Int = 0,
   forgotten: Set<Key> = Set(),
+  shared_addresses: Set<Text> = Set.of(["b"]),
   last_cut: Moment = start,
   seen: Set<Text> = Set(),  // the rare cases that this run has reached
 }
 
-// Two of ann's subscriptions share an endpoint, and the third shares one with bob.
+fn subscription(account: Account, slot: Slot, url: Address, interest: Interest) -> Subscription {
+  Subscription { account: account.name, id: slot.name, url: url.name, kinds: [interest.pattern] }
+}
+
+// Two of ann's subscriptions share an endpoint. The third shares one with bob, as it may in a
+// folder from an earlier release.
 fn World.new(room: Room) -> World {
+  var saved = Ledger.new()
+  for (account, slot) in [(Account.ann, Slot.third), (:bob, :first)] {
+    saved.apply(:subscribed(subscription(account, slot, :b, :everything)))
+  }
+
   places = room.places
-  var world = World { dispatcher: Dispatcher.new(Ledger.new(), policy, places, start), places }
+  var world = World { dispatcher: Dispatcher.new(saved, policy, places, start), saved, places }
+  world.subscriptions[(:ann, :third)] = (:b, :everything)
+  world.subscriptions[(:bob, :first)] = (:b, :everything)
   world.subscribe(:ann, :first, :a, :everything)
   world.subscribe(:ann, :second, :a, :everything)
-  world.subscribe(:ann, :third, :b, :everything)
-  world.subscribe(:bob, :first, :b, :everything)
   world.take_step(:publish(:ann, :paid))
   world
 }
 
 fn World.subscribe(edit self, account: Account, slot: Slot, url: Address, interest: Interest) {
-  kinds: List<Pattern> = [interest.pattern]
-  made = Subscription { account: account.name, id: slot.name, url: url.name, kinds }
-  expect @dispatcher.handle(:subscribe(made), @now) == :done
+  answer = @dispatcher.handle(:subscribe(subscription(account, slot, url, interest)), @now)
+  is_subscribed = @subscriptions.any((owner, made) => owner.0 != account and made.0 == url)
+  is_owed = @customers[url.name].owed.any(key => @sent[key.event].account != account)
+  if is_subscribed or is_owed {
+    expect answer == protocol.refusal("another account uses that address")
+    @seen.add(if is_subscribed { "an address that's taken" } else { "an address that's owed" })
+    return
+  }
+
+  expect answer == :done
   earlier = @subscriptions.put((account, slot), (url, interest))
   if earlier is some((address, _)) and address != url {
     for key in @take_owed(account, slot, :moved) { @move(key, url, @customers[url.name].owed.size) }
@@ -390,6 +408,7 @@ fn World.take_step(edit self, step: Step) {
   @check_nobody_is_held_up()
   @check_nothing_is_slept_through()
   @check_history()
+  @check_nothing_becomes_shared()
 }
 
 fn World.is_being_posted(self, owner: (Account, Slot)) -> Bool {
@@ -498,6 +517,27 @@ fn World.check_history(self) {
   }
 }
 
+// An account's events can only be held up or lost for another's if they're at the same endpoint. No
+// step may bring that about, whether by a subscribe, a move, a resend or a restart.
+fn World.check_nothing_becomes_shared(edit self) {
+  var users = Set<(Text, Text)>()
+  for account in Account.all {
+    for slot in Slot.all {
+      if @saved.subscriptions.find(account.name, slot.name) is some(found) {
+        users.add((found.url, found.account))
+      }
+    }
+  }
+
+  for url, endpoint in @saved.endpoints {
+    for key in endpoint.backlog { users.add((url, @sent[key.event].event.account)) }
+  }
+
+  both = Set.of(@customers.keys().filter(url => users.count(user => user.0 == url) > 1))
+  expect @shared_addresses.has_all(both)
+  @shared_addresses = both
+}
+
 // Once every endpoint works, all that's pending is delivered.
 fn World.recover(edit self) {
   if @is_draining { @take_step(:restart(:one, false)) }
@@ -573,6 +613,8 @@ test "long runs reach every way for a delivery to end, to wait or to be resent" 
     "abandoned(rejected)",
     "abandoned(too_many_failures)",
     "abandoned(unsubscribed)",
+    "an address that's owed",
+    "an address that's taken",
     "delivered",
     "no room",
   ]
