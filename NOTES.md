@@ -1,7 +1,7 @@
 # Notes
 
 ## Open questions
-- **May two accounts subscribe the same address?** Yes, and they share its backlog, since the spec calls an endpoint an address. That limits rules 5 and 6. An account that knows another's address can have its own events posted there. If the endpoint answers those with a 401, it's paused for both, and nine of them are enough for the other account's events to expire without one attempt. The alternatives are a backlog for each account and address, or refusing an address that another account uses.
+- **What should become of an address that two accounts shared before that was refused?** Both keep their subscriptions and deliveries, since nothing says which of them owns it, and an old folder has to open with nothing lost. Until one leaves, they still share its backlog and its pause, so one's events can still expire for the other's failures. That's the one way left to break rule 5, and no new request can bring it about. The alternative is to unsubscribe all but one of them as the folder opens.
 - **Is there a limit to a backlog?** No. An endpoint that works, but more slowly than its events come, never has any expire, and they're all in memory. A large backlog also makes snapshots stop the worker for longer, and a post that's still connecting then can time out and count as a failure. README.md has the figures. The alternative is to give up events past some number or age.
 - **Should a run of rejections pause an endpoint?** It doesn't. One that answers everything with a 400 after a bad deploy loses its whole backlog in seconds, and each event has to be resent by itself.
 - **How long should a drain wait for its answers to be read?** Five seconds, so that a stuck reader can't keep the worker from stopping. With a slower reader it exits with 1, and the last requests are saved but not answered.
@@ -17,7 +17,7 @@
 2. A paused endpoint gets one probe at a time, with a wait between them, and its backlog stays put until a probe succeeds.
 3. Every event and matching subscription is counted exactly once, as delivered, abandoned or pending.
 4. An event that was accepted is never lost, whether the worker is drained, is killed or loses power.
-5. A customer gets every event that it subscribed to, and never another account's, unless that account subscribes the same address.
+5. A customer gets every event that it subscribed to, and never another account's.
 6. A failing endpoint doesn't hold up the others. The open questions above give the limits of that.
 7. However often its address changes, a subscription's deliveries are posted in the order in which they were queued.
 8. Once an unsubscribe or a new address has been answered, no post for that subscription starts at the address that it left, even after a kill, unless it subscribes there again.
@@ -26,6 +26,7 @@ For rules 1 and 2, an endpoint has given up a delivery that moved away from it.
 
 ## Other rules
 - An endpoint is an address, whatever the case of its host or the spelling of its default port. Other spellings, such as `%7E` for `~`, make another endpoint. Subscriptions with the same address share one backlog.
+- A subscribe is refused if another account has a subscription or a pending delivery at that endpoint, and then changes nothing. A post in flight is pending, so an address isn't free until it ends.
 - A subscription is named by its account and id. Subscribing again replaces it, and only later events are matched against the new one.
 - When a subscribe changes the endpoint, the subscription's pending deliveries move to the end of the new one's backlog, in their order, whatever its kinds are now. They keep their age and attempts, with their failures back at zero, and it isn't a resend.
 - An unsubscribe abandons its pending deliveries, with the reason `unsubscribed`. They can be resent after subscribing again.

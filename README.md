@@ -24,10 +24,14 @@ It prints one line for each, in order, once the request is on disk. That line's 
 
 A drain, SIGTERM or Ctrl-C lets the posts in flight finish, and exits with the rest saved. If the input ends without a drain, the worker goes on until nothing is pending.
 
+An address belongs to one account at a time, which may have several subscriptions there. A subscribe is refused with `another account uses that address` while another has a subscription or a pending delivery at it. A customer with two accounts can add a query, such as `?account=bob`.
+
 A subscription's pending deliveries follow it. If you subscribe again with a new address, they move to the end of that endpoint's backlog, in order. If you unsubscribe, they're abandoned, and can be resent after you subscribe again. A post in flight is left to finish first, and counts if it gets a 2xx.
 
 ## Folders from earlier releases
 They open with nothing lost, but an earlier release can't be relied on to read a folder once this one has run in it.
+
+Accounts that already share an address keep their subscriptions there, and go on sharing its backlog and its pause, so one's failures can still cost the other its events. Neither can subscribe there again, even to change its kinds, until the other has left. To part them, subscribe one with a query added, which takes its backlog along. `history` shows each delivery's account and address.
 
 Earlier releases left deliveries behind at a subscription's old address. The first `run` moves them to its present one, ahead of those of its deliveries that were queued later, unless that endpoint has already been tried with one. If the subscription has been removed, they're abandoned as `unsubscribed`, and stay in the history to be resent. Until that run, `status` and `history` show them where they were.
 

@@ -1,5 +1,6 @@
 // Turns requests, replies and the passing of time into changes to the ledger. It uses no ports. The
 // caller has to save the changes before it passes on any answer or call that came with them.
+import ./addresses { Addresses }
 import ./backlogs { backlog_at, is_pending_at }
 import ./endpoints { Key }
 import ./ledger { Change, Fate, Ledger, Move, Outcome, belongs_to }
@@ -13,6 +14,7 @@ pub data Call { url: Text, body: Text }
 
 pub type Dispatcher {
   pub readonly ledger: Ledger,
+  addresses: Addresses,
   policy: Policy,
   is_draining: Bool = false,
   turns: Turns,  // has one for each endpoint that has a backlog, unless that's held back
@@ -31,7 +33,8 @@ pub fn Dispatcher.new(
     not (old saved).is_paused(url) or result.ledger.is_paused(url)
   }
 
-  var dispatcher = Dispatcher { ledger: saved, policy, turns: Turns.new(max_in_flight) }
+  addresses = saved.subscriptions.addresses()
+  var dispatcher = Dispatcher { ledger: saved, addresses, policy, turns: Turns.new(max_in_flight) }
   for url in dispatcher.ledger.endpoints.keys() {
     if dispatcher.ledger.endpoints[url].in_flight is not none {
       dispatcher.finish(url, :interrupted, now)
@@ -75,7 +78,7 @@ fn Dispatcher.has_backlog(self, url: Str) -> Bool {
 
 pub fn Dispatcher.handle(edit self, request: Request, now: Moment) -> Answer {
   match request {
-    :subscribe(subscription) => @subscribe(subscription, now)
+    :subscribe(subscription) => return @subscribe(subscription, now)
     :unsubscribe(account, id) => @unsubscribe(Owner { account, id }, now)
     :publish(event) => return @publish(event, now)
     :resend(key) => return @resend(key, now)
@@ -95,27 +98,45 @@ fn Dispatcher.poster_at(self, url: Str) -> Owner? {
   @ledger.owner_of(try @ledger.endpoints.get(url)?.in_flight?.key)
 }
 
-// A subscription's deliveries all wait at its address, so they go along when that changes.
-fn Dispatcher.subscribe(edit self, subscription: Subscription, now: Moment) {
+// A pending delivery is at its subscription's address unless it's being posted, so there's no need
+// to search the backlog.
+fn Dispatcher.is_used_by_another(self, url: Str, account: Str) -> Bool {
+  @addresses.has_other_account(url, account)
+    or (@poster_at(url) is some(owner) and owner.account != account)
+}
+
+fn Dispatcher.subscribe(edit self, subscription: Subscription, now: Moment) -> Answer {
+  if @is_used_by_another(subscription.url, subscription.account) {
+    return protocol.refusal("another account uses that address")
+  }
+
   owner = Owner { account: subscription.account, id: subscription.id }
   earlier = @address_of(owner)
   @change(:subscribed(subscription))
-  from = earlier else return
-  if from == subscription.url or not @has_backlog(from) { return }
+  if earlier is some(url) { @addresses.remove(url, owner) }
+  @addresses.add(subscription.url, owner)
+  if earlier is some(from) and from != subscription.url and @has_backlog(from) {
+    @move_backlog(owner, from, subscription.url, now)
+  }
 
+  :done
+}
+
+fn Dispatcher.move_backlog(edit self, owner: Owner, from: Str, to: Str, now: Moment) {
   // A post that was in flight at an unsubscribe is still abandoned.
   if @poster_at(from) == owner and not @ledger.left_posts.has(owner) {
     @change(:left_post(owner, :move))
   }
 
-  @change(:moved(Move { batch: :all_of(owner), from, to: subscription.url }, now))
+  @change(:moved(Move { batch: :all_of(owner), from, to }, now))
   @update_turn(from, now)
-  @update_turn(subscription.url, now)
+  @update_turn(to, now)
 }
 
 fn Dispatcher.unsubscribe(edit self, owner: Owner, now: Moment) {
   url = @address_of(owner) else return
   @change(:unsubscribed(owner.account, owner.id))
+  @addresses.remove(url, owner)
   if @poster_at(url) == owner or @ledger.left_posts.has(owner) {
     @change(:left_post(owner, :abandon))
   }

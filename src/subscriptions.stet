@@ -1,5 +1,6 @@
 // Who has asked to hear about which events.
 import bytes { Bytes }
+import ./addresses { Addresses }
 
 pub type Name = Text where it.size > 0, "can't be empty"
 
@@ -35,6 +36,23 @@ pub fn Subscription.wants(self, event: Event) -> Bool {
 
 pub fn Subscriptions.find(self, account: Str, id: Str) -> read Subscription? {
   (try @by_account.get(account)).get(id)
+}
+
+pub fn Subscriptions.addresses(self) -> Addresses {
+  claim is_index_of(result, self)
+
+  var index = Addresses.new()
+  for account, listed in @by_account {
+    for id, subscription in listed { index.add(subscription.url, Owner { account, id }) }
+  }
+
+  index
+}
+
+pub spec fn is_index_of(index: Addresses, all: Subscriptions) -> Bool {
+  every url: Text, owner: Owner {
+    index.has(url, owner) == (all.find(owner.account, owner.id)?.url == url)
+  }
 }
 
 // Replaces any subscription that has the same account and id.
