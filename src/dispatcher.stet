@@ -76,6 +76,11 @@ fn Dispatcher.has_backlog(self, url: Str) -> Bool {
   @ledger.endpoints.get(url) is some(endpoint) and not endpoint.backlog.is_empty()
 }
 
+fn Dispatcher.has_pending_at(self, url: Str, owner: Owner) -> Bool {
+  @ledger.endpoints.get(url) is some(endpoint)
+    and endpoint.backlog.any(key => belongs_to(key, owner, @ledger.events))
+}
+
 pub fn Dispatcher.handle(edit self, request: Request, now: Moment) -> Answer {
   match request {
     :subscribe(subscription) => return @subscribe(subscription, now)
@@ -115,7 +120,7 @@ fn Dispatcher.subscribe(edit self, subscription: Subscription, now: Moment) -> A
   @change(:subscribed(subscription))
   if earlier is some(url) { @addresses.remove(url, owner) }
   @addresses.add(subscription.url, owner)
-  if earlier is some(from) and from != subscription.url and @has_backlog(from) {
+  if earlier is some(from) and from != subscription.url and @has_pending_at(from, owner) {
     @move_backlog(owner, from, subscription.url, now)
   }
 
@@ -141,7 +146,7 @@ fn Dispatcher.unsubscribe(edit self, owner: Owner, now: Moment) {
     @change(:left_post(owner, :abandon))
   }
 
-  if not @has_backlog(url) { return }
+  if not @has_pending_at(url, owner) { return }
   @change(:abandoned(owner, url, now))
   @update_turn(url, now)
 }

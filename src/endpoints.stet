@@ -44,8 +44,13 @@ pub fn Endpoint.take_out(edit self, is_picked: fn(Key) -> Bool) -> List<Key> {
 pub fn Endpoint.insert_all(edit self, take keys: List<Key>, ahead_of: Key?) {
   require not (ahead_of is some(key) and @is_posting(key))
 
+  next = ahead_of else {
+    for key in take keys { @backlog.push_back(key) }
+    return
+  }
+
   var joined = replace(edit @backlog, Deque()).into_list()
-  place = if ahead_of is some(next) and joined.find(next) is some(at) { at } else { joined.size }
+  place = joined.find(next) else joined.size
   joined.replace_range(place, place, keys)
   @backlog = Deque.of(joined)
 }
