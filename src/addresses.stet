@@ -35,5 +35,12 @@ pub fn Addresses.remove(edit self, url: Str, owner: Owner) {
 pub fn Addresses.has_other_account(self, url: Str, account: Str) -> Bool {
   claim result == any owner: Owner { owner.account != account and @has(url, owner) }
 
-  @by_url.get(url) is some(accounts) and accounts.any((other, _) => other != account)
+  accounts = @by_url.get(url) else return false
+  for other, ids in accounts {
+    if other == account { continue }
+    prove @has(url, Owner { account: other, id: ids.keys()[0] })
+    return true
+  }
+
+  false
 }

@@ -3,11 +3,11 @@
 import ./addresses { Addresses }
 import ./backlogs { backlog_at, is_pending_at }
 import ./endpoints { Key }
-import ./ledger { Change, Fate, Ledger, Move, Outcome, belongs_to }
+import ./ledger { Change, Delivery, Fate, Ledger, Move, Outcome, belongs_to }
 import ./pacing { Pace, Policy, Reply, Status }
 import ./protocol { Answer, Request }
 import ./strays
-import ./subscriptions { Event, Owner, Subscription }
+import ./subscriptions { Event, Owner, Subscription, is_index_of }
 import ./turns { Turn, Turns }
 
 pub data Call { url: Text, body: Text }
@@ -20,6 +20,7 @@ pub type Dispatcher {
   turns: Turns,  // has one for each endpoint that has a backlog, unless that's held back
   unsaved: List<Change> = [],
 }
+  claim is_index_of(@addresses, @ledger.subscriptions)
 
 // Carries on from a saved ledger. A post that was in flight then will be made again.
 pub fn Dispatcher.new(
@@ -46,12 +47,33 @@ pub fn Dispatcher.new(
     }
   }
 
-  for change in strays.changes(dispatcher.ledger, now) { dispatcher.change(change) }
+  for change in strays.changes(dispatcher.ledger, now) {
+    invariant every url: Text {
+      not (old saved).is_paused(url) or dispatcher.ledger.is_paused(url)
+    }
+
+    dispatcher.change(change)
+  }
+
   for url in dispatcher.ledger.endpoints.keys() { dispatcher.update_turn(url, now) }
   dispatcher
 }
 
+// Every change goes through here, so the index of addresses can't fall behind the ledger.
 fn Dispatcher.change(edit self, take change: Change) {
+  match change {
+    :subscribed(subscription) => {
+      owner = subscription.owner()
+      if @address_of(owner) is some(earlier) { @addresses.remove(earlier, owner) }
+      @addresses.add(subscription.url, owner)
+    }
+    :unsubscribed(account, id) => {
+      owner = Owner { account, id }
+      if @address_of(owner) is some(earlier) { @addresses.remove(earlier, owner) }
+    }
+    else => {}
+  }
+
   @ledger.apply(change) catch _ {
     panic("the dispatcher only makes changes that fit the ledger")
   }
@@ -77,6 +99,10 @@ fn Dispatcher.has_backlog(self, url: Str) -> Bool {
 }
 
 fn Dispatcher.has_pending_at(self, url: Str, owner: Owner) -> Bool {
+  claim result or every key: Key {
+    not is_pending_at(@ledger.deliveries, key, url) or not belongs_to(key, owner, @ledger.events)
+  }
+
   @ledger.endpoints.get(url) is some(endpoint)
     and endpoint.backlog.any(key => belongs_to(key, owner, @ledger.events))
 }
@@ -110,16 +136,50 @@ fn Dispatcher.is_used_by_another(self, url: Str, account: Str) -> Bool {
     or (@poster_at(url) is some(owner) and owner.account != account)
 }
 
+spec fn is_subscribed_by_another(saved: Ledger, wanted: Subscription) -> Bool {
+  any owner: Owner {
+    owner.account != wanted.account
+      and saved.subscriptions.find(owner.account, owner.id)?.url == wanted.url
+  }
+}
+
+// It's this subscription's, and is pending at its address, but isn't being posted.
+spec fn waits_for(saved: Ledger, key: Key, owner: Owner) -> Bool {
+  saved.subscriptions.find(owner.account, owner.id) is some(found)
+    and is_pending_at(saved.deliveries, key, found.url)
+    and key.subscription == owner.id
+    and saved.events.get(key.event)?.event.account == owner.account
+    and saved.endpoints.get(found.url)?.in_flight?.key != key
+}
+
 fn Dispatcher.subscribe(edit self, subscription: Subscription, now: Moment) -> Answer {
+  // It's refused just if another account subscribes that address, or has a post in flight there.
+  claim (result is not :done)
+    == old (is_subscribed_by_another(@ledger, subscription)
+      or (@poster_at(subscription.url) is some(poster) and poster.account != subscription.account))
+  claim if result is not :done { identical(self, old self) }
+  claim if result is :done {
+    @ledger.subscriptions.find(subscription.account, subscription.id) == subscription
+  }
+
+  // What waited for it at another address is now at this one, and no other delivery is touched.
+  claim if result is :done {
+    every key, was in old @ledger.deliveries {
+      if was.url != subscription.url and waits_for(old @ledger, key, subscription.owner()) {
+        @ledger.deliveries.get(key) == Delivery { ..was, url: subscription.url, failures: 0 }
+      } else {
+        @ledger.deliveries.get(key) == was
+      }
+    }
+  }
+
   if @is_used_by_another(subscription.url, subscription.account) {
     return protocol.refusal("another account uses that address")
   }
 
-  owner = Owner { account: subscription.account, id: subscription.id }
+  owner = subscription.owner()
   earlier = @address_of(owner)
   @change(:subscribed(subscription))
-  if earlier is some(url) { @addresses.remove(url, owner) }
-  @addresses.add(subscription.url, owner)
   if earlier is some(from) and from != subscription.url and @has_pending_at(from, owner) {
     @move_backlog(owner, from, subscription.url, now)
   }
@@ -128,6 +188,16 @@ fn Dispatcher.subscribe(edit self, subscription: Subscription, now: Moment) -> A
 }
 
 fn Dispatcher.move_backlog(edit self, owner: Owner, from: Str, to: Str, now: Moment) {
+  claim identical(@ledger.subscriptions, old @ledger.subscriptions)
+  claim every key, was in old @ledger.deliveries {
+    if is_pending_at(old @ledger.deliveries, key, from)
+        and (old @ledger).is_leaving(:all_of(owner), from, key) {
+      @ledger.deliveries.get(key) == Delivery { ..was, url: to, failures: 0 }
+    } else {
+      @ledger.deliveries.get(key) == was
+    }
+  }
+
   // A post that was in flight at an unsubscribe is still abandoned.
   if @poster_at(from) == owner and not @ledger.left_posts.has(owner) {
     @change(:left_post(owner, :move))
@@ -139,9 +209,20 @@ fn Dispatcher.move_backlog(edit self, owner: Owner, from: Str, to: Str, now: Mom
 }
 
 fn Dispatcher.unsubscribe(edit self, owner: Owner, now: Moment) {
+  claim @ledger.subscriptions.find(owner.account, owner.id) is none
+
+  // What waited for it is abandoned, and no other delivery is touched.
+  claim every key, was in old @ledger.deliveries {
+    if waits_for(old @ledger, key, owner) {
+      @ledger.deliveries.get(key)
+        == Delivery { ..was, status: :abandoned(:unsubscribed), since: now }
+    } else {
+      @ledger.deliveries.get(key) == was
+    }
+  }
+
   url = @address_of(owner) else return
   @change(:unsubscribed(owner.account, owner.id))
-  @addresses.remove(url, owner)
   if @poster_at(url) == owner or @ledger.left_posts.has(owner) {
     @change(:left_post(owner, :abandon))
   }
@@ -356,7 +437,43 @@ pub fn Dispatcher.record_reply(edit self, url: Str, reply: Reply, now: Moment) {
   if has_left and @address_of(owner) is some(next) { @update_turn(next, now) }
 }
 
+spec fn fate_of(saved: Ledger, key: Key) -> Fate? {
+  account = (try saved.events.get(key.event)).event.account
+  saved.left_posts.get(Owner { account, id: key.subscription })
+}
+
+spec fn is_at_present_address(saved: Ledger, key: Key) -> Bool {
+  saved.events.get(key.event) is some(accepted)
+    and saved.subscriptions.find(accepted.event.account, key.subscription) is some(found)
+    and is_pending_at(saved.deliveries, key, found.url)
+}
+
 fn Dispatcher.finish(edit self, url: Str, reply: Reply, now: Moment) {
+  claim every key: Key {
+    is_delivered(@ledger, key)
+      == (is_delivered(old @ledger, key)
+        or (reply is :status(200..=299, _) and (old @ledger.endpoints[url]).in_flight?.key == key))
+  }
+
+  // If its subscription has left, only a 2xx ends it here. Otherwise it follows, or is abandoned.
+  claim if reply is not :status(200..=299, _)
+      and (old @ledger.endpoints[url]).in_flight?.key is some(key)
+      and fate_of(old @ledger, key) is some(:abandon) {
+    @ledger.deliveries.get(key)?.status is some(:abandoned(:unsubscribed))
+  }
+
+  claim if reply is not :status(200..=299, _)
+      and (old @ledger.endpoints[url]).in_flight?.key is some(key)
+      and fate_of(old @ledger, key) is some(:move) {
+    is_at_present_address(@ledger, key)
+  }
+
+  claim @ledger.endpoints.get(url)?.pace
+    == (old @ledger.endpoints[url].pace).after(reply, old @policy, now)
+  claim every other: Text {
+    other == url or not (old @ledger).is_paused(other) or @ledger.is_paused(other)
+  }
+
   endpoint = @ledger.endpoints[url]
   post = endpoint.in_flight else panic("a reply follows a post")
   owner = @ledger.owner_of(post.key)
@@ -370,11 +487,26 @@ fn Dispatcher.finish(edit self, url: Str, reply: Reply, now: Moment) {
 
   pace = endpoint.pace.after(reply, @policy, now)
   @change(:finished(url, Outcome { reply, status, pace }, now))
+  prove fate == fate_of(old @ledger, post.key)
+  prove status is not :pending or is_pending_at(@ledger.deliveries, post.key, url)
+  prove not is_busy(@ledger, url)
   if fate is not none and status is :pending { @move_ahead(post.key, url, now) }
 }
 
 // Moves a delivery to its subscription's address, ahead of the others that have gone there.
 fn Dispatcher.move_ahead(edit self, key: Key, from: Str, now: Moment) {
+  claim every other: Key {
+    @ledger.deliveries.get(other)?.status == (old @ledger.deliveries).get(other)?.status
+  }
+
+  claim every url: Text {
+    ledger.keeps_post_and_pace(old @ledger.endpoints, @ledger.endpoints, url)
+  }
+
+  claim if is_pending_at(old @ledger.deliveries, key, from) and not is_busy(old @ledger, from) {
+    is_at_present_address(@ledger, key)
+  }
+
   owner = @ledger.owner_of(key)
   to = @address_of(owner) else panic("an unsubscribe would have changed the post's fate")
   var ahead_of: Key? = none

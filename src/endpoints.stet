@@ -34,15 +34,43 @@ pub fn Endpoint.is_posting(self, key: Key) -> Bool { @in_flight is some(post) an
 // Takes out the deliveries that are picked, except one that's being posted, and returns them in
 // their order.
 pub fn Endpoint.take_out(edit self, is_picked: fn(Key) -> Bool) -> List<Key> {
+  claim result
+    == (old @backlog).into_list().filter(key => not (old self).is_posting(key) and is_picked(key))
+  claim @backlog.into_list()
+    == (old @backlog).into_list().filter(key => (old self).is_posting(key) or not is_picked(key))
+  claim result.size + @backlog.size == old @backlog.size
+  claim every key: Key {
+    result.count_of(key) + @backlog.into_list().count_of(key)
+      == (old @backlog).into_list().count_of(key)
+  }
+
+  claim @in_flight == old @in_flight and @pace == old @pace
+
   posted = @in_flight?.key
   taken = @backlog.filter(key => posted != key and is_picked(key)).into_list()
   if not taken.is_empty() { @backlog.retain(key => posted == key or not is_picked(key)) }
   taken
 }
 
+pub spec fn with_inserted(backlog: [Key], keys: [Key], ahead_of: Key?) -> [Key] {
+  if ahead_of is some(next) and backlog.find(next) is some(place) {
+    backlog[..place] + keys + backlog[place..]
+  } else {
+    backlog + keys
+  }
+}
+
 // Puts these deliveries ahead of that one, or else at the end.
 pub fn Endpoint.insert_all(edit self, take keys: List<Key>, ahead_of: Key?) {
   require not (ahead_of is some(key) and @is_posting(key))
+  claim @backlog.into_list() == with_inserted((old @backlog).into_list(), old keys, ahead_of)
+  claim @backlog.size == old @backlog.size + old keys.size
+  claim every key: Key {
+    @backlog.into_list().count_of(key)
+      == (old @backlog).into_list().count_of(key) + (old keys).count_of(key)
+  }
+
+  claim @in_flight == old @in_flight and @pace == old @pace
 
   next = ahead_of else {
     for key in take keys { @backlog.push_back(key) }

@@ -2,7 +2,7 @@
 // again brings it back.
 import bytes { Bytes }
 import ./backlogs { backlog_at, check_backlogs, each_waits_once, is_pending_at }
-import ./endpoints { Endpoint, Key }
+import ./endpoints { Endpoint, Key, with_inserted }
 import ./pacing { Pace, Reply, Status }
 import ./subscriptions { Event, Owner, Subscription, Subscriptions }
 
@@ -126,16 +126,41 @@ fn count_statuses(deliveries: Map<Key, Delivery>) -> Counts {
   }
 }
 
-// All that a change may do to the backlog at this address. Deliveries only join at the end, and
-// only leave from the front, when they've succeeded or been given up.
-pub spec fn keeps_order(change: Change, url: Str, before: [Key], after: [Key]) -> Bool {
+// All that a change may do to the backlog at this address. Deliveries join at the end, and leave
+// from the front when they've succeeded or been given up. Only a batch that's moved or abandoned
+// may do otherwise, and then both it and the rest keep their order.
+pub spec fn keeps_order(change: Change, url: Str, earlier: Ledger, after: [Key]) -> Bool {
+  before = backlog_at(earlier.endpoints, url)
   match change {
     :accepted(event, _, _) => is_joined_by(event.id, before, after)
     :resent(key, address, _) if address == url => after == before + [key]
     :finished(address, outcome, _) if address == url and outcome.status is not :pending =>
       before.size > 0 and after == before[1..]
     :expired(address, _) if address == url => before.size > 0 and after == before[1..]
+    :moved(move, _) => after == earlier.after_move(move, url)
+    :abandoned(owner, address, _) if address == url => after == earlier.staying(:all_of(owner), url)
     else => after == before
+  }
+}
+
+pub spec fn Ledger.is_leaving(self, batch: Batch, url: Str, key: Key) -> Bool {
+  @endpoints.get(url)?.in_flight?.key != key and batch.has(key, @events)
+}
+
+pub spec fn Ledger.leaving(self, batch: Batch, url: Str) -> [Key] {
+  backlog_at(@endpoints, url).filter(key => @is_leaving(batch, url, key))
+}
+
+pub spec fn Ledger.staying(self, batch: Batch, url: Str) -> [Key] {
+  backlog_at(@endpoints, url).filter(key => not @is_leaving(batch, url, key))
+}
+
+pub spec fn Ledger.after_move(self, move: Move, url: Str) -> [Key] {
+  rest = if url == move.from { @staying(move.batch, url) } else { backlog_at(@endpoints, url) }
+  if url == move.to {
+    with_inserted(rest, @leaving(move.batch, move.from), move.ahead_of)
+  } else {
+    rest
   }
 }
 
@@ -157,7 +182,7 @@ pub fn Ledger.apply(edit self, change: Change) {
 
   claim if succeeds {
     every url: Text {
-      keeps_order(change, url, backlog_at(old @endpoints, url), backlog_at(@endpoints, url))
+      keeps_order(change, url, old self, backlog_at(@endpoints, url))
     }
   }
 
@@ -260,28 +285,161 @@ fn Ledger.finish(edit self, url: Str, outcome: Outcome, now: Moment) {
   if @is_held_back(post.key) { @left_posts.swap_remove(@owner_of(post.key)) }
 }
 
-// The deliveries keep their records, with their age and their attempts.
 fn Ledger.move(edit self, move: Move, now: Moment) {
+  claim if succeeds {
+    every url: Text {
+      backlog_at(@endpoints, url) == (old self).after_move(move, url)
+    }
+  }
+
+  // The deliveries keep their records, with their age and their attempts.
+  claim if succeeds {
+    every key: Key {
+      @deliveries.get(key)
+        == if is_pending_at(old @deliveries, key, move.from)
+            and (old self).is_leaving(move.batch, move.from, key) {
+              Delivery { ..(old @deliveries)[key], url: move.to, failures: 0 }
+            } else {
+              (old @deliveries).get(key)
+            }
+    }
+  }
+
+  claim every url: Text { keeps_post_and_pace(old @endpoints, @endpoints, url) }
+  claim identical(self, Ledger { ..old self, deliveries: @deliveries, endpoints: @endpoints })
+
   if move.ahead_of is some(next) and @endpoints.get(move.to)?.in_flight?.key == next {
     fail Impossible {}
   }
 
   edit source = @endpoints.get(move.from) else fail Impossible {}
   keys = source.take_out(key => move.batch.has(key, @events))
-  if keys.is_empty() { return }
-  for key in keys {
-    edit delivery = @deliveries[key]
-    (delivery.url, delivery.failures) = (move.to, 0)
+  prove keys == (old self).leaving(move.batch, move.from)
+  prove backlog_at(@endpoints, move.from) == (old self).staying(move.batch, move.from)
+  prove every key: Key {
+    keys.count_of(key) == Int(
+      is_pending_at(@deliveries, key, move.from)
+        and (old self).is_leaving(move.batch, move.from, key)
+    )
   }
 
+  if keys.is_empty() { return }
+  readdress(edit @deliveries, keys, move.to)
   @endpoints.get_or_insert(move.to, Endpoint.new(now)).insert_all(keys, move.ahead_of)
+}
+
+pub spec fn keeps_post_and_pace(
+  before: Map<Text, Endpoint>,
+  after: Map<Text, Endpoint>,
+  url: Str,
+) -> Bool {
+  after.get(url)?.in_flight == before.get(url)?.in_flight
+    and (not before.has(url) or after.get(url)?.pace == before[url].pace)
+}
+
+spec fn pending_count(deliveries: Map<Key, Delivery>) -> Int {
+  deliveries.values().count(delivery => delivery.status is :pending)
+}
+
+fn readdress(edit deliveries: Map<Key, Delivery>, keys: [Key], url: Str) {
+  claim deliveries.size == old deliveries.size
+    and pending_count(deliveries) == pending_count(old deliveries)
+  claim every key: Key {
+    deliveries.get(key)
+      == if keys.count_of(key) > 0 and (old deliveries).get(key) is some(was) {
+        Delivery { ..was, url, failures: 0 }
+      } else {
+        (old deliveries).get(key)
+      }
+  }
+
+  for at, moved in keys {
+    invariant deliveries.size == old deliveries.size
+      and pending_count(deliveries) == pending_count(old deliveries)
+    invariant every key: Key {
+      deliveries.get(key)
+        == if keys[..at].count_of(key) > 0 and (old deliveries).get(key) is some(was) {
+          Delivery { ..was, url, failures: 0 }
+        } else {
+          (old deliveries).get(key)
+        }
+    }
+
+    edit delivery = deliveries[moved]
+    (delivery.url, delivery.failures) = (url, 0)
+  }
 }
 
 // Gives up the subscription's deliveries at this address, except one that's being posted.
 fn Ledger.abandon(edit self, owner: Owner, url: Str, now: Moment) {
+  claim if succeeds {
+    every address: Text {
+      backlog_at(@endpoints, address)
+        == if address == url {
+          (old self).staying(:all_of(owner), url)
+        } else {
+          backlog_at(old @endpoints, address)
+        }
+    }
+  }
+
+  claim if succeeds {
+    every key: Key {
+      @deliveries.get(key)
+        == if is_pending_at(old @deliveries, key, url)
+            and (old self).is_leaving(:all_of(owner), url, key) {
+              Delivery { ..(old @deliveries)[key], status: :abandoned(:unsubscribed), since: now }
+            } else {
+              (old @deliveries).get(key)
+            }
+    }
+  }
+
+  claim every address: Text { keeps_post_and_pace(old @endpoints, @endpoints, address) }
+  claim identical(self, Ledger { ..old self, deliveries: @deliveries, endpoints: @endpoints })
+
   edit endpoint = @endpoints.get(url) else fail Impossible {}
-  for key in endpoint.take_out(key => belongs_to(key, owner, @events)) {
-    edit delivery = @deliveries[key]
+  keys = endpoint.take_out(key => belongs_to(key, owner, @events))
+  prove backlog_at(@endpoints, url) == (old self).staying(:all_of(owner), url)
+  prove every key: Key {
+    keys.count_of(key) == Int(
+      is_pending_at(@deliveries, key, url) and (old self).is_leaving(:all_of(owner), url, key)
+    )
+  }
+
+  give_up(edit @deliveries, keys, now)
+}
+
+fn give_up(edit deliveries: Map<Key, Delivery>, keys: [Key], now: Moment) {
+  proved require every key: Key {
+    keys.count_of(key) <= Int(deliveries.get(key)?.status is some(:pending))
+  }
+
+  claim deliveries.size == old deliveries.size
+    and pending_count(deliveries) == pending_count(old deliveries) - keys.size
+  claim every key: Key {
+    deliveries.get(key)
+      == if keys.count_of(key) > 0 and (old deliveries).get(key) is some(was) {
+        Delivery { ..was, status: :abandoned(:unsubscribed), since: now }
+      } else {
+        (old deliveries).get(key)
+      }
+  }
+
+  for at, ended in keys {
+    invariant deliveries.size == old deliveries.size
+      and pending_count(deliveries) == pending_count(old deliveries) - at
+    invariant every key: Key {
+      deliveries.get(key)
+        == if keys[..at].count_of(key) > 0 and (old deliveries).get(key) is some(was) {
+          Delivery { ..was, status: :abandoned(:unsubscribed), since: now }
+        } else {
+          (old deliveries).get(key)
+        }
+    }
+
+    prove keys.count_of(ended) > keys[..at].count_of(ended)
+    edit delivery = deliveries[ended]
     (delivery.status, delivery.since) = (:abandoned(:unsubscribed), now)
   }
 }

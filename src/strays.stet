@@ -7,6 +7,8 @@ import ./subscriptions { Owner }
 // Returns the changes that move each stray to its subscription's address, or abandon it if there's
 // none. No post may be in flight.
 pub fn changes(saved: Ledger, now: Moment) -> List<Change> {
+  claim every change in result { change is :moved(_, _) | :abandoned(_, _, _) }
+
   var made = List<Change>()
   for owner, keys in pending_with_strays(saved) {
     if saved.subscriptions.find(owner.account, owner.id) is some(subscription) {

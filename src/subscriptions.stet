@@ -17,6 +17,8 @@ pub data Subscription is Bytes { account: Name, id: Name, url: Text, kinds: Patt
 // Names the subscription that a delivery belongs to.
 pub data Owner is Bytes { account: Text, id: Text }
 
+pub fn Subscription.owner(self) -> Owner { Owner { account: @account, id: @id } }
+
 pub type Subscriptions { by_account: Map<Text, Map<Text, Subscription>> = Map() }
   claim every account, listed in @by_account {
     every id, subscription in listed { subscription.account == account and subscription.id == id }
@@ -43,7 +45,23 @@ pub fn Subscriptions.addresses(self) -> Addresses {
 
   var index = Addresses.new()
   for account, listed in @by_account {
-    for id, subscription in listed { index.add(subscription.url, Owner { account, id }) }
+    invariant every url: Text, owner: Owner {
+      index.has(url, owner)
+        == (not _rest.has(owner.account) and @find(owner.account, owner.id)?.url == url)
+    }
+
+    spec earlier = index
+    for id, subscription in listed {
+      invariant every url: Text, owner: Owner {
+        index.has(url, owner)
+          == (earlier.has(url, owner)
+            or (owner.account == account
+              and not _rest.has(owner.id)
+              and listed.get(owner.id)?.url == url))
+      }
+
+      index.add(subscription.url, Owner { account, id })
+    }
   }
 
   index
