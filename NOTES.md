@@ -1,16 +1,8 @@
 # Notes
 
 ## Open questions
-- **What should become of an address that two accounts shared before that was refused?** Both keep their subscriptions and deliveries, since nothing says which of them owns it, and an old folder has to open with nothing lost. Until one leaves, they still share its backlog and its pause, so one's events can still expire for the other's failures. That's the one way left to break rule 5, and no new request can bring it about. The alternative is to unsubscribe all but one of them as the folder opens.
-- **Is there a limit to a backlog?** No. An endpoint that works, but more slowly than its events come, never has any expire, and they're all in memory. A large backlog also makes snapshots stop the worker for longer, and a post that's still connecting then can time out and count as a failure. README.md has the figures. The alternative is to give up events past some number or age.
-- **Should a run of rejections pause an endpoint?** It doesn't. One that answers everything with a 400 after a bad deploy loses its whole backlog in seconds, and each event has to be resent by itself.
-- **How long should a drain wait for its answers to be read?** Five seconds, so that a stuck reader can't keep the worker from stopping. With a slower reader it exits with 1, and the last requests are saved but not answered.
-- **Two subscriptions of one endpoint match the same event. Is it posted once or twice?** Twice, since the spec counts each event and subscription. The body names the subscription.
-- **Is a resend counted again?** No. It moves the delivery back to pending, which then counts by how the resend ends, even if it had been delivered before.
-- **How long is the history kept?** Events arrive endlessly, so it can't be forever. A delivery is forgotten three days after it ends (`--keep`), but stays in the counts.
-- **Should posts be signed?** The spec doesn't ask for it, so they aren't. A customer can only tell that a post is ours by a secret in its address.
-- **What if more endpoints start to hang at once than `--max-in-flight` has places for?** Rule 6 then has a limit, since nothing tells an endpoint that hangs from a healthy one until a post to it has timed out. The worker keeps to `--max-in-flight`, and never cuts a post short. So a healthy endpoint can wait for those first timeouts, if they're its own account's, or if two or more other accounts fill the places between them. README.md has the figures. Keeping places back also means that one account can post to 192 endpoints at once by default, and not 256.
-- **Does a failed probe ever move a paused endpoint's backlog on?** Only by giving up, at a 400, 410, 413 or 422, at the last allowed failure or by expiry. The endpoint stays paused, and its next event is the next probe. Rule 2 is read that way, since one bad event could otherwise keep an endpoint paused for days. Each event that a paused endpoint rejects holds the rest up for a whole wait between probes.
+- **What should become of an address that two accounts share in a folder from an earlier release?** Both keep their subscriptions and deliveries, since nothing says which of them owns it, and an old folder has to open with nothing lost. Until one leaves, they still share its backlog and its pause, so one's events can still expire for the other's failures. That's the one way left to break rule 5, and no new request can bring it about. The alternative is to unsubscribe all but one of them as the folder opens.
+- **May other subscriptions' deliveries pass one that's waiting for a post to its old address?** They don't, since rule 1 keeps each backlog in order. So an old address that hangs can hold up what's behind the moved deliveries at the new one, for at most one timeout. That's a limit of rule 6. The alternative is to let them go first.
 
 ## Rules that must always hold
 1. An endpoint never gets an event until the previous one has succeeded or been given up.
@@ -18,7 +10,7 @@
 3. Every event and matching subscription is counted exactly once, as delivered, abandoned or pending.
 4. An event that was accepted is never lost, whether the worker is drained, is killed or loses power.
 5. A customer gets every event that it subscribed to, and never another account's.
-6. A failing endpoint doesn't hold up the others. The open questions above give the limits of that.
+6. A failing endpoint doesn't hold up the others. The limits of that are in the open question above, and in the rule on endpoints that hang, below.
 7. However often its address changes, a subscription's deliveries are posted in the order in which they were queued.
 8. Once an unsubscribe or a new address has been answered, no post for that subscription starts at the address that it left, even after a kill, unless it subscribes there again.
 
@@ -31,17 +23,24 @@ For rules 1 and 2, an endpoint has given up a delivery that moved away from it.
 - When a subscribe changes the endpoint, the subscription's pending deliveries move to the end of the new one's backlog, in their order, whatever its kinds are now. They keep their age and attempts, with their failures back at zero, and it isn't a resend.
 - An unsubscribe abandons its pending deliveries, with the reason `unsubscribed`. They can be resent after subscribing again.
 - A post that's in flight at either request is left to finish, and the request is answered without waiting for it. A 2xx counts as delivered, at the old address. After any other ending, even a 400, a 410 or a crash, its delivery moves ahead of the subscription's others, or is abandoned. That's so even if the subscription has come back meanwhile. Until then it's pending, so a resend of it is a `duplicate`.
-- Until that post ends, none of the subscription's other events is posted. If one is first at the new endpoint, those behind it wait too.
+- Until that post ends, none of the subscription's other events is posted.
 - In an old folder, a delivery that was left behind is placed by the time at which it was queued, and then by its event's place in the history. So it can be out of order if the date was set back between runs, or if it was queued in the same instant as a resend. It never goes ahead of a delivery that the new endpoint has already been tried with, since rule 1 comes first.
 - Each endpoint keeps its own pause and wait, whoever leaves or takes it. The reply to a post that was left behind counts toward the old one's.
+- If two subscriptions of one endpoint match an event, it's posted twice. The body names the subscription.
 - A kind in a subscription is exact, or ends in `*` to match whatever starts with the rest.
 - A line is refused if an id, an account, a kind or an address has half of a surrogate pair, such as `\ud83d`. A payload may be any JSON, and is posted as it was written.
 - Event ids are shared by all accounts. An event that comes again is a `duplicate` for as long as it's in the history, and a different event with its id is refused.
 - A resend joins the end of the backlog, at the subscription's present address, with its failures back at zero. It's refused if the subscription no longer wants the event, and is a `duplicate` if the delivery is pending.
+- A resend isn't counted again. The delivery goes back to pending, and then counts by how the resend ends, even if it had been delivered before.
 - A resend's body is the same as the original's, so an endpoint that drops repeats will drop it.
 - `--max-in-flight` can be at most 65,535. Each place needs 5 open files, and the worker 32 more. Under a lower hard limit (`ulimit -Hn`) it uses fewer places and says so, or exits with 1 if there's room for none. A limit of 1,024 gives 198.
 - An account has to leave as many of the `--max-in-flight` places free as its healthy endpoints already hold, up to a quarter of them. A free place goes to the account that holds the fewest. A post counts against the account whose event it is.
 - An endpoint is failing if it's paused or its last post failed. Failing endpoints compete for an eighth of the places. Beyond that they come after every healthy one, and leave a quarter free, so their retries and probes can be late.
+- Nothing tells an endpoint that hangs from a healthy one until a post to it has timed out, and no post is cut short. So a healthy endpoint can wait for those first timeouts, if they're its own account's, or if two or more other accounts fill the places between them.
+- A backlog has no limit. An endpoint that works, but more slowly than its events come, never has any expire. A large backlog makes snapshots and moves stop the worker for longer, and a post that's still connecting then can time out and count as a failure.
+- A run of rejections doesn't pause an endpoint. One that answers everything with a 400 loses its whole backlog in seconds, and each event has to be resent by itself.
+- A failed probe only moves a paused endpoint's backlog on by giving up, at a 400, 410, 413 or 422, at the last allowed failure or by expiry. The endpoint stays paused, and its next event is the next probe, a whole wait later.
+- Posts aren't signed. A customer can only tell that one is ours by a secret in its address.
 - Redirects aren't followed, and count as failures. So do a 401 and a 404, and a private address.
 - Retry-After is obeyed on any reply, for up to a day. A 503 is a failure if its Retry-After is 0 or has passed.
 - Slowing down doubles the gap between posts, from `--first-delay` up to `--probe-every`, and each success halves it. It doesn't count as a failure.
@@ -51,6 +50,8 @@ For rules 1 and 2, an endpoint has given up a delivery that moved away from it.
 - A failing or paused endpoint stays in the status until it succeeds, even if nothing subscribes it any more.
 - The history's times count on from the date at which the run began, even if the date is set meanwhile.
 - Until a drain has finished, requests are still taken and answered, and their deliveries wait for the next run.
+- A drain waits five seconds for its answers to be read. With a slower reader it exits with 1, and the last requests are saved but not answered.
+- A delivery is forgotten three days after it ends (`--keep`), but stays in the counts.
 - While a worker runs, history is cut back ten times in each `--keep`, though an idle one wakes for that at most once a second. So a delivery can stay a little longer than `--keep`. Its bytes stay on disk until the next snapshot.
 - A journal that has lost its end, as in a copy that was cut short, looks like one after a power cut. The worker goes on without the lost events, and may not say so.
 - `status` and `history` exit with 1 if just one of journal.0 and journal.1 is missing, and name it. With neither, they say that no worker has run. `run` makes the missing file again if it was the spare one, and otherwise says that the journal is damaged.

@@ -52,26 +52,29 @@ There are 256 places for posts in flight (`--max-in-flight`), or fewer if the wo
 - behind their own account's endpoints, if that account's share is full.
 - behind other accounts', if enough of those start to hang within one timeout to fill the places. One account can't do that, even beside any number of failing endpoints, but two can. When 1,000 accounts did so at once, another was held up for four timeouts, and then not again.
 
-The backlog and the history are held in memory too. A million deliveries with 200-byte payloads took 1.1 GB, and 5 s to accept. Now and then the worker stops to write all of that out, which takes twice the memory of the payloads. With 1 GB of payloads it stopped for 4 s, and with 2 GB for 12 s. Each post in flight has its own copy of its payload.
+The backlog and the history are held in memory too. A million deliveries with 200-byte payloads took 1.1 GB, and 5 s to accept. Now and then the worker stops to write all of that out, which takes twice the memory of the payloads. With 1 GB of payloads it stopped for 4 s, and with 2 GB for 12 s. Each post in flight has its own copy of its payload. A new address or an unsubscribe searches the old endpoint's whole backlog, and moving a million deliveries stopped the worker for 0.6 s. Until the next snapshot, each start, `status` and `history` repeats that work.
 
 ## What's proved
 The numbers are those of the rules in NOTES.md.
 
-- **Order (1).** Deliveries only join a backlog at its end, and only leave from its front, once they've succeeded or been given up. That holds for every change, including accepting, resending, expiring and forgetting.
+- **Order (1).** Deliveries join a backlog at its end, and leave from its front, once they've succeeded or been given up. That holds for every change, including accepting, resending, expiring and forgetting, except one that moves deliveries or abandons a subscription's. That keeps the order of those that it takes and of the rest, and never takes one that's being posted.
 - **The call (1, 2).** Each call that's started has an endpoint's address, and the body of the first delivery in that endpoint's backlog. The endpoint had no post in flight, and its wait was over. A sender makes one POST of a call, with that address and body, a timeout and no redirects, and nothing else uses the network. The JSON in the body, the clock, that a restart keeps a wait, and the queues that take a call to a sender and bring its reply back, are only tested.
 - **Replies (2, 3).** The delivery that was posted counts as delivered just if the reply is a 2xx, and no other does. Only a 2xx releases a paused endpoint, and a restart or forgetting its history doesn't. Any other reply from a paused one sets a wait of at least the probe interval, and no wait is shorter than the Retry-After that was read. Reading that header, and when a delivery is abandoned, are only tested.
 - **Counts (3).** Each pending delivery waits exactly once, in its own endpoint's backlog, and nothing else waits there. Delivered, abandoned and pending always add up to the number matched. Forgetting old history changes no count.
 - **Saving (4).** Each round saves the dispatcher's changes to the journal before it releases its answers and posts. That no change is left out, and that they can be read back, is only tested.
 - **Matching (5).** An event whose id is new is accepted, and becomes pending for exactly those subscriptions of its own account that want it, at their addresses. A resend is done just if its delivery has ended, is in the history and is still wanted, and goes to the address that the same account gives now. Subscribing or unsubscribing changes no other subscription. Which kinds a pattern wants is only tested.
+- **One account at an address (5).** A subscribe is refused just if another account has a subscription or a post in flight at that address, and then changes nothing. That no other delivery of another account can be waiting there is only tested.
+- **Following (7, 8).** A subscribe moves every delivery that waits at its subscription's earlier address to the new one, and only resets its failures. An unsubscribe abandons them. Neither changes any other delivery. A post that was marked as left behind, and doesn't get a 2xx, is abandoned or is pending at its subscription's address, as it was marked. Marking it, holding the others back, and where in the new backlog each one goes, are only tested, so rules 7 and 8 as a whole are too.
 - **Places (6).** Each call takes a place, and no more are held than `--max-in-flight`. A quarter of them, rounded down, is out of reach of any one account's healthy endpoints, and of all the failing endpoints together. With at least 8 places, those two can't take them all between them. Which of the two a post counts against, that the option sets the number, and that a free place is really given out, are only tested.
 
 ## What's checked at run time
-- The ledger refuses a change that doesn't fit, such as a second post to an endpoint, one that's early, or a reply with no post. The worker then panics before it has saved or sent anything of that round. So the proofs above show that it never makes a wrong call, and only tests show that it doesn't panic.
+- The ledger refuses a change that doesn't fit, such as a second post to an endpoint, one that's early or held back, or a reply with no post. The worker then panics before it has saved or sent anything of that round. So the proofs above show that it never makes a wrong call, and only tests show that it doesn't panic.
 - A snapshot is checked against the ledger's rules when it's read, and so is each change that follows it.
 
 ## What's only tested
-- **The parts together.** src/model.tests compares each answer, post, wait and status with a model, through changed subscriptions, resends, expiry, drains, restarts and too few places. It also checks that no endpoint waits for a place that it's entitled to.
-- **That no answered event is lost or reordered** by a kill, a power cut, a bad disk or a failing endpoint, in simulation. That includes the middle of a snapshot, with a paused endpoint and a post in flight. test/deliver.py kills and drains the built program.
+- **The parts together.** src/model.tests compares each answer, post, wait and status with a model, through changed subscriptions, resends, expiry, drains, restarts and too few places. It also checks that no endpoint waits for a place that it's entitled to, that each subscription's events are posted in order and to its present address, and that no address comes to be shared.
+- **What's done with an earlier release's folder.** src/strays.tests draws such folders.
+- **That no answered event is lost or reordered** by a kill, a power cut, a bad disk or a failing endpoint, in simulation. That includes the middle of a snapshot, with a paused endpoint and a post in flight, and a new address or an unsubscribe during a post. test/deliver.py kills and drains the built program.
 - **That endpoints that hang don't hold up another account's,** within the limit that's given above. test/hanging.py tries the built program with 1,000 of them.
 - **That a low limit on open files doesn't make posts fail.** test/open_files.py tries the built program over HTTP and HTTPS.
 - Reading requests and options and passing them to the proved code, waking in time, the spelling of addresses, signals and the reports.
