@@ -489,7 +489,8 @@ fn Dispatcher.finish(edit self, url: Str, reply: Reply, now: Moment) {
   @change(:finished(url, Outcome { reply, status, pace }, now))
   prove fate == fate_of(old @ledger, post.key)
   prove status is not :pending or is_pending_at(@ledger.deliveries, post.key, url)
-  prove not is_busy(@ledger, url)
+  prove not is_busy(@ledger, url) and @ledger.endpoints.has(url)
+  prove @ledger.endpoints[url].pace == pace
   if fate is not none and status is :pending { @move_ahead(post.key, url, now) }
 }
 
