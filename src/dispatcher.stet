@@ -22,7 +22,7 @@ pub type Dispatcher {
 }
   claim is_index_of(@addresses, @ledger.subscriptions)
 
-// Carries on from a saved ledger. A post that was in flight then will be made again.
+// Carries on from a saved ledger. A post that was in flight then ends as interrupted.
 pub fn Dispatcher.new(
   take saved: Ledger,
   policy: Policy,
@@ -143,6 +143,11 @@ spec fn is_subscribed_by_another(saved: Ledger, wanted: Subscription) -> Bool {
   }
 }
 
+spec fn is_posted_to_for_another(saved: Ledger, wanted: Subscription) -> Bool {
+  saved.endpoints.get(wanted.url)?.in_flight is some(post)
+    and saved.events.get(post.key.event)?.event.account != wanted.account
+}
+
 // It's this subscription's, and is pending at its address, but isn't being posted.
 spec fn waits_for(saved: Ledger, key: Key, owner: Owner) -> Bool {
   saved.subscriptions.find(owner.account, owner.id) is some(found)
@@ -156,7 +161,7 @@ fn Dispatcher.subscribe(edit self, subscription: Subscription, now: Moment) -> A
   // It's refused just if another account subscribes that address, or has a post in flight there.
   claim (result is not :done)
     == old (is_subscribed_by_another(@ledger, subscription)
-      or (@poster_at(subscription.url) is some(poster) and poster.account != subscription.account))
+      or is_posted_to_for_another(@ledger, subscription))
   claim if result is not :done { identical(self, old self) }
   claim if result is :done {
     @ledger.subscriptions.find(subscription.account, subscription.id) == subscription
