@@ -9,7 +9,7 @@ import sockets
 import unix { Process }
 import ./journal
 import ./pacing { Count, Policy, Wait }
-import ./reports
+import ./reports { Filter }
 import ./worker
 
 claim never uses network except [worker.post]
@@ -20,7 +20,7 @@ data Courier { command: Command }
 type Command =
   | run(folder: cli.File, Run)  // deliver the events on standard input, and those saved in FOLDER
   | status(folder: cli.File)  // print the counts, and how each endpoint is doing
-  | history(folder: cli.File, History)  // print each delivery and its attempts
+  | history(folder: cli.File, Filter)  // print each delivery and its attempts
 
 // Each place has a task of its own from the start, so a huge number would use up the memory.
 type Places = Count where it <= 65_535
@@ -34,11 +34,6 @@ data Run {
   give_up_after: Wait = 72h,    // how long to keep a backlog for an endpoint that takes nothing
   keep: Wait = 72h,             // how long a delivery stays in the history once it has ended
   max_in_flight: Places = 256,  // how many endpoints to post to at once
-}
-
-data History {
-  account: Text?,  // only this account's
-  event: Text?,    // only this event's
 }
 
 Courier is cli.Cli { command as "COMMAND" }
@@ -86,7 +81,7 @@ fn carry_out(command: Command, snapshot_bytes: Int) {
     :status(folder) => Console.print(reports.status(journal.read(folder.path())))
     :history(folder, only) => {
       saved = journal.read(folder.path())
-      io.with_stdout(add => reports.history(saved, only.account, only.event, line => add(line)))
+      io.with_stdout(add => reports.history(saved, only, line => add(line)))
     }
   }
 }

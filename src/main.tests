@@ -658,3 +658,32 @@ test "an address isn't free until the last post of the account that left it has 
     expect events_at("a") == "e1 b1" and gaps_at("a") == [6]
   })
 }
+
+// Returns each delivery that `history` prints with these options, as "event>subscription".
+fn listed(options: Str) -> Text {
+  result = run_command("history state {options}")
+  expect result.exit_code == 0
+  result.stdout.lines()
+    .map(line => {
+      delivery = json.parse(line)
+      "{delivery.at("event").text()}>{delivery.at("subscription").text()}"
+    })
+    .join(" ")
+}
+
+test "the history's options narrow it together" with scenarios {
+  with_courier(() => {
+    reply_with("a", [200, 410])
+    bobs = subscribe_as("bob", "a", "{peer_address("c")}/hook") + event_of("bob", "b1")
+    start_command("run state")
+      .type_text(subscribe("a") + subscribe("b") + events("e1 e2 e3") + bobs)
+    wait(1m)
+    expect listed("--status pending") == "e3>a" and listed("--status abandoned") == "e2>a"
+    expect listed("--subscription a") == "e1>a e2>a e3>a b1>a"
+    expect listed("--subscription a --status delivered") == "e1>a b1>a"
+    expect listed("--subscription a --status delivered --account ann") == "e1>a"
+    expect listed("--status delivered --event e2") == "e2>b"
+    expect listed("--status pending --subscription b") == ""
+    expect run_command("history state --status lost").exit_code == 2
+  })
+}

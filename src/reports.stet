@@ -1,4 +1,5 @@
 // What the status and history commands print.
+import cli
 import json { Json }
 import ./endpoints { Endpoint, Key }
 import ./ledger { Attempt, Delivery, Ledger }
@@ -46,19 +47,40 @@ data DeliveryReport is Json {
   account: Text,
   subscription: Text,
   url: Text,
-  status: Text,
+  status: Stage,
   reason: pacing.Reason?,
   since: Moment,
   resends: Size,
   attempts: List<AttemptReport>,
 }
 
-// Passes `print` a line for each delivery, oldest first. `account` and `event` narrow them down.
-pub fn history<E>(saved: Ledger, account: Text?, event: Text?, print: fn(Str) fails E) {
+pub type Stage = pending | delivered | abandoned
+
+fn stage_of(delivery: Delivery) -> Stage {
+  match delivery.status {
+    :pending => :pending
+    :delivered => :delivered
+    :abandoned(_) => :abandoned
+  }
+}
+
+pub data Filter {
+  account: Text? = none,       // only this account's
+  event: Text? = none,         // only this event's
+  subscription: Text? = none,  // only those of subscriptions with this id
+  status: Stage? = none,       // only those with this status
+}
+
+pub Filter is cli.Cli { status as "--status" }
+
+// Passes `print` a line for each delivery that fits all of the filter, oldest first.
+pub fn history<E>(saved: Ledger, only: Filter, print: fn(Str) fails E) {
   for key, delivery in saved.deliveries {
     owner = saved.events[key.event].event.account
-    if account is some(wanted) and wanted != owner { continue }
-    if event is some(wanted) and wanted != key.event { continue }
+    if only.account is some(wanted) and wanted != owner { continue }
+    if only.event is some(wanted) and wanted != key.event { continue }
+    if only.subscription is some(wanted) and wanted != key.subscription { continue }
+    if only.status is some(wanted) and wanted != stage_of(delivery) { continue }
     print(json.encode(delivery_report(key, owner, delivery)) + "\n")
   }
 }
@@ -69,11 +91,7 @@ fn delivery_report(key: Key, account: Str, delivery: Delivery) -> DeliveryReport
     account,
     subscription: key.subscription,
     url: delivery.url,
-    status: match delivery.status {
-      :pending => "pending"
-      :delivered => "delivered"
-      :abandoned(_) => "abandoned"
-    },
+    status: stage_of(delivery),
     reason: if delivery.status is :abandoned(reason) { reason } else { none },
     since: delivery.since,
     resends: delivery.resends,

@@ -30,7 +30,7 @@ fn sample() -> Ledger {
 
 fn history_lines(account: Text?, event_id: Text?) -> List<Text> {
   var lines = List<Text>()
-  history(sample(), account, event_id, line => lines.push(line))
+  history(sample(), Filter { account, event: event_id }, line => lines.push(line))
   lines
 }
 
