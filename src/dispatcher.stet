@@ -12,12 +12,15 @@ import ./turns { Turn, Turns }
 
 pub data Call { url: Text, body: Text }
 
+const address_in_use = "another account uses that address"
+const no_subscription = "no such subscription"
+
 pub type Dispatcher {
   pub readonly ledger: Ledger,
   addresses: Addresses,
   policy: Policy,
   is_draining: Bool = false,
-  turns: Turns,  // has one for each endpoint that has a backlog, unless that's held back
+  turns: Turns,  // has one for each endpoint with a backlog, unless it's held or held back
   unsaved: List<Change> = [],
 }
   claim is_index_of(@addresses, @ledger.subscriptions)
@@ -88,7 +91,9 @@ pub fn Dispatcher.take_unsaved(edit self) -> List<Change> { replace(edit @unsave
 fn Dispatcher.update_turn(edit self, url: Str, now: Moment) {
   endpoint = @ledger.endpoints.get(url) else return
   due = endpoint.due_at() else return @turns.withdraw(url)
-  if @ledger.is_held_back(endpoint.backlog[0]) { return @turns.withdraw(url) }
+  if @ledger.holds.is_held(url) or @ledger.is_held_back(endpoint.backlog[0]) {
+    return @turns.withdraw(url)
+  }
 
   account = @ledger.events[endpoint.backlog[0].event].event.account
   @turns.add(Turn { url, account, is_failing: endpoint.pace.is_failing(), due: max(due, now) })
@@ -113,6 +118,8 @@ pub fn Dispatcher.handle(edit self, request: Request, now: Moment) -> Answer {
     :unsubscribe(account, id) => @unsubscribe(Owner { account, id }, now)
     :publish(event) => return @publish(event, now)
     :resend(key) => return @resend(key, now)
+    :hold(owner) => return @hold(owner, now)
+    :release(owner) => return @release(owner, now)
     :drain => @drain()
     :unreadable(reason) => return protocol.refusal(reason)
   }
@@ -179,14 +186,18 @@ fn Dispatcher.subscribe(edit self, subscription: Subscription, now: Moment) -> A
   }
 
   if @is_used_by_another(subscription.url, subscription.account) {
-    return protocol.refusal("another account uses that address")
+    return protocol.refusal(address_in_use)
   }
 
   owner = subscription.owner()
   earlier = @address_of(owner)
   @change(:subscribed(subscription))
-  if earlier is some(from) and from != subscription.url and @has_pending_at(from, owner) {
-    @move_backlog(owner, from, subscription.url, now)
+  if earlier is some(from) and from != subscription.url {
+    if @has_pending_at(from, owner) { @move_backlog(owner, from, subscription.url, now) }
+    if @ledger.holds.has(from, owner) {
+      @end_hold(owner, from, now)
+      @begin_hold(owner, subscription.url, now)
+    }
   }
 
   :done
@@ -228,12 +239,38 @@ fn Dispatcher.unsubscribe(edit self, owner: Owner, now: Moment) {
 
   url = @address_of(owner) else return
   @change(:unsubscribed(owner.account, owner.id))
+  @end_hold(owner, url, now)
   if @poster_at(url) == owner or @ledger.left_posts.has(owner) {
     @change(:left_post(owner, :abandon))
   }
 
   if not @has_pending_at(url, owner) { return }
   @change(:abandoned(owner, url, now))
+  @update_turn(url, now)
+}
+
+fn Dispatcher.hold(edit self, owner: Owner, now: Moment) -> Answer {
+  url = @address_of(owner) else return protocol.refusal(no_subscription)
+  if @is_used_by_another(url, owner.account) { return protocol.refusal(address_in_use) }
+  @begin_hold(owner, url, now)
+  :done
+}
+
+fn Dispatcher.release(edit self, owner: Owner, now: Moment) -> Answer {
+  url = @address_of(owner) else return protocol.refusal(no_subscription)
+  @end_hold(owner, url, now)
+  :done
+}
+
+fn Dispatcher.begin_hold(edit self, owner: Owner, url: Str, now: Moment) {
+  if @ledger.holds.has(url, owner) { return }
+  @change(:held(owner, url, now))
+  @update_turn(url, now)
+}
+
+fn Dispatcher.end_hold(edit self, owner: Owner, url: Str, now: Moment) {
+  if not @ledger.holds.has(url, owner) { return }
+  @change(:released(owner, url, now))
   @update_turn(url, now)
 }
 
@@ -323,6 +360,7 @@ pub fn Dispatcher.next_due(self) -> Moment? {
   if @turns.next_due() is some(turn) { min(turn, @next_cut()) } else { @next_cut() }
 }
 
+// Returns whether no post is in flight, and all that's pending is at held endpoints.
 pub fn Dispatcher.is_finished(self) -> Bool { @turns.is_empty() }
 
 pub spec fn is_busy(saved: Ledger, url: Str) -> Bool {

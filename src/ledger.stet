@@ -3,6 +3,7 @@
 import bytes { Bytes }
 import ./backlogs { backlog_at, check_backlogs, each_waits_once, is_pending_at }
 import ./endpoints { Endpoint, Key, with_inserted }
+import ./holds { Holds }
 import ./pacing { Pace, Reply, Status }
 import ./subscriptions { Event, Owner, Subscription, Subscriptions }
 
@@ -44,6 +45,8 @@ pub type Change =
   | moved(Move, at: Moment)
   | abandoned(Owner, url: Text, at: Moment)
   | left_post(Owner, Fate)
+  | held(Owner, url: Text, at: Moment)
+  | released(Owner, url: Text, at: Moment)
 
 pub Change is Bytes { is_saved = true }
 
@@ -63,6 +66,7 @@ pub type Ledger {
   pub readonly forgotten_before: Moment = Moment.epoch(),
   // The subscriptions that have left an address while a post to it was in flight, until it ends.
   pub readonly left_posts: Map<Owner, Fate> = Map(),
+  pub readonly holds: Holds = Holds.new(),
 }
   // Each pair has one record, and so one status, until it's forgotten.
   claim @matched == @deliveries.size + @forgotten_delivered + @forgotten_abandoned
@@ -199,6 +203,8 @@ pub fn Ledger.apply(edit self, change: Change) {
     :moved(move, at) => @move(move, at)
     :abandoned(owner, url, at) => @abandon(owner, url, at)
     :left_post(owner, fate) => @left_posts[owner] = fate
+    :held(owner, url, at) => @holds.add(url, owner, at)
+    :released(owner, url, _) => @holds.remove(url, owner)
   }
 }
 
@@ -256,7 +262,7 @@ fn Ledger.add_delivery(edit self, key: Key, url: Str, now: Moment) {
 
 fn Ledger.start(edit self, url: Str, now: Moment) {
   first = @endpoints.get(url)?.backlog.first() else fail Impossible {}
-  if @is_held_back(first) { fail Impossible {} }
+  if @holds.is_held(url) or @is_held_back(first) { fail Impossible {} }
   if not @endpoints[url].start(now) { fail Impossible {} }
 }
 

@@ -687,3 +687,86 @@ test "the history's options narrow it together" with scenarios {
     expect run_command("history state --status lost").exit_code == 2
   })
 }
+
+// Returns a hold, a release or a recover.
+fn ask(request: Str, id: Str = "a", account: Str = "ann") -> Text {
+  "\{\"type\":\"{request}\",\"account\":\"{account}\",\"id\":\"{id}\"}\n"
+}
+
+const no_subscription = `{"result":"refused","reason":"no such subscription"}`
+
+// Sends each line to a worker that gives an event up at its first failure, and ends the input with
+// no drain. Checks each answer and the counts that are left.
+fn expect_answers_and_exit(left: Str, exchanges: List<(Text, Text)>) {
+  input = exchanges.map(((line, _)) => line).join("")
+  result = run_command("run state --max-failures 1 --first-delay 1ms", input: input)
+  expect result.stdout == exchanges.map(((_, answer)) => "{answer}\n").join("")
+  expect result.exit_code == 0 and result.stderr.ends_with("{left}\n")
+}
+
+test "a hold stops its whole endpoint, and follows its subscription until it's released"
+    with scenarios {
+  with_courier(() => {
+    (anns, bobs) = ("http://10.0.0.1/a", "http://10.0.0.1/b")
+    expect_answers_and_exit("0 delivered, 1 abandoned, 3 pending", [
+      (subscribe_as("ann", "billing", anns, "invoice.*"), done),
+      (subscribe_as("ann", "users", anns, "user.*"), done),
+      (ask("hold", "billing"), done),
+      (ask("hold", "billing"), done),
+      (ask("release", "users"), done),
+      (ask("hold", "orders"), no_subscription),
+      (ask("release", "billing", "bob"), no_subscription),
+      (event_of("ann", "e1", "invoice.paid"), accepted_once),
+      (event_of("ann", "e2", "user.new"), accepted_once),
+      (event_of("ann", "e3", "invoice.sent"), accepted_once),
+      (subscribe_as("bob", "billing", bobs), done),
+      (event_of("bob", "b1", "invoice.paid"), accepted_once),
+    ])
+
+    expect json.normalize(run_command("status state").stdout) == json.normalize("""
+      \{"matched": 4, "delivered": 0, "abandoned": 1, "pending": 3, "endpoints": [
+        \{"url": "{anns}", "state": "held", "pending": 3},
+        \{"url": "{bobs}", "state": "retrying", "pending": 0}
+      ]}
+      """)
+
+    moved = subscribe_as("ann", "billing", "http://10.0.0.1/new", "invoice.*")
+    expect_answers_and_exit("0 delivered, 2 abandoned, 2 pending", [(moved, done)])
+    expect_answers_and_exit("0 delivered, 4 abandoned, 0 pending", [
+      (ask("release", "billing"), done),
+    ])
+  })
+}
+
+test "the status lists an unused endpoint for as long as it's held" with scenarios {
+  with_courier(() => {
+    listing = `[{"url":"http://10.0.0.1/a","state":"held","pending":0}]`
+    _ = run_command("run state", input: subscribe("a", "http://10.0.0.1/a") + ask("hold"))
+    expect json.parse(run_command("status state").stdout).at("endpoints").json() == listing
+    _ = run_command("run state", input: ask(each("release", "unsubscribe")))
+    expect json.parse(run_command("status state").stdout).at("endpoints").json() == "[]"
+  })
+}
+
+test "a post in flight at a hold finishes as usual, and no other starts" with scenarios {
+  with_courier(() => {
+    (ending, left): (Int?, Str) =
+      each((200, "1 0 1"), (400, "0 1 1"), (429, "0 0 2"), (none, "0 0 2"))
+    change_in_flight(ask("hold"), ending)
+    expect counts() == left
+  })
+}
+
+test "a release neither ends a pause nor shortens a wait" with scenarios {
+  with_courier(() => {
+    reply_with("a", [500, 500])
+    courier = start_command("run state --pause-after 1")
+    for line in [subscribe("a") + events("e1 e2"), ask("hold"), ask("release")] {
+      courier.type_text(line)
+      wait(1m)
+    }
+
+    courier.close_input()
+    expect courier.wait_for_exit(10m) == 0 and gaps_at("a") == [300, 300, 1]
+  })
+}

@@ -9,7 +9,7 @@ import ./ledger { Counts, Ledger }
 import ./pacing { Count, Policy, Reply, Status }
 import ./protocol { Answer, Matched }
 import ./samples { start }
-import ./subscriptions { Event, Name, Pattern, Subscription }
+import ./subscriptions { Event, Name, Owner, Pattern, Subscription }
 
 type Account = ann | bob
 type Slot = first | second | third  // a subscription's id
@@ -57,6 +57,8 @@ type Step =
   | publish(Account, Kind)
   | repeat(u8, is_altered: Bool)
   | resend(u8, Slot)
+  | hold(Account, Slot)
+  | release(Account, Slot)
   | reply(u8, Code)
   | outage(Address, Code)  // It gives that reply for five minutes.
   | pass(Pause)
@@ -97,6 +99,7 @@ type World {
   now: Moment = start,
   is_draining: Bool = false,
   subscriptions: Map<(Account, Slot), (Address, Interest)> = Map(),
+  on_hold: Set<(Account, Slot)> = Set(),
   sent: Map<Text, Sent> = Map(),
   customers: Map<Text, Customer> = Map.of(Address.all, url => (copy url.name, Customer {})),
   records: Map<Key, Record> = Map(),  // of every delivery that there has ever been
@@ -129,19 +132,24 @@ fn World.new(room: Room) -> World {
   world
 }
 
+fn World.use_by_another(self, account: Account, url: Address) -> Text? {
+  if @subscriptions.any((owner, made) => owner.0 != account and made.0 == url) { return "taken" }
+  if @customers[url.name].owed.any(key => @sent[key.event].account != account) { return "owed" }
+  none
+}
+
 fn World.subscribe(edit self, account: Account, slot: Slot, url: Address, interest: Interest) {
   answer = @dispatcher.handle(:subscribe(subscription(account, slot, url, interest)), @now)
-  is_subscribed = @subscriptions.any((owner, made) => owner.0 != account and made.0 == url)
-  is_owed = @customers[url.name].owed.any(key => @sent[key.event].account != account)
-  if is_subscribed or is_owed {
+  if @use_by_another(account, url) is some(how) {
     expect answer == protocol.refusal("another account uses that address")
-    @seen.add(if is_subscribed { "an address that's taken" } else { "an address that's owed" })
+    @seen.add("an address that's {how}")
     return
   }
 
   expect answer == :done
   earlier = @subscriptions.put((account, slot), (url, interest))
   if earlier is some((address, _)) and address != url {
+    if @on_hold.has((account, slot)) { @seen.add("a hold that follows a new address") }
     for key in @take_owed(account, slot, :moved) { @move(key, url, @customers[url.name].owed.size) }
   }
 }
@@ -149,7 +157,33 @@ fn World.subscribe(edit self, account: Account, slot: Slot, url: Address, intere
 fn World.unsubscribe(edit self, account: Account, slot: Slot) {
   expect @dispatcher.handle(:unsubscribe(account.name, slot.name), @now) == :done
   @subscriptions.swap_remove((account, slot))
+  if @on_hold.swap_remove((account, slot)) { @seen.add("a hold that an unsubscribe ends") }
   for key in @take_owed(account, slot, :unsubscribed) { @end(key, :abandoned(:unsubscribed)) }
+}
+
+const no_subscription = protocol.refusal("no such subscription")
+
+fn World.hold(edit self, account: Account, slot: Slot) {
+  answer = @dispatcher.handle(:hold(Owner { account: account.name, id: slot.name }), @now)
+  if not @subscriptions.has((account, slot)) {
+    expect answer == no_subscription
+  } else if @use_by_another(account, @subscriptions[(account, slot)].0) is not none {
+    expect answer == protocol.refusal("another account uses that address")
+    @seen.add("a hold at a shared address")
+  } else {
+    expect answer == :done
+    @on_hold.add((account, slot))
+  }
+}
+
+fn World.release(edit self, account: Account, slot: Slot) {
+  answer = @dispatcher.handle(:release(Owner { account: account.name, id: slot.name }), @now)
+  expect answer == if @subscriptions.has((account, slot)) { :done } else { no_subscription }
+  @on_hold.swap_remove((account, slot))
+}
+
+fn World.is_held(self, url: Str) -> Bool {
+  @on_hold.any(owner => @subscriptions[owner].0.name == url)
 }
 
 fn World.come_back(edit self, pick: u8, by_way_of: Address?) {
@@ -385,6 +419,8 @@ fn World.take_step(edit self, step: Step) {
       expect if is_altered { answer is :refused(_) } else { answer == :duplicate }
     }
     :resend(pick, slot) => @resend(@recent(pick), slot)
+    :hold(account, slot) => @hold(account, slot)
+    :release(account, slot) => @release(account, slot)
     :reply(pick, code) => {
       busy = @busy()
       if not busy.is_empty() { @reply(busy[Int(pick) % busy.size], code) }
@@ -420,7 +456,7 @@ fn World.is_being_posted(self, owner: (Account, Slot)) -> Bool {
 fn World.check_post(self, key: Key, url: Str) {
   owner = @subscription_of(key)
   expect @subscriptions.get(owner) is some((address, _)) and address.name == url
-  expect not @is_being_posted(owner)
+  expect not @is_being_posted(owner) and not @is_held(url)
   for other, record in @records {
     if record.status is :pending and @subscription_of(other) == owner {
       expect record.number >= @records[key].number
@@ -452,7 +488,8 @@ fn World.healthy_owner(self, url: Str) -> Account? {
 fn World.check_nobody_is_held_up(edit self) {
   busy = @busy()
   free = @places - busy.size
-  expect free >= 0 and @dispatcher.is_finished() == (@pending() == 0)
+  is_all_held = @customers.all((url, customer) => customer.owed.is_empty() or @is_held(url))
+  expect free >= 0 and @dispatcher.is_finished() == (busy.is_empty() and is_all_held)
   expect @dispatcher.is_drained() == (@is_draining and busy.is_empty())
   if @dispatcher.is_drained() and @pending() > 0 { @seen.add("a drain that leaves a backlog") }
 
@@ -460,7 +497,7 @@ fn World.check_nobody_is_held_up(edit self) {
   wake_at = @dispatcher.next_due()
   if wake_at is some(at) { expect at > @now }
   for url, customer in @customers {
-    if @is_draining or customer.is_busy or customer.owed.is_empty() { continue }
+    if @is_draining or customer.is_busy or customer.owed.is_empty() or @is_held(url) { continue }
     if @is_being_posted(@subscription_of(customer.owed[0])) {
       @seen.add("a wait for a post at another address")
       continue
@@ -511,6 +548,7 @@ fn World.check_history(self) {
 
   for url, customer in @customers {
     expect @saved.endpoints.has(url) == customer.is_in_status
+    expect @saved.holds.is_held(url) == @is_held(url)
     if customer.is_in_status {
       expect @saved.endpoints[url].backlog.into_list() == customer.owed
     }
@@ -538,8 +576,9 @@ fn World.check_nothing_becomes_shared(edit self) {
   @shared_addresses = both
 }
 
-// Once every endpoint works, all that's pending is delivered.
-fn World.recover(edit self) {
+// Once every hold is released and every endpoint works, all that's pending is delivered.
+fn World.deliver_all(edit self) {
+  for (account, slot) in @on_hold.keys() { @take_step(:release(account, slot)) }
   if @is_draining { @take_step(:restart(:one, false)) }
   var rounds = 0
   pending = @pending()
@@ -560,7 +599,7 @@ test "the rules hold at every step, and the backlog is delivered in the end" (
 ) {
   var world = World.new(room)
   for step in steps { world.take_step(step) }
-  world.recover()
+  world.deliver_all()
 }
 
 fn one_of<T: Copy>(edit rng: random.Rng, choices: [T]) -> T { choices[rng.below(choices.size)] }
@@ -569,7 +608,7 @@ fn random_step(edit rng: random.Rng) -> Step {
   (account, slot) = (one_of(edit rng, Account.all), one_of(edit rng, Slot.all))
   (url, code) = (one_of(edit rng, Address.all), one_of(edit rng, Code.all))
   (pick, coin) = (u8(rng.below(256)), rng.below(2) == 0)
-  match rng.below(104) {
+  match rng.below(118) {
     0..=11 => :subscribe(account, slot, url, one_of(edit rng, Interest.all))
     12..=14 => :unsubscribe(account, slot)
     15..=26 => :publish(account, one_of(edit rng, Kind.all))
@@ -581,6 +620,8 @@ fn random_step(edit rng: random.Rng) -> Step {
     92 | 93 => :pass(:hours)
     94 => :drain
     95..=98 => :come_back(pick, if coin { url } else { none })
+    99..=102 => :hold(account, slot)
+    103..=112 => :release(account, slot)
     else => :restart(one_of(edit rng, Room.all), coin)
   }
 }
@@ -588,7 +629,7 @@ fn random_step(edit rng: random.Rng) -> Step {
 fn long_run(seed: u64) -> Set<Text> {
   var rng = random.new(seed), world = World.new(one_of(edit rng, Room.all))
   for _ in 0..200 { world.take_step(random_step(edit rng)) }
-  world.recover()
+  world.deliver_all()
   world.seen
 }
 
@@ -601,6 +642,9 @@ test "long runs reach every way for a delivery to end, to wait or to be resent" 
     "a crash during a post whose subscription has moved",
     "a crash during a post whose subscription has unsubscribed",
     "a drain that leaves a backlog",
+    "a hold at a shared address",
+    "a hold that an unsubscribe ends",
+    "a hold that follows a new address",
     "a place that's kept back",
     "a post that outlasts a move there and back",
     "a post that outlasts an unsubscribe and a subscribe",

@@ -2,7 +2,7 @@
 import client
 import json { Json }
 import ./endpoints { Key }
-import ./subscriptions { Event, Name, Patterns, Subscription }
+import ./subscriptions { Event, Name, Owner, Patterns, Subscription }
 
 // A line that can't be read is a request too, so that it's answered in its turn.
 pub type Request =
@@ -10,6 +10,8 @@ pub type Request =
   | unsubscribe(account: Text, id: Text)
   | publish(Event)
   | resend(Key)
+  | hold(Owner)
+  | release(Owner)
   | drain
   | unreadable(reason: Text)
 
@@ -22,13 +24,15 @@ pub fn refusal(reason: Str) -> Answer { :refused(Refusal { reason }) }
 
 type Line =
   | subscribe(SubscribeLine)
-  | unsubscribe(UnsubscribeLine)
+  | unsubscribe(OwnerLine)
   | event(EventLine)
   | resend(ResendLine)
+  | hold(OwnerLine)
+  | release(OwnerLine)
   | drain
 
 data SubscribeLine { account: Name, id: Name, url: Text, kinds: Patterns }
-data UnsubscribeLine { account: Name, id: Name }
+data OwnerLine { account: Name, id: Name }
 data EventLine { id: Name, account: Name, kind: Name }
 data ResendLine { event: Name, subscription: Name }
 Line is Json { tag = :member("type") }
@@ -60,12 +64,14 @@ fn parse(text: [u8]) -> Request {
       address = endpoint_address(url) catch e { return :unreadable("\"url\": {e}") }
       :subscribe(Subscription { account, id, url: address, kinds })
     }
-    :unsubscribe(UnsubscribeLine { account, id }) => :unsubscribe(account, id)
+    :unsubscribe(OwnerLine { account, id }) => :unsubscribe(account, id)
     :event(EventLine { id, account, kind }) => {
       member = json.decode<PayloadMember>(text) catch e { return :unreadable("{e}") }
       :publish(Event { id, account, kind, payload: member.payload.text() })
     }
     :resend(ResendLine { event, subscription }) => :resend(Key { event, subscription })
+    :hold(OwnerLine { account, id }) => :hold(Owner { account, id })
+    :release(OwnerLine { account, id }) => :release(Owner { account, id })
     :drain => :drain
   }
 }

@@ -42,6 +42,8 @@ const lines_with_a_name: List<Text> = [
   `{"type":"unsubscribe","account":"a","id":"$"}`,
   `{"type":"resend","event":"$","subscription":"s"}`,
   `{"type":"resend","event":"e","subscription":"$"}`,
+  `{"type":"hold","account":"$","id":"s"}`,
+  `{"type":"release","account":"a","id":"$"}`,
 ]
 
 test "a name with half of a character is refused, and not mistaken for another" {

@@ -5,8 +5,8 @@ import ./endpoints { Endpoint, Key }
 import ./ledger { Attempt, Delivery, Ledger }
 import ./pacing
 
-type State = healthy | retrying | slowed | paused
-data EndpointReport { url: Text, state: State, pending: Size, next_post_at: Moment? }
+type State = healthy | retrying | slowed | paused | held
+data EndpointReport { url: Text, state: State, pending: Size, next_post_at: Moment? = none }
 
 data StatusReport is Json {
   matched: Size,
@@ -22,6 +22,17 @@ fn state_of(endpoint: Endpoint) -> State {
   if endpoint.pace.gap > 0s { :slowed } else { :healthy }
 }
 
+fn endpoint_reports(saved: Ledger) -> List<EndpointReport> {
+  used = saved.endpoints.map((url, endpoint) => {
+    pending = endpoint.backlog.size
+    if saved.holds.is_held(url) { return EndpointReport { url, state: :held, pending } }
+    EndpointReport { url, state: state_of(endpoint), pending, next_post_at: endpoint.due_at() }
+  })
+
+  unused = saved.holds.urls().filter(url => not saved.endpoints.has(url))
+  used + unused.map(url => EndpointReport { url, state: :held, pending: 0 })
+}
+
 pub fn status(saved: Ledger) -> Text {
   counts = saved.counts()
   report = StatusReport {
@@ -29,12 +40,7 @@ pub fn status(saved: Ledger) -> Text {
     delivered: counts.delivered,
     abandoned: counts.abandoned,
     pending: counts.pending,
-    endpoints: saved.endpoints.map((url, endpoint) => EndpointReport {
-      url,
-      state: state_of(endpoint),
-      pending: endpoint.backlog.size,
-      next_post_at: endpoint.due_at(),
-    }),
+    endpoints: endpoint_reports(saved),
   }
 
   json.pretty(json.encode(report))

@@ -39,7 +39,8 @@ type Worker {
   has_input_ended: Bool = false,
 }
 
-// Works until it has drained, or until the input has ended and nothing is pending.
+// Works until it has drained, or until the input has ended and only held endpoints are owed
+// anything.
 pub fn run(
   folder: Path,
   policy: Policy,

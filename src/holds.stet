@@ -1,0 +1,31 @@
+// Which endpoints are held, and by which of their subscriptions.
+import bytes { Bytes }
+import ./subscriptions { Owner }
+
+// `since` is when the endpoint came to be held, even if that subscription has been released.
+data Hold is Bytes { since: Moment, owners: Set<Owner> = Set() }
+
+pub type Holds { by_url: Map<Text, Hold> = Map() }
+  claim every _, hold in @by_url { hold.owners.size > 0 }
+
+pub Holds is Bytes
+
+pub fn Holds.new() -> Holds { Holds {} }
+
+pub fn Holds.has(self, url: Str, owner: Owner) -> Bool {
+  @by_url.get(url) is some(hold) and hold.owners.has(owner)
+}
+
+pub fn Holds.is_held(self, url: Str) -> Bool { @by_url.has(url) }
+
+pub fn Holds.urls(self) -> List<Text> { @by_url.keys() }
+
+pub fn Holds.add(edit self, url: Str, owner: Owner, now: Moment) {
+  @by_url.get_or_insert(url, Hold { since: now }).owners.add(owner)
+}
+
+pub fn Holds.remove(edit self, url: Str, owner: Owner) {
+  edit hold = @by_url.get(url) else return
+  hold.owners.swap_remove(owner)
+  if hold.owners.is_empty() { @by_url.swap_remove(url) }
+}
