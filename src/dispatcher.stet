@@ -567,6 +567,7 @@ fn Dispatcher.move_ahead(edit self, key: Key, from: Str, now: Moment) {
 }
 
 fn Dispatcher.is_first_expired(self, url: Str, before: Pace, now: Moment) -> Bool {
+  if @ledger.holds.is_held(url) { return false }
   endpoint = @ledger.endpoints[url]
   key = endpoint.backlog.first() else return false
   pacing.has_expired(@ledger.deliveries[key].since, before, endpoint.pace, @policy, now)

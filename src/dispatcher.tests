@@ -168,6 +168,54 @@ test "an endpoint that takes nothing for long enough loses only its old deliveri
   expect dispatcher.posts(start + 11m) == ["e3>a"]
 }
 
+const owner_a = Owner { account: "ann", id: "a" }
+
+// Has e1 posted at this time, and answered with a request to wait this long.
+fn Dispatcher.put_off(edit self, now: Moment, wait: Duration) {
+  expect @posts(now) == ["e1>a"]
+  @record_reply("a", :status(429, wait), now)
+}
+
+test "nothing expires at a held endpoint, even at the reply to a post that was in flight" {
+  var dispatcher = dispatcher_for(["a"])
+  dispatcher.publish_all(["e1", "e2"])
+  dispatcher.put_off(start, 10m)
+  expect dispatcher.posts(start + 10m) == ["e1>a"]
+  expect dispatcher.handle(:hold(owner_a), start + 10m) == :done
+  dispatcher.record_reply("a", status(500), start + 10m)
+  expect dispatcher.ledger.counts() == Counts { pending: 2 } and dispatcher.is_finished()
+
+  expect dispatcher.handle(:release(owner_a), start + 1h) == :done
+  dispatcher.put_off(start + 1h, 1m)
+  expect dispatcher.ledger.counts() == Counts { abandoned: 2 }
+}
+
+test "time on hold doesn't count as failing, even within a wait" {
+  var dispatcher = dispatcher_for(["a"])
+  dispatcher.publish_all(["e1", "e2"])
+  dispatcher.put_off(start, 1h)
+  expect dispatcher.handle(:hold(owner_a), start + 9m) == :done
+  expect dispatcher.handle(:release(owner_a), start + 1000h) == :done
+
+  // It had been failing for nine minutes, and is given ten.
+  dispatcher.put_off(start + 1000h, 1m)
+  expect dispatcher.ledger.counts() == Counts { pending: 2 }
+  dispatcher.put_off(start + 1000h + 1m, 1m)
+  expect dispatcher.ledger.counts() == Counts { abandoned: 2 }
+}
+
+test "a wait that starts again on hold, as the date was set back, doesn't count as failing" {
+  var stopped = dispatcher_for(["a"])
+  stopped.publish_all(["e1"])
+  stopped.put_off(start + 1000h, 1h)
+  expect stopped.handle(:hold(owner_a), start + 1000h) == :done
+
+  var dispatcher = Dispatcher.new(stopped.ledger, policy, 9, start)
+  expect dispatcher.handle(:release(owner_a), start + 2h) == :done
+  dispatcher.put_off(start + 2h, 1m)
+  expect dispatcher.ledger.counts() == Counts { pending: 1 }
+}
+
 test "faults on both sides of a long stop expire nothing" {
   var dispatcher = dispatcher_for(["a"])
   dispatcher.publish_all(["e1", "e2"])

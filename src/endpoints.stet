@@ -123,6 +123,10 @@ pub fn Endpoint.restart_wait(edit self, now: Moment) {
   @pace = Pace { ..@pace, decided_at: now, next_at: now + (@pace.next_at - @pace.decided_at) }
 }
 
+pub fn Endpoint.end_hold(edit self, held_at: Moment, now: Moment) {
+  @pace = @pace.after_hold(held_at, now)
+}
+
 // Makes way for the next delivery, once the first has succeeded or been given up.
 pub fn Endpoint.remove_first(edit self) {
   require @in_flight is none and @backlog.size > 0

@@ -18,6 +18,8 @@ pub fn Holds.has(self, url: Str, owner: Owner) -> Bool {
 
 pub fn Holds.is_held(self, url: Str) -> Bool { @by_url.has(url) }
 
+pub fn Holds.since(self, url: Str) -> Moment? { @by_url.get(url)?.since }
+
 pub fn Holds.urls(self) -> List<Text> { @by_url.keys() }
 
 pub fn Holds.add(edit self, url: Str, owner: Owner, now: Moment) {
@@ -28,4 +30,10 @@ pub fn Holds.remove(edit self, url: Str, owner: Owner) {
   edit hold = @by_url.get(url) else return
   hold.owners.swap_remove(owner)
   if hold.owners.is_empty() { @by_url.swap_remove(url) }
+}
+
+// The date has been set back, and a hold can't have begun in the future.
+pub fn Holds.set_back(edit self, url: Str, now: Moment) {
+  edit hold = @by_url.get(url) else return
+  hold.since = min(hold.since, now)
 }

@@ -204,7 +204,7 @@ pub fn Ledger.apply(edit self, change: Change) {
     :abandoned(owner, url, at) => @abandon(owner, url, at)
     :left_post(owner, fate) => @left_posts[owner] = fate
     :held(owner, url, at) => @holds.add(url, owner, at)
-    :released(owner, url, _) => @holds.remove(url, owner)
+    :released(owner, url, at) => @release(owner, url, at)
   }
 }
 
@@ -453,6 +453,15 @@ fn give_up(edit deliveries: Map<Key, Delivery>, keys: [Key], now: Moment) {
 fn Ledger.restart_wait(edit self, url: Str, now: Moment) {
   edit endpoint = @endpoints.get(url) else fail Impossible {}
   endpoint.restart_wait(now)
+  @holds.set_back(url, now)
+}
+
+fn Ledger.release(edit self, owner: Owner, url: Str, now: Moment) {
+  held_at = @holds.since(url) else fail Impossible {}
+  @holds.remove(url, owner)
+  if not @holds.is_held(url) and edit @endpoints.get(url) is some(endpoint) {
+    endpoint.end_hold(held_at, now)
+  }
 }
 
 // Gives up the first delivery in the endpoint's backlog.

@@ -358,6 +358,7 @@ fn World.reply(edit self, url: Str, code: Code) {
   }
 
   while is_hopeless
+      and not @is_held(url)
       and @customers[url].owed.first() is some(key)
       and @now - @records[key].since >= 3m {
     @end_first(url, :abandoned(:expired))
@@ -404,6 +405,19 @@ fn World.forget(edit self) {
   }
 }
 
+// A wait counts as failing from its start, except for what turns out to be spent on hold.
+fn World.pass(edit self, length: Duration) {
+  for url in @customers.keys().filter(url => @is_held(url)) {
+    edit customer = @customers[url]
+    if customer.failing_for > 0s and customer.ready_at > @now {
+      customer.failing_for -= min(length, customer.ready_at - @now)
+      @seen.add("a wait on hold")
+    }
+  }
+
+  @now += length
+}
+
 fn World.busy(self) -> List<Text> { @customers.keys().filter(url => @customers[url].is_busy) }
 fn World.pending(self) -> Size { @records.count((_, record) => record.status is :pending) }
 
@@ -429,7 +443,7 @@ fn World.take_step(edit self, step: Step) {
       @take_step(:pass(:minute))
       @reply(url.name, code)
     }
-    :pass(pause) => @now += pause.length
+    :pass(pause) => @pass(pause.length)
     :drain => {
       expect @dispatcher.handle(:drain, @now) == :done
       @is_draining = true
@@ -551,6 +565,7 @@ fn World.check_history(self) {
     expect @saved.holds.is_held(url) == @is_held(url)
     if customer.is_in_status {
       expect @saved.endpoints[url].backlog.into_list() == customer.owed
+      expect @is_held(url) or @saved.endpoints[url].pace.failing_for == customer.failing_for
     }
   }
 }
@@ -652,6 +667,7 @@ test "long runs reach every way for a delivery to end, to wait or to be resent" 
     "a resend that's no longer wanted",
     "a resend to a new address",
     "a wait for a post at another address",
+    "a wait on hold",
     "abandoned(expired)",
     "abandoned(gone)",
     "abandoned(rejected)",

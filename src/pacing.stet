@@ -40,7 +40,7 @@ pub fn meaning(reply: Reply) -> Meaning {
 const shortest_gap = 10ms
 
 // How an endpoint has been doing. `failing_for` adds up the waits since it last took or rejected an
-// event, so a worker that's stopped for days adds only one wait to it.
+// event, so a worker that's stopped for days adds only one wait to it, and a hold adds nothing.
 pub data Pace is Bytes {
   decided_at: Moment = Moment.epoch(),
   next_at: Moment,
@@ -106,6 +106,14 @@ fn Pace.gap_after(self, signal: Meaning, policy: Policy) -> Duration {
     :success => if @gap / 2 < shortest_gap { 0s } else { @gap / 2 }
     :rejected | :gone | :failure | :unknown => @gap
   }
+}
+
+// Returns the pace once a hold that began at `held_at` has ended. The last wait was counted as
+// failing in advance, so the part of it that was spent on hold is taken off again. No earlier wait
+// can have been, since a held endpoint gets no post.
+pub fn Pace.after_hold(self, held_at: Moment, now: Moment) -> Pace {
+  on_hold = max(min(now, @next_at) - max(held_at, @decided_at), 0s)
+  Pace { ..self, failing_for: max(@failing_for - on_hold, 0s) }
 }
 
 pub type Reason = rejected | gone | too_many_failures | expired | unsubscribed
