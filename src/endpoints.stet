@@ -1,5 +1,6 @@
 // One endpoint's backlog. Every post begins at `start`, so this is where the order is kept.
 import bytes { Bytes }
+import ./ledger { Delivery }
 import ./pacing { Pace }
 
 // Names a delivery, which is an event and one subscription that matched it.
@@ -8,10 +9,15 @@ pub data Key is Bytes { event: Text, subscription: Text }
 // A post that has been started, and whose reply hasn't been recorded.
 pub data Post is Bytes { key: Key, started_at: Moment }
 
+// Whether a post of the first delivery has ended since it joined the backlog. A snapshot from an
+// earlier release doesn't say.
+type Front = untried | tried | unrecorded
+
 pub type Endpoint {
   pub readonly backlog: Deque<Key> = Deque(),
   pub readonly in_flight: Post? = none,
   pub readonly pace: Pace,
+  front: Front = :unrecorded,
 }
   // What's being posted is always the oldest delivery that hasn't succeeded or been given up.
   claim if @in_flight is some(post) { @backlog.first() == post.key }
@@ -19,17 +25,38 @@ pub type Endpoint {
 pub Endpoint is Bytes
 
 pub fn Endpoint.new(now: Moment) -> Endpoint {
-  Endpoint { pace: Pace { decided_at: now, next_at: now } }
+  Endpoint { pace: Pace { decided_at: now, next_at: now }, front: :untried }
 }
 
 pub fn Endpoint.add(edit self, take key: Key) {
   claim @backlog.into_list() == (old @backlog).into_list() + [old key]
   claim @in_flight == old @in_flight and @pace == old @pace
 
+  if @backlog.is_empty() { @front = :untried }
   @backlog.push_back(key)
 }
 
 pub fn Endpoint.is_posting(self, key: Key) -> Bool { @in_flight is some(post) and post.key == key }
+
+// Returns whether the first delivery is being posted, or has been since it last joined the backlog.
+pub fn Endpoint.is_first_tried(self, deliveries: Map<Key, Delivery>) -> Bool {
+  first = @backlog.first() else return false
+  @in_flight is not none or match @front {
+    :untried => false
+    :tried => true
+    :unrecorded => seems_tried(deliveries[first], @pace)
+  }
+}
+
+// A move or a resend clears the failures, so any that are left were here. Other endings that leave
+// a delivery pending aren't counted, but they do give the endpoint a wait.
+fn seems_tried(first: Delivery, pace: Pace) -> Bool {
+  if first.failures > 0 { return true }
+  last = first.attempts.last() else return false
+  pacing.meaning(last.reply) is :slow_down | :unknown
+    and (first.resends == 0 or last.at >= first.since)
+    and pace.next_at > pace.decided_at
+}
 
 // Takes out the deliveries that are picked, except one that's being posted, and returns them in
 // their order.
@@ -48,6 +75,7 @@ pub fn Endpoint.take_out(edit self, is_picked: fn(Key) -> Bool) -> List<Key> {
 
   posted = @in_flight?.key
   taken = @backlog.filter(key => posted != key and is_picked(key)).into_list()
+  if taken.first() == @backlog.first() { @front = :untried }
   if not taken.is_empty() { @backlog.retain(key => posted == key or not is_picked(key)) }
   taken
 }
@@ -72,6 +100,7 @@ pub fn Endpoint.insert_all(edit self, take keys: List<Key>, ahead_of: Key?) {
 
   claim @in_flight == old @in_flight and @pace == old @pace
 
+  if @backlog.is_empty() or @backlog.first() == ahead_of { @front = :untried }
   next = ahead_of else {
     for key in take keys { @backlog.push_back(key) }
     return
@@ -112,6 +141,7 @@ pub fn Endpoint.finish(edit self, pace: Pace) {
 
   @in_flight = none
   @pace = pace
+  @front = :tried
 }
 
 // Starts the same wait again from now.
@@ -134,4 +164,5 @@ pub fn Endpoint.remove_first(edit self) {
   claim @in_flight is none and @pace == old @pace
 
   @backlog.pop_front()
+  @front = :untried
 }

@@ -75,6 +75,7 @@ data Record {
   since: Moment,
   number: Int,  // counts up as deliveries are queued
   failures: Int = 0,
+  is_tried: Bool = false,  // since it last joined a backlog
 }
 
 // What has become of a post's subscription since the post began.
@@ -229,7 +230,7 @@ fn World.join(edit self, key: Key, url: Address, place: Int) {
 
 fn World.move(edit self, key: Key, url: Address, place: Int) {
   @join(key, url, place)
-  @records[key] = Record { ..@records[key], url: url.name, failures: 0 }
+  @records[key] = Record { ..@records[key], url: url.name, failures: 0, is_tried: false }
 }
 
 // The post at this address has ended without a 2xx, after its subscription had left.
@@ -484,6 +485,7 @@ fn World.receive(edit self, call: Call) {
   edit customer = @customers[call.url]
   expect not @is_draining and not customer.is_busy and @now >= customer.ready_at
   customer.is_busy = true
+  @records[key].is_tried = true
 
   event = @sent[key.event].event
   body = json.parse(call.body)
@@ -566,6 +568,8 @@ fn World.check_history(self) {
     if customer.is_in_status {
       expect @saved.endpoints[url].backlog.into_list() == customer.owed
       expect @is_held(url) or @saved.endpoints[url].pace.failing_for == customer.failing_for
+      expect @saved.endpoints[url].is_first_tried(@saved.deliveries)
+        == (customer.owed.first() is some(first) and @records[first].is_tried)
     }
   }
 }
