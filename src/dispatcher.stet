@@ -4,6 +4,7 @@ import ./addresses { Addresses }
 import ./backlogs { backlog_at, is_pending_at }
 import ./endpoints { Key }
 import ./ledger { Change, Delivery, Fate, Ledger, Move, Outcome, belongs_to }
+import ./merging { arrival }
 import ./pacing { Pace, Policy, Reply, Status }
 import ./protocol { Answer, Request }
 import ./strays
@@ -120,6 +121,7 @@ pub fn Dispatcher.handle(edit self, request: Request, now: Moment) -> Answer {
     :resend(key) => return @resend(key, now)
     :hold(owner) => return @hold(owner, now)
     :release(owner) => return @release(owner, now)
+    :recover(owner, since) => return @recover(owner, since, now)
     :drain => @drain()
     :unreadable(reason) => return protocol.refusal(reason)
   }
@@ -334,6 +336,34 @@ fn Dispatcher.resend(edit self, key: Key, now: Moment) -> Answer {
   @change(:resent(key, url, now))
   if was_idle { @update_turn(url, now) }
   :done
+}
+
+// It's one change, so a kill can't leave it half done.
+fn Dispatcher.recover(edit self, owner: Owner, since: Moment?, now: Moment) -> Answer {
+  subscription = @ledger.subscriptions.find(owner.account, owner.id)
+    else return protocol.refusal(no_subscription)
+  url = copy subscription.url
+  keys = lost_by(subscription, since, @ledger)
+  deliveries = keys.size
+  if deliveries > 0 {
+    @change(:recovered(keys, url, now))
+    @update_turn(url, now)
+  }
+
+  :accepted(protocol.Matched { deliveries })
+}
+
+// Returns the abandoned deliveries that it still wants, oldest event first.
+fn lost_by(subscription: Subscription, since: Moment?, saved: Ledger) -> List<Key> {
+  var keys = List<Key>()
+  for key, delivery in saved.deliveries {
+    if delivery.status is not :abandoned(_) or key.subscription != subscription.id { continue }
+    if since is some(earliest) and delivery.since < earliest { continue }
+    if subscription.wants(saved.events[key.event].event) { keys.push(key) }
+  }
+
+  keys.sort_by_int(key => arrival(key, saved.events))
+  keys
 }
 
 // Cuts the history back. That visits all of it, so it's only done ten times in each `keep`.

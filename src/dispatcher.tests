@@ -265,3 +265,67 @@ test "an endpoint stays paused after its history is forgotten" {
   dispatcher.forget_if_due(start + 2h)
   expect dispatcher.ledger.deliveries.is_empty() and dispatcher.ledger.endpoints["a"].pace.is_paused
 }
+
+// Returns a dispatcher whose subscription has lost e1 and e4, and is still owed e2, e3 and e5.
+fn with_gaps() -> Dispatcher {
+  var dispatcher = dispatcher_for(["a"])
+  dispatcher.publish_all(["e1", "e2", "e3", "e4", "e5"])
+  for _ in 0..5 {
+    expect dispatcher.posts().size == 1
+    dispatcher.record_reply("a", status(400), start)
+  }
+
+  for id in ["e2", "e3", "e5"] { expect dispatcher.resend_to_a(id) == :done }
+  dispatcher
+}
+
+// Recovers those two, and returns the events in the backlog at this address.
+fn Dispatcher.fill_gaps(edit self, url: Str = "a") -> Text {
+  expect @handle(:recover(owner_a, none), start) == :accepted(protocol.Matched { deliveries: 2 })
+  @ledger.endpoints[url].backlog.map(key => key.event).join(" ")
+}
+
+fn Dispatcher.move_a_to(edit self, url: Str) {
+  moved = Subscription { account: "ann", id: "a", url, kinds: ["*"] }
+  expect @handle(:subscribe(moved), start) == :done
+}
+
+test "recovered deliveries go back to their places" {
+  var dispatcher = with_gaps()
+  expect dispatcher.fill_gaps() == "e1 e2 e3 e4 e5" and dispatcher.posts() == ["e1>a"]
+  expect dispatcher.ledger.counts() == Counts { pending: 5 }
+  expect dispatcher.ledger.deliveries.map((_, delivery) => delivery.resends) == [1; 5]
+}
+
+test "a first delivery that has been tried stays first" {
+  var dispatcher = with_gaps()
+  expect dispatcher.posts() == ["e2>a"]
+  ending: Reply? = each(status(500), status(429), Reply.interrupted, none)
+  if ending is some(reply) { dispatcher.record_reply("a", reply, start) }
+  expect dispatcher.fill_gaps() == "e2 e1 e3 e4 e5"
+}
+
+test "a first delivery that has moved since it was tried makes way, even if it has come back" {
+  var dispatcher = with_gaps()
+  expect dispatcher.posts() == ["e2>a"]
+  dispatcher.record_reply("a", status(each(429, 500)), start)
+  url = each("a", "b")
+  for address in ["b", url] { dispatcher.move_a_to(address) }
+  expect dispatcher.fill_gaps(url) == "e1 e2 e3 e4 e5"
+}
+
+test "what's recovered waits for a post that was left behind, which still goes first" {
+  var dispatcher = with_gaps()
+  expect dispatcher.posts() == ["e2>a"]
+  dispatcher.move_a_to("b")
+  expect dispatcher.fill_gaps("b") == "e1 e3 e4 e5" and dispatcher.posts().is_empty()
+  dispatcher.record_reply("a", status(500), start)
+  expect dispatcher.posts() == ["e2>b"]
+}
+
+test "a recover takes what was abandoned at or after its time" {
+  var dispatcher = with_gaps()
+  (since, deliveries): (Moment, Size) = each((start, 2), (start + 1us, 0))
+  expect dispatcher.handle(:recover(owner_a, since), start + 1m)
+    == :accepted(protocol.Matched { deliveries })
+}

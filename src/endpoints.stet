@@ -1,6 +1,7 @@
 // One endpoint's backlog. Every post begins at `start`, so this is where the order is kept.
 import bytes { Bytes }
-import ./ledger { Delivery }
+import ./ledger { Accepted, Delivery }
+import ./merging
 import ./pacing { Pace }
 
 // Names a delivery, which is an event and one subscription that matched it.
@@ -9,8 +10,8 @@ pub data Key is Bytes { event: Text, subscription: Text }
 // A post that has been started, and whose reply hasn't been recorded.
 pub data Post is Bytes { key: Key, started_at: Moment }
 
-// Whether a post of the first delivery has ended since it joined the backlog. A snapshot from an
-// earlier release doesn't say.
+// Whether the first delivery has been posted since it joined the backlog, leaving aside a post
+// that's in flight. A snapshot from an earlier release doesn't say.
 type Front = untried | tried | unrecorded
 
 pub type Endpoint {
@@ -110,6 +111,17 @@ pub fn Endpoint.insert_all(edit self, take keys: List<Key>, ahead_of: Key?) {
   place = joined.find(next) else joined.size
   joined.replace_range(place, place, keys)
   @backlog = Deque.of(joined)
+}
+
+// Puts these deliveries among the others, by when their events were accepted.
+pub fn Endpoint.merge(edit self, lost: [Key], keeps_first: Bool, events: Map<Text, Accepted>) {
+  require keeps_first or @in_flight is none
+
+  var waiting = replace(edit @backlog, Deque())
+  first = if keeps_first { waiting.pop_front() } else { none }
+  @backlog = Deque.of(merging.merge(waiting.into_list(), lost, events))
+  if first is some(key) { @backlog.push_front(key) }
+  if not keeps_first { @front = :untried }
 }
 
 // Returns when the next post may start, or none if there's nothing to post or one is in flight.

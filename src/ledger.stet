@@ -4,6 +4,7 @@ import bytes { Bytes }
 import ./backlogs { backlog_at, check_backlogs, each_waits_once, is_pending_at }
 import ./endpoints { Endpoint, Key, with_inserted }
 import ./holds { Holds }
+import ./merging { arrival }
 import ./pacing { Pace, Reply, Status }
 import ./subscriptions { Event, Owner, Subscription, Subscriptions }
 
@@ -47,6 +48,7 @@ pub type Change =
   | left_post(Owner, Fate)
   | held(Owner, url: Text, at: Moment)
   | released(Owner, url: Text, at: Moment)
+  | recovered(List<Key>, url: Text, at: Moment)
 
 pub Change is Bytes { is_saved = true }
 
@@ -205,6 +207,7 @@ pub fn Ledger.apply(edit self, change: Change) {
     :left_post(owner, fate) => @left_posts[owner] = fate
     :held(owner, url, at) => @holds.add(url, owner, at)
     :released(owner, url, at) => @release(owner, url, at)
+    :recovered(keys, url, at) => @recover(keys, url, at)
   }
 }
 
@@ -491,14 +494,35 @@ fn Ledger.resend(edit self, key: Key, url: Str, now: Moment) {
   edit delivery = @deliveries.get(key) else fail Impossible {}
   if delivery.status is :pending { fail Impossible {} }
 
-  delivery = Delivery {
-    url,
-    since: now,
-    resends: delivery.resends + 1,
-    attempts: delivery.attempts,
+  delivery.resend(url, now)
+  @endpoints.get_or_insert(url, Endpoint.new(now)).add(key)
+}
+
+fn Delivery.resend(edit self, url: Str, now: Moment) {
+  (@url, @status, @since, @failures) = (url, :pending, now, 0)
+  @resends += 1
+}
+
+// Resends abandoned deliveries, which are given in the order in which their events were accepted.
+fn Ledger.recover(edit self, keys: [Key], url: Str, now: Moment) {
+  if not @can_recover(keys) { fail Impossible {} }
+
+  edit endpoint = @endpoints.get_or_insert(url, Endpoint.new(now))
+  endpoint.merge(keys, endpoint.is_first_tried(@deliveries), @events)
+  requeue(edit @deliveries, keys, url, now)
+}
+
+fn Ledger.can_recover(self, keys: [Key]) -> Bool {
+  for at, key in keys {
+    if @deliveries.get(key)?.status is not some(:abandoned(_)) { return false }
+    if at > 0 and arrival(keys[at - 1], @events) >= arrival(key, @events) { return false }
   }
 
-  @endpoints.get_or_insert(url, Endpoint.new(now)).add(key)
+  true
+}
+
+fn requeue(edit deliveries: Map<Key, Delivery>, keys: [Key], url: Str, now: Moment) {
+  for lost in keys { deliveries[lost].resend(url, now) }
 }
 
 // Drops the deliveries that ended before this time, and the older events and healthy endpoints that

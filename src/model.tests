@@ -59,6 +59,7 @@ type Step =
   | resend(u8, Slot)
   | hold(Account, Slot)
   | release(Account, Slot)
+  | recover(Account, Slot, ago: Pause?)
   | reply(u8, Code)
   | outage(Address, Code)  // It gives that reply for five minutes.
   | pass(Pause)
@@ -304,6 +305,57 @@ fn World.resend(edit self, sent: Sent, slot: Slot) {
   }
 }
 
+fn World.arrival(self, key: Key) -> Int { @sent.position(key.event) else panic("it was sent") }
+
+fn World.is_in_order(self, keys: [Key]) -> Bool { keys.map(key => @arrival(key)).is_sorted() }
+
+fn World.recover(edit self, account: Account, slot: Slot, since: Moment?) {
+  answer = @dispatcher.handle(:recover(Owner { account: account.name, id: slot.name }, since), @now)
+  (url, _) = @subscriptions.get((account, slot)) else {
+    expect answer == no_subscription
+    return
+  }
+
+  lost = @sent.keys().map(event => Key { event, subscription: slot.name }).filter(key => {
+    record = @records.get(key) else return false
+    record.status is :abandoned(_)
+      and not @forgotten.has(key)
+      and record.since >= (since else start)
+      and @sent[key.event].account == account
+      and @address_for(@sent[key.event], slot) is not none
+  })
+
+  expect answer == :accepted(Matched { deliveries: lost.size })
+  if lost.is_empty() { return }
+
+  before = copy @customers[url.name].owed
+  kept = if before.first() is some(first) and @records[first].is_tried { 1 } else { 0 }
+  for key in lost {
+    later = before[kept..].first_where(other => @arrival(other) > @arrival(key))
+    owed = copy @customers[url.name].owed
+    @join(key, url, owed.find_where(other => later == other) else owed.size)
+    @records[key] = Record { url: url.name, since: @now, number: 0 }
+    if later is not none { @seen.add("a recover ahead of what waits") }
+    if kept == 1 and @arrival(key) < @arrival(before[0]) {
+      @seen.add("a recover behind what was tried")
+    }
+  }
+
+  // Each was queued at the place that it was given.
+  for key in @customers[url.name].owed.filter(key => @subscription_of(key) == (account, slot)) {
+    @records[key].number = @queued
+    @queued += 1
+  }
+
+  after = @dispatcher.ledger.endpoints[url.name].backlog.into_list()
+  expect after.filter(key => not lost.has(key)) == before
+  if @is_in_order(before[kept..]) {
+    expect @is_in_order(after[kept..])
+  } else {
+    @seen.add("a recover into a backlog that's out of order")
+  }
+}
+
 fn World.end(edit self, key: Key, status: Status) {
   @records[key] = Record { ..@records[key], status, since: @now }
   @seen.add("{status}")
@@ -436,6 +488,7 @@ fn World.take_step(edit self, step: Step) {
     :resend(pick, slot) => @resend(@recent(pick), slot)
     :hold(account, slot) => @hold(account, slot)
     :release(account, slot) => @release(account, slot)
+    :recover(account, slot, ago) => @recover(account, slot, ago.map(pause => @now - pause.length))
     :reply(pick, code) => {
       busy = @busy()
       if not busy.is_empty() { @reply(busy[Int(pick) % busy.size], code) }
@@ -627,7 +680,7 @@ fn random_step(edit rng: random.Rng) -> Step {
   (account, slot) = (one_of(edit rng, Account.all), one_of(edit rng, Slot.all))
   (url, code) = (one_of(edit rng, Address.all), one_of(edit rng, Code.all))
   (pick, coin) = (u8(rng.below(256)), rng.below(2) == 0)
-  match rng.below(118) {
+  match rng.below(126) {
     0..=11 => :subscribe(account, slot, url, one_of(edit rng, Interest.all))
     12..=14 => :unsubscribe(account, slot)
     15..=26 => :publish(account, one_of(edit rng, Kind.all))
@@ -641,6 +694,7 @@ fn random_step(edit rng: random.Rng) -> Step {
     95..=98 => :come_back(pick, if coin { url } else { none })
     99..=102 => :hold(account, slot)
     103..=112 => :release(account, slot)
+    113..=120 => :recover(account, slot, if coin { one_of(edit rng, Pause.all) } else { none })
     else => :restart(one_of(edit rng, Room.all), coin)
   }
 }
@@ -656,7 +710,7 @@ test "the rules hold through a long run" (seed: u64) { _ = long_run(seed) }
 
 test "long runs reach every way for a delivery to end, to wait or to be resent" {
   var seen = Set<Text>()
-  for seed in 0..20 { seen.add_all(long_run(u64(seed))) }
+  for seed in 0..60 { seen.add_all(long_run(u64(seed))) }
   expect seen.keys().sorted() == [
     "a crash during a post whose subscription has moved",
     "a crash during a post whose subscription has unsubscribed",
@@ -667,6 +721,9 @@ test "long runs reach every way for a delivery to end, to wait or to be resent" 
     "a place that's kept back",
     "a post that outlasts a move there and back",
     "a post that outlasts an unsubscribe and a subscribe",
+    "a recover ahead of what waits",
+    "a recover behind what was tried",
+    "a recover into a backlog that's out of order",
     "a resend of what's forgotten",
     "a resend that's no longer wanted",
     "a resend to a new address",

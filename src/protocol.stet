@@ -1,6 +1,7 @@
 // The JSON that the worker reads, answers and posts.
 import client
 import json { Json }
+import time
 import ./endpoints { Key }
 import ./subscriptions { Event, Name, Owner, Patterns, Subscription }
 
@@ -12,6 +13,7 @@ pub type Request =
   | resend(Key)
   | hold(Owner)
   | release(Owner)
+  | recover(Owner, since: Moment?)
   | drain
   | unreadable(reason: Text)
 
@@ -29,12 +31,14 @@ type Line =
   | resend(ResendLine)
   | hold(OwnerLine)
   | release(OwnerLine)
+  | recover(RecoverLine)
   | drain
 
 data SubscribeLine { account: Name, id: Name, url: Text, kinds: Patterns }
 data OwnerLine { account: Name, id: Name }
 data EventLine { id: Name, account: Name, kind: Name }
 data ResendLine { event: Name, subscription: Name }
+data RecoverLine { account: Name, id: Name, since: json.RawJson? }  // raw, so that null isn't none
 Line is Json { tag = :member("type") }
 
 data PayloadMember is Json { payload: json.RawJson }
@@ -72,8 +76,20 @@ fn parse(text: [u8]) -> Request {
     :resend(ResendLine { event, subscription }) => :resend(Key { event, subscription })
     :hold(OwnerLine { account, id }) => :hold(Owner { account, id })
     :release(OwnerLine { account, id }) => :release(Owner { account, id })
+    :recover(RecoverLine { account, id, since }) => {
+      given = since else return :recover(Owner { account, id }, none)
+      earliest = parse_time(given) else return :unreadable(`"since": must be an RFC 3339 time`)
+      :recover(Owner { account, id }, earliest)
+    }
     :drain => :drain
   }
+}
+
+// `time.parse` also takes offsets such as +01 and +0100, which RFC 3339 doesn't.
+fn parse_time(value: json.RawJson) -> Moment? {
+  text = value.decode<Text>() catch _ { return none }
+  moment = try time.parse(text)
+  if text[text.size - 1] is 'Z' | 'z' or text[text.size - 3] == ':' { moment } else { none }
 }
 
 // An endpoint is known by its address, so two spellings of one have to share a backlog.

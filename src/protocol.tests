@@ -23,6 +23,25 @@ test "an address that can't be called is refused" {
   expect subscribe_to(url) is :unreadable(reason) and reason.starts_with(`"url": `)
 }
 
+fn recover_since(since: Str) -> Request {
+  parse(`{"type":"recover","account":"ann","id":"s","since":` + since + "}")
+}
+
+test "a recover may have a time" {
+  owner = Owner { account: "ann", id: "s" }
+  expect parse(`{"type":"recover","account":"ann","id":"s"}`) == :recover(owner, none)
+
+  since = each("1970-01-01T09:00:00.5Z", "1970-01-01t09:00:00.500z", "1970-01-01 10:30:00.5+01:30")
+  expect recover_since(json.quote(since)) == :recover(owner, Moment.epoch() + 9h + 500ms)
+}
+
+test "any other since is refused" {
+  refused: Request = :unreadable(`"since": must be an RFC 3339 time`)
+  expect recover_since(each("null", "0", "true", "[]", `""`, `"now"`, `"2027-01-06"`)) == refused
+  expect recover_since(`"2027-01-06T09:00:00` + each("", "+01", "+0100", "Z ") + `"`) == refused
+  expect recover_since(each(`"2027-02-30T09:00:00Z"`, `"2027-01-06T09:00Z"`)) == refused
+}
+
 test "a bad line says what's wrong" {
   expect parse(`{"type":"event","id":"","account":"a","kind":"k","payload":1}`)
     == :unreadable(`"id": can't be empty`)
@@ -42,6 +61,7 @@ const lines_with_a_name: List<Text> = [
   `{"type":"unsubscribe","account":"a","id":"$"}`,
   `{"type":"resend","event":"$","subscription":"s"}`,
   `{"type":"resend","event":"e","subscription":"$"}`,
+  `{"type":"recover","account":"$","id":"s"}`,
   `{"type":"hold","account":"$","id":"s"}`,
   `{"type":"release","account":"a","id":"$"}`,
 ]
