@@ -693,6 +693,12 @@ fn ask(request: Str, id: Str = "a", account: Str = "ann") -> Text {
   "\{\"type\":\"{request}\",\"account\":\"{account}\",\"id\":\"{id}\"}\n"
 }
 
+fn recover_since(since: Str, id: Str = "a") -> Text {
+  ask("recover", id).replace("}", `,"since":` + json.quote(since) + "}")
+}
+
+fn accepted(deliveries: Int) -> Text { `{"result":"accepted","deliveries":` + "{deliveries}}" }
+
 const no_subscription = `{"result":"refused","reason":"no such subscription"}`
 
 // Sends each line to a worker that gives an event up at its first failure, and ends the input with
@@ -716,6 +722,7 @@ test "a hold stops its whole endpoint, and follows its subscription until it's r
       (ask("release", "users"), done),
       (ask("hold", "orders"), no_subscription),
       (ask("release", "billing", "bob"), no_subscription),
+      (ask("recover", "billing", "bob"), no_subscription),
       (event_of("ann", "e1", "invoice.paid"), accepted_once),
       (event_of("ann", "e2", "user.new"), accepted_once),
       (event_of("ann", "e3", "invoice.sent"), accepted_once),
@@ -735,6 +742,17 @@ test "a hold stops its whole endpoint, and follows its subscription until it's r
     expect_answers_and_exit("0 delivered, 4 abandoned, 0 pending", [
       (ask("release", "billing"), done),
     ])
+
+    expect_answers_and_exit("0 delivered, 2 abandoned, 2 pending", [
+      (ask("hold", "billing"), done),
+      (recover_since("2099-01-01T00:00:00Z", "billing"), accepted(0)),
+      (recover_since("2020-01-01T01:00:00+01:00", "billing"), accepted(2)),
+      (ask("recover", "billing"), accepted(0)),
+      (resend("e1", "billing"), duplicate),
+    ])
+
+    expect listed("--status pending --subscription users") == ""
+    expect listed("--status pending") == "e1>billing e3>billing"
   })
 }
 
@@ -768,5 +786,71 @@ test "a release neither ends a pause nor shortens a wait" with scenarios {
 
     courier.close_input()
     expect courier.wait_for_exit(10m) == 0 and gaps_at("a") == [300, 300, 1]
+  })
+}
+
+test "a recover takes what its subscription still wants, whatever it was abandoned for"
+    with scenarios {
+  with_courier(() => {
+    url = "http://10.0.0.1/a"
+    expect_answers_and_exit("0 delivered, 3 abandoned, 0 pending", [
+      (subscribe_as("ann", "all", url), done),
+      (ask("hold", "all"), done),
+      (event_of("ann", "e1", "invoice.paid"), accepted_once),
+      (event_of("ann", "e2", "user.new"), accepted_once),
+      (event_of("ann", "e3", "invoice.sent"), accepted_once),
+      (unsubscribe_as("ann", "all"), done),
+      (ask("recover", "all"), no_subscription),
+      (subscribe_as("ann", "all", url, "invoice.*"), done),
+      (ask("recover", "all"), accepted(2)),
+    ])
+
+    expect_answers_and_exit("0 delivered, 0 abandoned, 4 pending", [
+      (subscribe_as("ann", "all", url), done),
+      (ask("hold", "all"), done),
+      (ask("recover", "all"), accepted(3)),
+      (subscribe_as("ann", "all", url, "order.*"), done),
+      (event_of("ann", "e4", "order.new"), accepted_once),
+    ])
+  })
+}
+
+test "a time that the history printed recovers that delivery and the later ones" with scenarios {
+  with_courier(() => {
+    reply_with("a", [400, 400, 400])
+    for id in ["e1", "e2", "e3"] {
+      _ = run_command("run state", input: subscribe("a") + events(id))
+      wait(1s + 700us)
+    }
+
+    line = recover_since(json.decode<Text>(history_of("e2", "since")))
+    expect run_command("run state", input: line).stdout.lines() == [accepted(2)]
+    expect events_at("a") == "e1 e2 e3 e2 e3"
+  })
+}
+
+test "whatever fails, a hold lasts, and a recover queues all that was lost or none" with scenarios {
+  scenarios.run(main_with_early_snapshots, autostart: false, () => {
+    // The ids don't sort in the order in which the events are accepted.
+    reply_with("a", [400, 200, 400])
+    _ = run_command("run state", input: subscribe("a") + events("z y x"))
+
+    lines = [ask("hold"), events("w"), ask("recover")]
+    courier = start_command("run state")
+    simulate(
+      () => for line in lines {
+        courier.type_text(line)
+        wait(1s)
+      }
+    )
+
+    power_loss()
+    answered = courier.stdout().count("\n")
+    expect counts() is "1 2 0" | "1 2 1" | "1 0 3"
+    expect run_command("run state", input: lines[answered..].join("")).exit_code == 0
+    expect counts() == "1 0 3" and events_at("a") == "z y x"
+
+    expect run_command("run state", input: ask("release")).exit_code == 0
+    expect counts() == "4 0 0" and events_at("a") == "z y x z x w"
   })
 }
