@@ -3,8 +3,8 @@
 import ./addresses { Addresses }
 import ./backlogs { backlog_at, is_pending_at }
 import ./endpoints { Key }
-import ./ledger { Change, Delivery, Fate, Ledger, Move, Outcome, belongs_to }
-import ./merging { arrival }
+import ./ledger { Change, Delivery, Fate, Ledger, Move, Outcome, belongs_to, is_resent }
+import ./merging { arrival, is_in_order }
 import ./pacing { Pace, Policy, Reply, Status }
 import ./protocol { Answer, Request }
 import ./strays
@@ -38,6 +38,8 @@ pub fn Dispatcher.new(
     not (old saved).is_paused(url) or result.ledger.is_paused(url)
   }
 
+  claim keeps_holds(old saved, result.ledger)
+
   addresses = saved.subscriptions.addresses()
   var dispatcher = Dispatcher { ledger: saved, addresses, policy, turns: Turns.new(max_in_flight) }
   for url in dispatcher.ledger.endpoints.keys() {
@@ -55,6 +57,8 @@ pub fn Dispatcher.new(
     invariant every url: Text {
       not (old saved).is_paused(url) or dispatcher.ledger.is_paused(url)
     }
+
+    invariant keeps_holds(old saved, dispatcher.ledger)
 
     dispatcher.change(change)
   }
@@ -113,7 +117,27 @@ fn Dispatcher.has_pending_at(self, url: Str, owner: Owner) -> Bool {
     and endpoint.backlog.any(key => belongs_to(key, owner, @ledger.events))
 }
 
+// The endpoint at this subscription's present address is held on its behalf.
+pub spec fn is_on_hold(saved: Ledger, owner: Owner) -> Bool {
+  saved.subscriptions.find(owner.account, owner.id) is some(found)
+    and saved.holds.has(found.url, owner)
+}
+
+pub spec fn keeps_holds(before: Ledger, after: Ledger) -> Bool {
+  every owner: Owner { not is_on_hold(before, owner) or is_on_hold(after, owner) }
+}
+
 pub fn Dispatcher.handle(edit self, request: Request, now: Moment) -> Answer {
+  // A hold lasts until its release or an unsubscribe, even if its address changes.
+  claim if request is :hold(owner) and result is :done { is_on_hold(@ledger, owner) }
+  claim every owner: Owner {
+    if is_on_hold(old @ledger, owner) {
+      is_on_hold(@ledger, owner)
+        or (request is :release(released) and released == owner)
+        or (request is :unsubscribe(account, id) and account == owner.account and id == owner.id)
+    }
+  }
+
   match request {
     :subscribe(subscription) => return @subscribe(subscription, now)
     :unsubscribe(account, id) => @unsubscribe(Owner { account, id }, now)
@@ -187,6 +211,8 @@ fn Dispatcher.subscribe(edit self, subscription: Subscription, now: Moment) -> A
     }
   }
 
+  claim keeps_holds(old @ledger, @ledger)
+
   if @is_used_by_another(subscription.url, subscription.account) {
     return protocol.refusal(address_in_use)
   }
@@ -207,6 +233,7 @@ fn Dispatcher.subscribe(edit self, subscription: Subscription, now: Moment) -> A
 
 fn Dispatcher.move_backlog(edit self, owner: Owner, from: Str, to: Str, now: Moment) {
   claim identical(@ledger.subscriptions, old @ledger.subscriptions)
+  claim identical(@ledger.holds, old @ledger.holds)
   claim every key, was in old @ledger.deliveries {
     if is_pending_at(old @ledger.deliveries, key, from)
         and (old @ledger).is_leaving(:all_of(owner), from, key) {
@@ -239,6 +266,10 @@ fn Dispatcher.unsubscribe(edit self, owner: Owner, now: Moment) {
     }
   }
 
+  claim every other: Owner {
+    other == owner or not is_on_hold(old @ledger, other) or is_on_hold(@ledger, other)
+  }
+
   url = @address_of(owner) else return
   @change(:unsubscribed(owner.account, owner.id))
   @end_hold(owner, url, now)
@@ -252,6 +283,15 @@ fn Dispatcher.unsubscribe(edit self, owner: Owner, now: Moment) {
 }
 
 fn Dispatcher.hold(edit self, owner: Owner, now: Moment) -> Answer {
+  claim (result is :done)
+    == old (@ledger.subscriptions.find(owner.account, owner.id) is some(found)
+      and not is_subscribed_by_another(@ledger, found)
+      and not is_posted_to_for_another(@ledger, found))
+  claim every other: Owner {
+    is_on_hold(@ledger, other)
+      == ((other == owner and result is :done) or is_on_hold(old @ledger, other))
+  }
+
   url = @address_of(owner) else return protocol.refusal(no_subscription)
   if @is_used_by_another(url, owner.account) { return protocol.refusal(address_in_use) }
   @begin_hold(owner, url, now)
@@ -259,18 +299,41 @@ fn Dispatcher.hold(edit self, owner: Owner, now: Moment) -> Answer {
 }
 
 fn Dispatcher.release(edit self, owner: Owner, now: Moment) -> Answer {
+  claim (result is :done) == ((old @ledger).subscriptions.find(owner.account, owner.id) is not none)
+  claim every other: Owner {
+    is_on_hold(@ledger, other) == (other != owner and is_on_hold(old @ledger, other))
+  }
+
   url = @address_of(owner) else return protocol.refusal(no_subscription)
   @end_hold(owner, url, now)
   :done
 }
 
+spec fn has_same_deliveries(before: Ledger, after: Ledger) -> Bool {
+  identical(after.subscriptions, before.subscriptions)
+    and identical(after.events, before.events)
+    and identical(after.deliveries, before.deliveries)
+}
+
 fn Dispatcher.begin_hold(edit self, owner: Owner, url: Str, now: Moment) {
+  claim has_same_deliveries(old @ledger, @ledger)
+  claim every address: Text, other: Owner {
+    @ledger.holds.has(address, other)
+      == ((old @ledger.holds).has(address, other) or (address == url and other == owner))
+  }
+
   if @ledger.holds.has(url, owner) { return }
   @change(:held(owner, url, now))
   @update_turn(url, now)
 }
 
 fn Dispatcher.end_hold(edit self, owner: Owner, url: Str, now: Moment) {
+  claim has_same_deliveries(old @ledger, @ledger)
+  claim every address: Text, other: Owner {
+    @ledger.holds.has(address, other)
+      == ((old @ledger.holds).has(address, other) and (address != url or other != owner))
+  }
+
   if not @ledger.holds.has(url, owner) { return }
   @change(:released(owner, url, now))
   @update_turn(url, now)
@@ -338,8 +401,38 @@ fn Dispatcher.resend(edit self, key: Key, now: Moment) -> Answer {
   :done
 }
 
-// It's one change, so a kill can't leave it half done.
+// It's this subscription's, was abandoned at or after that time, and is still wanted.
+spec fn is_lost(saved: Ledger, key: Key, wanted: Subscription, since: Moment?) -> Bool {
+  saved.deliveries.get(key) is some(delivery)
+    and delivery.status is :abandoned(_)
+    and delivery.since >= (since else delivery.since)
+    and key.subscription == wanted.id
+    and saved.events.get(key.event) is some(accepted)
+    and accepted.event.account == wanted.account
+    and wanted.wants(accepted.event)
+}
+
 fn Dispatcher.recover(edit self, owner: Owner, since: Moment?, now: Moment) -> Answer {
+  claim (result is :accepted(_))
+    == ((old @ledger).subscriptions.find(owner.account, owner.id) is not none)
+  claim if result is not :accepted(_) { identical(self, old self) }
+  claim @unsaved.size <= old @unsaved.size + 1  // So a kill can't leave it half done.
+  claim @ledger.matched == old @ledger.matched and keeps_holds(old @ledger, @ledger)
+  claim every url: Text {
+    ledger.keeps_post_and_pace(old @ledger.endpoints, @ledger.endpoints, url)
+  }
+
+  // All that it lost is resent to its present address, and no other delivery is touched.
+  claim if (old @ledger).subscriptions.find(owner.account, owner.id) is some(found) {
+    every key, was in old @ledger.deliveries {
+      if is_lost(old @ledger, key, found, since) {
+        @ledger.deliveries.get(key) is some(again) and is_resent(was, again, found.url, now)
+      } else {
+        @ledger.deliveries.get(key) == was
+      }
+    }
+  }
+
   subscription = @ledger.subscriptions.find(owner.account, owner.id)
     else return protocol.refusal(no_subscription)
   url = copy subscription.url
@@ -355,8 +448,17 @@ fn Dispatcher.recover(edit self, owner: Owner, since: Moment?, now: Moment) -> A
 
 // Returns the abandoned deliveries that it still wants, oldest event first.
 fn lost_by(subscription: Subscription, since: Moment?, saved: Ledger) -> List<Key> {
+  claim every key: Key {
+    (result.count_of(key) > 0) == is_lost(saved, key, subscription, since)
+  }
+
   var keys = List<Key>()
   for key, delivery in saved.deliveries {
+    invariant every other: Key {
+      (keys.count_of(other) > 0)
+        == (not _rest.has(other) and is_lost(saved, other, subscription, since))
+    }
+
     if delivery.status is not :abandoned(_) or key.subscription != subscription.id { continue }
     if since is some(earliest) and delivery.since < earliest { continue }
     if subscription.wants(saved.events[key.event].event) { keys.push(key) }
@@ -368,6 +470,8 @@ fn lost_by(subscription: Subscription, since: Moment?, saved: Ledger) -> List<Ke
 
 // Cuts the history back. That visits all of it, so it's only done ten times in each `keep`.
 pub fn Dispatcher.forget_if_due(edit self, now: Moment) {
+  claim keeps_holds(old @ledger, @ledger)
+
   before = now - @policy.keep
   last = @ledger.forgotten_before
   if max(before - last, last - before) > @policy.keep / 10 { @change(:forgot(before)) }
@@ -419,6 +523,16 @@ pub fn Dispatcher.start_due(edit self, now: Moment) -> List<Call> {
       and endpoint.pace.next_at <= now
   }
 
+  // None goes to the address of a subscription that's on hold.
+  claim every call in result {
+    every owner: Owner {
+      not is_on_hold(old @ledger, owner)
+        or (old @ledger).subscriptions.find(owner.account, owner.id)?.url != call.url
+    }
+  }
+
+  claim keeps_holds(old @ledger, @ledger)
+
   // There's exactly one call for each post that the ledger has started.
   claim every url: Text {
     result.count(call => call.url == url)
@@ -430,6 +544,9 @@ pub fn Dispatcher.start_due(edit self, now: Moment) -> List<Call> {
   while @turns.start_next(now) is some(url) {
     invariant @turns.held() == old @turns.held() + calls.size
     invariant identical(@ledger.events, old @ledger.events)
+    invariant identical(@ledger.holds, old @ledger.holds)
+    invariant identical(@ledger.subscriptions, old @ledger.subscriptions)
+    invariant every call in calls { not @ledger.holds.is_held(call.url) }
     invariant every address: Text { has_only_started(old @ledger, @ledger, address, now) }
     invariant every address: Text {
       calls.count(call => call.url == address)
@@ -468,6 +585,8 @@ fn Dispatcher.start_post(edit self, url: Str, now: Moment) -> Call {
     is_busy(@ledger, address) == (address == url or is_busy(old @ledger, address))
   }
 
+  claim identical(@ledger.holds, old @ledger.holds) and not @ledger.holds.is_held(url)
+  claim identical(@ledger.subscriptions, old @ledger.subscriptions)
   claim result.url == url and not is_busy(old @ledger, url)
   claim backlog_at(@ledger.endpoints, url).first() is some(key)
     and result.body == protocol.body(@ledger.events[key.event].event, key.subscription)
@@ -493,6 +612,8 @@ pub fn Dispatcher.record_reply(edit self, url: Str, reply: Reply, now: Moment) {
   claim @ledger.endpoints[url].pace
     == (old @ledger.endpoints[url].pace).after(reply, old @policy, now)
 
+  claim keeps_holds(old @ledger, @ledger)
+
   @turns.finish(url)
   before = @ledger.endpoints[url].pace
   owner = @poster_at(url) else panic("a reply follows a post")
@@ -500,6 +621,7 @@ pub fn Dispatcher.record_reply(edit self, url: Str, reply: Reply, now: Moment) {
   @finish(url, reply, now)
   spec replied = @ledger
   while @is_first_expired(url, before, now) {
+    invariant keeps_holds(old @ledger, @ledger)
     invariant @ledger.endpoints.get(url)?.pace == replied.endpoints[url].pace
     invariant every key: Key { is_delivered(@ledger, key) == is_delivered(replied, key) }
 
@@ -547,6 +669,8 @@ fn Dispatcher.finish(edit self, url: Str, reply: Reply, now: Moment) {
     other == url or not (old @ledger).is_paused(other) or @ledger.is_paused(other)
   }
 
+  claim keeps_holds(old @ledger, @ledger)
+
   endpoint = @ledger.endpoints[url]
   post = endpoint.in_flight else panic("a reply follows a post")
   owner = @ledger.owner_of(post.key)
@@ -580,6 +704,8 @@ fn Dispatcher.move_ahead(edit self, key: Key, from: Str, now: Moment) {
   claim if is_pending_at(old @ledger.deliveries, key, from) and not is_busy(old @ledger, from) {
     is_at_present_address(@ledger, key)
   }
+
+  claim keeps_holds(old @ledger, @ledger)
 
   owner = @ledger.owner_of(key)
   to = @address_of(owner) else panic("an unsubscribe would have changed the post's fate")

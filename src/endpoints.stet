@@ -116,6 +116,15 @@ pub fn Endpoint.insert_all(edit self, take keys: List<Key>, ahead_of: Key?) {
 // Puts these deliveries among the others, by when their events were accepted.
 pub fn Endpoint.merge(edit self, lost: [Key], keeps_first: Bool, events: Map<Text, Accepted>) {
   require keeps_first or @in_flight is none
+  claim @backlog.into_list()
+    == merging.merged_behind((old @backlog).into_list(), keeps_first, lost, events)
+  claim @backlog.size == old @backlog.size + lost.size
+  claim every key: Key {
+    @backlog.into_list().count_of(key)
+      == (old @backlog).into_list().count_of(key) + lost.count_of(key)
+  }
+
+  claim @in_flight == old @in_flight and @pace == old @pace
 
   var waiting = replace(edit @backlog, Deque())
   first = if keeps_first { waiting.pop_front() } else { none }

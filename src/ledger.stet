@@ -4,7 +4,7 @@ import bytes { Bytes }
 import ./backlogs { backlog_at, check_backlogs, each_waits_once, is_pending_at }
 import ./endpoints { Endpoint, Key, with_inserted }
 import ./holds { Holds }
-import ./merging { arrival }
+import ./merging { arrival, is_in_order, merged_behind, rank }
 import ./pacing { Pace, Reply, Status }
 import ./subscriptions { Event, Owner, Subscription, Subscriptions }
 
@@ -134,7 +134,7 @@ fn count_statuses(deliveries: Map<Key, Delivery>) -> Counts {
 
 // All that a change may do to the backlog at this address. Deliveries join at the end, and leave
 // from the front when they've succeeded or been given up. Only a batch that's moved or abandoned
-// may do otherwise, and then both it and the rest keep their order.
+// may do otherwise, or one that's recovered, and then both it and the rest keep their order.
 pub spec fn keeps_order(change: Change, url: Str, earlier: Ledger, after: [Key]) -> Bool {
   before = backlog_at(earlier.endpoints, url)
   match change {
@@ -145,6 +145,7 @@ pub spec fn keeps_order(change: Change, url: Str, earlier: Ledger, after: [Key])
     :expired(address, _) if address == url => before.size > 0 and after == before[1..]
     :moved(move, _) => after == earlier.after_move(move, url)
     :abandoned(owner, address, _) if address == url => after == earlier.staying(:all_of(owner), url)
+    :recovered(keys, address, _) if address == url => after == earlier.after_recover(keys, url)
     else => after == before
   }
 }
@@ -170,6 +171,24 @@ pub spec fn Ledger.after_move(self, move: Move, url: Str) -> [Key] {
   }
 }
 
+pub spec fn Ledger.is_first_tried(self, url: Str) -> Bool {
+  @endpoints.get(url) is some(endpoint) and endpoint.is_first_tried(@deliveries)
+}
+
+pub spec fn Ledger.after_recover(self, keys: [Key], url: Str) -> [Key] {
+  merged_behind(backlog_at(@endpoints, url), @is_first_tried(url), keys, @events)
+}
+
+// It has its record and its attempts still, and is pending afresh.
+pub spec fn is_resent(before: Delivery, after: Delivery, url: Str, now: Moment) -> Bool {
+  after.status is :pending
+    and after.url == url
+    and after.since == now
+    and after.failures == 0
+    and after.resends == before.resends + 1
+    and after.attempts == before.attempts
+}
+
 pub spec fn is_joined_by(event: Str, before: [Key], after: [Key]) -> Bool {
   before.is_prefix_of(after) and every at in before.size..after.size { after[at].event == event }
 }
@@ -191,6 +210,15 @@ pub fn Ledger.apply(edit self, change: Change) {
       keeps_order(change, url, old self, backlog_at(@endpoints, url))
     }
   }
+
+  // Only its release ends a hold.
+  claim every url: Text, owner: Owner {
+    if (old @holds).has(url, owner) and not @holds.has(url, owner) {
+      change is :released(released, address, _) and released == owner and address == url
+    }
+  }
+
+  claim if succeeds and change is :started(url, _) { not @holds.is_held(url) }
 
   match change {
     :subscribed(subscription) => @subscriptions.put(subscription)
@@ -505,6 +533,22 @@ fn Delivery.resend(edit self, url: Str, now: Moment) {
 
 // Resends abandoned deliveries, which are given in the order in which their events were accepted.
 fn Ledger.recover(edit self, keys: [Key], url: Str, now: Moment) {
+  claim if fails { identical(self, old self) } else { is_in_order(keys, @events) }
+  claim if succeeds {
+    every address: Text {
+      backlog_at(@endpoints, address)
+        == if address == url {
+          (old self).after_recover(keys, url)
+        } else {
+          backlog_at(old @endpoints, address)
+        }
+    }
+  }
+
+  claim if succeeds { are_resent(old @deliveries, @deliveries, keys, url, now) }
+  claim every address: Text { keeps_post_and_pace(old @endpoints, @endpoints, address) }
+  claim identical(self, Ledger { ..old self, deliveries: @deliveries, endpoints: @endpoints })
+
   if not @can_recover(keys) { fail Impossible {} }
 
   edit endpoint = @endpoints.get_or_insert(url, Endpoint.new(now))
@@ -512,8 +556,49 @@ fn Ledger.recover(edit self, keys: [Key], url: Str, now: Moment) {
   requeue(edit @deliveries, keys, url, now)
 }
 
+// What was waiting keeps its order, and a first delivery that has been tried stays first. If the
+// backlog was in its events' order, apart from that one, it still is.
+pub proof fn a_recover_keeps_order(saved: Ledger, keys: [Key], url: Str) {
+  require is_in_order(keys, saved.events)
+  require every key in keys { saved.deliveries.get(key)?.status is some(:abandoned(_)) }
+
+  spec before = backlog_at(saved.endpoints, url)
+  spec after = saved.after_recover(keys, url)
+  spec kept = Int(saved.is_first_tried(url))
+  claim after.filter(key => is_pending_at(saved.deliveries, key, url)) == before
+  claim after[..kept] == before[..kept]
+  claim if is_in_order(before[kept..], saved.events) { is_in_order(after[kept..], saved.events) }
+
+  prove every key in before { before.count_of(key) > 0 }
+  merging.others_keep_order(
+    before[kept..],
+    keys,
+    saved.events,
+    key => is_pending_at(saved.deliveries, key, url),
+  )
+  if is_in_order(before[kept..], saved.events) {
+    merging.order_is_kept(before[kept..], keys, saved.events)
+  }
+}
+
 fn Ledger.can_recover(self, keys: [Key]) -> Bool {
+  claim if result { is_in_order(keys, @events) }
+  claim if result {
+    every key: Key {
+      keys.count_of(key) <= Int(@deliveries.get(key)?.status is some(:abandoned(_)))
+    }
+  }
+
   for at, key in keys {
+    invariant is_in_order(keys[..at], @events)
+    invariant every other: Key {
+      keys[..at].count_of(other) <= Int(
+        @deliveries.get(other)?.status is some(:abandoned(_))
+          and at > 0
+          and rank(other, @events) <= rank(keys[at - 1], @events)
+      )
+    }
+
     if @deliveries.get(key)?.status is not some(:abandoned(_)) { return false }
     if at > 0 and arrival(keys[at - 1], @events) >= arrival(key, @events) { return false }
   }
@@ -521,8 +606,41 @@ fn Ledger.can_recover(self, keys: [Key]) -> Bool {
   true
 }
 
+pub spec fn are_resent(
+  before: Map<Key, Delivery>,
+  after: Map<Key, Delivery>,
+  keys: [Key],
+  url: Str,
+  now: Moment,
+) -> Bool {
+  every key: Key {
+    if keys.count_of(key) > 0 {
+      before.get(key) is some(was)
+        and after.get(key) is some(again)
+        and is_resent(was, again, url, now)
+    } else {
+      after.get(key) == before.get(key)
+    }
+  }
+}
+
 fn requeue(edit deliveries: Map<Key, Delivery>, keys: [Key], url: Str, now: Moment) {
-  for lost in keys { deliveries[lost].resend(url, now) }
+  proved require every key: Key {
+    keys.count_of(key) <= Int(deliveries.get(key)?.status is some(:abandoned(_)))
+  }
+
+  claim deliveries.size == old deliveries.size
+    and pending_count(deliveries) == pending_count(old deliveries) + keys.size
+  claim are_resent(old deliveries, deliveries, keys, url, now)
+
+  for at, lost in keys {
+    invariant deliveries.size == old deliveries.size
+      and pending_count(deliveries) == pending_count(old deliveries) + at
+    invariant are_resent(old deliveries, deliveries, keys[..at], url, now)
+
+    prove keys.count_of(lost) > keys[..at].count_of(lost)
+    deliveries[lost].resend(url, now)
+  }
 }
 
 // Drops the deliveries that ended before this time, and the older events and healthy endpoints that

@@ -112,6 +112,10 @@ fn Pace.gap_after(self, signal: Meaning, policy: Policy) -> Duration {
 // failing in advance, so the part of it that was spent on hold is taken off again. No earlier wait
 // can have been, since a held endpoint gets no post.
 pub fn Pace.after_hold(self, held_at: Moment, now: Moment) -> Pace {
+  // A release neither ends a pause nor shortens a wait, and never brings an expiry nearer.
+  claim result == Pace { ..self, failing_for: result.failing_for }
+  claim result.failing_for <= max(@failing_for, 0s)
+
   on_hold = max(min(now, @next_at) - max(held_at, @decided_at), 0s)
   Pace { ..self, failing_for: max(@failing_for - on_hold, 0s) }
 }
