@@ -313,6 +313,9 @@ spec fn has_same_deliveries(before: Ledger, after: Ledger) -> Bool {
   identical(after.subscriptions, before.subscriptions)
     and identical(after.events, before.events)
     and identical(after.deliveries, before.deliveries)
+    and every url: Text {
+      after.endpoints.get(url)?.in_flight == before.endpoints.get(url)?.in_flight
+    }
 }
 
 fn Dispatcher.begin_hold(edit self, owner: Owner, url: Str, now: Moment) {
@@ -625,7 +628,9 @@ pub fn Dispatcher.record_reply(edit self, url: Str, reply: Reply, now: Moment) {
     invariant @ledger.endpoints.get(url)?.pace == replied.endpoints[url].pace
     invariant every key: Key { is_delivered(@ledger, key) == is_delivered(replied, key) }
 
+    spec pace = @ledger.endpoints[url].pace
     @change(:expired(url, now))
+    prove @ledger.endpoints.has(url) and @ledger.endpoints[url].pace == pace
   }
 
   @update_turn(url, now)

@@ -76,6 +76,8 @@ pub fn Endpoint.take_out(edit self, is_picked: fn(Key) -> Bool) -> List<Key> {
 
   posted = @in_flight?.key
   taken = @backlog.filter(key => posted != key and is_picked(key)).into_list()
+  prove taken.size + @backlog.into_list().count(key => posted == key or not is_picked(key))
+    == @backlog.size
   if taken.first() == @backlog.first() { @front = :untried }
   if not taken.is_empty() { @backlog.retain(key => posted == key or not is_picked(key)) }
   taken

@@ -505,6 +505,8 @@ fn Ledger.expire(edit self, url: Str, now: Moment) {
     @deliveries[(old @endpoints[url]).backlog[0]].status == :abandoned(:expired)
   }
 
+  claim every address: Text { keeps_post_and_pace(old @endpoints, @endpoints, address) }
+
   edit endpoint = @endpoints.get(url) else fail Impossible {}
   key = endpoint.backlog.first() else fail Impossible {}
   edit delivery = @deliveries.get(key) else fail Impossible {}
