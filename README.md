@@ -12,26 +12,57 @@ Build it with `stet release -o out/courier`, and ship the whole folder.
     out/courier status state                  # the counts, and how each endpoint is doing
     out/courier history state --account ann   # each delivery and its attempts
 
-`run` keeps everything in the folder, here state/, and carries on from what's there. The other two commands can be used while it runs. `out/courier run --help` lists the waits and limits.
+`run` keeps everything in the folder, here state/, and carries on from what's there. The other two commands can be used while it runs. `out/courier run --help` lists the waits and limits. `history` takes `--account`, `--event`, `--subscription` and `--status` (`pending`, `delivered` or `abandoned`), which all narrow it together.
 
 ## Requests
 `run` reads one request from each line of standard input. Besides those above, there are:
 
     {"type":"resend","event":"e1","subscription":"billing"}
     {"type":"unsubscribe","account":"ann","id":"billing"}
+    {"type":"hold","account":"ann","id":"billing"}
+    {"type":"recover","account":"ann","id":"billing","since":"2027-01-06T09:00:00Z"}
+    {"type":"release","account":"ann","id":"billing"}
 
 It prints one line for each, in order, once the request is on disk. That line's `result` is `accepted`, `done`, `duplicate` or `refused`. If the worker ends, send the next one every line that wasn't answered.
 
-A drain, SIGTERM or Ctrl-C lets the posts in flight finish, and exits with the rest saved. If the input ends without a drain, the worker goes on until nothing is pending.
+A drain, SIGTERM or Ctrl-C lets the posts in flight finish, and exits with the rest saved. If the input ends without a drain, the worker goes on until no post is in flight and nothing is pending, except at held endpoints.
 
 An address belongs to one account at a time, which may have several subscriptions there. A subscribe is refused with `another account uses that address` while another has a subscription or a pending delivery at it. A customer with two accounts can add a query, such as `?account=bob`.
 
 A subscription's pending deliveries follow it. If you subscribe again with a new address, they move to the end of that endpoint's backlog, in order. If you unsubscribe, they're abandoned, and can be resent after you subscribe again. A post in flight is left to finish first, and counts if it gets a 2xx.
 
-## Folders from earlier releases
-They open with nothing lost, but an earlier release can't be relied on to read a folder once this one has run in it.
+## After a bad deploy
+At 09:00 ann deploys a bug, and her endpoint starts to answer some events with a 400. The worker gives those up, and goes on to the next.
 
-Accounts that already share an address keep their subscriptions there, and go on sharing its backlog and its pause, so one's failures can still cost the other its events. Neither can subscribe there again, even to change its kinds, until the other has left. To part them, subscribe one with a query added, which takes its backlog along. `history` shows each delivery's account and address.
+1. **Hold her subscription.** From the answer on, nothing more is posted to its address, for any subscription, though a post in flight finishes. New events join the backlog, and none expires. The hold lasts through restarts, and follows the subscription to a new address.
+
+        {"type":"hold","account":"ann","id":"billing"}
+
+2. **See what was lost.** `status` shows the endpoint as `held`, and each line of the history has a `since`, which is when it was abandoned.
+
+        out/courier status state
+        out/courier history state --account ann --subscription billing --status abandoned
+
+3. **Let her repair it, and recover what was lost.** Leave out `since` to take all that's in the history. That only goes back three days (`--keep`), even on hold, so if the repair takes long, recover first.
+
+        {"type":"recover","account":"ann","id":"billing","since":"2027-01-06T09:00:00Z"}
+
+    The answer, such as `{"result":"accepted","deliveries":500}`, says how many were queued. They go back among the waiting ones, in the order in which their events were accepted, so e1 and e4 into e2, e3, e5 gives e1, e2, e3, e4, e5. If e2 is being posted or has been tried there, it stays first. What she has already taken isn't posted again, so the sooner the hold, the fewer events she gets out of order.
+
+4. **Release it.** Posts start again, unless another subscription at that address is on hold. An endpoint that was paused is still paused, until a probe succeeds.
+
+        {"type":"release","account":"ann","id":"billing"}
+
+5. **Check that it has caught up.** This prints nothing once it has. If step 2 then shows that some were rejected again, go round once more.
+
+        out/courier history state --account ann --subscription billing --status pending
+
+A hold also serves by itself, for maintenance, and a recover needs no hold.
+
+## Folders from earlier releases
+They open with nothing lost or held, but an earlier release can't be relied on to read a folder once this one has run in it.
+
+Accounts that already share an address keep their subscriptions there, and go on sharing its backlog and its pause, so one's failures can still cost the other its events. Neither can hold its subscription, or subscribe there again, even to change its kinds, until the other has left. To part them, subscribe one with a query added, which takes its backlog along. `history` shows each delivery's account and address.
 
 Earlier releases left deliveries behind at a subscription's old address. The first `run` moves them to its present one, ahead of those of its deliveries that were queued later, unless that endpoint has already been tried with one. If the subscription has been removed, they're abandoned as `unsubscribed`, and stay in the history to be resent. Until that run, `status` and `history` show them where they were.
 
@@ -52,12 +83,12 @@ There are 256 places for posts in flight (`--max-in-flight`), or fewer if the wo
 - behind their own account's endpoints, if that account's share is full.
 - behind other accounts', if enough of those start to hang within one timeout to fill the places. One account can't do that, even beside any number of failing endpoints, but two can. When 1,000 accounts did so at once, another was held up for four timeouts, and then not again.
 
-The backlog and the history are held in memory too. A million deliveries with 200-byte payloads took 1.1 GB, and 5 s to accept. Now and then the worker stops to write all of that out, which takes twice the memory of the payloads. With 1 GB of payloads it stopped for 4 s, and with 2 GB for 12 s. Each post in flight has its own copy of its payload. A new address or an unsubscribe searches the old endpoint's whole backlog, and moving a million deliveries stopped the worker for 0.6 s. Until the next snapshot, each start, `status` and `history` repeats that work.
+The backlog and the history are held in memory too. A million deliveries with 200-byte payloads took 1.1 GB, and 5 s to accept. Now and then the worker stops to write all of that out, which takes twice the memory of the payloads. With 1 GB of payloads it stopped for 4 s, and with 2 GB for 12 s. Each post in flight has its own copy of its payload. A new address or an unsubscribe searches the old endpoint's whole backlog, and moving a million deliveries stopped the worker for 0.6 s. Recovering 100,000 into a backlog of a million stopped it for 0.5 s. Until the next snapshot, each start, `status` and `history` repeats that work. A recover also searches the whole history, even if it finds nothing. Among a million deliveries that took 0.01 s, or 0.12 s if all of them had been abandoned by another account's subscription with the same id, so send thousands of recovers a few at a time.
 
 ## What's proved
 The numbers are those of the rules in NOTES.md.
 
-- **Order (1).** Deliveries join a backlog at its end, and leave from its front, once they've succeeded or been given up. That holds for every change, including accepting, resending, expiring and forgetting, except one that moves deliveries or abandons a subscription's. That keeps the order of those that it takes and of the rest, and never takes one that's being posted.
+- **Order (1).** Deliveries join a backlog at its end, and leave from its front, once they've succeeded or been given up. That holds for every change, including accepting, resending, expiring and forgetting, except a recover (below), and one that moves deliveries or abandons a subscription's. The latter keeps the order of those that it takes and of the rest, and never takes one that's being posted.
 - **The call (1, 2).** Each call that's started has an endpoint's address, and the body of the first delivery in that endpoint's backlog. The endpoint had no post in flight, and its wait was over. A sender makes one POST of a call, with that address and body, a timeout and no redirects, and nothing else uses the network. The JSON in the body, the clock, that a restart keeps a wait, and the queues that take a call to a sender and bring its reply back, are only tested.
 - **Replies (2, 3).** The delivery that was posted counts as delivered just if the reply is a 2xx, and no other does. Only a 2xx releases a paused endpoint, and a restart or forgetting its history doesn't. Any other reply from a paused one sets a wait of at least the probe interval, and no wait is shorter than the Retry-After that was read. Reading that header, and when a delivery is abandoned, are only tested.
 - **Counts (3).** Each pending delivery waits exactly once, in its own endpoint's backlog, and nothing else waits there. Delivered, abandoned and pending always add up to the number matched. Forgetting old history changes no count.
@@ -65,17 +96,20 @@ The numbers are those of the rules in NOTES.md.
 - **Matching (5).** An event whose id is new is accepted, and becomes pending for exactly those subscriptions of its own account that want it, at their addresses. A resend is done just if its delivery has ended, is in the history and is still wanted, and goes to the address that the same account gives now. Subscribing or unsubscribing changes no other subscription. Which kinds a pattern wants is only tested.
 - **One account at an address (5).** A subscribe is refused just if another account has a subscription or a post in flight at that address, and then changes nothing. That no other delivery of another account can be waiting there is only tested.
 - **Following (7, 8).** A subscribe moves every delivery that waits at its subscription's earlier address to the new one, and only resets its failures. An unsubscribe abandons them. Neither changes any other delivery. A post that was marked as left behind, and doesn't get a 2xx, is abandoned or is pending at its subscription's address, as it was marked. Marking it, holding the others back, and where in the new backlog each one goes, are only tested, so rules 7 and 8 as a whole are too.
+- **Holds (9).** A hold is done just if the subscription exists, and no other account has a subscription or a post in flight at its address. It's then on hold until its release or an unsubscribe, through every other request, a new address, replies, forgetting and starting again from the saved ledger. No call is started to its address meanwhile, which rests on the ledger's check, below. A release takes that subscription off hold, and no other. That posts then start again, that an address which a hold has left is free, that a release keeps a pause and a wait, and that nothing expires on hold or for the time spent there, are only tested.
+- **Recovering (10, 11).** A recover makes pending, at the subscription's present address, exactly those of its abandoned deliveries that it still wants and that are late enough, and changes no other delivery. It's at most one change, matches nothing anew, and leaves each endpoint's pause, wait and post in flight alone. What was waiting keeps its order, and a first delivery that's known to have been tried stays first. A backlog that was in its events' order, apart from that one, still is. Knowing whether it has been tried, that the history lists events in the order in which they were accepted, the number in the answer, and that a change is saved whole or not at all, are only tested.
 - **Places (6).** Each call takes a place, and no more are held than `--max-in-flight`. A quarter of them, rounded down, is out of reach of any one account's healthy endpoints, and of all the failing endpoints together. With at least 8 places, those two can't take them all between them. Which of the two a post counts against, that the option sets the number, and that a free place is really given out, are only tested.
 
 ## What's checked at run time
-- The ledger refuses a change that doesn't fit, such as a second post to an endpoint, one that's early or held back, or a reply with no post. The worker then panics before it has saved or sent anything of that round. So the proofs above show that it never makes a wrong call, and only tests show that it doesn't panic.
+- The ledger refuses a change that doesn't fit, such as a second post to an endpoint, one that's early, held back or to a held endpoint, a reply with no post, or a recover whose deliveries are out of order. The worker then panics before it has saved or sent anything of that round. So the proofs above show that it never makes a wrong call, and only tests show that it doesn't panic.
 - A snapshot is checked against the ledger's rules when it's read, and so is each change that follows it.
 
 ## What's only tested
-- **The parts together.** src/model.tests compares each answer, post, wait and status with a model, through changed subscriptions, resends, expiry, drains, restarts and too few places. It also checks that no endpoint waits for a place that it's entitled to, that each subscription's events are posted in order and to its present address, and that no address comes to be shared.
-- **What's done with an earlier release's folder.** src/strays.tests draws such folders.
-- **That no answered event is lost or reordered** by a kill, a power cut, a bad disk or a failing endpoint, in simulation. That includes the middle of a snapshot, with a paused endpoint and a post in flight, and a new address or an unsubscribe during a post. test/deliver.py kills and drains the built program.
+- **The parts together.** src/model.tests compares each answer, post, wait and status with a model, through changed subscriptions, resends, holds, recovers, expiry, drains, restarts and too few places. It also checks that no endpoint waits for a place that it's entitled to, that each subscription's events are posted in order and to its present address, and that no address comes to be shared.
+- **What's done with an earlier release's folder.** src/strays.tests draws such folders, and src/endpoints.tests has the cases of a snapshot that doesn't say what has been tried.
+- **That no answered event is lost or reordered** by a kill, a power cut, a bad disk or a failing endpoint, in simulation. That includes the middle of a snapshot, with a paused endpoint and a post in flight, a new address or an unsubscribe during a post, and a hold followed by a recover. test/deliver.py kills and drains the built program.
 - **That endpoints that hang don't hold up another account's,** within the limit that's given above. test/hanging.py tries the built program with 1,000 of them.
+- **That a large recover is quick.** test/recovering.py puts 100,000 deliveries into a backlog of a million in the built program, and then kills it.
 - **That a low limit on open files doesn't make posts fail.** test/open_files.py tries the built program over HTTP and HTTPS.
 - Reading requests and options and passing them to the proved code, waking in time, the spelling of addresses, signals and the reports.
 
