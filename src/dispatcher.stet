@@ -624,7 +624,8 @@ pub fn Dispatcher.record_reply(edit self, url: Str, reply: Reply, now: Moment) {
   @finish(url, reply, now)
   spec replied = @ledger
   while @is_first_expired(url, before, now) {
-    invariant keeps_holds(old @ledger, @ledger)
+    invariant identical(@ledger.holds, replied.holds)
+    invariant identical(@ledger.subscriptions, replied.subscriptions)
     invariant @ledger.endpoints.get(url)?.pace == replied.endpoints[url].pace
     invariant every key: Key { is_delivered(@ledger, key) == is_delivered(replied, key) }
 
