@@ -1,7 +1,7 @@
 # Notes
 
 ## Open questions
-- **Should a delivery's age stand still during a hold?** It doesn't, since the ticket only stops the time that an endpoint has been failing. So if an endpoint had already taken nothing for three days before a hold, and its first probe after the release fails, whatever is three days old by then expires, even if it spent them on hold. It can be recovered. The alternative is to leave holds out of each delivery's age too.
+- **Should a skip end a paused endpoint's wait too?** It doesn't. The ticket says that the next event is due at once, but doesn't mention pauses, and rule 2 puts a wait between probes, so the rule comes first. By default a stuck event pauses its endpoint within 15 seconds, so this is the usual case: the skip is `done`, and the next event is the next probe, at most 5 minutes later (`--probe-every`). The wait before the first probe is kept like the others. The alternative is to make a skip an exception to rule 2, and then a run of skips could probe an endpoint that's down with no wait at all.
 
 ## Rules that must always hold
 1. An endpoint never gets an event until the previous one has succeeded or been given up.
@@ -15,6 +15,8 @@
 9. From the answer to a hold until its release or an unsubscribe, no post starts at that subscription's address, even after a kill.
 10. A recover queues all of its deliveries or none, even across a kill. Each is still counted once, and the others keep their order.
 11. A backlog that was in the order in which its events were accepted is still so after a recover, apart from a first delivery that has been tried.
+12. Once a skip is answered `done`, that delivery isn't posted again unless it's resent or recovered, even after a kill.
+13. A skip ends no other delivery, and the rest keep their order.
 
 For rules 1 and 2, an endpoint has given up a delivery that moved away from it.
 
@@ -41,6 +43,7 @@ For rules 1 and 2, an endpoint has given up a delivery that moved away from it.
 - An endpoint is held while any subscription at it is on hold. It gets no post or probe, though deliveries still join its backlog. A post in flight finishes as usual, and the answer doesn't wait for it.
 - A hold stays with its subscription through restarts and through subscribing again. At a new address it holds that endpoint, and no longer the old one. An unsubscribe ends it.
 - Nothing expires at a held endpoint, and the part of a wait that's spent on hold doesn't count as failing. The wait itself runs on, and a release neither shortens it nor ends a pause.
+- A delivery's age runs on during a hold. So if an endpoint had already taken nothing for three days, and its first probe after the release fails, whatever is three days old by then expires.
 - A hold doesn't keep the history from being cut back, so what was abandoned has to be recovered within `--keep`.
 - If the input ends without a drain, the worker exits once no post is in flight and everything pending is at held endpoints.
 - `status` lists every held endpoint, with the state `held` and no `next_post_at`. Those that are otherwise unused come last.
@@ -50,6 +53,8 @@ For rules 1 and 2, an endpoint has given up a delivery that moved away from it.
 - The backlog's first delivery stays first, and is passed over in finding those places, if it's being posted or has been posted since it last joined this backlog. A post that was left behind still moves ahead of what its subscription recovered meanwhile. It has then joined anew, even if the subscription has come back to the same address.
 - An earlier release's snapshot doesn't say where an attempt was made. So a first delivery that moved after a 429, a 503 that asked for a wait, or a crash, counts as tried if its new endpoint's last reply set a wait too, since rule 1 comes first.
 - Deliveries only expire from the front of a backlog, so old ones wait for any recovered ones ahead of them, whose age has started again.
+- A skip only shortens a wait if its delivery was first, its latest post was there and failed, and the endpoint isn't paused. So the wait after a crash stays, and so does one that was set before the delivery last joined the backlog. A Retry-After and the gap between posts, including the gap after a good probe, still count from that reply.
+- A skip leaves the endpoint's run of failures as it is, so the next failure backs off further, and may pause it. The part of a wait that a skip takes away doesn't count as failing.
 - `--max-in-flight` can be at most 65,535. Each place needs 5 open files, and the worker 32 more. Under a lower hard limit (`ulimit -Hn`) it uses fewer places and says so, or exits with 1 if there's room for none. A limit of 1,024 gives 198.
 - An account has to leave as many of the `--max-in-flight` places free as its healthy endpoints already hold, up to a quarter of them. A free place goes to the account that holds the fewest. A post counts against the account whose event it is.
 - An endpoint is failing if it's paused or its last post failed. Failing endpoints compete for an eighth of the places. Beyond that they come after every healthy one, and leave a quarter free, so their retries and probes can be late.
