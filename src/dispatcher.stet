@@ -15,6 +15,7 @@ pub data Call { url: Text, body: Text }
 
 const address_in_use = "another account uses that address"
 const no_subscription = "no such subscription"
+const no_delivery = "the history has no such delivery"
 
 pub type Dispatcher {
   pub readonly ledger: Ledger,
@@ -143,6 +144,7 @@ pub fn Dispatcher.handle(edit self, request: Request, now: Moment) -> Answer {
     :unsubscribe(account, id) => @unsubscribe(Owner { account, id }, now)
     :publish(event) => return @publish(event, now)
     :resend(key) => return @resend(key, now)
+    :skip(key) => return @skip(key, now)
     :hold(owner) => return @hold(owner, now)
     :release(owner) => return @release(owner, now)
     :recover(owner, since) => return @recover(owner, since, now)
@@ -391,8 +393,7 @@ fn Dispatcher.resend(edit self, key: Key, now: Moment) -> Answer {
     }
   }
 
-  delivery =
-    @ledger.deliveries.get(key) else return protocol.refusal("the history has no such delivery")
+  delivery = @ledger.deliveries.get(key) else return protocol.refusal(no_delivery)
   if delivery.status is :pending { return :duplicate }
 
   targets = @ledger.subscriptions.targets(@ledger.events[key.event].event)
@@ -401,6 +402,21 @@ fn Dispatcher.resend(edit self, key: Key, now: Moment) -> Answer {
   was_idle = not @has_backlog(url)
   @change(:resent(key, url, now))
   if was_idle { @update_turn(url, now) }
+  :done
+}
+
+fn Dispatcher.skip(edit self, key: Key, now: Moment) -> Answer {
+  delivery = @ledger.deliveries.get(key) else return protocol.refusal(no_delivery)
+  if delivery.status is :abandoned(:skipped) { return :duplicate }
+  if delivery.status is not :pending { return protocol.refusal("that delivery has ended") }
+
+  url = copy delivery.url
+  if @ledger.endpoints[url].is_posting(key) {
+    return protocol.refusal("that delivery is being posted")
+  }
+
+  @change(:skipped(key, now))
+  @update_turn(url, now)
   :done
 }
 

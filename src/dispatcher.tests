@@ -329,3 +329,33 @@ test "a recover takes what was abandoned at or after its time" {
   expect dispatcher.handle(:recover(owner_a, since), start + 1m)
     == :accepted(protocol.Matched { deliveries })
 }
+
+fn Dispatcher.skip_for_a(edit self, id: Str, now: Moment = start) -> Answer {
+  @handle(:skip(Key { event: id, subscription: "a" }), now)
+}
+
+test "a skip takes one delivery from anywhere in a backlog, and leaves the event's others" {
+  var dispatcher = dispatcher_for(["a", "b"])
+  dispatcher.publish_all(["e1", "e2", "e3"])
+  (id, rest) = each(("e1", "e2 e3"), ("e2", "e1 e3"), ("e3", "e1 e2"))
+  expect dispatcher.skip_for_a(id) == :done and dispatcher.skip_for_a(id) == :duplicate
+  expect dispatcher.ledger.endpoints["a"].backlog.map(key => key.event).join(" ") == rest
+  expect dispatcher.ledger.counts() == Counts { abandoned: 1, pending: 5 }
+}
+
+test "a skip of the only delivery leaves nothing to wait for" {
+  var dispatcher = dispatcher_for(["a"])
+  dispatcher.publish_all(["e1"])
+  dispatcher.put_off(start, 1h)
+  expect dispatcher.skip_for_a("e1") == :done and dispatcher.is_finished()
+}
+
+test "a post that was left behind can't be skipped until it ends, but what waits for it can" {
+  var dispatcher = with_gaps()
+  expect dispatcher.posts() == ["e2>a"]
+  dispatcher.move_a_to("b")
+  expect dispatcher.skip_for_a("e2") == protocol.refusal("that delivery is being posted")
+  expect dispatcher.skip_for_a("e3") == :done and dispatcher.posts().is_empty()
+  dispatcher.record_reply("a", status(500), start)
+  expect dispatcher.skip_for_a("e2") == :done and dispatcher.posts() == ["e5>b"]
+}

@@ -189,3 +189,19 @@ pub fn Endpoint.remove_first(edit self) {
   @backlog.pop_front()
   @front = :untried
 }
+
+// Takes out a delivery that's waiting, wherever it is in the backlog.
+pub fn Endpoint.skip(edit self, key: Key) {
+  require not @is_posting(key)
+
+  place = @place_of(key) else panic("a pending delivery is in its endpoint's backlog")
+  if place == 0 { @remove_first() } else { @backlog.remove(place) }
+}
+
+fn Endpoint.place_of(self, key: Key) -> Int? {
+  for place, other in @backlog {
+    if other == key { return place }
+  }
+
+  none
+}

@@ -49,6 +49,7 @@ pub type Change =
   | held(Owner, url: Text, at: Moment)
   | released(Owner, url: Text, at: Moment)
   | recovered(List<Key>, url: Text, at: Moment)
+  | skipped(Key, at: Moment)
 
 pub Change is Bytes { is_saved = true }
 
@@ -236,6 +237,7 @@ pub fn Ledger.apply(edit self, change: Change) {
     :held(owner, url, at) => @holds.add(url, owner, at)
     :released(owner, url, at) => @release(owner, url, at)
     :recovered(keys, url, at) => @recover(keys, url, at)
+    :skipped(key, at) => @skip(key, at)
   }
 }
 
@@ -514,6 +516,16 @@ fn Ledger.expire(edit self, url: Str, now: Moment) {
 
   (delivery.status, delivery.since) = (:abandoned(:expired), now)
   endpoint.remove_first()
+}
+
+// Gives up a pending delivery, unless it's being posted.
+fn Ledger.skip(edit self, key: Key, now: Moment) {
+  edit delivery = @deliveries.get(key) else fail Impossible {}
+  edit endpoint = @endpoints.get(delivery.url) else fail Impossible {}
+  if delivery.status is not :pending or endpoint.is_posting(key) { fail Impossible {} }
+
+  endpoint.skip(key)
+  (delivery.status, delivery.since) = (:abandoned(:skipped), now)
 }
 
 // The delivery keeps its record, so it's still counted once, and joins the end of the backlog.

@@ -37,3 +37,12 @@ test "a change that doesn't fit is refused" {
   expect ledger.apply(:started("a", start)) fails Impossible {}
   expect ledger.counts() == Counts { pending: 3 }
 }
+
+test "only a delivery that's waiting can be skipped" {
+  var ledger = sample()
+  ledger.post("b", 200, :delivered)
+  ledger.apply(:started("a", start))
+  key = Key { event: "e1", subscription: each("to a", "to b", "unknown") }
+  expect ledger.apply(:skipped(key, start)) fails Impossible {}
+  expect ledger.counts() == Counts { pending: 2, delivered: 1 }
+}

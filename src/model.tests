@@ -57,6 +57,8 @@ type Step =
   | publish(Account, Kind)
   | repeat(u8, is_altered: Bool)
   | resend(u8, Slot)
+  | skip(u8, Slot)
+  | skip_first(Address)
   | hold(Account, Slot)
   | release(Account, Slot)
   | recover(Account, Slot, ago: Pause?)
@@ -305,6 +307,29 @@ fn World.resend(edit self, sent: Sent, slot: Slot) {
   }
 }
 
+fn World.skip(edit self, key: Key) {
+  answer = @dispatcher.handle(:skip(key), @now)
+  if not @records.has(key) or @forgotten.has(key) {
+    expect answer == protocol.refusal("the history has no such delivery")
+    return
+  }
+
+  record = copy @records[key]
+  edit customer = @customers[record.url]
+  if record.status is :abandoned(:skipped) {
+    expect answer == :duplicate
+  } else if record.status is not :pending {
+    expect answer == protocol.refusal("that delivery has ended")
+  } else if customer.is_busy and customer.owed[0] == key {
+    expect answer == protocol.refusal("that delivery is being posted")
+    @seen.add("a skip of a post in flight")
+  } else {
+    expect answer == :done
+    customer.owed.retain(other => other != key)
+    @end(key, :abandoned(:skipped))
+  }
+}
+
 fn World.arrival(self, key: Key) -> Int { @sent.position(key.event) else panic("it was sent") }
 
 fn World.is_in_order(self, keys: [Key]) -> Bool { keys.map(key => @arrival(key)).is_sorted() }
@@ -486,6 +511,8 @@ fn World.take_step(edit self, step: Step) {
       expect if is_altered { answer is :refused(_) } else { answer == :duplicate }
     }
     :resend(pick, slot) => @resend(@recent(pick), slot)
+    :skip(pick, slot) => @skip(Key { event: @recent(pick).event.id, subscription: slot.name })
+    :skip_first(url) => if @customers[url.name].owed.first() is some(key) { @skip(key) }
     :hold(account, slot) => @hold(account, slot)
     :release(account, slot) => @release(account, slot)
     :recover(account, slot, ago) => @recover(account, slot, ago.map(pause => @now - pause.length))
@@ -680,7 +707,7 @@ fn random_step(edit rng: random.Rng) -> Step {
   (account, slot) = (one_of(edit rng, Account.all), one_of(edit rng, Slot.all))
   (url, code) = (one_of(edit rng, Address.all), one_of(edit rng, Code.all))
   (pick, coin) = (u8(rng.below(256)), rng.below(2) == 0)
-  match rng.below(126) {
+  match rng.below(134) {
     0..=11 => :subscribe(account, slot, url, one_of(edit rng, Interest.all))
     12..=14 => :unsubscribe(account, slot)
     15..=26 => :publish(account, one_of(edit rng, Kind.all))
@@ -695,6 +722,8 @@ fn random_step(edit rng: random.Rng) -> Step {
     99..=102 => :hold(account, slot)
     103..=112 => :release(account, slot)
     113..=120 => :recover(account, slot, if coin { one_of(edit rng, Pause.all) } else { none })
+    121..=124 => :skip(pick, slot)
+    125..=128 => :skip_first(url)
     else => :restart(one_of(edit rng, Room.all), coin)
   }
 }
@@ -727,11 +756,13 @@ test "long runs reach every way for a delivery to end, to wait or to be resent" 
     "a resend of what's forgotten",
     "a resend that's no longer wanted",
     "a resend to a new address",
+    "a skip of a post in flight",
     "a wait for a post at another address",
     "a wait on hold",
     "abandoned(expired)",
     "abandoned(gone)",
     "abandoned(rejected)",
+    "abandoned(skipped)",
     "abandoned(too_many_failures)",
     "abandoned(unsubscribed)",
     "an address that's owed",

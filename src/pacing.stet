@@ -120,7 +120,7 @@ pub fn Pace.after_hold(self, held_at: Moment, now: Moment) -> Pace {
   Pace { ..self, failing_for: max(@failing_for - on_hold, 0s) }
 }
 
-pub type Reason = rejected | gone | too_many_failures | expired | unsubscribed
+pub type Reason = rejected | gone | too_many_failures | expired | unsubscribed | skipped
 pub type Status = pending | delivered | abandoned(Reason)
 pub Status is Bytes
 

@@ -11,6 +11,7 @@ pub type Request =
   | unsubscribe(account: Text, id: Text)
   | publish(Event)
   | resend(Key)
+  | skip(Key)
   | hold(Owner)
   | release(Owner)
   | recover(Owner, since: Moment?)
@@ -28,7 +29,8 @@ type Line =
   | subscribe(SubscribeLine)
   | unsubscribe(OwnerLine)
   | event(EventLine)
-  | resend(ResendLine)
+  | resend(KeyLine)
+  | skip(KeyLine)
   | hold(OwnerLine)
   | release(OwnerLine)
   | recover(RecoverLine)
@@ -37,7 +39,7 @@ type Line =
 data SubscribeLine { account: Name, id: Name, url: Text, kinds: Patterns }
 data OwnerLine { account: Name, id: Name }
 data EventLine { id: Name, account: Name, kind: Name }
-data ResendLine { event: Name, subscription: Name }
+data KeyLine { event: Name, subscription: Name }
 data RecoverLine { account: Name, id: Name, since: json.RawJson? }  // raw, so that null isn't none
 Line is Json { tag = :member("type") }
 
@@ -73,7 +75,8 @@ fn parse(text: [u8]) -> Request {
       member = json.decode<PayloadMember>(text) catch e { return :unreadable("{e}") }
       :publish(Event { id, account, kind, payload: member.payload.text() })
     }
-    :resend(ResendLine { event, subscription }) => :resend(Key { event, subscription })
+    :resend(KeyLine { event, subscription }) => :resend(Key { event, subscription })
+    :skip(KeyLine { event, subscription }) => :skip(Key { event, subscription })
     :hold(OwnerLine { account, id }) => :hold(Owner { account, id })
     :release(OwnerLine { account, id }) => :release(Owner { account, id })
     :recover(RecoverLine { account, id, since }) => {

@@ -61,6 +61,8 @@ const lines_with_a_name: List<Text> = [
   `{"type":"unsubscribe","account":"a","id":"$"}`,
   `{"type":"resend","event":"$","subscription":"s"}`,
   `{"type":"resend","event":"e","subscription":"$"}`,
+  `{"type":"skip","event":"$","subscription":"s"}`,
+  `{"type":"skip","event":"e","subscription":"$"}`,
   `{"type":"recover","account":"$","id":"s"}`,
   `{"type":"hold","account":"$","id":"s"}`,
   `{"type":"release","account":"a","id":"$"}`,
