@@ -359,3 +359,72 @@ test "a post that was left behind can't be skipped until it ends, but what waits
   dispatcher.record_reply("a", status(500), start)
   expect dispatcher.skip_for_a("e2") == :done and dispatcher.posts() == ["e5>b"]
 }
+
+// Has the first of e1, e2 and e3 get each of these replies as soon as it can. Returns the
+// dispatcher, and the time of the last reply.
+fn stuck_after(replies: [Reply]) -> (Dispatcher, Moment) {
+  var dispatcher = dispatcher_for(["a"]), now = start
+  dispatcher.publish_all(["e1", "e2", "e3"])
+  for reply in replies {
+    now = dispatcher.ledger.endpoints["a"].pace.next_at
+    expect dispatcher.posts(now) == ["e1>a"]
+    dispatcher.record_reply("a", reply, now)
+  }
+
+  (dispatcher, now)
+}
+
+fn Dispatcher.expect_next_post(edit self, post: Str, at: Moment) {
+  expect @next_due() == at and @posts(at) == [post]
+}
+
+test "a skip ends a backoff, but not a Retry-After, a gap, a crash's wait or a probe's" {
+  failed = status(500)
+  (replies, wait): (List<Reply>, Duration) = each(
+    ([failed], 100ms),
+    ([failed, failed, :no_answer("timed out")], 100ms),
+    ([failed, failed, :status(500, 2s)], 2s),
+    ([:status(500, 30s)], 30s),
+    ([:status(500, 30s), failed], 100ms),
+    ([status(429), failed, failed, failed], 1s),
+    ([failed, status(429)], 1s),
+    ([failed, :interrupted], 10s),
+    ([failed, failed, failed, failed], 1m),
+  )
+
+  var (dispatcher, replied_at) = stuck_after(replies)
+  expect dispatcher.skip_for_a("e1", replied_at + 100ms) == :done
+  dispatcher.expect_next_post("e2>a", replied_at + wait)
+}
+
+test "a skip leaves the wait of a delivery that's ahead of it" {
+  var (dispatcher, _) = stuck_after([status(500)])
+  expect dispatcher.skip_for_a("e2") == :done
+  dispatcher.expect_next_post("e1>a", start + 1s)
+}
+
+test "a skip leaves a wait that was set before its delivery last joined the backlog" {
+  var (dispatcher, _) = stuck_after([status(500)])
+  for url in ["b", "a"] { dispatcher.move_a_to(url) }
+  expect dispatcher.skip_for_a("e1") == :done
+  dispatcher.expect_next_post("e2>a", start + 1s)
+}
+
+test "a skip neither ends nor adds to an endpoint's run of failures" {
+  var (dispatcher, now) = stuck_after([status(500), status(500)])
+  expect dispatcher.skip_for_a("e1", now) == :done and dispatcher.posts(now) == ["e2>a"]
+  dispatcher.record_reply("a", status(500), now)
+  dispatcher.expect_next_post("e2>a", now + 4s)
+}
+
+test "a wait only counts as failing until a skip, or until the hold that the skip comes in" {
+  var (dispatcher, now) = stuck_after([status(500), status(500), status(500)])
+  is_held = each(true, false)
+  if is_held { expect dispatcher.handle(:hold(owner_a), now + 1s) == :done }
+  expect dispatcher.skip_for_a("e1", now + 2s) == :done and dispatcher.is_finished() == is_held
+  expect dispatcher.handle(:release(owner_a), now + 3s) == :done
+
+  // The two earlier waits came to three seconds.
+  expect dispatcher.ledger.endpoints["a"].pace.failing_for == if is_held { 4s } else { 5s }
+  expect dispatcher.posts(now + 3s) == ["e2>a"]
+}

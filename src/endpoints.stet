@@ -191,10 +191,15 @@ pub fn Endpoint.remove_first(edit self) {
 }
 
 // Takes out a delivery that's waiting, wherever it is in the backlog.
-pub fn Endpoint.skip(edit self, key: Key) {
+pub fn Endpoint.skip(edit self, key: Key, deliveries: Map<Key, Delivery>, now: Moment) {
   require not @is_posting(key)
 
   place = @place_of(key) else panic("a pending delivery is in its endpoint's backlog")
+  if place == 0 and @is_first_tried(deliveries) {
+    last = deliveries[key].attempts.last() else panic("a delivery that was tried has an attempt")
+    @pace = @pace.after_skip(last.reply, now)
+  }
+
   if place == 0 { @remove_first() } else { @backlog.remove(place) }
 }
 

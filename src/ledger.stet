@@ -520,12 +520,13 @@ fn Ledger.expire(edit self, url: Str, now: Moment) {
 
 // Gives up a pending delivery, unless it's being posted.
 fn Ledger.skip(edit self, key: Key, now: Moment) {
-  edit delivery = @deliveries.get(key) else fail Impossible {}
+  delivery = @deliveries.get(key) else fail Impossible {}
   edit endpoint = @endpoints.get(delivery.url) else fail Impossible {}
   if delivery.status is not :pending or endpoint.is_posting(key) { fail Impossible {} }
 
-  endpoint.skip(key)
-  (delivery.status, delivery.since) = (:abandoned(:skipped), now)
+  endpoint.skip(key, @deliveries, now)
+  edit skipped = @deliveries[key]
+  (skipped.status, skipped.since) = (:abandoned(:skipped), now)
 }
 
 // The delivery keeps its record, so it's still counted once, and joins the end of the backlog.

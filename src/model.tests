@@ -33,6 +33,7 @@ table Code | status: u16 | retry_after: Duration {
   busy     | 429         | 0s
   away     | 503         | 90s
   broken   | 500         | 0s
+  repairs  | 500         | 2s
   silent   | 0           | 0s
 }
 
@@ -78,7 +79,8 @@ data Record {
   since: Moment,
   number: Int,  // counts up as deliveries are queued
   failures: Int = 0,
-  is_tried: Bool = false,  // since it last joined a backlog
+  is_tried: Bool = false,         // since it last joined a backlog
+  has_just_failed: Bool = false,  // in its latest post
 }
 
 // What has become of a post's subscription since the post began.
@@ -94,6 +96,7 @@ data Customer {
   gap: Duration = 0s,
   failing_for: Duration = 0s,
   ready_at: Moment = start,
+  slowed_until: Moment = start,  // by the last reply's Retry-After, or the gap
 }
 
 type World {
@@ -325,6 +328,14 @@ fn World.skip(edit self, key: Key) {
     @seen.add("a skip of a post in flight")
   } else {
     expect answer == :done
+    is_retry = customer.owed[0] == key and record.is_tried and record.has_just_failed
+    if is_retry and customer.ready_at > @now {
+      due = if customer.is_paused { customer.ready_at } else { max(customer.slowed_until, @now) }
+      customer.failing_for -= customer.ready_at - due
+      customer.ready_at = due
+      @seen.add(if due == @now { "a skip that ends a wait" } else { "a skip that leaves a wait" })
+    }
+
     customer.owed.retain(other => other != key)
     @end(key, :abandoned(:skipped))
   }
@@ -408,7 +419,7 @@ fn World.reply(edit self, url: Str, code: Code) {
 
   edit customer = @customers[url]
   had_long_failed = customer.failing_for >= policy.give_up_after
-  has_failed = code is :broken | :silent
+  has_failed = code is :broken | :repairs | :silent
   customer.failures = if has_failed or code is :gone { customer.failures + 1 } else { 0 }
   if code is :busy | :away { customer.gap = min(max(customer.gap * 2, 1s), 1m) }
   if code is :ok {
@@ -418,13 +429,15 @@ fn World.reply(edit self, url: Str, code: Code) {
 
   customer.is_paused =
     code is :gone or customer.failures >= 2 or (customer.is_paused and code is not :ok)
-  customer.wait(if has_failed { 1s } else { code.retry_after }, @now)
+  customer.wait(max(if has_failed { 1s } else { 0s }, code.retry_after), @now)
+  customer.slowed_until = @now + max(customer.gap, code.retry_after)
   if code is :ok | :bad and not customer.is_paused { customer.failing_for = 0s }
   is_hopeless = had_long_failed and customer.failing_for > 0s
 
   meanwhile = replace(edit customer.meanwhile, :nothing)
   edit record = @records[customer.owed[0]]
   if has_failed { record.failures += 1 }
+  record.has_just_failed = has_failed
   if code is :ok {
     @end_first(url, :delivered)
   } else if meanwhile is not :nothing {
@@ -566,6 +579,7 @@ fn World.receive(edit self, call: Call) {
   expect not @is_draining and not customer.is_busy and @now >= customer.ready_at
   customer.is_busy = true
   @records[key].is_tried = true
+  @records[key].has_just_failed = false
 
   event = @sent[key.event].event
   body = json.parse(call.body)
@@ -757,6 +771,8 @@ test "long runs reach every way for a delivery to end, to wait or to be resent" 
     "a resend that's no longer wanted",
     "a resend to a new address",
     "a skip of a post in flight",
+    "a skip that ends a wait",
+    "a skip that leaves a wait",
     "a wait for a post at another address",
     "a wait on hold",
     "abandoned(expired)",

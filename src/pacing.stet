@@ -120,6 +120,16 @@ pub fn Pace.after_hold(self, held_at: Moment, now: Moment) -> Pace {
   Pace { ..self, failing_for: max(@failing_for - on_hold, 0s) }
 }
 
+// Returns the pace once the delivery that got the last reply has been skipped. Its backoff goes
+// with it, and so no longer counts as failing. The wait for a probe is the endpoint's, and stays.
+pub fn Pace.after_skip(self, last: Reply, now: Moment) -> Pace {
+  if @is_paused or meaning(last) is not :failure { return self }
+
+  asked = if last is :status(_, retry_after) { retry_after } else { 0s }
+  next_at = min(@next_at, max(now, @decided_at + max(@gap, asked)))
+  Pace { ..self, next_at, failing_for: max(@failing_for - (@next_at - next_at), 0s) }
+}
+
 pub type Reason = rejected | gone | too_many_failures | expired | unsubscribed | skipped
 pub type Status = pending | delivered | abandoned(Reason)
 pub Status is Bytes

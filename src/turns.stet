@@ -108,9 +108,14 @@ pub type Turns {
 pub fn Turns.new(places: Count) -> Turns { Turns { places } }
 
 // An endpoint only has one turn, so it mustn't have a post in flight. If it's already waiting on
-// behalf of the same account, it keeps its place in the line.
+// behalf of the same account, it keeps its place in the line, unless it's now due sooner.
 pub fn Turns.add(edit self, take turn: Turn) {
-  if @waiting.get(turn.url)?.turn.account == turn.account { return }
+  if @waiting.get(turn.url)?.turn is some(had)
+      and had.account == turn.account
+      and had.due <= turn.due {
+    return
+  }
+
   @withdraw(turn.url)
   ticket = Ticket { due: turn.due, number: @added }
   @added += 1
