@@ -193,8 +193,19 @@ pub fn Endpoint.remove_first(edit self) {
 // Takes out a delivery that's waiting, wherever it is in the backlog.
 pub fn Endpoint.skip(edit self, key: Key, deliveries: Map<Key, Delivery>, now: Moment) {
   require not @is_posting(key)
+  proved require @backlog.into_list().count_of(key) == 1
+  claim @backlog.into_list() == (old @backlog).into_list().filter(other => other != key)
+  claim @backlog.size == old @backlog.size - 1
+  claim every other: Key {
+    @backlog.into_list().count_of(other)
+      == (old @backlog).into_list().count_of(other) - Int(other == key)
+  }
+
+  claim @in_flight == old @in_flight and pacing.is_only_cut_short(old @pace, @pace)
+  claim (old @backlog).first() == key or @pace == old @pace
 
   place = @place_of(key) else panic("a pending delivery is in its endpoint's backlog")
+  proof one_is_filtered_out(@backlog.into_list(), key, place)
   if place == 0 and @is_first_tried(deliveries) {
     last = deliveries[key].attempts.last() else panic("a delivery that was tried has an attempt")
     @pace = @pace.after_skip(last.reply, now)
@@ -204,9 +215,21 @@ pub fn Endpoint.skip(edit self, key: Key, deliveries: Map<Key, Delivery>, now: M
 }
 
 fn Endpoint.place_of(self, key: Key) -> Int? {
-  for place, other in @backlog {
-    if other == key { return place }
+  claim if result is some(place) { @backlog.get(place) == key }
+
+  for place in 0..@backlog.size {
+    if @backlog[place] == key { return place }
   }
 
   none
+}
+
+proof fn one_is_filtered_out(keys: [Key], key: Key, place: Int) {
+  require 0 <= place < keys.size, keys[place] == key, keys.count_of(key) == 1
+  claim keys.filter(other => other != key) == keys[..place] + keys[place + 1..]
+
+  prove keys == keys[..place] + [key] + keys[place + 1..]
+  prove keys[..place].count_of(key) == 0 and keys[place + 1..].count_of(key) == 0
+  prove keys[..place].filter(other => other != key) == keys[..place]
+  prove keys[place + 1..].filter(other => other != key) == keys[place + 1..]
 }

@@ -134,8 +134,8 @@ fn count_statuses(deliveries: Map<Key, Delivery>) -> Counts {
 }
 
 // All that a change may do to the backlog at this address. Deliveries join at the end, and leave
-// from the front when they've succeeded or been given up. Only a batch that's moved or abandoned
-// may do otherwise, or one that's recovered, and then both it and the rest keep their order.
+// from the front when they've succeeded or been given up. Only one that's skipped may do otherwise,
+// or a batch that's moved, abandoned or recovered, and then both it and the rest keep their order.
 pub spec fn keeps_order(change: Change, url: Str, earlier: Ledger, after: [Key]) -> Bool {
   before = backlog_at(earlier.endpoints, url)
   match change {
@@ -147,6 +147,7 @@ pub spec fn keeps_order(change: Change, url: Str, earlier: Ledger, after: [Key])
     :moved(move, _) => after == earlier.after_move(move, url)
     :abandoned(owner, address, _) if address == url => after == earlier.staying(:all_of(owner), url)
     :recovered(keys, address, _) if address == url => after == earlier.after_recover(keys, url)
+    :skipped(key, _) => after == before.filter(other => other != key)
     else => after == before
   }
 }
@@ -209,6 +210,17 @@ pub fn Ledger.apply(edit self, change: Change) {
   claim if succeeds {
     every url: Text {
       keeps_order(change, url, old self, backlog_at(@endpoints, url))
+    }
+  }
+
+  // Only a resend or a recover of it brings back a delivery that was skipped.
+  claim if succeeds {
+    every key: Key {
+      if (old @deliveries).get(key)?.status is some(:abandoned(:skipped))
+          and @deliveries.get(key)?.status is some(:pending) {
+        (change is :resent(resent, _, _) and resent == key)
+          or (change is :recovered(keys, _, _) and keys.count_of(key) > 0)
+      }
     }
   }
 
@@ -518,8 +530,31 @@ fn Ledger.expire(edit self, url: Str, now: Moment) {
   endpoint.remove_first()
 }
 
+// This delivery is abandoned with its attempts, and is in no backlog. The others are as they were,
+// in the same order, and only an endpoint at which it was first can have another pace.
+pub spec fn has_only_skipped(before: Ledger, after: Ledger, key: Key, now: Moment) -> Bool {
+  identical(after, Ledger { ..before, deliveries: after.deliveries, endpoints: after.endpoints })
+    and before.deliveries.get(key) is some(was)
+    and after.deliveries.get(key) == Delivery { ..was, status: :abandoned(:skipped), since: now }
+    and every other: Key {
+      other == key or after.deliveries.get(other) == before.deliveries.get(other)
+    }
+    and every url: Text {
+      backlog_at(after.endpoints, url)
+        == backlog_at(before.endpoints, url).filter(other => other != key)
+    }
+    and every url, earlier in before.endpoints {
+      after.endpoints.get(url) is some(later)
+        and later.in_flight == earlier.in_flight
+        and pacing.is_only_cut_short(earlier.pace, later.pace)
+        and (earlier.backlog.first() == key or later.pace == earlier.pace)
+    }
+}
+
 // Gives up a pending delivery, unless it's being posted.
 fn Ledger.skip(edit self, key: Key, now: Moment) {
+  claim if fails { identical(self, old self) } else { has_only_skipped(old self, self, key, now) }
+
   delivery = @deliveries.get(key) else fail Impossible {}
   edit endpoint = @endpoints.get(delivery.url) else fail Impossible {}
   if delivery.status is not :pending or endpoint.is_posting(key) { fail Impossible {} }

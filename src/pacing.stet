@@ -120,9 +120,34 @@ pub fn Pace.after_hold(self, held_at: Moment, now: Moment) -> Pace {
   Pace { ..self, failing_for: max(@failing_for - on_hold, 0s) }
 }
 
+// All that a skip may do to a pace. It's neither a success nor a failure, doesn't bring an expiry
+// nearer, and doesn't hurry a probe.
+pub spec fn is_only_cut_short(before: Pace, after: Pace) -> Bool {
+  after == Pace { ..before, next_at: after.next_at, failing_for: after.failing_for }
+    and after.next_at <= before.next_at
+    and after.failing_for <= max(before.failing_for, 0s)
+    and (not before.is_paused or after == before)
+}
+
 // Returns the pace once the delivery that got the last reply has been skipped. Its backoff goes
 // with it, and so no longer counts as failing. The wait for a probe is the endpoint's, and stays.
 pub fn Pace.after_skip(self, last: Reply, now: Moment) -> Pace {
+  claim is_only_cut_short(self, result)
+
+  // Nobody is called sooner than they asked, or than the gap allows.
+  claim if last is :status(_, retry_after) {
+    result.next_at >= min(@next_at, @decided_at + retry_after)
+  }
+
+  claim result.next_at >= min(@next_at, @decided_at + @gap)
+
+  // With neither to wait for, the next event is due at once.
+  claim if last is :status(500, retry_after)
+      and not @is_paused
+      and now >= @decided_at + max(retry_after, @gap) {
+    result.next_at <= now
+  }
+
   if @is_paused or meaning(last) is not :failure { return self }
 
   asked = if last is :status(_, retry_after) { retry_after } else { 0s }
