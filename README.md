@@ -18,6 +18,7 @@ Build it with `stet release -o out/courier`, and ship the whole folder.
 `run` reads one request from each line of standard input. Besides those above, there are:
 
     {"type":"resend","event":"e1","subscription":"billing"}
+    {"type":"skip","event":"e1","subscription":"billing"}
     {"type":"unsubscribe","account":"ann","id":"billing"}
     {"type":"hold","account":"ann","id":"billing"}
     {"type":"recover","account":"ann","id":"billing","since":"2027-01-06T09:00:00Z"}
@@ -59,6 +60,33 @@ At 09:00 ann deploys a bug, and her endpoint starts to answer some events with a
 
 A hold also serves by itself, for maintenance, and a recover needs no hold.
 
+## When an event is stuck
+Ann's endpoint answers e1 with a 500 every time. Nothing behind it is posted until it has failed 100 times, which takes about eight hours.
+
+1. **Find it.** `status` shows her endpoint as `retrying` or `paused`, with a backlog. Of the pending deliveries with that `url`, the stuck one has the latest `attempts`. Those behind it usually have none, so the `grep` leaves them out.
+
+        out/courier status state
+        out/courier history state --account ann --status pending | grep -v '"attempts":\[\]'
+
+2. **Skip it,** by that line's `event` and `subscription`. Any pending delivery can be skipped, wherever it is in its backlog, and on hold too. The event's deliveries to other subscriptions are left alone.
+
+        {"type":"skip","event":"e1","subscription":"billing"}
+
+    | If the delivery | The answer is |
+    |-|-|
+    | is waiting | `done`. No other answer changes anything |
+    | has a post in flight | refused, with `that delivery is being posted`. Ask again once the post has ended |
+    | is already abandoned as `skipped` | `duplicate` |
+    | has ended in any other way | refused, with `that delivery has ended` |
+    | is unknown | refused, with `the history has no such delivery` |
+
+3. **Check that the rest go out.** If e1 was first, and was waiting to be tried again after failing there, the next event is due at once, or after what remains of a Retry-After or of the gap from slowing down. **A paused endpoint stays paused, and keeps its wait,** so the next event is its next probe, within 5 minutes by default. `status` gives the time as `next_post_at`. No other skip changes a wait.
+
+        out/courier status state
+        out/courier history state --event e1
+
+The history shows e1 as abandoned, with the reason `skipped`, the time of the skip and the attempts that it had. It can be resent. A recover takes it like any other abandoned delivery, so if it would still get stuck, skip it again.
+
 ## Folders from earlier releases
 They open with nothing lost or held, but an earlier release can't be relied on to read a folder once this one has run in it.
 
@@ -83,12 +111,12 @@ There are 256 places for posts in flight (`--max-in-flight`), or fewer if the wo
 - behind their own account's endpoints, if that account's share is full.
 - behind other accounts', if enough of those start to hang within one timeout to fill the places. One account can't do that, even beside any number of failing endpoints, but two can. When 1,000 accounts did so at once, another was held up for four timeouts, and then not again.
 
-The backlog and the history are held in memory too. A million deliveries with 200-byte payloads took 1.1 GB, and 5 s to accept. Now and then the worker stops to write all of that out, which takes twice the memory of the payloads. With 1 GB of payloads it stopped for 4 s, and with 2 GB for 12 s. Each post in flight has its own copy of its payload. A new address or an unsubscribe searches the old endpoint's whole backlog, and moving a million deliveries stopped the worker for 0.6 s. Recovering 100,000 into a backlog of a million stopped it for 0.5 s. Until the next snapshot, each start, `status` and `history` repeats that work. A recover also searches the whole history, even if it finds nothing. Among a million deliveries that took 0.01 s, or 0.12 s if all of them had been abandoned by another account's subscription with the same id, so send thousands of recovers a few at a time.
+The backlog and the history are held in memory too. A million deliveries with 200-byte payloads took 1.1 GB, and 5 s to accept. Now and then the worker stops to write all of that out, which takes twice the memory of the payloads. With 1 GB of payloads it stopped for 4 s, and with 2 GB for 12 s. Each post in flight has its own copy of its payload. A new address or an unsubscribe searches the old endpoint's whole backlog, and moving a million deliveries stopped the worker for 0.6 s. Recovering 100,000 into a backlog of a million stopped it for 0.5 s. Until the next snapshot, each start, `status` and `history` repeats that work. A recover also searches the whole history, even if it finds nothing. Among a million deliveries that took 0.01 s, or 0.12 s if all of them had been abandoned by another account's subscription with the same id, so send thousands of recovers a few at a time. A skip searches its backlog from the front, which took 6 ms at the end of a million. That's also repeated until the next snapshot, and 1,000 such skips at once stopped the worker for 6 s, so send those a few at a time too.
 
 ## What's proved
 The numbers are those of the rules in NOTES.md.
 
-- **Order (1).** Deliveries join a backlog at its end, and leave from its front, once they've succeeded or been given up. That holds for every change, including accepting, resending, expiring and forgetting, except a recover (below), and one that moves deliveries or abandons a subscription's. The latter keeps the order of those that it takes and of the rest, and never takes one that's being posted.
+- **Order (1).** Deliveries join a backlog at its end, and leave from its front, once they've succeeded or been given up. That holds for every change, including accepting, resending, expiring and forgetting, except a recover or a skip (below), and one that moves deliveries or abandons a subscription's. The latter keeps the order of those that it takes and of the rest, and never takes one that's being posted.
 - **The call (1, 2).** Each call that's started has an endpoint's address, and the body of the first delivery in that endpoint's backlog. The endpoint had no post in flight, and its wait was over. A sender makes one POST of a call, with that address and body, a timeout and no redirects, and nothing else uses the network. The JSON in the body, the clock, that a restart keeps a wait, and the queues that take a call to a sender and bring its reply back, are only tested.
 - **Replies (2, 3).** The delivery that was posted counts as delivered just if the reply is a 2xx, and no other does. Only a 2xx releases a paused endpoint, and a restart or forgetting its history doesn't. Any other reply from a paused one sets a wait of at least the probe interval, and no wait is shorter than the Retry-After that was read. Reading that header, and when a delivery is abandoned, are only tested.
 - **Counts (3).** Each pending delivery waits exactly once, in its own endpoint's backlog, and nothing else waits there. Delivered, abandoned and pending always add up to the number matched. Forgetting old history changes no count.
@@ -98,6 +126,7 @@ The numbers are those of the rules in NOTES.md.
 - **Following (7, 8).** A subscribe moves every delivery that waits at its subscription's earlier address to the new one, and only resets its failures. An unsubscribe abandons them. Neither changes any other delivery. A post that was marked as left behind, and doesn't get a 2xx, is abandoned or is pending at its subscription's address, as it was marked. Marking it, holding the others back, and where in the new backlog each one goes, are only tested, so rules 7 and 8 as a whole are too.
 - **Holds (9).** A hold is done just if the subscription exists, and no other account has a subscription or a post in flight at its address. It's then on hold until its release or an unsubscribe, through every other request, a new address, replies, forgetting and starting again from the saved ledger. No call is started to its address meanwhile, which rests on the ledger's check, below. A release takes that subscription off hold, and no other. That posts then start again, that an address which a hold has left is free, that a release keeps a pause and a wait, and that nothing expires on hold or for the time spent there, are only tested.
 - **Recovering (10, 11).** A recover makes pending, at the subscription's present address, exactly those of its abandoned deliveries that it still wants and that are late enough, and changes no other delivery. It's at most one change, matches nothing anew, and leaves each endpoint's pause, wait and post in flight alone. What was waiting keeps its order, and a first delivery that's known to have been tried stays first. A backlog that was in its events' order, apart from that one, still is. Knowing whether it has been tried, that the history lists events in the order in which they were accepted, the number in the answer, and that a change is saved whole or not at all, are only tested.
+- **Skipping (2, 12, 13).** A skip is done just if its delivery is pending and isn't being posted, and otherwise changes nothing. That delivery is then abandoned as `skipped`, with its attempts, and is in no backlog, so no call carries it. While it's in the history, only a resend or a recover of it makes it pending again. No other delivery changes, and the rest of every backlog keeps its order. A skip leaves each endpoint's pause, run of failures and gap alone, and can only shorten the wait of one that isn't paused, where its delivery was first. Given the last reply, the new wait keeps that reply's Retry-After and the gap, and after a 500 it's over if those are. Finding that reply, which other waits stay, which of the other answers is given, and that a skip lasts through a kill, are only tested.
 - **Places (6).** Each call takes a place, and no more are held than `--max-in-flight`. A quarter of them, rounded down, is out of reach of any one account's healthy endpoints, and of all the failing endpoints together. With at least 8 places, those two can't take them all between them. Which of the two a post counts against, that the option sets the number, and that a free place is really given out, are only tested.
 
 ## What's checked at run time
@@ -105,11 +134,11 @@ The numbers are those of the rules in NOTES.md.
 - A snapshot is checked against the ledger's rules when it's read, and so is each change that follows it.
 
 ## What's only tested
-- **The parts together.** src/model.tests compares each answer, post, wait and status with a model, through changed subscriptions, resends, holds, recovers, expiry, drains, restarts and too few places. It also checks that no endpoint waits for a place that it's entitled to, that each subscription's events are posted in order and to its present address, and that no address comes to be shared.
+- **The parts together.** src/model.tests compares each answer, post, wait and status with a model, through changed subscriptions, resends, holds, recovers, skips, expiry, drains, restarts and too few places. It also checks that no endpoint waits for a place that it's entitled to, that each subscription's events are posted in order and to its present address, and that no address comes to be shared.
 - **What's done with an earlier release's folder.** src/strays.tests draws such folders, and src/endpoints.tests has the cases of a snapshot that doesn't say what has been tried.
-- **That no answered event is lost or reordered** by a kill, a power cut, a bad disk or a failing endpoint, in simulation. That includes the middle of a snapshot, with a paused endpoint and a post in flight, a new address or an unsubscribe during a post, and a hold followed by a recover. test/deliver.py kills and drains the built program.
+- **That no answered event is lost or reordered** by a kill, a power cut, a bad disk or a failing endpoint, in simulation. That includes the middle of a snapshot, with a paused endpoint and a post in flight, a new address or an unsubscribe during a post, a hold followed by a recover, and skips. test/deliver.py kills and drains the built program.
 - **That endpoints that hang don't hold up another account's,** within the limit that's given above. test/hanging.py tries the built program with 1,000 of them.
-- **That a large recover is quick.** test/recovering.py puts 100,000 deliveries into a backlog of a million in the built program, and then kills it.
+- **That a large recover, or a skip in a large backlog, is quick.** test/recovering.py puts 100,000 deliveries into a backlog of a million in the built program, and then kills it. test/skipping.py skips 100 in such a backlog, and kills it too.
 - **That a low limit on open files doesn't make posts fail.** test/open_files.py tries the built program over HTTP and HTTPS.
 - Reading requests and options and passing them to the proved code, waking in time, the spelling of addresses, signals and the reports.
 
