@@ -114,23 +114,32 @@ There are 256 places for posts in flight (`--max-in-flight`), or fewer if the wo
 The backlog and the history are held in memory too. A million deliveries with 200-byte payloads took 1.1 GB, and 5 s to accept. Now and then the worker stops to write all of that out, which takes twice the memory of the payloads. With 1 GB of payloads it stopped for 4 s, and with 2 GB for 12 s. Each post in flight has its own copy of its payload. A new address or an unsubscribe searches the old endpoint's whole backlog, and moving a million deliveries stopped the worker for 0.6 s. Recovering 100,000 into a backlog of a million stopped it for 0.5 s. Until the next snapshot, each start, `status` and `history` repeats that work. A recover also searches the whole history, even if it finds nothing. Among a million deliveries that took 0.01 s, or 0.12 s if all of them had been abandoned by another account's subscription with the same id, so send thousands of recovers a few at a time. A skip searches its backlog from the front, which took 6 ms at the end of a million. That's also repeated until the next snapshot, and 1,000 such skips at once stopped the worker for 6 s, so send those a few at a time too.
 
 ## What's proved
-The numbers are those of the rules in NOTES.md.
+The numbers are those of the rules in NOTES.md. The *ledger* is the worker's record of subscriptions, deliveries and backlogs, and each request or reply is turned into *changes* to it.
 
-- **Order (1).** Deliveries join a backlog at its end, and leave from its front, once they've succeeded or been given up. That holds for every change, including accepting, resending, expiring and forgetting, except a recover or a skip (below), and one that moves deliveries or abandons a subscription's. The latter keeps the order of those that it takes and of the rest, and never takes one that's being posted.
-- **The call (1, 2).** Each call that's started has an endpoint's address, and the body of the first delivery in that endpoint's backlog. The endpoint had no post in flight, and its wait was over. A sender makes one POST of a call, with that address and body, a timeout and no redirects, and nothing else uses the network. The JSON in the body, the clock, that a restart keeps a wait, and the queues that take a call to a sender and bring its reply back, are only tested.
-- **Replies (2, 3).** The delivery that was posted counts as delivered just if the reply is a 2xx, and no other does. Only a 2xx releases a paused endpoint, and a restart or forgetting its history doesn't. Any other reply from a paused one sets a wait of at least the probe interval, and no wait is shorter than the Retry-After that was read. Reading that header, and when a delivery is abandoned, are only tested.
+Several rules share these gaps, which are only tested:
+- Reading a request and passing it to the proved code.
+- That a request, a reply or a restart makes just the changes that it should, beyond what's said of it below. For example, only the change for a resend or a recover can bring back a skipped delivery, but it isn't proved that a release or a restart never makes one.
+- That a wait, once set, lasts through a restart and through other requests, except where that's said below.
+- That a post really starts once it's due and has a place.
+- That anything lasts through a kill.
+
+The rules:
+- **Order (1).** Deliveries join a backlog at its end, and leave from its front once they've succeeded or been given up. The only exceptions are a recover, a skip, and moving or abandoning a subscription's deliveries. Moving or abandoning keeps the order of those that go and of those that stay, and never takes one that's being posted.
+- **Posts (1, 2).** Each post goes to an endpoint's address, and carries the first delivery in its backlog. It's one POST, with a timeout and no redirects, and nothing else uses the network. That the endpoint has no post in flight, and that its wait is over, is checked before every post. The JSON in the body, the clock, and passing posts and replies between the worker's tasks, are only tested.
+- **Replies (2, 3).** The delivery that was posted counts as delivered just if the reply is a 2xx, and no other does. A 2xx ends a pause, and no other reply does, nor a restart, nor forgetting old history. Any other reply from a paused endpoint sets a wait of at least `--probe-every`, and no reply sets one that's shorter than its Retry-After. Reading that header, how long a backoff is, and when a delivery is abandoned, are only tested.
 - **Counts (3).** Each pending delivery waits exactly once, in its own endpoint's backlog, and nothing else waits there. Delivered, abandoned and pending always add up to the number matched. Forgetting old history changes no count.
-- **Saving (4).** Each round saves the dispatcher's changes to the journal before it releases its answers and posts. That no change is left out, and that they can be read back, is only tested.
-- **Matching (5).** An event whose id is new is accepted, and becomes pending for exactly those subscriptions of its own account that want it, at their addresses. A resend is done just if its delivery has ended, is in the history and is still wanted, and goes to the address that the same account gives now. Subscribing or unsubscribing changes no other subscription. Which kinds a pattern wants is only tested.
+- **Saving (4).** The worker saves its list of changes to the journal before it gives the answers or starts the posts that came with them. That no change is left off the list, and that it's saved whole or not at all and can be read back, is only tested.
+- **Matching (5).** An event whose id is new is accepted, and becomes pending for exactly those subscriptions of its own account that want it, at their addresses. A resend is done just if its delivery has ended, is in the history and is still wanted, and goes to the subscription's present address. Storing or removing a subscription changes no other. Which kinds a pattern wants is only tested.
 - **One account at an address (5).** A subscribe is refused just if another account has a subscription or a post in flight at that address, and then changes nothing. That no other delivery of another account can be waiting there is only tested.
-- **Following (7, 8).** A subscribe moves every delivery that waits at its subscription's earlier address to the new one, and only resets its failures. An unsubscribe abandons them. Neither changes any other delivery. A post that was marked as left behind, and doesn't get a 2xx, is abandoned or is pending at its subscription's address, as it was marked. Marking it, holding the others back, and where in the new backlog each one goes, are only tested, so rules 7 and 8 as a whole are too.
-- **Holds (9).** A hold is done just if the subscription exists, and no other account has a subscription or a post in flight at its address. It's then on hold until its release or an unsubscribe, through every other request, a new address, replies, forgetting and starting again from the saved ledger. No call is started to its address meanwhile, which rests on the ledger's check, below. A release takes that subscription off hold, and no other. That posts then start again, that an address which a hold has left is free, that a release keeps a pause and a wait, and that nothing expires on hold or for the time spent there, are only tested.
-- **Recovering (10, 11).** A recover makes pending, at the subscription's present address, exactly those of its abandoned deliveries that it still wants and that are late enough, and changes no other delivery. It's at most one change, matches nothing anew, and leaves each endpoint's pause, wait and post in flight alone. What was waiting keeps its order, and a first delivery that's known to have been tried stays first. A backlog that was in its events' order, apart from that one, still is. Knowing whether it has been tried, that the history lists events in the order in which they were accepted, the number in the answer, and that a change is saved whole or not at all, are only tested.
-- **Skipping (2, 12, 13).** A skip is done just if its delivery is pending and isn't being posted, and otherwise changes nothing. That delivery is then abandoned as `skipped`, with its attempts, and is in no backlog, so no call carries it. While it's in the history, only a resend or a recover of it makes it pending again. No other delivery changes, and the rest of every backlog keeps its order. A skip leaves each endpoint's pause, run of failures and gap alone, and can only shorten the wait of one that isn't paused, where its delivery was first. Given the last reply, the new wait keeps that reply's Retry-After and the gap, and after a 500 it's over if those are. Finding that reply, which other waits stay, which of the other answers is given, and that a skip lasts through a kill, are only tested.
-- **Places (6).** Each call takes a place, and no more are held than `--max-in-flight`. A quarter of them, rounded down, is out of reach of any one account's healthy endpoints, and of all the failing endpoints together. With at least 8 places, those two can't take them all between them. Which of the two a post counts against, that the option sets the number, and that a free place is really given out, are only tested.
+- **A new address or an unsubscribe (7, 8).** A subscribe moves the deliveries that wait at the subscription's earlier address to the new one, and only resets their failures. An unsubscribe abandons them. Neither changes any other delivery. A post in flight is marked to move or be abandoned too, and it's proved that the mark is obeyed unless the post gets a 2xx. Making that mark, keeping the others waiting until the post ends, and where each goes in the new backlog, are only tested, so rules 7 and 8 as a whole are too.
+- **Holds (9).** A hold is done just if the subscription exists, and no other account has a subscription or a post in flight at its address. It lasts until its release or an unsubscribe, even through a new address or a restart from the saved ledger. That an address isn't held is checked before every post. A release takes that subscription off hold, and no other. That an address is free once a hold has left it, that a release keeps a pause, and that nothing expires on hold or for the time spent there, are only tested.
+- **Recovering (10, 11).** A recover makes pending, at the subscription's present address, exactly those of its abandoned deliveries that it still wants and that `since` allows. It does so in one change, and leaves alone every other delivery, the number matched, and each endpoint's pause, wait and post in flight. What was waiting keeps its order, and a first delivery that's known to have been tried stays first. A backlog that was in its events' order, apart from that one, still is. That the recovered ones are in order is checked on every recover. Knowing whether the first has been tried, that the history lists events in the order in which they were accepted, and the number in the answer, are only tested.
+- **Skipping (12, 13).** A skip is done just if its delivery is pending and isn't being posted, and otherwise changes nothing. That delivery is then abandoned as `skipped`, with its attempts, and is in no backlog, so no post carries it. While it's in the history, only the change for a resend or a recover makes it pending again. No other delivery changes, and the rest of every backlog keeps its order. Which answer is given when it isn't `done` is only tested.
+- **The wait after a skip (2).** A skip leaves each endpoint's pause, run of failures and gap between posts alone, and lengthens no wait. It can only shorten the wait of an endpoint that isn't paused, where its delivery was first. The formula for the new wait is proved to keep a Retry-After and the gap, and to drop the backoff after a 500. That a skip uses it, at the right times and with the right reply, isn't proved. So it's only tested that a skip obeys a Retry-After and the gap, and otherwise makes the next event due at once.
+- **Places (6).** Each post takes a place, and no more are taken than there are. One account's healthy endpoints get at most three quarters of them, rounded up, and so do all the failing endpoints together. With at least 8 places, one account and the failing endpoints can't take them all between them. Whose share a post counts against, and that `--max-in-flight` sets the number, are only tested.
 
 ## What's checked at run time
-- The ledger refuses a change that doesn't fit, such as a second post to an endpoint, one that's early, held back or to a held endpoint, a reply with no post, or a recover whose deliveries are out of order. The worker then panics before it has saved or sent anything of that round. So the proofs above show that it never makes a wrong call, and only tests show that it doesn't panic.
+- The ledger refuses a change that doesn't fit, such as a second post to an endpoint, one that's early, held back or to a held endpoint, a reply with no post, or a recover whose deliveries are out of order. The worker then panics before it has saved or sent anything of that round. So the proofs above show that it never makes such a change, and only tests show that it doesn't panic.
 - A snapshot is checked against the ledger's rules when it's read, and so is each change that follows it.
 
 ## What's only tested
