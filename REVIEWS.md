@@ -41,3 +41,43 @@ All of this was on the program from `stet build`, and found nothing.
 - A backlog of a million, 50,000 accounts, and a snapshot of over 4 GiB with a restart from it.
 
 I didn't try HTTPS, folders from earlier releases, or setting the date.
+
+## 2027-01-07, at 202fd9d
+I looked where the review above didn't, and found one more bug. It doesn't show with the default `--keep`. The bug above is still there, with the same result.
+
+### Bug: with a short `--keep`, one large backlog slows every account's posts, and makes a restart take longer and longer
+Ann has a million pending deliveries, as in README.md's examples, at an endpoint that's down. Bob's endpoint answers every post with a 200 at once. Make the folder with these lines, where each payload is a string of 200 bytes:
+
+    {"type":"subscribe","account":"ann","id":"b","url":"http://127.0.0.1:9/down","kinds":["*"]}
+    {"type":"event","id":"e0","account":"ann","kind":"k","payload":"xxx…"}
+    … and the same for e1 to e999999
+    {"type":"drain"}
+
+**Posts.** Start `courier run state --keep 5s`, subscribe bob, and send him 200 events. They took this long to arrive:
+
+| Ann's backlog | `--keep 72h` | `--keep 1m` | `--keep 5s` | `--keep 1s` |
+|-|-|-|-|-|
+| 1,000,000 | 0.6 s | 0.5 s | **69 s** | **126 s** |
+| 300,000 | 0.7 s | | | **38 s** |
+| 100,000 | 0.3 s | | | 0.5 s |
+
+**Restarts.** With ann's million on hold, start `courier run state --keep 1m`, and leave it idle, with its input open. `status` took 5 s at first, and **74 s** after 20 minutes. After a drain, the next `run` took **82 s** to give its first answer. Two more starts, with the default `--keep`, took 77 s and 72 s, so restarting doesn't clear it. I didn't run it for longer, but at that rate each day of running adds over an hour.
+
+**The right answer** is that bob's events take about a second, and that a start or a `status` takes about 5 s, as it did 20 minutes earlier with the very same deliveries. Rule 6 says that a failing endpoint doesn't hold up the others, and this isn't one of its limits. `--keep` may be anything above 0s, and a short one is the only way to keep little history. None of ann's deliveries had ended, so there was nothing of hers to forget. README.md lists what makes a large backlog slow, and this isn't among it.
+
+### For the owner to decide
+I saw both of these.
+- **One run without the usual `--keep` forgets the history at once.** A folder kept with `--keep 720h` had two deliveries that were rejected four days earlier, and `history` listed them. I started `run` without the option, and sent a recover 0.3 s later. It answered `"deliveries":0`, and both were gone for good, with no warning. When the line was already waiting at the start, it recovered both.
+- **A 2xx counts as delivered even if the post was cut off.** An endpoint answered 200 on reading the headers, and then read a 20 MB body at about 1 MB/s. It had 7.8 MB of it when the connection was reset, and the history says `delivered`, with a plain 200. Bodies that it could read within the timeout arrived whole.
+
+### What else I tried
+All of this was on the program from `stet build`, and found nothing.
+- **HTTPS.** Five kinds of key, TLS 1.2, a self-signed certificate and one for another host, 20 MB posts, and a proxy in the environment. The TLS helper killed, signalled, missing, or removed during a run.
+- **Hostile endpoints beside a healthy HTTPS one.** 400 that stall the handshake, never read 8 MB, send 1xx without end, or drip their headers. The healthy one never waited a second. Nor did stalled handshakes hold up another account at the same host.
+- **Folders from four earlier releases.** 224 random ones, killed or drained while busy, of which 90 had deliveries left behind. `status` and `history` agreed with the old build's, and all that was pending went out as NOTES.md says.
+- **Drains.** 815 by request, SIGTERM and Ctrl-C, in the middle of a stream of 22,910 events to failing HTTPS endpoints. What was saved was just what was answered, each event got one 200, in order, and no posts overlapped.
+- **The date,** ten days back and forward between runs, with a pause, a hold, a recover and a skip. For this and the four-day-old folder above, one of the runs was a copy of the program with its clock shifted.
+- `status` beside a worker that's taking events at full speed, closed standard streams, a limit on the journal's size, a worker that's suspended past the timeout, and a million deliveries expiring at once.
+- 18 odd paths as they arrive at the endpoint, 7 spellings of a private address, bad UTF-8 and repeated names in a line, and each `since` in the history given back to a recover.
+
+I didn't try hosts that are slow to look up or have several addresses, which needs a name server, or setting the date during a run.
