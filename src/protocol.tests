@@ -35,6 +35,11 @@ test "a recover may have a time" {
   expect recover_since(json.quote(since)) == :recover(owner, Moment.epoch() + 9h + 500ms)
 }
 
+test "a since may be in the year -1 or 10000 once its offset is taken off" {
+  since = each("9999-12-31T23:59:59-08:00", "0000-01-01T00:00:00+23:59", "9999-12-31T23:59:60Z")
+  expect recover_since(json.quote(since)) is :recover(_, some(_))
+}
+
 test "any other since is refused" {
   refused: Request = :unreadable(`"since": must be an RFC 3339 time`)
   expect recover_since(each("null", "0", "true", "[]", `""`, `"now"`, `"2027-01-06"`)) == refused
