@@ -40,6 +40,30 @@ test "a since may be in the year -1 or 10000 once its offset is taken off" {
   expect recover_since(json.quote(since)) is :recover(_, some(_))
 }
 
+type Year = Int where 0 <= it <= 9999
+type SecondOfDay = Int where 0 <= it < 86_400
+
+fn clock_face(minutes: Int) -> Text { "{(minutes / 60).zero_pad(2)}:{(minutes % 60).zero_pad(2)}" }
+
+test "a since is the moment that it names, in any year and at any offset" (
+  year: Year,
+  second: SecondOfDay,
+  offset: time.Offset,
+) {
+  // These count the days from 1970 to the start of that year, and of the next.
+  (first, next) = (days_before(year) - days_before(1970), days_before(year + 1) - days_before(1970))
+  zone = (if offset < 0 { "-" } else { "+" }) + clock_face(offset.abs())
+  for (date, day) in [("01-01", first), ("03-01", next - 306), ("12-31", next - 1)] {
+    since = "{year.zero_pad(4)}-{date}T{clock_face(second / 60)}:{(second % 60).zero_pad(2)}{zone}"
+    expect recover_since(json.quote(since)) is :recover(_, some(moment))
+      and moment.seconds() == day * 86_400 + second - offset * 60
+  }
+}
+
+fn days_before(year: Int) -> Int {
+  year * 365 + year.ceil_div(4) - year.ceil_div(100) + year.ceil_div(400)
+}
+
 test "any other since is refused" {
   refused: Request = :unreadable(`"since": must be an RFC 3339 time`)
   expect recover_since(each("null", "0", "true", "[]", `""`, `"now"`, `"2027-01-06"`)) == refused
