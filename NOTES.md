@@ -48,7 +48,7 @@ For rules 1 and 2, an endpoint has given up a delivery that moved away from it.
 - If the input ends without a drain, the worker exits once no post is in flight and everything pending is at held endpoints.
 - `status` lists every held endpoint, with the state `held` and no `next_post_at`. Those that are otherwise unused come last.
 - A recover resends each of the subscription's abandoned deliveries that's in the history and that it still wants, whatever the reason, or with `since` just those abandoned at or after then. Each counts as a resend in every way but its place. It needs no hold, and the endpoint keeps its pause and wait.
-- `since` is an RFC 3339 time, which may have a space for its `T`, and is read to the microsecond. Anything else is refused, including `null` and an offset such as `+0100`.
+- `since` is any RFC 3339 time, even one that its offset takes outside the years 0 to 9999. It may have a space for its `T`, and is read to the microsecond. Anything else is refused, including `null` and an offset such as `+0100`.
 - Recovered deliveries keep the order in which their events were accepted. Each goes just ahead of the first waiting delivery, of any subscription, whose event was accepted later, or else at the end.
 - The backlog's first delivery stays first, and is passed over in finding those places, if it's being posted or has been posted since it last joined this backlog. A post that was left behind still moves ahead of what its subscription recovered meanwhile. It has then joined anew, even if the subscription has come back to the same address.
 - An earlier release's snapshot doesn't say where an attempt was made. So a first delivery that moved after a 429, a 503 that asked for a wait, or a crash, counts as tried if its new endpoint's last reply set a wait too, since rule 1 comes first.

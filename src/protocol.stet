@@ -88,11 +88,17 @@ fn parse(text: [u8]) -> Request {
   }
 }
 
-// `time.parse` also takes offsets such as +01 and +0100, which RFC 3339 doesn't.
+const four_centuries = 24h * 146_097  // after which the calendar repeats
+
+// `time.parse` refuses a time that its offset takes outside the years 0 to 9999, so it's given the
+// same date in a year near ours. It also takes offsets such as +01 and +0100, which RFC 3339
+// doesn't.
 fn parse_time(value: json.RawJson) -> Moment? {
   text = value.decode<Text>() catch _ { return none }
-  moment = try time.parse(text)
-  if text[text.size - 1] is 'Z' | 'z' or text[text.size - 3] == ':' { moment } else { none }
+  year = try (try text.bytes.slice(0, 4)).parse_digits(10)
+  near = try time.parse(concat(["{2000 + year % 400}", text.bytes[4..]]))
+  if text[text.size - 1] is not 'Z' | 'z' and text[text.size - 3] != ':' { return none }
+  near + four_centuries * (year / 400 - 2000 / 400)
 }
 
 // An endpoint is known by its address, so two spellings of one have to share a backlog.

@@ -69,6 +69,8 @@ test "any other since is refused" {
   expect recover_since(each("null", "0", "true", "[]", `""`, `"now"`, `"2027-01-06"`)) == refused
   expect recover_since(`"2027-01-06T09:00:00` + each("", "+01", "+0100", "Z ") + `"`) == refused
   expect recover_since(each(`"2027-02-30T09:00:00Z"`, `"2027-01-06T09:00Z"`)) == refused
+  expect recover_since(`"` + each("1900", "+400", "-400", "400é", "10000") + `-02-29T09:00:00Z"`)
+    == refused
 }
 
 test "a bad line says what's wrong" {
