@@ -1,7 +1,7 @@
 # Notes
 
 ## Open questions
-- **Should a skip end a paused endpoint's wait too?** It doesn't. The ticket says that the next event is due at once, but doesn't mention pauses, and rule 2 puts a wait between probes, so the rule comes first. By default a stuck event pauses its endpoint within 15 seconds, so this is the usual case: the skip is `done`, and the next event is the next probe, at most 5 minutes later (`--probe-every`). The wait before the first probe is kept like the others. The alternative is to make a skip an exception to rule 2, and then a run of skips could probe an endpoint that's down with no wait at all.
+None.
 
 ## Rules that must always hold
 1. An endpoint never gets an event until the previous one has succeeded or been given up.
@@ -54,6 +54,7 @@ For rules 1 and 2, an endpoint has given up a delivery that moved away from it.
 - An earlier release's snapshot doesn't say where an attempt was made. So a first delivery that moved after a 429, a 503 that asked for a wait, or a crash, counts as tried if its new endpoint's last reply set a wait too, since rule 1 comes first.
 - Deliveries only expire from the front of a backlog, so old ones wait for any recovered ones ahead of them, whose age has started again.
 - A skip only shortens a wait if its delivery was first, its latest post was there and failed, and the endpoint isn't paused. So the wait after a crash stays, and so does one that was set before the delivery last joined the backlog. A Retry-After and the gap between posts, including the gap after a good probe, still count from that reply.
+- A skip doesn't end a paused endpoint's wait, even before its first probe. The next event is its next probe.
 - A skip leaves the endpoint's run of failures as it is, so the next failure backs off further, and may pause it. The part of a wait that a skip takes away doesn't count as failing.
 - `--max-in-flight` can be at most 65,535. Each place needs 5 open files, and the worker 32 more. Under a lower hard limit (`ulimit -Hn`) it uses fewer places and says so, or exits with 1 if there's room for none. A limit of 1,024 gives 198.
 - An account has to leave as many of the `--max-in-flight` places free as its healthy endpoints already hold, up to a quarter of them. A free place goes to the account that holds the fewest. A post counts against the account whose event it is.
