@@ -968,3 +968,29 @@ test "whatever fails, a skipped event isn't posted again, and the rest come in o
     expect_in_order("a", "e1 e2 e4")
   })
 }
+
+// Adds a member to a line.
+fn having(line: Str, name: Str, value: Str) -> Text {
+  line.replace("}", ",{json.quote(name)}:{json.quote(value)}}")
+}
+
+fn refused(reason: Str) -> Text { `{"result":"refused","reason":` + json.quote(reason) + "}" }
+
+test "a request with a name that it doesn't have is refused, and changes nothing" with scenarios {
+  with_courier(() => {
+    anns = subscribe("a", "http://10.0.0.1/a")
+    expect_answers("0 delivered, 1 abandoned, 1 pending", [
+      (having(anns, "secret", "x"), refused(`"secret": unknown name`)),
+      (events("e0"), accepted(0)),
+      (anns, done),
+      (ask("hold"), done),
+      (having(events("e1"), "created", "5"), accepted_once),
+      (events("e2"), accepted_once),
+      (skip("e2"), done),
+      (having(skip("e1"), "account", "bob"), refused(`"account": unknown name`)),
+      (having(ask("recover"), "sinse", "2099-01-01T00:00:00Z"), refused(`"sinse": unknown name`)),
+      (having(having(ask("release"), "why", "fixed"), "at", "1"), refused(`"why": unknown name`)),
+      (having(drain, "why", "deploy"), done),
+    ])
+  })
+}
