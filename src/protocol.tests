@@ -113,6 +113,46 @@ test "a payload only has to be JSON, and other members are ignored" {
   expect parse(line) is :publish(event) and event.payload == payload
 }
 
+// A line of each type, with every name that it has.
+const full_lines: List<Text> = [
+  `{"type":"subscribe","account":"a","id":"s","url":"https://a.example/","kinds":["k"]}`,
+  `{"type":"unsubscribe","account":"a","id":"s"}`,
+  `{"type":"resend","event":"e","subscription":"s"}`,
+  `{"type":"skip","event":"e","subscription":"s"}`,
+  `{"type":"hold","account":"a","id":"s"}`,
+  `{"type":"release","account":"a","id":"s"}`,
+  `{"type":"recover","account":"a","id":"s","since":"2027-01-06T09:00:00Z"}`,
+  `{"type":"event","id":"e","account":"a","kind":"k","payload":1}`,
+  `{"type":"drain"}`,
+]
+
+test "only an event or a drain may have other names, and else the first of them is reported" (
+  drawn: Text,
+  place: u8,
+  value: json.Sample,
+) {
+  names = full_lines.flat_map(line => names_in(line)) + [drawn, "", "Type", "stet_version"]
+  for line in full_lines {
+    expect parse(line) is not :unreadable(_)
+    for name in names.filter(name => not names_in(line).has(name)) {
+      var members = line[1..line.size - 1].split(',').map(member => copy member)
+      members.insert(Int(place) % (members.size + 1), "{json.quote(name)}:{value.tree().json()}")
+      expect parse("\{{members.join(",")},\"also\":1}") == match parse(line) {
+        :publish(_) | :drain => parse(line)
+        else => :unreadable("{json.quote(name)}: unknown name")
+      }
+    }
+  }
+}
+
+fn names_in(line: Str) -> List<Text> {
+  json.parse(line).root().entries().map(member => member.name)
+}
+
+test "a misspelled name is reported as such, and not as the one that's missing" {
+  expect parse(`{"type":"hold","acount":"a","id":"s"}`) == :unreadable(`"acount": unknown name`)
+}
+
 test "a damaged line is refused, or else gives a body that's JSON" (position: u16, byte: u8) {
   var line = copy `{"type":"event","id":"e","account":"a","kind":"k","payload":[{"n":"x"}]}`.bytes
   line[Int(position) % line.size] = byte
