@@ -34,6 +34,7 @@ For rules 1 and 2, an endpoint has given up a delivery that moved away from it.
 - If two subscriptions of one endpoint match an event, it's posted twice. The body names the subscription.
 - A kind in a subscription is exact, or ends in `*` to match whatever starts with the rest.
 - A line is refused if an id, an account, a kind or an address has half of a surrogate pair, such as `\ud83d`. A payload may be any JSON, and is posted as it was written.
+- A request with a name that its type doesn't have is refused for the first such name, whatever else is wrong with its values. Events and drains ignore such names.
 - Event ids are shared by all accounts. An event that comes again is a `duplicate` for as long as it's in the history, and a different event with its id is refused.
 - A resend joins the end of the backlog, at the subscription's present address, with its failures back at zero. It's refused if the subscription no longer wants the event, and is a `duplicate` if the delivery is pending.
 - A resend isn't counted again. The delivery goes back to pending, and then counts by how the resend ends, even if it had been delivered before.

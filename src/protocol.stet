@@ -34,16 +34,29 @@ type Line =
   | hold(OwnerLine)
   | release(OwnerLine)
   | recover(RecoverLine)
-  | drain
+  | drain(DrainLine)
 
 data SubscribeLine { account: Name, id: Name, url: Text, kinds: Patterns }
 data OwnerLine { account: Name, id: Name }
-data EventLine { id: Name, account: Name, kind: Name }
 data KeyLine { event: Name, subscription: Name }
 data RecoverLine { account: Name, id: Name, since: json.RawJson? }  // raw, so that null isn't none
 Line is Json { tag = :member("type") }
 
-data PayloadMember is Json { payload: json.RawJson }
+// These ignore every other name. Without its field, json would take "stet_version" for its own.
+data EventLine { id: Name, account: Name, kind: Name, stet_version: json.RawJson? }
+data PayloadMember is Json { payload: json.RawJson, stet_version: json.RawJson? }
+data DrainLine { stet_version: json.RawJson? }
+
+// Returns the names that a line may have besides "type", or none if it may have any.
+fn names_of(line_type: Str) -> List<Str>? {
+  match line_type {
+    "subscribe" => ["account", "id", "url", "kinds"]
+    "unsubscribe" | "hold" | "release" => ["account", "id"]
+    "resend" | "skip" => ["event", "subscription"]
+    "recover" => ["account", "id", "since"]
+    else => none
+  }
+}
 
 // Returns a request for each line that this chunk of input completes, and keeps the start of the
 // next line in `unread`. The end of the input, which is none, completes a line too.
@@ -62,7 +75,11 @@ pub fn take_requests(edit unread: List<u8>, chunk: List<u8>?) -> List<Request> {
 // character. A payload is read apart from them, because it may be any JSON.
 fn parse(text: [u8]) -> Request {
   line = json.decode_strict<Line>(text, ignores_unknown_names: true) catch e {
-    return :unreadable("{e}")
+    return :unreadable(fault_in_names(text) else "{e}")
+  }
+
+  if line is not :event(_) | :drain(_) and fault_in_names(text) is some(reason) {
+    return :unreadable(reason)
   }
 
   match line {
@@ -71,7 +88,7 @@ fn parse(text: [u8]) -> Request {
       :subscribe(Subscription { account, id, url: address, kinds })
     }
     :unsubscribe(OwnerLine { account, id }) => :unsubscribe(account, id)
-    :event(EventLine { id, account, kind }) => {
+    :event(EventLine { id, account, kind, .. }) => {
       member = json.decode<PayloadMember>(text) catch e { return :unreadable("{e}") }
       :publish(Event { id, account, kind, payload: member.payload.text() })
     }
@@ -84,8 +101,23 @@ fn parse(text: [u8]) -> Request {
       earliest = parse_time(given) else return :unreadable(`"since": must be an RFC 3339 time`)
       :recover(Owner { account, id }, earliest)
     }
-    :drain => :drain
+    :drain(_) => :drain
   }
+}
+
+// Returns why a request is refused, if it has a name that its type doesn't. `json.decode_strict`
+// could find one too, but doesn't always say which it is.
+fn fault_in_names(text: [u8]) -> Text? {
+  options = json.Options { allow_duplicates: true, keep_deeper_raw: true }
+  line = json.parse_with(text, options) catch _ { return none }
+  known = try names_of(try line.at("type").as_text())
+  for member in try line.root().as_object() {
+    if member.name != "type" and not known.has(member.name) {
+      return "{json.quote(member.name)}: unknown name"
+    }
+  }
+
+  none
 }
 
 const four_centuries = 24h * 146_097  // after which the calendar repeats
