@@ -1,0 +1,85 @@
+#!/usr/bin/env python3
+# Ann has a large backlog. In the built worker, a short --keep mustn't slow bob's posts, or whatever
+# reads the folder afterwards, and his history still has to be cut back.
+import http.server, json, os, resource, shutil, subprocess, threading, time
+
+PROGRAM, BOBS_EVENTS = os.environ["PROGRAM"], 200
+ENV = {**os.environ, "STET_TREAT_AS_PUBLIC": "127.0.0.1/32"}
+posts = threading.Semaphore(0)
+
+
+class Endpoint(http.server.BaseHTTPRequestHandler):
+    def do_POST(self):
+        self.rfile.read(int(self.headers["content-length"]))
+        self.send_response(204)
+        self.end_headers()
+        posts.release()
+
+    def log_message(self, *_):
+        pass
+
+
+def line(**members):
+    return json.dumps(members) + "\n"
+
+
+def subscribe(account, id, url):
+    return line(type="subscribe", account=account, id=id, url=url, kinds=["*"])
+
+
+def events(account, count):
+    one = line(type="event", id=f"{account}%d", account=account, kind="k", payload="x" * 200)
+    return "".join(one % n for n in range(count))
+
+
+def courier(*args, input=""):
+    done = subprocess.run([PROGRAM, *args], input=input, text=True, capture_output=True, check=True, timeout=120)
+    return done.stdout
+
+
+# Returns the processor time that's been used by commands that have ended. Other scripts run beside
+# this one, so the clock would be a poor measure.
+def used():
+    return resource.getrusage(resource.RUSAGE_CHILDREN).ru_utime
+
+
+# Returns what it takes to start a worker and post bob's events, and then to read its history.
+def costs(keep, is_short):
+    shutil.rmtree("state", ignore_errors=True)
+    shutil.copytree("backlog", "state")
+    began = used()
+    run = [PROGRAM, "run", "state", "--keep", keep]
+    worker = subprocess.Popen(run, env=ENV, text=True, stdin=subprocess.PIPE, stdout=subprocess.DEVNULL)
+    try:
+        worker.stdin.write(subscribe("bob", "s", f"http://127.0.0.1:{server.server_port}/") + events("bob", BOBS_EVENTS))
+        worker.stdin.flush()
+        deadline = time.monotonic() + 60
+        for _ in range(BOBS_EVENTS):
+            assert posts.acquire(timeout=max(deadline - time.monotonic(), 0)), f"bob is held up at --keep {keep}"
+
+        time.sleep(3 if is_short else 0)
+        worker.communicate(line(type="drain"), timeout=60)
+        assert worker.returncode == 0
+    finally:
+        worker.kill()
+
+    ran = used()
+    assert courier("history", "state", "--account", "bob").count("\n") == (0 if is_short else BOBS_EVENTS)
+    return ran - began, used() - ran
+
+
+def compare(name, backlog, short_keeps):
+    shutil.rmtree("backlog", ignore_errors=True)
+    assert '"refused"' not in courier("run", "backlog", input=backlog + line(type="drain"))
+    usual = costs("72h", is_short=False)
+    for keep in short_keeps:
+        for job, taken, by_default in zip(["the run", "the history"], costs(keep, is_short=True), usual):
+            print(f"{name}, --keep {keep}: {job} took {taken:.2f} s, against {by_default:.2f} s")
+            assert taken < by_default * 2 + 0.5
+
+
+server = http.server.ThreadingHTTPServer(("127.0.0.1", 0), Endpoint)
+threading.Thread(target=server.serve_forever, daemon=True).start()
+
+down = subscribe("ann", "s", "http://10.0.0.1/down")
+compare("a million at an endpoint that's down", down + events("ann", 1_000_000), ["1s"])
