@@ -256,6 +256,22 @@ test "an idle worker sleeps for at least a second after a cut, however short or 
   expect dispatcher.next_due() is some(at) and at > now + 1s
 }
 
+// Whatever is saved is read again by each start, `status` and `history`, until the next snapshot.
+test "once nothing is left to forget, time alone saves nothing, however short the history" (
+  keep: pacing.Wait,
+  pending: u8,
+) {
+  var dispatcher = Dispatcher.new(Ledger.new(), Policy { ..policy, keep }, 9, start)
+  dispatcher.move_a_to("a")
+  expect dispatcher.handle(:hold(owner_a), start) == :done
+  for number in 0..Int(pending) { dispatcher.publish_all(["e{number}"]) }
+  _ = dispatcher.take_unsaved()
+  for _ in 0..20 {
+    dispatcher.forget_if_due(dispatcher.next_due() else panic("it isn't draining"))
+    expect dispatcher.take_unsaved().is_empty()
+  }
+}
+
 test "an endpoint stays paused after its history is forgotten" {
   var dispatcher = dispatcher_for(["a"])
   dispatcher.publish_all(["e1"])

@@ -656,6 +656,7 @@ fn World.check_history(self) {
     }
   }
 
+  for id, sent in @sent { expect @saved.events.has(id) == sent.is_remembered }
   for url, customer in @customers {
     expect @saved.endpoints.has(url) == customer.is_in_status
     expect @saved.holds.is_held(url) == @is_held(url)

@@ -83,3 +83,12 @@ threading.Thread(target=server.serve_forever, daemon=True).start()
 
 down = subscribe("ann", "s", "http://10.0.0.1/down")
 compare("a million at an endpoint that's down", down + events("ann", 1_000_000), ["1s"])
+
+# Each of these is large in another way. At 1us, every round of the worker cuts the history.
+for endpoints, subscriptions, count in [(1, 1, 100_000), (1, 1000, 100), (100_000, 100_000, 1)]:
+    backlog = "".join(
+        subscribe("ann", f"s{n}", f"http://10.0.0.1/{n % endpoints}") + line(type="hold", account="ann", id=f"s{n}")
+        for n in range(subscriptions)
+    )
+    name = f"{count} events on hold for {subscriptions} subscriptions at {endpoints} endpoints"
+    compare(name, backlog + events("ann", count), ["1us", "10ms"])
