@@ -14,7 +14,7 @@ fn check(at_a: [Str], at_b: [Str]) -> Bool {
   }
 
   for (url, events) in [("a", at_a), ("b", at_b)] {
-    edit endpoint = endpoints.get_or_insert(url, Endpoint.new(start))
+    edit endpoint = endpoints.get_or_insert(url, Endpoint.new(start, 1))
     for event in events { endpoint.add(Key { event, subscription: "s" }) }
   }
 

@@ -19,14 +19,15 @@ pub type Endpoint {
   pub readonly in_flight: Post? = none,
   pub readonly pace: Pace,
   front: Front = :unrecorded,
+  pub number: Size = 0,
 }
   // What's being posted is always the oldest delivery that hasn't succeeded or been given up.
   claim if @in_flight is some(post) { @backlog.first() == post.key }
 
 pub Endpoint is Bytes
 
-pub fn Endpoint.new(now: Moment) -> Endpoint {
-  Endpoint { pace: Pace { decided_at: now, next_at: now }, front: :untried }
+pub fn Endpoint.new(now: Moment, number: Size) -> Endpoint {
+  Endpoint { pace: Pace { decided_at: now, next_at: now }, front: :untried, number }
 }
 
 pub fn Endpoint.add(edit self, take key: Key) {

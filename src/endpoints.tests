@@ -3,7 +3,7 @@ import ./pacing { Reply }
 import ./samples { start, status }
 
 fn endpoint_with(events: [Str]) -> Endpoint {
-  var endpoint = Endpoint.new(start)
+  var endpoint = Endpoint.new(start, 1)
   for event in events { endpoint.add(Key { event, subscription: "s" }) }
   endpoint
 }

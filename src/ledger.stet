@@ -1,14 +1,23 @@
 // All that the worker has to remember. It only changes by `apply`, so applying the saved changes
 // again brings it back.
+part upgrades
+
 import bytes { Bytes }
 import ./backlogs { backlog_at, check_backlogs, each_waits_once, is_pending_at }
 import ./endpoints { Endpoint, Key, with_inserted }
 import ./holds { Holds }
 import ./merging { arrival, is_in_order, merged_behind, rank }
 import ./pacing { Pace, Reply, Status }
+import ./tallies { check_tallies, is_tallied }
 import ./subscriptions { Event, Owner, Subscription, Subscriptions }
 
-pub data Accepted is Bytes { event: Event, at: Moment }
+pub data Accepted is Bytes {
+  event: Event,
+  at: Moment,
+  number: Size = 0,
+  deliveries: Size = 0,  // how many of its deliveries are in the history
+}
+
 pub data Attempt is Bytes { at: Moment, reply: Reply }
 
 pub data Delivery is Bytes {
@@ -18,6 +27,7 @@ pub data Delivery is Bytes {
   failures: Size = 0,  // since it was last resent
   resends: Size = 0,
   attempts: List<Attempt> = [],
+  number: Size = 0,
 }
 
 // How a post ended, and what that made of its delivery and its endpoint.
@@ -70,11 +80,16 @@ pub type Ledger {
   // The subscriptions that have left an address while a post to it was in flight, until it ends.
   pub readonly left_posts: Map<Owner, Fate> = Map(),
   pub readonly holds: Holds = Holds.new(),
+  // Events, deliveries and endpoints are numbered as they're added. Only that says which came
+  // first, since a removal reorders a Map.
+  last_number: Size = 0,
 }
   // Each pair has one record, and so one status, until it's forgotten.
   claim @matched == @deliveries.size + @forgotten_delivered + @forgotten_abandoned
   claim every key, _ in @deliveries { @events.has(key.event) }
   claim every id, accepted in @events { accepted.event.id == id }
+  claim is_tallied(@events, @deliveries)
+  claim check_tallies(@events, @deliveries)  // the same, in a form that a reader can test
 
   // As many are waiting at the endpoints as are counted as pending.
   claim @deliveries.values().count(delivery => delivery.status is :pending)
@@ -85,12 +100,28 @@ pub type Ledger {
   claim each_waits_once(@deliveries, @endpoints)
   claim check_backlogs(@deliveries, @endpoints)  // the same, in a form that a reader can test
 
-pub Ledger is Bytes { is_saved = true }
+pub Ledger is Bytes {
+  is_saved = true
+  version = 2
+  fn upgrade(take old: LedgerV1) -> Ledger { old.upgraded() }
+}
 
 pub fn Ledger.new() -> Ledger { Ledger {} }
 
+fn count_up(edit last: Size) -> Size {
+  last += 1
+  last
+}
+
 pub fn Ledger.owner_of(self, key: Key) -> Owner {
   Owner { account: @events[key.event].event.account, id: key.subscription }
+}
+
+// Returns the positions in `deliveries`, in the order in which those were added.
+pub fn Ledger.oldest_first(self) -> List<Int> {
+  var positions = List.filled_by(@deliveries.size, at => at)
+  positions.sort_by_int(at => @deliveries.value_at(at).number)
+  positions
 }
 
 // Returns whether this delivery has to wait for its subscription's post to an address that it left.
@@ -273,7 +304,7 @@ fn Ledger.accept(edit self, event: Event, targets: Map<Text, Text>, now: Moment)
   }
 
   if @events.has(event.id) { fail Impossible {} }
-  @events[event.id] = Accepted { event, at: now }
+  @events[event.id] = Accepted { event, at: now, number: count_up(edit @last_number) }
   for subscription, url in targets {
     invariant every other, address in targets {
       _rest.has(other)
@@ -300,8 +331,9 @@ fn Ledger.add_delivery(edit self, key: Key, url: Str, now: Moment) {
       == backlog_at(old @endpoints, address) + if address == url { [key] } else { [] }
   }
 
-  @deliveries[key] = Delivery { url, since: now }
-  @endpoints.get_or_insert(url, Endpoint.new(now)).add(key)
+  @deliveries[key] = Delivery { url, since: now, number: count_up(edit @last_number) }
+  @events[key.event].deliveries += 1
+  @endpoints.get_or_insert(url, Endpoint.new(now, count_up(edit @last_number))).add(key)
   @matched += 1
 }
 
@@ -357,7 +389,7 @@ fn Ledger.move(edit self, move: Move, now: Moment) {
   }
 
   claim every url: Text { keeps_post_and_pace(old @endpoints, @endpoints, url) }
-  claim identical(self, Ledger { ..old self, deliveries: @deliveries, endpoints: @endpoints })
+  claim has_only_requeued(old self, self)
 
   if move.ahead_of is some(next) and @endpoints.get(move.to)?.in_flight?.key == next {
     fail Impossible {}
@@ -376,7 +408,18 @@ fn Ledger.move(edit self, move: Move, now: Moment) {
 
   if keys.is_empty() { return }
   readdress(edit @deliveries, keys, move.to)
-  @endpoints.get_or_insert(move.to, Endpoint.new(now)).insert_all(keys, move.ahead_of)
+  @endpoints.get_or_insert(move.to, Endpoint.new(now, count_up(edit @last_number)))
+    .insert_all(keys, move.ahead_of)
+}
+
+// Nothing but deliveries and endpoints has changed.
+spec fn has_only_requeued(before: Ledger, after: Ledger) -> Bool {
+  identical(after, Ledger {
+    ..before,
+    deliveries: after.deliveries,
+    endpoints: after.endpoints,
+    last_number: after.last_number,
+  })
 }
 
 pub spec fn keeps_post_and_pace(
@@ -393,7 +436,7 @@ spec fn pending_count(deliveries: Map<Key, Delivery>) -> Int {
 }
 
 fn readdress(edit deliveries: Map<Key, Delivery>, keys: [Key], url: Str) {
-  claim deliveries.size == old deliveries.size
+  claim deliveries.keys() == old deliveries.keys()
     and pending_count(deliveries) == pending_count(old deliveries)
   claim every key: Key {
     deliveries.get(key)
@@ -405,7 +448,7 @@ fn readdress(edit deliveries: Map<Key, Delivery>, keys: [Key], url: Str) {
   }
 
   for at, moved in keys {
-    invariant deliveries.size == old deliveries.size
+    invariant deliveries.keys() == old deliveries.keys()
       and pending_count(deliveries) == pending_count(old deliveries)
     invariant every key: Key {
       deliveries.get(key)
@@ -447,7 +490,7 @@ fn Ledger.abandon(edit self, owner: Owner, url: Str, now: Moment) {
   }
 
   claim every address: Text { keeps_post_and_pace(old @endpoints, @endpoints, address) }
-  claim identical(self, Ledger { ..old self, deliveries: @deliveries, endpoints: @endpoints })
+  claim has_only_requeued(old self, self)
 
   edit endpoint = @endpoints.get(url) else fail Impossible {}
   keys = endpoint.take_out(key => belongs_to(key, owner, @events))
@@ -466,7 +509,7 @@ fn give_up(edit deliveries: Map<Key, Delivery>, keys: [Key], now: Moment) {
     keys.count_of(key) <= Int(deliveries.get(key)?.status is some(:pending))
   }
 
-  claim deliveries.size == old deliveries.size
+  claim deliveries.keys() == old deliveries.keys()
     and pending_count(deliveries) == pending_count(old deliveries) - keys.size
   claim every key: Key {
     deliveries.get(key)
@@ -478,7 +521,7 @@ fn give_up(edit deliveries: Map<Key, Delivery>, keys: [Key], now: Moment) {
   }
 
   for at, ended in keys {
-    invariant deliveries.size == old deliveries.size
+    invariant deliveries.keys() == old deliveries.keys()
       and pending_count(deliveries) == pending_count(old deliveries) - at
     invariant every key: Key {
       deliveries.get(key)
@@ -573,7 +616,7 @@ fn Ledger.resend(edit self, key: Key, url: Str, now: Moment) {
   if delivery.status is :pending { fail Impossible {} }
 
   delivery.resend(url, now)
-  @endpoints.get_or_insert(url, Endpoint.new(now)).add(key)
+  @endpoints.get_or_insert(url, Endpoint.new(now, count_up(edit @last_number))).add(key)
 }
 
 fn Delivery.resend(edit self, url: Str, now: Moment) {
@@ -597,11 +640,11 @@ fn Ledger.recover(edit self, keys: [Key], url: Str, now: Moment) {
 
   claim if succeeds { are_resent(old @deliveries, @deliveries, keys, url, now) }
   claim every address: Text { keeps_post_and_pace(old @endpoints, @endpoints, address) }
-  claim identical(self, Ledger { ..old self, deliveries: @deliveries, endpoints: @endpoints })
+  claim has_only_requeued(old self, self)
 
   if not @can_recover(keys) { fail Impossible {} }
 
-  edit endpoint = @endpoints.get_or_insert(url, Endpoint.new(now))
+  edit endpoint = @endpoints.get_or_insert(url, Endpoint.new(now, count_up(edit @last_number)))
   endpoint.merge(keys, endpoint.is_first_tried(@deliveries), @events)
   requeue(edit @deliveries, keys, url, now)
 }
@@ -679,12 +722,12 @@ fn requeue(edit deliveries: Map<Key, Delivery>, keys: [Key], url: Str, now: Mome
     keys.count_of(key) <= Int(deliveries.get(key)?.status is some(:abandoned(_)))
   }
 
-  claim deliveries.size == old deliveries.size
+  claim deliveries.keys() == old deliveries.keys()
     and pending_count(deliveries) == pending_count(old deliveries) + keys.size
   claim are_resent(old deliveries, deliveries, keys, url, now)
 
   for at, lost in keys {
-    invariant deliveries.size == old deliveries.size
+    invariant deliveries.keys() == old deliveries.keys()
       and pending_count(deliveries) == pending_count(old deliveries) + at
     invariant are_resent(old deliveries, deliveries, keys[..at], url, now)
 
@@ -702,6 +745,12 @@ fn Ledger.forget(edit self, before: Moment) {
   }
 
   total = @counts()
+  for key, delivery in @deliveries {
+    if delivery.status is not :pending and delivery.since < before {
+      @events[key.event].deliveries -= 1
+    }
+  }
+
   @deliveries.retain((_, delivery) => delivery.status is :pending or delivery.since >= before)
   kept = count_statuses(@deliveries)
   prove kept.pending == total.pending
@@ -709,8 +758,7 @@ fn Ledger.forget(edit self, before: Moment) {
   @forgotten_abandoned = total.abandoned - kept.abandoned
   @forgotten_before = before
 
-  needed = Set.of(@deliveries.map((key, _) => key.event))
-  @events.retain((id, accepted) => accepted.at >= before or needed.has(id))
+  @events.retain((_, accepted) => accepted.at >= before or accepted.deliveries > 0)
   @endpoints.retain((_, endpoint) => not endpoint.is_at_rest(before))
   prove every url: Text {
     backlog_at(@endpoints, url) == backlog_at(old @endpoints, url)

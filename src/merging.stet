@@ -5,11 +5,11 @@ import ./ledger { Accepted }
 // Returns a number that's higher for an event that was accepted later. A time wouldn't do, since
 // many events share one, and the date can be set back.
 pub fn arrival(key: Key, events: Map<Text, Accepted>) -> Int {
-  events.position(key.event) else panic("a delivery's event is in the history")
+  events.get(key.event)?.number else panic("a delivery's event is in the history")
 }
 
 pub spec fn rank(key: Key, events: Map<Text, Accepted>) -> Int {
-  events.position(key.event) else -1
+  events.get(key.event)?.number else -1
 }
 
 pub spec fn is_in_order(keys: [Key], events: Map<Text, Accepted>) -> Bool {

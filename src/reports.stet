@@ -23,7 +23,8 @@ fn state_of(endpoint: Endpoint) -> State {
 }
 
 fn endpoint_reports(saved: Ledger) -> List<EndpointReport> {
-  used = saved.endpoints.map((url, endpoint) => {
+  used = saved.endpoints.keys().sorted_by(url => saved.endpoints[url].number).map(url => {
+    endpoint = saved.endpoints[url]
     pending = endpoint.backlog.size
     if saved.holds.is_held(url) { return EndpointReport { url, state: :held, pending } }
     EndpointReport { url, state: state_of(endpoint), pending, next_post_at: endpoint.due_at() }
@@ -81,7 +82,8 @@ pub Filter is cli.Cli { status as "--status" }
 
 // Passes `print` a line for each delivery that fits all of the filter, oldest first.
 pub fn history<E>(saved: Ledger, only: Filter, print: fn(Str) fails E) {
-  for key, delivery in saved.deliveries {
+  for at in saved.oldest_first() {
+    (key, delivery) = (saved.deliveries.key_at(at), saved.deliveries.value_at(at))
     owner = saved.events[key.event].event.account
     if only.account is some(wanted) and wanted != owner { continue }
     if only.event is some(wanted) and wanted != key.event { continue }

@@ -40,6 +40,8 @@ fn pending_with_strays(saved: Ledger) -> Map<Owner, List<Key>> {
     }
   }
 
+  for _, edit keys in found { keys.sort_by_int(key => saved.deliveries[key].number) }
+
   found
 }
 
