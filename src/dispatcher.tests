@@ -272,6 +272,34 @@ test "once nothing is left to forget, time alone saves nothing, however short th
   }
 }
 
+test "history is cut back on time after the date has been set back" {
+  var stopped = dispatcher_for(["a", "b"])
+  later = start + 1000h
+  stopped.publish_all(["e1"], later)
+  expect stopped.posts(later) == ["e1>a", "e1>b"]
+  stopped.record_reply("a", status(200), later)
+
+  var dispatcher = Dispatcher.new(stopped.ledger, policy, 9, start)
+  expect dispatcher.posts(start + 10s) == ["e1>b"]
+  dispatcher.record_reply("b", status(200), start + 10s)
+  dispatcher.forget_if_due(start + 2h)
+  expect dispatcher.ledger.deliveries.keys() == [Key { event: "e1", subscription: "a" }]
+  expect dispatcher.ledger.endpoints.is_empty()
+
+  dispatcher.forget_if_due(later + 2h)
+  expect dispatcher.ledger.deliveries.is_empty() and dispatcher.ledger.events.is_empty()
+}
+
+test "an event is kept for its own time, even if its delivery ended after the date was set back" {
+  var dispatcher = dispatcher_for(["a"])
+  dispatcher.publish_all(["e1"], start + 1000h)
+  expect dispatcher.skip_for_a("e1") == :done
+  dispatcher.forget_if_due(start + 2h)
+  expect dispatcher.ledger.deliveries.is_empty() and dispatcher.ledger.events.has("e1")
+  dispatcher.forget_if_due(start + 1002h)
+  expect dispatcher.ledger.events.is_empty()
+}
+
 test "an endpoint stays paused after its history is forgotten" {
   var dispatcher = dispatcher_for(["a"])
   dispatcher.publish_all(["e1"])

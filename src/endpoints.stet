@@ -141,10 +141,8 @@ pub fn Endpoint.due_at(self) -> Moment? {
   if @in_flight is none and not @backlog.is_empty() { @pace.next_at } else { none }
 }
 
-// Returns whether it has been healthy and idle since this time, so that a new Endpoint would do.
-pub fn Endpoint.is_at_rest(self, since: Moment) -> Bool {
-  @backlog.is_empty() and not @pace.is_failing() and @pace.next_at < since
-}
+// Returns whether it's healthy and is owed nothing, so that after its wait a new Endpoint would do.
+pub fn Endpoint.is_idle(self) -> Bool { @backlog.is_empty() and not @pace.is_failing() }
 
 // Starts a post if one is due, and returns whether it did.
 pub fn Endpoint.start(edit self, now: Moment) -> Bool {

@@ -3,6 +3,7 @@
 part upgrades
 
 import bytes { Bytes }
+import ./aging { Aging }
 import ./backlogs { backlog_at, check_backlogs, each_waits_once, is_pending_at }
 import ./endpoints { Endpoint, Key, with_inserted }
 import ./holds { Holds }
@@ -83,6 +84,7 @@ pub type Ledger {
   // Events, deliveries and endpoints are numbered as they're added. Only that says which came
   // first, since a removal reorders a Map.
   last_number: Size = 0,
+  pub readonly aging: Aging = Aging.new(),
 }
   // Each pair has one record, and so one status, until it's forgotten.
   claim @matched == @deliveries.size + @forgotten_delivered + @forgotten_abandoned
@@ -305,6 +307,7 @@ fn Ledger.accept(edit self, event: Event, targets: Map<Text, Text>, now: Moment)
 
   if @events.has(event.id) { fail Impossible {} }
   @events[event.id] = Accepted { event, at: now, number: count_up(edit @last_number) }
+  if targets.is_empty() { @aging.add(:event(event.id), now) }
   for subscription, url in targets {
     invariant every other, address in targets {
       _rest.has(other)
@@ -363,6 +366,8 @@ fn Ledger.finish(edit self, url: Str, outcome: Outcome, now: Moment) {
   if outcome.status is not :pending {
     (delivery.status, delivery.since) = (outcome.status, now)
     endpoint.remove_first()
+    @aging.add(:delivery(post.key), now)
+    @aging.add_if_idle(url, endpoint)
   }
 
   if @is_held_back(post.key) { @left_posts.swap_remove(@owner_of(post.key)) }
@@ -397,6 +402,7 @@ fn Ledger.move(edit self, move: Move, now: Moment) {
 
   edit source = @endpoints.get(move.from) else fail Impossible {}
   keys = source.take_out(key => move.batch.has(key, @events))
+  @aging.add_if_idle(move.from, source)
   prove keys == (old self).leaving(move.batch, move.from)
   prove backlog_at(@endpoints, move.from) == (old self).staying(move.batch, move.from)
   prove every key: Key {
@@ -419,6 +425,7 @@ spec fn has_only_requeued(before: Ledger, after: Ledger) -> Bool {
     deliveries: after.deliveries,
     endpoints: after.endpoints,
     last_number: after.last_number,
+    aging: after.aging,
   })
 }
 
@@ -494,6 +501,8 @@ fn Ledger.abandon(edit self, owner: Owner, url: Str, now: Moment) {
 
   edit endpoint = @endpoints.get(url) else fail Impossible {}
   keys = endpoint.take_out(key => belongs_to(key, owner, @events))
+  @aging.add_if_idle(url, endpoint)
+  for key in keys { @aging.add(:delivery(key), now) }
   prove backlog_at(@endpoints, url) == (old self).staying(:all_of(owner), url)
   prove every key: Key {
     keys.count_of(key) == Int(
@@ -541,6 +550,7 @@ fn give_up(edit deliveries: Map<Key, Delivery>, keys: [Key], now: Moment) {
 fn Ledger.restart_wait(edit self, url: Str, now: Moment) {
   edit endpoint = @endpoints.get(url) else fail Impossible {}
   endpoint.restart_wait(now)
+  @aging.add_if_idle(url, endpoint)
   @holds.set_back(url, now)
 }
 
@@ -571,12 +581,14 @@ fn Ledger.expire(edit self, url: Str, now: Moment) {
 
   (delivery.status, delivery.since) = (:abandoned(:expired), now)
   endpoint.remove_first()
+  @aging.add(:delivery(key), now)
+  @aging.add_if_idle(url, endpoint)
 }
 
 // This delivery is abandoned with its attempts, and is in no backlog. The others are as they were,
 // in the same order, and only an endpoint at which it was first can have another pace.
 pub spec fn has_only_skipped(before: Ledger, after: Ledger, key: Key, now: Moment) -> Bool {
-  identical(after, Ledger { ..before, deliveries: after.deliveries, endpoints: after.endpoints })
+  has_only_requeued(before, after)
     and before.deliveries.get(key) is some(was)
     and after.deliveries.get(key) == Delivery { ..was, status: :abandoned(:skipped), since: now }
     and every other: Key {
@@ -603,6 +615,8 @@ fn Ledger.skip(edit self, key: Key, now: Moment) {
   if delivery.status is not :pending or endpoint.is_posting(key) { fail Impossible {} }
 
   endpoint.skip(key, @deliveries, now)
+  @aging.add(:delivery(key), now)
+  @aging.add_if_idle(delivery.url, endpoint)
   edit skipped = @deliveries[key]
   (skipped.status, skipped.since) = (:abandoned(:skipped), now)
 }
@@ -736,6 +750,16 @@ fn requeue(edit deliveries: Map<Key, Delivery>, keys: [Key], url: Str, now: Mome
   }
 }
 
+// All that was pending, or had ended or been accepted at or after this time, is still there.
+pub spec fn keeps_history(earlier: Ledger, later: Ledger, since: Moment) -> Bool {
+  every key, was in earlier.deliveries {
+    (was.status is not :pending and was.since < since) or later.deliveries.get(key) == was
+  }
+    and every id, accepted in earlier.events {
+      accepted.at < since or later.events.get(id)?.at == accepted.at
+    }
+}
+
 // Drops the deliveries that ended before this time, and the older events and healthy endpoints that
 // nothing needs any more.
 fn Ledger.forget(edit self, before: Moment) {
@@ -744,27 +768,52 @@ fn Ledger.forget(edit self, before: Moment) {
     backlog_at(@endpoints, url) == backlog_at(old @endpoints, url)
   }
 
-  total = @counts()
-  for key, delivery in @deliveries {
-    if delivery.status is not :pending and delivery.since < before {
-      @events[key.event].deliveries -= 1
+  claim keeps_history(old self, self, before)
+
+  @forgotten_before = before
+  while @aging.take_older(before) is some(item) {
+    invariant @counts() == old @counts() and keeps_history(old self, self, before)
+    invariant every url: Text {
+      backlog_at(@endpoints, url) == backlog_at(old @endpoints, url)
+        and @is_paused(url) == (old self).is_paused(url)
+    }
+
+    match item {
+      :delivery(key) => @forget_delivery(key, before)
+      :event(id) => @forget_event(id, before)
+      :endpoint(url) => @forget_endpoint(url, before)
     }
   }
+}
 
-  @deliveries.retain((_, delivery) => delivery.status is :pending or delivery.since >= before)
-  kept = count_statuses(@deliveries)
-  prove kept.pending == total.pending
-  @forgotten_delivered = total.delivered - kept.delivered
-  @forgotten_abandoned = total.abandoned - kept.abandoned
-  @forgotten_before = before
+fn Ledger.forget_delivery(edit self, key: Key, before: Moment) {
+  claim @counts() == old @counts() and keeps_history(old self, self, before)
 
-  @events.retain((_, accepted) => accepted.at >= before or accepted.deliveries > 0)
-  @endpoints.retain((_, endpoint) => not endpoint.is_at_rest(before))
-  prove every url: Text {
-    backlog_at(@endpoints, url) == backlog_at(old @endpoints, url)
-  }
+  delivery = @deliveries.get(key) else return
+  if delivery.status is :pending or delivery.since >= before { return }
 
-  prove every url: Text, key: Key {
-    is_pending_at(@deliveries, key, url) == is_pending_at(old @deliveries, key, url)
+  if delivery.status is :delivered { @forgotten_delivered += 1 } else { @forgotten_abandoned += 1 }
+  @deliveries.swap_remove(key)
+  @events[key.event].deliveries -= 1
+  @forget_event(key.event, before)
+}
+
+fn Ledger.forget_event(edit self, id: Str, before: Moment) {
+  claim keeps_history(old self, self, before)
+
+  accepted = @events.get(id) else return
+  if accepted.deliveries > 0 { return }
+  prove every key, _ in @deliveries { key.event != id }
+
+  // It's only newer than its deliveries' ends if the date was set back.
+  if accepted.at < before { @events.swap_remove(id) } else { @aging.add(:event(id), accepted.at) }
+}
+
+fn Ledger.forget_endpoint(edit self, url: Str, before: Moment) {
+  endpoint = @endpoints.get(url) else return
+  if endpoint.is_idle() and endpoint.pace.next_at < before {
+    @endpoints.swap_remove(url)
+  } else {
+    @aging.add_if_idle(url, endpoint)
   }
 }

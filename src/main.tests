@@ -290,6 +290,20 @@ test "the history is cut back while the worker has nothing else to do" with scen
   })
 }
 
+test "the reports keep their order when what came first has been forgotten" with scenarios {
+  with_courier(() => {
+    _ = run_command("run state", input: subscribe("a") + events("e1") + ask("unsubscribe"))
+    urls = ["b", "c", "d"].map(name => "http://10.0.0.1/{name}")
+    held = urls.map(url => subscribe(url.last_bytes(1), url) + ask("hold", url.last_bytes(1)))
+    _ = run_command("run state", input: held.join("") + events("e2 e3"))
+    wait(80h)
+    _ = run_command("run state")
+    expect listed("") == "e2>b e2>c e2>d e3>b e3>c e3>d"
+    status = json.parse(run_command("status state").stdout)
+    expect status.at("endpoints").items().map(endpoint => endpoint.at("url").text()) == urls
+  })
+}
+
 test "setting the date back doesn't stall an endpoint, during a run or between two" with scenarios {
   with_courier(() => {
     reply_with("a", [500, 500])

@@ -89,6 +89,7 @@ type Meanwhile = nothing | moved | unsubscribed
 data Customer {
   owed: List<Key> = [],
   is_in_status: Bool = false,
+  joined: Int = 0,  // counts up as endpoints come into the status
   is_busy: Bool = false,
   meanwhile: Meanwhile = :nothing,
   is_paused: Bool = false,
@@ -111,6 +112,7 @@ type World {
   customers: Map<Text, Customer> = Map.of(Address.all, url => (copy url.name, Customer {})),
   records: Map<Key, Record> = Map(),  // of every delivery that there has ever been
   queued: Int = 0,
+  joined: Int = 0,
   forgotten: Set<Key> = Set(),
   shared_addresses: Set<Text> = Set.of(["b"]),
   last_cut: Moment = start,
@@ -230,7 +232,11 @@ fn World.take_owed(edit self, account: Account, slot: Slot, why: Meanwhile) -> L
 
 fn World.join(edit self, key: Key, url: Address, place: Int) {
   edit customer = @customers[url.name]
-  if not customer.is_in_status { (customer.is_in_status, customer.ready_at) = (true, @now) }
+  if not customer.is_in_status {
+    @joined += 1
+    (customer.is_in_status, customer.ready_at, customer.joined) = (true, @now, @joined)
+  }
+
   customer.owed.insert(place, key)
 }
 
@@ -552,6 +558,7 @@ fn World.take_step(edit self, step: Step) {
   @check_nobody_is_held_up()
   @check_nothing_is_slept_through()
   @check_history()
+  @check_order_of_reports()
   @check_nothing_becomes_shared()
 }
 
@@ -667,6 +674,14 @@ fn World.check_history(self) {
         == (customer.owed.first() is some(first) and @records[first].is_tried)
     }
   }
+}
+
+// However much has been cut from among them, deliveries and endpoints are listed oldest first.
+fn World.check_order_of_reports(self) {
+  expect @saved.oldest_first().map(at => copy @saved.deliveries.key_at(at))
+    == @records.keys().filter(key => not @forgotten.has(key))
+  expect @saved.endpoints.keys().sorted_by(url => @saved.endpoints[url].number)
+    == @saved.endpoints.keys().sorted_by(url => @customers[url].joined)
 }
 
 // An account's events can only be held up or lost for another's if they're at the same endpoint. No

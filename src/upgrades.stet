@@ -26,6 +26,8 @@ type LedgerV1 {
 pub LedgerV1 is Bytes
 
 fn LedgerV1.upgraded(take self) -> Ledger {
+  claim never panics
+
   var events = take @events, deliveries = take @deliveries, endpoints = take @endpoints
   for at, count in tallies.tally(events, deliveries) {
     edit accepted = events.value_at(at)
@@ -35,6 +37,7 @@ fn LedgerV1.upgraded(take self) -> Ledger {
   for at in 0..deliveries.size { deliveries.value_at(at).number = at }
   for at in 0..endpoints.size { endpoints.value_at(at).number = at }
   last_number = max(events.size, max(deliveries.size, endpoints.size))
+  unused = aging_of(events, deliveries, endpoints)
   Ledger {
     subscriptions: @subscriptions,
     events,
@@ -47,5 +50,24 @@ fn LedgerV1.upgraded(take self) -> Ledger {
     left_posts: @left_posts,
     holds: @holds,
     last_number,
+    aging: unused,
   }
+}
+
+fn aging_of(
+  events: Map<Text, Accepted>,
+  deliveries: Map<Key, Delivery>,
+  endpoints: Map<Text, Endpoint>,
+) -> Aging {
+  var found = Aging.new()
+  for id, accepted in events {
+    if accepted.deliveries == 0 { found.add(:event(id), accepted.at) }
+  }
+
+  for key, delivery in deliveries {
+    if delivery.status is not :pending { found.add(:delivery(key), delivery.since) }
+  }
+
+  for url, endpoint in endpoints { found.add_if_idle(url, endpoint) }
+  found
 }
