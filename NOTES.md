@@ -17,6 +17,7 @@ None.
 11. A backlog that was in the order in which its events were accepted is still so after a recover, apart from a first delivery that has been tried.
 12. Once a skip is answered `done`, that delivery isn't posted again unless it's resent or recovered, even after a kill.
 13. A skip ends no other delivery, and the rest keep their order.
+14. However short `--keep` is, one account's backlog doesn't hold up another's posts.
 
 For rules 1 and 2, an endpoint has given up a delivery that moved away from it.
 

@@ -21,6 +21,7 @@ pub type Dispatcher {
   pub readonly ledger: Ledger,
   addresses: Addresses,
   policy: Policy,
+  cut_back_to: Moment,  // by the last cut, even if that found nothing and so wasn't saved
   is_draining: Bool = false,
   turns: Turns,  // has one for each endpoint with a backlog, unless it's held or held back
   unsaved: List<Change> = [],
@@ -42,7 +43,14 @@ pub fn Dispatcher.new(
   claim keeps_holds(old saved, result.ledger)
 
   addresses = saved.subscriptions.addresses()
-  var dispatcher = Dispatcher { ledger: saved, addresses, policy, turns: Turns.new(max_in_flight) }
+  var dispatcher = Dispatcher {
+    cut_back_to: saved.forgotten_before,
+    ledger: saved,
+    addresses,
+    policy,
+    turns: Turns.new(max_in_flight),
+  }
+
   for url in dispatcher.ledger.endpoints.keys() {
     if dispatcher.ledger.endpoints[url].in_flight is not none {
       dispatcher.finish(url, :interrupted, now)
@@ -505,18 +513,19 @@ fn lost_by(subscription: Subscription, since: Moment?, saved: Ledger) -> List<Ke
   keys
 }
 
-// Cuts the history back. That visits all of it, so it's only done ten times in each `keep`.
+// Cuts the history back. That takes a write, so it's only done ten times in each `keep`.
 pub fn Dispatcher.forget_if_due(edit self, now: Moment) {
   claim keeps_holds(old @ledger, @ledger)
 
   before = now - @policy.keep
-  last = @ledger.forgotten_before
-  if max(before - last, last - before) > @policy.keep / 10 { @change(:forgot(before)) }
+  if max(before - @cut_back_to, @cut_back_to - before) <= @policy.keep / 10 { return }
+  @cut_back_to = before
+  if @ledger.aging.has_older(before) { @change(:forgot(before)) }
 }
 
 // Returns when to wake for the next cut, which a tiny `keep` mustn't make a busy loop of.
 fn Dispatcher.next_cut(self) -> Moment {
-  @ledger.forgotten_before + @policy.keep + max(@policy.keep / 10, 1s) + 1us
+  @cut_back_to + @policy.keep + max(@policy.keep / 10, 1s) + 1us
 }
 
 // From now on no call is started. Events are still accepted, and wait for the next run.

@@ -469,6 +469,7 @@ fn World.restart(edit self, room: Room, from_snapshot: Bool) {
 
   (@places, @is_draining) = (room.places, false)
   @dispatcher = Dispatcher.new(@saved, policy, @places, @now)
+  @last_cut = @saved.forgotten_before  // A cut that found nothing isn't remembered.
 
   // No rule says in which order the posts that were in flight end.
   for url in @busy().sorted_by(url => @saved.endpoints.position(url) else -1) {
