@@ -280,6 +280,20 @@ test "the history only goes back as far as it's kept" with scenarios {
   })
 }
 
+test "a run without --keep keeps the history for as long as the last one did" with scenarios {
+  with_courier(() => {
+    reply_with("a", [400, 400])
+    _ = run_command("run state --keep 720h", input: subscribe("a") + events("e1 e2"))
+    wait(96h)
+    courier = start_command("run state")
+    wait(300ms)
+    courier.type_text(ask("recover"))
+    courier.close_input()
+    expect courier.wait_for_exit(1m) == 0 and courier.stdout().lines() == [accepted(2)]
+    expect events_at("a") == "e1 e2 e1 e2"
+  })
+}
+
 test "the history is cut back while the worker has nothing else to do" with scenarios {
   with_courier(() => {
     start_command("run state").type_text(subscribe("a") + events("e1"))
