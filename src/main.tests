@@ -294,6 +294,45 @@ test "a run without --keep keeps the history for as long as the last one did" wi
   })
 }
 
+// No sum of a few stops comes near to one of these, so the time of a cut is never in doubt.
+table Keep | hours: Int {
+  hour     | 1
+  usual    | 72
+  month    | 720
+}
+
+table Stop | hours: Int {
+  brief    | 2
+  days     | 96
+  months   | 2000
+}
+
+data Session { keep: Keep?, is_killed: Bool, stop: Stop }
+type Sessions = List<Session> where it.size <= 6
+
+test "the history has just what the latest --keep allows, or else three days" (sessions: Sessions)
+    with scenarios {
+  scenarios.run(main_with_early_snapshots, autostart: false, () => {
+    var latest = Keep.usual, ages = Map<Text, Int>()
+    for number, session in sessions {
+      option = if session.keep is some(keep) { " --keep {keep.hours}h" } else { "" }
+      courier = start_command("run state{option}")
+      courier.type_text(subscribe("a") + events("e{number}"))
+      wait(20s)
+      if session.is_killed { power_loss() } else { courier.signal(:term) }
+      wait(1s)
+
+      latest = session.keep else latest
+      ages.retain((_, hours) => hours <= latest.hours)
+      ages["e{number}>a"] = 0
+      expect listed("") == ages.keys().join(" ")
+
+      wait(1h * session.stop.hours)
+      for _, edit hours in ages { hours += session.stop.hours }
+    }
+  })
+}
+
 test "the history is cut back while the worker has nothing else to do" with scenarios {
   with_courier(() => {
     start_command("run state").type_text(subscribe("a") + events("e1"))
