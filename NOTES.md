@@ -18,6 +18,7 @@ None.
 12. Once a skip is answered `done`, that delivery isn't posted again unless it's resent or recovered, even after a kill.
 13. A skip ends no other delivery, and the rest keep their order.
 14. However short `--keep` is, one account's backlog doesn't hold up another's posts.
+15. Nothing leaves the history sooner than the folder's latest `--keep` allows.
 
 For rules 1 and 2, an endpoint has given up a delivery that moved away from it.
 
@@ -76,7 +77,8 @@ For rules 1 and 2, an endpoint has given up a delivery that moved away from it.
 - The history's times count on from the date at which the run began, even if the date is set meanwhile.
 - Until a drain has finished, requests are still taken and answered, and their deliveries wait for the next run.
 - A drain waits five seconds for its answers to be read. With a slower reader it exits with 1, and the last requests are saved but not answered.
-- A delivery is forgotten three days after it ends (`--keep`), but stays in the counts.
+- A delivery is forgotten once `--keep` has passed since it ended, but stays in the counts.
+- A run without `--keep` uses the last one that its folder was given, or three days if there's no record of one, as in an earlier release's folder. One that's given takes effect at once. No other option is remembered.
 - While a worker runs, history is cut back ten times in each `--keep`, though an idle one wakes for that at most once a second. So a delivery can stay a little longer than `--keep`. Its bytes stay on disk until the next snapshot.
 - A journal that has lost its end, as in a copy that was cut short, looks like one after a power cut. The worker goes on without the lost events, and may not say so.
 - `status` and `history` exit with 1 if just one of journal.0 and journal.1 is missing, and name it. With neither, they say that no worker has run. `run` makes the missing file again if it was the spare one, and otherwise says that the journal is damaged.

@@ -41,6 +41,7 @@ pub fn Dispatcher.new(
   }
 
   claim keeps_holds(old saved, result.ledger)
+  claim result.ledger.keep == (policy.keep else old saved.keep)
 
   addresses = saved.subscriptions.addresses()
   var dispatcher = Dispatcher {
@@ -70,6 +71,10 @@ pub fn Dispatcher.new(
     invariant keeps_holds(old saved, dispatcher.ledger)
 
     dispatcher.change(change)
+  }
+
+  if policy.keep is some(keep) and keep != dispatcher.ledger.keep {
+    dispatcher.change(:keep_set(keep))
   }
 
   for url in dispatcher.ledger.endpoints.keys() { dispatcher.update_turn(url, now) }
@@ -515,17 +520,18 @@ fn lost_by(subscription: Subscription, since: Moment?, saved: Ledger) -> List<Ke
 
 // Cuts the history back. That takes a write, so it's only done ten times in each `keep`.
 pub fn Dispatcher.forget_if_due(edit self, now: Moment) {
+  claim ledger.keeps_history(old @ledger, @ledger, now - old @ledger.keep)
   claim keeps_holds(old @ledger, @ledger)
 
-  before = now - @policy.keep
-  if max(before - @cut_back_to, @cut_back_to - before) <= @policy.keep / 10 { return }
+  before = now - @ledger.keep
+  if max(before - @cut_back_to, @cut_back_to - before) <= @ledger.keep / 10 { return }
   @cut_back_to = before
   if @ledger.aging.has_older(before) { @change(:forgot(before)) }
 }
 
 // Returns when to wake for the next cut, which a tiny `keep` mustn't make a busy loop of.
 fn Dispatcher.next_cut(self) -> Moment {
-  @cut_back_to + @policy.keep + max(@policy.keep / 10, 1s) + 1us
+  @cut_back_to + @ledger.keep + max(@ledger.keep / 10, 1s) + 1us
 }
 
 // From now on no call is started. Events are still accepted, and wait for the next run.

@@ -235,7 +235,7 @@ test "old history is forgotten, but not its counts or anything that's pending" {
     dispatcher.record_reply("a", status(code), start)
   }
 
-  dispatcher.forget_if_due(start + policy.keep)
+  dispatcher.forget_if_due(start + samples.keep)
   expect dispatcher.ledger.deliveries.size == 3
 
   dispatcher.forget_if_due(start + 2h)

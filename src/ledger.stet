@@ -8,7 +8,7 @@ import ./backlogs { backlog_at, check_backlogs, each_waits_once, is_pending_at }
 import ./endpoints { Endpoint, Key, with_inserted }
 import ./holds { Holds }
 import ./merging { arrival, is_in_order, merged_behind, rank }
-import ./pacing { Pace, Reply, Status }
+import ./pacing { Pace, Reply, Status, Wait }
 import ./tallies { check_tallies, is_tallied }
 import ./subscriptions { Event, Owner, Subscription, Subscriptions }
 
@@ -61,6 +61,7 @@ pub type Change =
   | released(Owner, url: Text, at: Moment)
   | recovered(List<Key>, url: Text, at: Moment)
   | skipped(Key, at: Moment)
+  | keep_set(Wait)
 
 pub Change is Bytes { is_saved = true }
 
@@ -84,6 +85,7 @@ pub type Ledger {
   // Events, deliveries and endpoints are numbered as they're added. Only that says which came
   // first, since a removal reorders a Map.
   last_number: Size = 0,
+  pub readonly keep: Wait = 72h,  // how long a delivery stays in the history once it has ended
   pub readonly aging: Aging = Aging.new(),
 }
   // Each pair has one record, and so one status, until it's forgotten.
@@ -266,6 +268,16 @@ pub fn Ledger.apply(edit self, change: Change) {
 
   claim if succeeds and change is :started(url, _) { not @holds.is_held(url) }
 
+  // Only a cut takes anything out of the history, and only what's older than its time.
+  claim if change is :forgot(before) {
+    keeps_history(old self, self, before)
+  } else {
+    every key, _ in old @deliveries { @deliveries.has(key) }
+      and every id, _ in old @events { @events.has(id) }
+  }
+
+  claim @keep == if change is :keep_set(keep) { keep } else { old @keep }
+
   match change {
     :subscribed(subscription) => @subscriptions.put(subscription)
     :unsubscribed(account, id) => @subscriptions.remove(account, id)
@@ -283,6 +295,7 @@ pub fn Ledger.apply(edit self, change: Change) {
     :released(owner, url, at) => @release(owner, url, at)
     :recovered(keys, url, at) => @recover(keys, url, at)
     :skipped(key, at) => @skip(key, at)
+    :keep_set(keep) => @keep = keep
   }
 }
 

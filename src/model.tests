@@ -483,7 +483,7 @@ fn World.restart(edit self, room: Room, from_snapshot: Bool) {
 }
 
 fn World.forget(edit self) {
-  before = @now - policy.keep
+  before = @now - samples.keep
   if @last_cut - 6m <= before <= @last_cut + 6m { return }
   @last_cut = before
   for key, record in @records {

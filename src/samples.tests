@@ -2,6 +2,8 @@
 import ./pacing { Policy, Reply }
 import ./subscriptions { Event, Name }
 
+pub const keep = 1h
+
 pub const policy = Policy {
   timeout: 10s,
   first_delay: 1s,
@@ -9,7 +11,7 @@ pub const policy = Policy {
   probe_every: 1m,
   max_failures: 8,
   give_up_after: 10m,
-  keep: 1h,
+  keep,
 }
 
 pub const start = Moment.epoch()
