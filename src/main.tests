@@ -1061,3 +1061,24 @@ test "a request with a name that it doesn't have is refused, and changes nothing
     ])
   })
 }
+
+fn marked(line: Str, id: Str) -> Text { having(line, "request_id", id) }
+
+test "marked lines that were saved but not answered can be sent again" with scenarios {
+  with_courier(() => {
+    Peers.scripts["a"] = Deque.of([FakeResponse { delay_ms: 300 }])
+    _ = run_command("run state", input: subscribe("a"))
+
+    lines =
+      marked(ask("unsubscribe"), "r1") + marked(subscribe("a"), "r2") + events("e1 e2 e3 e4 e5")
+    courier = start_command("run state")
+    courier.close_output()
+    courier.type_text(lines)
+    expect courier.wait_for_exit(1m) == 1
+
+    again = run_command("run state", input: lines)
+    expect again.stdout.lines()
+      == [done, done, duplicate, duplicate, duplicate, duplicate, duplicate]
+    expect events_at("a") == "e1 e2 e3 e4 e5" and counts() == "5 0 0"
+  })
+}
