@@ -1082,3 +1082,93 @@ test "marked lines that were saved but not answered can be sent again" with scen
     expect events_at("a") == "e1 e2 e3 e4 e5" and counts() == "5 0 0"
   })
 }
+
+type Few = Int where 0 <= it < 2
+
+type Asked =
+  | subscribe(Few, address: Few)
+  | unsubscribe(Few)
+  | hold(Few)
+  | release(Few)
+  | recover(Few)
+  | resend(Few, event: Few)
+  | skip(Few, event: Few)
+  | event
+
+// Returns the line, marked unless it's an event. The subscriptions are s0 and s1.
+fn line_for(asked: Asked, number: Int) -> Text {
+  line = match asked {
+    :subscribe(id, address) => subscribe("s{id}", "http://10.0.0.1/{address}")
+    :unsubscribe(id) => ask("unsubscribe", "s{id}")
+    :hold(id) => ask("hold", "s{id}")
+    :release(id) => ask("release", "s{id}")
+    :recover(id) => ask("recover", "s{id}")
+    :resend(id, event) => resend("e{event + 1}", "s{id}")
+    :skip(id, event) => skip("e{event + 1}", "s{id}")
+    :event => return events("e{number}")
+  }
+
+  marked(line, "r{number}")
+}
+
+// Describes the folder's subscriptions, holds, deliveries and backlogs, without their times.
+fn contents(folder: Path) -> Text {
+  saved =
+    main_host().run_function(() => journal.read(folder) catch e { panic("it can be read: {e}") })
+  parts = [
+    "{["s0", "s1"].map(id => copy saved.subscriptions.find("ann", id)?.url else "none")}",
+    "{saved.holds.urls()}",
+    "{saved.deliveries.map((key, each) => "{key} {each.url} {each.status} {each.resends}")}",
+    "{saved.endpoints.map((url, endpoint) => "{url} {endpoint.backlog.into_list()}")}",
+  ]
+
+  parts.join("\n")
+}
+
+test "wherever a worker ends, sending the unanswered lines again is as if each was sent once" (
+  drawn: List<Asked>,
+  unsaved: u8,
+  answered: u8,
+) with scenarios {
+  scenarios.run(main_with_early_snapshots, autostart: false, () => {
+    asked = [Asked.subscribe(0, 0), :event, :event] + drawn.first_items(20)
+    lines = List.filled_by(asked.size, number => line_for(asked[number], number))
+    saved = lines.size - Int(unsaved) % lines.size
+    first = Int(answered) % saved
+
+    // With the drain, no post starts.
+    var answers =
+      run_command("run once", input: lines.join("") + drain).stdout.lines().map(line => copy line)
+    expect not answers.any(answer => answer.contains("request_id"))
+    for at in first..saved {
+      if asked[at] is :event { answers[at] = duplicate }
+    }
+
+    _ = run_command("run twice", input: lines[..saved].join("") + drain)
+    again = run_command("run twice", input: lines[first..].join("") + drain)
+    expect again.stdout == answers[first..].join("\n") + "\n"
+      and contents("twice") == contents("once")
+  })
+}
+
+test "whatever fails, a marked request is carried out once" with scenarios {
+  scenarios.run(main_with_early_snapshots, autostart: false, () => {
+    anns = subscribe("a", "http://10.0.0.1/a")
+    _ = run_command("run state", input: anns + ask("hold") + events("e0"))
+
+    // A second unsubscribe would abandon e1, and a second recover would bring e2 back.
+    lines = [marked(ask("unsubscribe"), "r1"), marked(anns, "r2"), marked(ask("hold"), "r3")].join(
+      ""
+    )
+      + events("e1 e2")
+      + marked(ask("recover"), "r4")
+      + marked(skip("e2"), "r5")
+    _ = simulate(() => run_command("run state", input: lines))
+    power_loss()
+
+    answers = run_command("run state", input: lines).stdout.lines()
+    expect answers[..3] == [done, done, done] and answers[5..] == [accepted(1), done]
+    expect listed("--status pending") == "e0>a e1>a" and counts() == "0 1 2"
+    expect ["e0", "e1", "e2"].map(id => history_of(id, "resends")) == ["1", "0", "0"]
+  })
+}
