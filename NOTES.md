@@ -19,8 +19,9 @@ None.
 13. A skip ends no other delivery, and the rest keep their order.
 14. However short `--keep` is, one account's backlog doesn't hold up another's posts.
 15. Nothing leaves the history sooner than the folder's latest `--keep` allows.
+16. While its `request_id` is remembered, a request is carried out only once, even across a kill.
 
-For rules 1 and 2, an endpoint has given up a delivery that moved away from it.
+For rules 1 and 2, an endpoint has given up a delivery that moved away from it. For rules 8, 9 and 12, a repeat's answer isn't a new one: it tells of the first time, whatever has been asked since.
 
 ## Other rules
 - An endpoint is an address, whatever the case of its host or the spelling of its default port. Other spellings, such as `%7E` for `~`, make another endpoint. Subscriptions with the same address share one backlog.
@@ -37,6 +38,8 @@ For rules 1 and 2, an endpoint has given up a delivery that moved away from it.
 - A kind in a subscription is exact, or ends in `*` to match whatever starts with the rest.
 - A line is refused if an id, an account, a kind or an address has half of a surrogate pair, such as `\ud83d`. A payload may be any JSON, and is posted as it was written.
 - A request with a name that its type doesn't have is refused for the first such name, whatever else is wrong with its values. Events and drains ignore such names.
+- A request is the same as the first with its `request_id` if it reads the same, so its address or its `since` may be spelled another way. Its kinds have to be in the same order. A `request_id` of `null` is refused.
+- A `request_id` is free again as soon as `--keep` has passed since its first use, counting the time when no worker ran. A repeat or a clash doesn't prolong that.
 - Event ids are shared by all accounts. An event that comes again is a `duplicate` for as long as it's in the history, and a different event with its id is refused.
 - A resend joins the end of the backlog, at the subscription's present address, with its failures back at zero. It's refused if the subscription no longer wants the event, and is a `duplicate` if the delivery is pending.
 - A resend isn't counted again. The delivery goes back to pending, and then counts by how the resend ends, even if it had been delivered before.

@@ -3,7 +3,7 @@
 import bytes { Bytes }
 import ./endpoints { Endpoint, Key }
 
-pub type Item = delivery(Key) | event(id: Text) | endpoint(url: Text)
+pub type Item = delivery(Key) | event(id: Text) | endpoint(url: Text) | receipt(id: Text)
 
 data Entry { item: Item, since: Moment }
 

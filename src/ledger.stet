@@ -10,6 +10,7 @@ import ./holds { Holds }
 import ./merging { arrival, is_in_order, merged_behind, rank }
 import ./pacing { Pace, Reply, Status, Wait }
 import ./tallies { check_tallies, is_tallied }
+import ./protocol { Receipt }
 import ./subscriptions { Event, Owner, Subscription, Subscriptions }
 
 pub data Accepted is Bytes {
@@ -62,6 +63,7 @@ pub type Change =
   | recovered(List<Key>, url: Text, at: Moment)
   | skipped(Key, at: Moment)
   | keep_set(Wait)
+  | answered(id: Text, Receipt)
 
 pub Change is Bytes { is_saved = true }
 
@@ -86,6 +88,7 @@ pub type Ledger {
   // first, since a removal reorders a Map.
   last_number: Size = 0,
   pub readonly keep: Wait = 72h,  // how long a delivery stays in the history once it has ended
+  pub readonly receipts: Map<Text, Receipt> = Map(),  // by `request_id`
   pub readonly aging: Aging = Aging.new(),
 }
   // Each pair has one record, and so one status, until it's forgotten.
@@ -276,6 +279,17 @@ pub fn Ledger.apply(edit self, change: Change) {
       and every id, _ in old @events { @events.has(id) }
   }
 
+  claim if change is not :forgot(_) {
+    every id: Text {
+      @receipts.get(id)
+        == if change is :answered(used, receipt) and used == id {
+          receipt
+        } else {
+          (old @receipts).get(id)
+        }
+    }
+  }
+
   claim @keep == if change is :keep_set(keep) { keep } else { old @keep }
 
   match change {
@@ -296,6 +310,10 @@ pub fn Ledger.apply(edit self, change: Change) {
     :recovered(keys, url, at) => @recover(keys, url, at)
     :skipped(key, at) => @skip(key, at)
     :keep_set(keep) => @keep = keep
+    :answered(id, receipt) => {
+      @receipts[id] = receipt
+      @aging.add(:receipt(id), receipt.at)
+    }
   }
 }
 
@@ -763,7 +781,8 @@ fn requeue(edit deliveries: Map<Key, Delivery>, keys: [Key], url: Str, now: Mome
   }
 }
 
-// All that was pending, or had ended or been accepted at or after this time, is still there.
+// All that was pending, or had ended, been accepted or been answered at or after this time, is
+// still there.
 pub spec fn keeps_history(earlier: Ledger, later: Ledger, since: Moment) -> Bool {
   every key, was in earlier.deliveries {
     (was.status is not :pending and was.since < since) or later.deliveries.get(key) == was
@@ -771,10 +790,13 @@ pub spec fn keeps_history(earlier: Ledger, later: Ledger, since: Moment) -> Bool
     and every id, accepted in earlier.events {
       accepted.at < since or later.events.get(id)?.at == accepted.at
     }
+    and every id, receipt in earlier.receipts {
+      receipt.at < since or later.receipts.get(id) == receipt
+    }
 }
 
-// Drops the deliveries that ended before this time, and the older events and healthy endpoints that
-// nothing needs any more.
+// Drops the deliveries that ended before this time, and the older receipts, events and healthy
+// endpoints that nothing needs any more.
 fn Ledger.forget(edit self, before: Moment) {
   claim @counts() == old @counts()
   claim every url: Text {
@@ -795,6 +817,9 @@ fn Ledger.forget(edit self, before: Moment) {
       :delivery(key) => @forget_delivery(key, before)
       :event(id) => @forget_event(id, before)
       :endpoint(url) => @forget_endpoint(url, before)
+      :receipt(id) => if @receipts.get(id) is some(receipt) and receipt.at < before {
+        @receipts.swap_remove(id)
+      }
     }
   }
 }

@@ -1,3 +1,5 @@
+fn parse(text: [u8]) -> Request { read_line(text).request }
+
 fn subscribe_to(url: Str) -> Request {
   parse(`{"type":"subscribe","account":"ann","id":"s","kinds":["*"],"url":` + json.quote(url) + "}")
 }
@@ -97,6 +99,7 @@ const lines_with_a_name: List<Text> = [
   `{"type":"recover","account":"$","id":"s"}`,
   `{"type":"hold","account":"$","id":"s"}`,
   `{"type":"release","account":"a","id":"$"}`,
+  `{"type":"release","account":"a","id":"s","request_id":"$"}`,
 ]
 
 test "a name with half of a character is refused, and not mistaken for another" {
@@ -115,13 +118,13 @@ test "a payload only has to be JSON, and other members are ignored" {
 
 // A line of each type, with every name that it has.
 const full_lines: List<Text> = [
-  `{"type":"subscribe","account":"a","id":"s","url":"https://a.example/","kinds":["k"]}`,
-  `{"type":"unsubscribe","account":"a","id":"s"}`,
-  `{"type":"resend","event":"e","subscription":"s"}`,
-  `{"type":"skip","event":"e","subscription":"s"}`,
-  `{"type":"hold","account":"a","id":"s"}`,
-  `{"type":"release","account":"a","id":"s"}`,
-  `{"type":"recover","account":"a","id":"s","since":"2027-01-06T09:00:00Z"}`,
+  `{"type":"subscribe","account":"a","id":"s","url":"https://a.b/","kinds":["k"],"request_id":"r"}`,
+  `{"type":"unsubscribe","account":"a","id":"s","request_id":"r"}`,
+  `{"type":"resend","event":"e","subscription":"s","request_id":"r"}`,
+  `{"type":"skip","event":"e","subscription":"s","request_id":"r"}`,
+  `{"type":"hold","account":"a","id":"s","request_id":"r"}`,
+  `{"type":"release","account":"a","id":"s","request_id":"r"}`,
+  `{"type":"recover","account":"a","id":"s","since":"2027-01-06T09:00:00Z","request_id":"r"}`,
   `{"type":"event","id":"e","account":"a","kind":"k","payload":1}`,
   `{"type":"drain"}`,
 ]
@@ -149,6 +152,29 @@ fn names_in(line: Str) -> List<Text> {
   json.parse(line).root().entries().map(member => member.name)
 }
 
+test "a request_id is text like any other id" {
+  line = each(full_lines.filter(line => line.contains("request_id")))
+  expect read_line(line).id == "r" and read_line(line.replace(`,"request_id":"r"`, "")).id is none
+
+  bad = read_line(line.replace(`"r"`, each(`""`, "null", "1", `["r"]`)))
+  expect bad.request is :unreadable(reason)
+    and reason.starts_with(`"request_id": `)
+    and bad.id is none
+}
+
+test "an event, a drain or a line that can't be read has no request_id" {
+  line = each(
+    `{"type":"event","id":"e","account":"a","kind":"k","payload":1`,
+    `{"type":"drain"`,
+    `{"type":"hold","account":"a"`,
+    `{"type":"hold","account":"a","id":"s","why":1`,
+    `{"type":"recover","account":"a","id":"s","since":"now"`,
+    `{"type":"subscribe","account":"a","id":"s","url":"a.example","kinds":["k"]`,
+  )
+
+  expect read_line(line + `,"request_id":"r"}`) == Marked { request: parse(line + "}") }
+}
+
 test "a misspelled name is reported as such, and not as the one that's missing" {
   expect parse(`{"type":"hold","acount":"a","id":"s"}`) == :unreadable(`"acount": unknown name`)
 }
@@ -168,13 +194,14 @@ test "the lines are the same wherever the input is cut" {
   line = `{"type":"unsubscribe","account":"ann","id":"s"}`
   input = "{line}\r\n\n{line}{each("", "\n")}"
   cut = each(0..=input.size)
-  var unread = List<u8>(), requests = List<Request>()
+  var unread = List<u8>(), lines = List<Marked>()
   for chunk in [input.bytes[..cut], input.bytes[cut..]] {
-    requests += take_requests(edit unread, copy chunk)
+    lines += take_requests(edit unread, copy chunk)
   }
 
-  requests += take_requests(edit unread, none)
-  expect requests is [:unsubscribe("ann", "s"), :unreadable(_), :unsubscribe("ann", "s")]
+  lines += take_requests(edit unread, none)
+  expect lines.map(marked => copy marked.request)
+    is [:unsubscribe("ann", "s"), :unreadable(_), :unsubscribe("ann", "s")]
 }
 
 test "a body names its event and subscription, whatever is in the names" (

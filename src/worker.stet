@@ -12,9 +12,9 @@ import ./dispatcher { Call, Dispatcher }
 import ./journal { Journal }
 import ./ledger { Counts }
 import ./pacing { Policy, Reply }
-import ./protocol { Answer, Request }
+import ./protocol { Answer, Marked }
 
-type News = requests(List<Request>) | replied(url: Text, Reply) | input_ended | stop
+type News = requests(List<Marked>) | replied(url: Text, Reply) | input_ended | stop
 
 shared port Inbox = queue.Queue<News> { handle }
 shared port Calls = queue.Queue<Call> { handle }
@@ -122,7 +122,7 @@ fn Worker.handle_news(edit self, take all_news: List<News>) {
   var answered: List<Answer>? = none
   for news in take all_news {
     match take news {
-      :requests(requests) => answered = requests.map(request => @dispatcher.handle(request, now))
+      :requests(requests) => answered = requests.map(request => @dispatcher.answer(request, now))
       :replied(url, reply) => @dispatcher.record_reply(url, reply, now)
       :input_ended => @has_input_ended = true
       :stop => @dispatcher.drain()
