@@ -472,3 +472,56 @@ test "a wait only counts as failing until a skip, or until the hold that the ski
   expect dispatcher.ledger.endpoints["a"].pace.failing_for == if is_held { 4s } else { 5s }
   expect dispatcher.posts(now + 3s) == ["e2>a"]
 }
+
+type Id = r1 | r2
+
+table Lapse | length: Duration {
+  tick      | 1us
+  half      | 30m
+  whole     | 1h
+}
+
+// The worker only cuts the history after it has answered what was waiting.
+type Use = hold(Id) | release(Id) | pass(Lapse) | cut
+
+test "a request_id is remembered for just the keep from its first use, and then takes no room" (
+  uses: List<Use>,
+) {
+  var dispatcher = dispatcher_for(["a"]), now = start
+  var firsts = Map<Id, (Use, Moment)>(), is_held = false
+  for use in uses {
+    match use {
+      :pass(lapse) => now += lapse.length
+      :cut => dispatcher.forget_if_due(now)
+      :hold(id) | :release(id) => {
+        if firsts.all((other, first) => other != id or now - first.1 > samples.keep) {
+          (firsts[id], is_held) = ((use, now), use is :hold(_))
+        }
+
+        request: Request = if use is :hold(_) { :hold(owner_a) } else { :release(owner_a) }
+        expect dispatcher.answer(Marked { request, id: id.name }, now)
+          == if firsts[id].0 == use {
+            :done
+          } else {
+            protocol.refusal("another request has that id")
+          }
+      }
+    }
+
+    expect dispatcher.ledger.holds.is_held("a") == is_held
+  }
+
+  dispatcher.forget_if_due(now + 2h)
+  expect dispatcher.ledger.receipts.is_empty()
+}
+
+test "a request_id that's used afresh outlasts the cut that takes its first use" {
+  var dispatcher = dispatcher_for(["a"])
+  (hold, release) =
+    (Marked { request: :hold(owner_a), id: "r" }, Marked { request: :release(owner_a), id: "r" })
+  expect dispatcher.answer(hold, start) == :done
+  expect dispatcher.answer(release, start + 1h) is :refused(_)
+  expect dispatcher.answer(release, start + 1h + 1us) == :done
+  dispatcher.forget_if_due(start + 2h)
+  expect dispatcher.answer(hold, start + 2h) is :refused(_)
+}

@@ -1172,3 +1172,55 @@ test "whatever fails, a marked request is carried out once" with scenarios {
     expect ["e0", "e1", "e2"].map(id => history_of(id, "resends")) == ["1", "0", "0"]
   })
 }
+
+test "a repeat gets its first answer, even a refusal, and another request can't have its id"
+    with scenarios {
+  with_courier(() => {
+    anns = subscribe("a", "http://10.0.0.1/a")
+    (leave, rejoin, hold) =
+      (marked(ask("unsubscribe"), "r1"), marked(anns, "r2"), marked(ask("hold"), "r3"))
+    expect_answers_and_exit("0 delivered, 0 abandoned, 3 pending", [
+      (anns, done),
+      (leave, done),
+      (rejoin, done),
+      (hold, done),
+      (events("e1"), accepted_once),
+      (events("e2"), accepted_once),
+      (events("e3"), accepted_once),
+    ])
+
+    expect_answers_and_exit("0 delivered, 0 abandoned, 3 pending", [
+      (leave, done),
+      (rejoin, done),
+      (hold, done),
+      (events("e1"), duplicate),
+      (`{"request_id": "r1", "id": "a", "account": "ann", "type": "unsubscribe"}` + "\n", done),
+    ])
+
+    (taken, unknown) =
+      (refused("another request has that id"), refused("the history has no such delivery"))
+    expect_answers_and_exit("0 delivered, 2 abandoned, 2 pending", [
+      (marked(ask("release"), "r3"), taken),
+      (marked(ask("unsubscribe", "a", "bob"), "r1"), taken),
+      (marked(resend("e1"), "r4"), duplicate),
+      (marked(skip("e1"), "r5"), done),
+      (marked(resend("e1"), "r4"), duplicate),
+      (marked(skip("e1"), "r5"), done),
+      (marked(ask("recover"), "e1"), accepted(1)),
+      (skip("e1"), done),
+      (skip("e2"), done),
+      (marked(ask("recover"), "e1"), accepted(1)),
+      (marked(skip("e4"), "r6"), unknown),
+      (marked(events("e4"), "r1"), accepted_once),
+      (marked(skip("e4"), "r6"), unknown),
+      (marked(ask("release"), ""), refused(`"request_id": can't be empty`)),
+    ])
+
+    expect_answers_and_exit("0 delivered, 0 abandoned, 4 pending", [
+      (marked(recover_since("soon"), "r7"), refused(`"since": must be an RFC 3339 time`)),
+      (marked(recover_since("9999-12-31T23:59:59-08:00"), "r7"), accepted(0)),
+      (recover_since("0000-01-01T00:00:00+23:59"), accepted(2)),
+      (marked(drain, "r1"), done),
+    ])
+  })
+}
