@@ -53,6 +53,12 @@ pub fn Dispatcher.new(
   }
 
   for url in dispatcher.ledger.endpoints.keys() {
+    invariant every address: Text {
+      not (old saved).is_paused(address) or dispatcher.ledger.is_paused(address)
+    }
+
+    invariant keeps_holds(old saved, dispatcher.ledger) and dispatcher.ledger.keep == old saved.keep
+
     if dispatcher.ledger.endpoints[url].in_flight is not none {
       dispatcher.finish(url, :interrupted, now)
     }
@@ -68,7 +74,7 @@ pub fn Dispatcher.new(
       not (old saved).is_paused(url) or dispatcher.ledger.is_paused(url)
     }
 
-    invariant keeps_holds(old saved, dispatcher.ledger)
+    invariant keeps_holds(old saved, dispatcher.ledger) and dispatcher.ledger.keep == old saved.keep
 
     dispatcher.change(change)
   }
@@ -452,8 +458,14 @@ fn Dispatcher.resend(edit self, key: Key, now: Moment) -> Answer {
   targets = @ledger.subscriptions.targets(@ledger.events[key.event].event)
   url = targets.get(key.subscription)
     else return protocol.refusal("that subscription no longer wants the event")
+  prove every address: Text {
+    is_wanted_at(@ledger, @ledger.events[key.event].event, key.subscription, address)
+      == (address == url)
+  }
+
   was_idle = not @has_backlog(url)
   @change(:resent(key, url, now))
+  prove is_pending_at(@ledger.deliveries, key, url)
   if was_idle { @update_turn(url, now) }
   :done
 }
@@ -719,7 +731,13 @@ pub fn Dispatcher.record_reply(edit self, url: Str, reply: Reply, now: Moment) {
     invariant every key: Key { is_delivered(@ledger, key) == is_delivered(replied, key) }
 
     spec pace = @ledger.endpoints[url].pace
+    spec first = @ledger.endpoints[url].backlog[0]
+    spec earlier = @ledger
     @change(:expired(url, now))
+    prove every key: Key {
+      key == first or @ledger.deliveries.get(key) == earlier.deliveries.get(key)
+    }
+
     prove @ledger.endpoints.has(url) and @ledger.endpoints[url].pace == pace
   }
 
@@ -764,7 +782,7 @@ fn Dispatcher.finish(edit self, url: Str, reply: Reply, now: Moment) {
     other == url or not (old @ledger).is_paused(other) or @ledger.is_paused(other)
   }
 
-  claim keeps_holds(old @ledger, @ledger)
+  claim keeps_holds(old @ledger, @ledger) and @ledger.keep == old @ledger.keep
 
   endpoint = @ledger.endpoints[url]
   post = endpoint.in_flight else panic("a reply follows a post")
@@ -800,7 +818,7 @@ fn Dispatcher.move_ahead(edit self, key: Key, from: Str, now: Moment) {
     is_at_present_address(@ledger, key)
   }
 
-  claim keeps_holds(old @ledger, @ledger)
+  claim keeps_holds(old @ledger, @ledger) and @ledger.keep == old @ledger.keep
 
   owner = @ledger.owner_of(key)
   to = @address_of(owner) else panic("an unsubscribe would have changed the post's fate")
