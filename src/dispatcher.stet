@@ -53,10 +53,6 @@ pub fn Dispatcher.new(
   }
 
   for url in dispatcher.ledger.endpoints.keys() {
-    invariant every address: Text {
-      not (old saved).is_paused(address) or dispatcher.ledger.is_paused(address)
-    }
-
     invariant keeps_holds(old saved, dispatcher.ledger) and dispatcher.ledger.keep == old saved.keep
 
     if dispatcher.ledger.endpoints[url].in_flight is not none {
@@ -70,10 +66,6 @@ pub fn Dispatcher.new(
   }
 
   for change in strays.changes(dispatcher.ledger, now) {
-    invariant every url: Text {
-      not (old saved).is_paused(url) or dispatcher.ledger.is_paused(url)
-    }
-
     invariant keeps_holds(old saved, dispatcher.ledger) and dispatcher.ledger.keep == old saved.keep
 
     dispatcher.change(change)

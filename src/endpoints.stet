@@ -227,7 +227,5 @@ proof fn one_is_filtered_out(keys: [Key], key: Key, place: Int) {
   require 0 <= place < keys.size, keys[place] == key, keys.count_of(key) == 1
   claim keys.filter(other => other != key) == keys[..place] + keys[place + 1..]
 
-  prove keys[..place].count_of(key) == 0 and keys[place + 1..].count_of(key) == 0
   prove keys[..place].filter(other => other != key) == keys[..place]
-  prove keys[place + 1..].filter(other => other != key) == keys[place + 1..]
 }

@@ -83,11 +83,9 @@ pub fn merge(take waiting: List<Key>, lost: [Key], events: Map<Text, Accepted>) 
   spec all = waiting
   var joined = List<Key>(), placed = 0
   for at, key in take waiting {
-    invariant 0 <= placed <= lost.size
     invariant joined + merged(all[at..], lost[placed..], events) == merged(all, lost, events)
 
     while placed < lost.size and arrival(lost[placed], events) < arrival(key, events) {
-      invariant 0 <= placed <= lost.size
       invariant joined + merged(all[at..], lost[placed..], events) == merged(all, lost, events)
 
       joined.push(lost[placed])

@@ -21,7 +21,6 @@ pub fn tally(events: Map<Text, Accepted>, deliveries: Map<Key, Delivery>) -> Lis
 
   var counts = List.filled(events.size, Size(0))
   for done in 0..deliveries.size {
-    invariant counts.size == events.size and every count in counts { count <= done }
     invariant every id: Text {
       if events.position(id) is some(at) { counts[at] == count_for(id, deliveries.keys()[..done]) }
     }
@@ -39,13 +38,6 @@ pub fn check_tallies(events: Map<Text, Accepted>, deliveries: Map<Key, Delivery>
 
   counts = tally(events, deliveries)
   for at, count in counts {
-    invariant every id: Text {
-      if events.position(id) is some(earlier) and earlier < at {
-        events[id].deliveries == counts[earlier]
-      }
-    }
-
-    prove events.position(events.key_at(at)) == at
     if events.value_at(at).deliveries != count { return false }
   }
 
