@@ -66,7 +66,7 @@ For rules 1 and 2, an endpoint has given up a delivery that moved away from it. 
 - An account has to leave as many of the `--max-in-flight` places free as its healthy endpoints already hold, up to a quarter of them. A free place goes to the account that holds the fewest. A post counts against the account whose event it is.
 - An endpoint is failing if it's paused or its last post failed. Failing endpoints compete for an eighth of the places. Beyond that they come after every healthy one, and leave a quarter free, so their retries and probes can be late.
 - Nothing tells an endpoint that hangs from a healthy one until a post to it has timed out, and no post is cut short. So a healthy endpoint can wait for those first timeouts, if they're its own account's, or if two or more other accounts fill the places between them.
-- A backlog has no limit. An endpoint that works, but more slowly than its events come, never has any expire. A large backlog makes snapshots, moves and recovers stop the worker for longer, and a post that's still connecting then can time out and count as a failure.
+- A backlog has no limit. An endpoint that works, but more slowly than its events come, never has any expire. Whatever `--keep` is, a large backlog makes snapshots, moves and recovers stop the worker for longer, as does forgetting one that ended all at once. That's the limit of rule 14. A post that's still connecting then can time out and count as a failure.
 - A run of rejections doesn't pause an endpoint. One that answers everything with a 400 loses its whole backlog in seconds, and a recover brings it back.
 - A failed probe only moves a paused endpoint's backlog on by giving up, at a 400, 410, 413 or 422, at the last allowed failure or by expiry. The endpoint stays paused, and its next event is the next probe, a whole wait later.
 - Posts aren't signed. A customer can only tell that one is ours by a secret in its address.
