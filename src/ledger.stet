@@ -9,9 +9,9 @@ import ./endpoints { Endpoint, Key, with_inserted }
 import ./holds { Holds }
 import ./merging { arrival, is_in_order, merged_behind, rank }
 import ./pacing { Pace, Reply, Status, Wait }
-import ./tallies { check_tallies, is_tallied }
 import ./protocol { Receipt }
 import ./subscriptions { Event, Owner, Subscription, Subscriptions }
+import ./tallies { check_tallies, is_tallied }
 
 pub data Accepted is Bytes {
   event: Event,
@@ -449,7 +449,7 @@ fn Ledger.move(edit self, move: Move, now: Moment) {
     .insert_all(keys, move.ahead_of)
 }
 
-// Nothing but deliveries and endpoints has changed.
+// Nothing has changed but deliveries and endpoints, and the record of their numbers and ages.
 spec fn has_only_requeued(before: Ledger, after: Ledger) -> Bool {
   identical(after, Ledger {
     ..before,

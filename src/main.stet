@@ -26,13 +26,13 @@ type Command =
 type Places = Count where it <= 65_535
 
 data Run {
-  timeout: Wait = 10s,  // how long an endpoint has to reply
-  first_delay: Wait = 1s,  // the wait after one failure, which then doubles
-  pause_after: Count = 5,  // how many failures in a row pause an endpoint
-  probe_every: Wait = 5m,  // the wait between probes of a paused endpoint
-  max_failures: Count = 100,  // how often a delivery may fail before it's given up
-  give_up_after: Wait = 72h,  // how long to keep a backlog for an endpoint that takes nothing
-  keep: Wait?,  // how long to keep history: by default, FOLDER's last --keep, or 72h
+  timeout: Wait = 10s,          // how long an endpoint has to reply
+  first_delay: Wait = 1s,       // the wait after one failure, which then doubles
+  pause_after: Count = 5,       // how many failures in a row pause an endpoint
+  probe_every: Wait = 5m,       // the wait between probes of a paused endpoint
+  max_failures: Count = 100,    // how often a delivery may fail before it's given up
+  give_up_after: Wait = 72h,    // how long to keep a backlog for an endpoint that takes nothing
+  keep: Wait?,                  // how long history is kept (as last given, or 72h, by default)
   max_in_flight: Places = 256,  // how many endpoints to post to at once
 }
 
