@@ -9,6 +9,7 @@ import server/scenarios {
 
 import server/wal
 import ./ledger { Ledger }
+import ./subscriptions { Owner }
 
 data Received { endpoint: Text, event: Text, at: Moment }
 
@@ -1115,9 +1116,10 @@ fn line_for(asked: Asked, number: Int) -> Text {
 fn contents(folder: Path) -> Text {
   saved =
     main_host().run_function(() => journal.read(folder) catch e { panic("it can be read: {e}") })
+  owners = ["s0", "s1"].map(id => Owner { account: "ann", id })
   parts = [
-    "{["s0", "s1"].map(id => copy saved.subscriptions.find("ann", id)?.url else "none")}",
-    "{saved.holds.urls()}",
+    "{owners.map(owner => copy saved.subscriptions.find("ann", owner.id)?.url else "none")}",
+    "{saved.holds.urls().map(url => owners.map(owner => saved.holds.has(url, owner)))}",
     "{saved.deliveries.map((key, each) => "{key} {each.url} {each.status} {each.resends}")}",
     "{saved.endpoints.map((url, endpoint) => "{url} {endpoint.backlog.into_list()}")}",
   ]
@@ -1136,7 +1138,14 @@ test "wherever a worker ends, sending the unanswered lines again is as if each w
     saved = lines.size - Int(unsaved) % lines.size
     first = Int(answered) % saved
 
-    // With the drain, no post starts.
+    // Both addresses stay held, since a recover goes behind whatever a worker has begun to post.
+    holds = [0, 1].map(address => {
+      subscribe_as("ann", "h{address}", "http://10.0.0.1/{address}", "none")
+        + ask("hold", "h{address}")
+    })
+
+    for folder in ["once", "twice"] { _ = run_command("run {folder}", input: holds.join("")) }
+
     var answers =
       run_command("run once", input: lines.join("") + drain).stdout.lines().map(line => copy line)
     expect not answers.any(answer => answer.contains("request_id"))
