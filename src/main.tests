@@ -2,60 +2,26 @@
 import bytes
 import json
 import server/scenarios {
-  CommandResult, FakeResponse, HostProcess, PeerRequest, Peers, current_failure, main_host,
-  move_clock, peer_address, power_loss, remove_file, run_command, set_disk_fault, set_peer,
-  set_peer_deadline, start_command, wait,
+  CommandResult, FakeResponse, HostProcess, Peers, current_failure, main_host, move_clock,
+  power_loss, remove_file, run_command, set_disk_fault, set_peer, set_peer_deadline, start_command,
+  wait,
 }
 
 import server/wal
 import ./ledger { Ledger }
+import ./scenes/helpers/commands { counts, history_of, listed }
+import ./scenes/helpers/customers {
+  Customers, events_at, expect_in_order, gaps_at, reply_with, url_of,
+}
 import ./subscriptions { Owner }
-
-data Received { endpoint: Text, event: Text, at: Moment }
-
-// Each endpoint gives the replies in its script, and then 200s.
-shared type Customers {
-  scripts: Map<Text, Deque<FakeResponse>> = Map(),
-  received: List<Received> = [],
-}
-
-Customers is Peers {
-  fn respond(edit self, request: PeerRequest) -> FakeResponse {
-    expect request.route == ["POST", "hook"]
-    @received.push(Received {
-      endpoint: request.peer,
-      event: request.text_at("id"),
-      at: request.at,
-    })
-
-    edit script = @scripts.get(request.peer) else return FakeResponse {}
-    script.pop_front() else FakeResponse {}
-  }
-}
 
 with Peers = Customers {}
 
 fn with_courier(scene: fn()) { scenarios.run(main, autostart: false, scene) }
 
-fn reply_with(endpoint: Str, codes: [Int]) {
-  Peers.scripts[endpoint] = Deque.of(codes.map(status => FakeResponse { status }))
-}
-
-fn received_by(endpoint: Str) -> List<Received> {
-  Peers.received.filter(post => post.endpoint == endpoint)
-}
-
-fn events_at(endpoint: Str) -> Text { received_by(endpoint).map(post => post.event).join(" ") }
-
-// Returns the whole seconds between one post to this endpoint and the next.
-fn gaps_at(endpoint: Str) -> List<Int> {
-  posts = received_by(endpoint)
-  List.filled_by(posts.size - 1, i => (posts[i + 1].at - posts[i].at).seconds())
-}
-
 // The subscription has the same name as its endpoint.
 fn subscribe(endpoint: Str, url: Str = "") -> Text {
-  address = if url == "" { "{peer_address(endpoint)}/hook" } else { copy url }
+  address = if url == "" { url_of(endpoint) } else { copy url }
   `{"type":"subscribe","account":"ann","kinds":["*"],`
     + "\"id\":\"{endpoint}\",\"url\":\"{address}\"}\n"
 }
@@ -105,7 +71,7 @@ test "Retry-After is obeyed, and a rejected event is given up" with scenarios {
 
 test "a redirect isn't followed, and is a failure" with scenarios {
   with_courier(() => {
-    headers: List<(Text, Text)> = [("location", "{peer_address(each("a", "b"))}/hook")]
+    headers: List<(Text, Text)> = [("location", url_of(each("a", "b")))]
     Peers.scripts["a"] = Deque.of([FakeResponse { status: each(302, 307, 308), headers }])
     result = run_command("run state --max-failures 1", input: subscribe("a") + events("e1"))
     expect result.stderr.ends_with("0 delivered, 1 abandoned, 0 pending\n")
@@ -174,7 +140,7 @@ test "the worker says so if it can't open enough files for its places" with scen
 
 test "a private address is never called" with scenarios {
   with_courier(() => {
-    private = "{peer_address("a")}/hook".replace("127.0.0.1", "localhost")
+    private = url_of("a").replace("127.0.0.1", "localhost")
     result =
       run_command("run state --max-failures 1", input: subscribe("a", private) + events("e1"))
     expect result.stderr.ends_with("0 delivered, 1 abandoned, 0 pending\n") and events_at("a") == ""
@@ -238,12 +204,6 @@ test "a second worker can't use the same folder" with scenarios {
     wait(1s)
     expect run_command("run state").exit_code == 1 and first.exit_code() is none
   })
-}
-
-// Returns the counts that the status command prints, as "delivered abandoned pending".
-fn counts() -> Text {
-  status = json.parse(run_command("status state").stdout)
-  ["delivered", "abandoned", "pending"].map(name => "{status.at(name).int()}").join(" ")
 }
 
 test "the status and the history can be read while the worker runs" with scenarios {
@@ -375,13 +335,6 @@ test "setting the date back doesn't stall an endpoint, during a run or between t
   })
 }
 
-// Fails unless the endpoint got exactly these events, in order. A repeat may follow its original.
-fn expect_in_order(endpoint: Str, ids: Str) {
-  var seen = received_by(endpoint).map(post => post.event)
-  seen.dedup()
-  expect seen.join(" ") == ids
-}
-
 test "whatever fails, an event that was answered is delivered in order, and counted once"
     with scenarios {
   with_courier(() => {
@@ -464,8 +417,8 @@ test "a snapshot keeps a paused endpoint and a post in flight" with scenarios {
     wait(1s)
     snapshot = latest_snapshot() else panic("there's a snapshot")
     expect snapshot.events.has("e3")
-    expect snapshot.endpoints["{peer_address("paused")}/hook"].pace.is_paused
-    expect snapshot.endpoints["{peer_address("slow")}/hook"].in_flight is not none
+    expect snapshot.endpoints[url_of("paused")].pace.is_paused
+    expect snapshot.endpoints[url_of("slow")].in_flight is not none
   })
 }
 
@@ -497,14 +450,10 @@ test "after a kill, nothing is answered until the disk has room to confirm it" w
 }
 
 // Gives ann's subscription "a" the address of this endpoint.
-fn move_to(endpoint: Str) -> Text { subscribe("a", "{peer_address(endpoint)}/hook") }
+fn move_to(endpoint: Str) -> Text { subscribe("a", url_of(endpoint)) }
 
 fn resend(id: Str, subscription: Str = "a") -> Text {
   `{"type":"resend",` + "\"event\":\"{id}\",\"subscription\":\"{subscription}\"}\n"
-}
-
-fn history_of(id: Str, field: Str) -> Text {
-  json.parse(run_command("history state --event {id}").stdout).at(field).json()
 }
 
 test "a backlog follows its subscription away from a dead address" with scenarios {
@@ -516,7 +465,7 @@ test "a backlog follows its subscription away from a dead address" with scenario
     since = history_of("e0", "since")
     courier.type_text(move_to("new") + events("e5") + drain)
     expect courier.wait_for_exit(1s) == 0
-    expect history_of("e0", "url") == json.quote("{peer_address("new")}/hook")
+    expect history_of("e0", "url") == json.quote(url_of("new"))
     expect history_of("e0", "since") == since and history_of("e0", "resends") == "0"
     expect history_of("e0", "attempts").count(`"status":500`) == 5
 
@@ -716,7 +665,7 @@ test "an address isn't free until the last post of the account that left it has 
     courier = start_command("run state")
     courier.type_text(subscribe("a") + events("e1"))
     wait(1s)
-    bobs = subscribe_as("bob", "a", "{peer_address("a")}/hook")
+    bobs = subscribe_as("bob", "a", url_of("a"))
     courier.type_text(each(unsubscribe_as("ann", "a"), move_to("new")) + bobs)
     wait(5s)
     courier.type_text(bobs + event_of("bob", "b1"))
@@ -727,22 +676,10 @@ test "an address isn't free until the last post of the account that left it has 
   })
 }
 
-// Returns each delivery that `history` prints with these options, as "event>subscription".
-fn listed(options: Str) -> Text {
-  result = run_command("history state {options}")
-  expect result.exit_code == 0
-  result.stdout.lines()
-    .map(line => {
-      delivery = json.parse(line)
-      "{delivery.at("event").text()}>{delivery.at("subscription").text()}"
-    })
-    .join(" ")
-}
-
 test "the history's options narrow it together" with scenarios {
   with_courier(() => {
     reply_with("a", [200, 410])
-    bobs = subscribe_as("bob", "a", "{peer_address("c")}/hook") + event_of("bob", "b1")
+    bobs = subscribe_as("bob", "a", url_of("c")) + event_of("bob", "b1")
     start_command("run state")
       .type_text(subscribe("a") + subscribe("b") + events("e1 e2 e3") + bobs)
     wait(1m)

@@ -1,0 +1,26 @@
+// Runs courier's commands on the folder "state", and reads what they print.
+import json
+import server/scenarios { run_command }
+
+// Returns the counts that the status command prints, as "delivered abandoned pending".
+pub fn counts() -> Text {
+  status = json.parse(run_command("status state").stdout)
+  ["delivered", "abandoned", "pending"].map(name => "{status.at(name).int()}").join(" ")
+}
+
+// Returns each delivery that `history` prints with these options, as "event>subscription".
+pub fn listed(options: Str) -> Text {
+  result = run_command("history state {options}")
+  expect result.exit_code == 0
+  result.stdout.lines()
+    .map(line => {
+      delivery = json.parse(line)
+      "{delivery.at("event").text()}>{delivery.at("subscription").text()}"
+    })
+    .join(" ")
+}
+
+// Returns the JSON of one field in the history of an event that has one delivery.
+pub fn history_of(id: Str, field: Str) -> Text {
+  json.parse(run_command("history state --event {id}").stdout).at(field).json()
+}
