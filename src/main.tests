@@ -13,23 +13,15 @@ import ./scenes/helpers/commands { counts, history_of, listed }
 import ./scenes/helpers/customers {
   Customers, events_at, expect_in_order, gaps_at, reply_with, url_of,
 }
+import ./scenes/helpers/lines {
+  accepted, done, drain, duplicate, events, having, hold, marked, recover, refused, release, resend,
+  skip, subscribe, unsubscribe,
+}
 import ./subscriptions { Owner }
 
 with Peers = Customers {}
 
 fn with_courier(scene: fn()) { scenarios.run(main, autostart: false, scene) }
-
-// The subscription has the same name as its endpoint.
-fn subscribe(endpoint: Str, url: Str = "") -> Text {
-  address = if url == "" { url_of(endpoint) } else { copy url }
-  `{"type":"subscribe","account":"ann","kinds":["*"],`
-    + "\"id\":\"{endpoint}\",\"url\":\"{address}\"}\n"
-}
-
-fn events(ids: Str) -> Text {
-  start = `{"type":"event","account":"ann","kind":"k","payload":1,"id":`
-  ids.words().map(id => "{start}\"{id}\"}\n").join("")
-}
 
 test "each line is answered, and each event reaches every subscriber in order" with scenarios {
   with_courier(() => {
@@ -147,8 +139,6 @@ test "a private address is never called" with scenarios {
   })
 }
 
-const drain = `{"type":"drain"}` + "\n"
-
 test "a drain finishes the post in flight, and saves the rest for the next run" with scenarios {
   with_courier(() => {
     Peers.scripts["a"] = Deque.of([FakeResponse { delay_ms: 5000 }])
@@ -227,7 +217,7 @@ test "an event that was given up can be resent in a later run" with scenarios {
     expect counts() == "1 1 0"
 
     line = `{"type":"resend","event":"e1","subscription":"a"}`
-    expect run_command("run state", input: line).stdout.lines() == [`{"result":"done"}`]
+    expect run_command("run state", input: line).stdout.lines() == [done]
     expect events_at("a") == "e1 e2 e1" and counts() == "2 0 0"
   })
 }
@@ -248,7 +238,7 @@ test "a run without --keep keeps the history for as long as the last one did" wi
     wait(96h)
     courier = start_command("run state")
     wait(300ms)
-    courier.type_text(ask("recover"))
+    courier.type_text(recover("a"))
     courier.close_input()
     expect courier.wait_for_exit(1m) == 0 and courier.stdout().lines() == [accepted(2)]
     expect events_at("a") == "e1 e2 e1 e2"
@@ -306,9 +296,9 @@ test "the history is cut back while the worker has nothing else to do" with scen
 
 test "the reports keep their order when what came first has been forgotten" with scenarios {
   with_courier(() => {
-    _ = run_command("run state", input: subscribe("a") + events("e1") + ask("unsubscribe"))
+    _ = run_command("run state", input: subscribe("a") + events("e1") + unsubscribe("a"))
     urls = ["b", "c", "d"].map(name => "http://10.0.0.1/{name}")
-    held = urls.map(url => subscribe(url.last_bytes(1), url) + ask("hold", url.last_bytes(1)))
+    held = urls.map(url => subscribe(url.last_bytes(1), url) + hold(url.last_bytes(1)))
     _ = run_command("run state", input: held.join("") + events("e2 e3"))
     wait(80h)
     _ = run_command("run state")
@@ -373,7 +363,7 @@ test "a folder that lacks one of the journal's files isn't called unused" with s
   scenarios.run(main_with_early_snapshots, autostart: false, () => {
     // A snapshot changes which of the two holds the ledger.
     for id in ["e1", "e2"].first_items(each(1, 2)) {
-      large = events(id).replace(`"payload":1`, `"payload":"` + id.repeat(3000) + `"`)
+      large = events(id, payload: json.quote(id.repeat(3000)))
       expect run_command("run state", input: large).exit_code == 0
     }
 
@@ -400,7 +390,7 @@ fn with_snapshot_due(send: fn(HostProcess, Str)) {
     courier.type_text(subscribe("paused") + subscribe("slow") + events("e1 e2"))
     wait(1s)
 
-    large = events("e3").replace(`"payload":1`, `"payload":"` + "x".repeat(3000) + `"`)
+    large = events("e3", payload: json.quote("x".repeat(3000)))
     send(courier, large)
     power_loss()
 
@@ -441,19 +431,12 @@ test "after a kill, nothing is answered until the disk has room to confirm it" w
 
     // The endpoint is paused, so the worker could call e1 a duplicate without writing anything.
     set_disk_fault(:full)
-    refused = run_command("run state", input: lines)
-    expect refused.exit_code == 1 and refused.stdout == ""
+    failed = run_command("run state", input: lines)
+    expect failed.exit_code == 1 and failed.stdout == ""
 
     set_disk_fault(:ok)
     expect run_command("run state", input: events("e1")).exit_code == 0 and counts() == "1 1 0"
   })
-}
-
-// Gives ann's subscription "a" the address of this endpoint.
-fn move_to(endpoint: Str) -> Text { subscribe("a", url_of(endpoint)) }
-
-fn resend(id: Str, subscription: Str = "a") -> Text {
-  `{"type":"resend",` + "\"event\":\"{id}\",\"subscription\":\"{subscription}\"}\n"
 }
 
 test "a backlog follows its subscription away from a dead address" with scenarios {
@@ -463,7 +446,7 @@ test "a backlog follows its subscription away from a dead address" with scenario
     courier.type_text(subscribe("a") + events("e0 e1 e2 e3 e4"))
     wait(1m)
     since = history_of("e0", "since")
-    courier.type_text(move_to("new") + events("e5") + drain)
+    courier.type_text(subscribe("a", url_of("new")) + events("e5") + drain)
     expect courier.wait_for_exit(1s) == 0
     expect history_of("e0", "url") == json.quote(url_of("new"))
     expect history_of("e0", "since") == since and history_of("e0", "resends") == "0"
@@ -482,7 +465,7 @@ test "an unsubscribe abandons the backlog, which can be resent after a subscribe
     courier = start_command("run state --pause-after 1")
     courier.type_text(subscribe("a") + events("e0 e1 e2 e3 e4"))
     wait(1m)
-    courier.type_text(unsubscribe_as("ann", "a"))
+    courier.type_text(unsubscribe("a"))
     courier.close_input()
     expect courier.wait_for_exit(1s) == 0 and events_at("a") == "e0" and counts() == "0 5 0"
     expect history_of("e3", "reason") == `"unsubscribed"`
@@ -504,7 +487,7 @@ fn change_in_flight(line: Str, ending: Int?) {
   courier.type_text(line)
   courier.close_input()
   wait(1s)
-  expect courier.stdout().lines()[3..] == [`{"result":"done"}`] and Peers.received.size == 1
+  expect courier.stdout().lines()[3..] == [done] and Peers.received.size == 1
 
   if ending is none {
     power_loss()
@@ -519,7 +502,7 @@ fn change_in_flight(line: Str, ending: Int?) {
 test "a post in flight ends before its backlog is posted to a new address" with scenarios {
   with_courier(() => {
     ending: Int? = each(200, 400, 410, 429, 500, none)
-    change_in_flight(move_to("new"), ending)
+    change_in_flight(subscribe("a", url_of("new")), ending)
     expect events_at("new") == (if ending == 200 { "e1" } else { "e0 e1" }) and counts() == "2 0 0"
   })
 }
@@ -527,7 +510,7 @@ test "a post in flight ends before its backlog is posted to a new address" with 
 test "a post in flight at an unsubscribe is delivered, or else abandoned" with scenarios {
   with_courier(() => {
     ending: Int? = each(200, 400, 410, 429, 500, none)
-    change_in_flight(unsubscribe_as("ann", "a"), ending)
+    change_in_flight(unsubscribe("a"), ending)
     expect counts() == if ending == 200 { "1 1 0" } else { "0 2 0" }
     if ending != 200 { expect history_of("e0", "reason") == `"unsubscribed"` }
   })
@@ -544,7 +527,7 @@ test "whatever fails, an address that was left gets no further post, and nothing
     wait(1s)
 
     is_moved = each(true, false)
-    line = if is_moved { move_to("new") } else { unsubscribe_as("ann", "a") }
+    line = if is_moved { subscribe("a", url_of("new")) } else { unsubscribe("a") }
     if is_moved { set_peer_deadline("new", 1s) }
     simulate(() => {
       courier.type_text(line)
@@ -559,24 +542,6 @@ test "whatever fails, an address that was left gets no further post, and nothing
   })
 }
 
-fn subscribe_as(account: Str, id: Str, url: Str, kind: Str = "*") -> Text {
-  `{"type":"subscribe",`
-    + "\"account\":\"{account}\",\"id\":\"{id}\",\"url\":\"{url}\",\"kinds\":[\"{kind}\"]}\n"
-}
-
-fn unsubscribe_as(account: Str, id: Str) -> Text {
-  `{"type":"unsubscribe",` + "\"account\":\"{account}\",\"id\":\"{id}\"}\n"
-}
-
-fn event_of(account: Str, id: Str, kind: Str = "k") -> Text {
-  `{"type":"event","payload":1,`
-    + "\"account\":\"{account}\",\"id\":\"{id}\",\"kind\":\"{kind}\"}\n"
-}
-
-const done = `{"result":"done"}`
-const duplicate = `{"result":"duplicate"}`
-const accepted_once = `{"result":"accepted","deliveries":1}`
-
 // Sends each line and then a drain, and checks each answer and the counts that are left.
 fn expect_answers(left: Str, exchanges: List<(Text, Text)>) {
   result = run_command("run state", input: exchanges.map(((line, _)) => line).join("") + drain)
@@ -590,14 +555,14 @@ test "only its own deliveries follow a subscription, whatever its kinds are now"
     // These addresses are private, so every post fails.
     (first, second) = ("http://10.0.0.1/old", "http://10.0.0.1/new")
     expect_answers("0 delivered, 0 abandoned, 3 pending", [
-      (subscribe_as("ann", "billing", first, "invoice.*"), done),
-      (subscribe_as("ann", "users", first, "user.*"), done),
-      (event_of("ann", "e1", "invoice.paid"), accepted_once),
-      (event_of("ann", "e2", "user.new"), accepted_once),
-      (event_of("ann", "e3", "invoice.sent"), accepted_once),
-      (subscribe_as("ann", "billing", second, "order.*"), done),
+      (subscribe("billing", first, "invoice.*"), done),
+      (subscribe("users", first, "user.*"), done),
+      (events("e1", "invoice.paid"), accepted(1)),
+      (events("e2", "user.new"), accepted(1)),
+      (events("e3", "invoice.sent"), accepted(1)),
+      (subscribe("billing", second, "order.*"), done),
       (resend("e1", "billing"), duplicate),
-      (subscribe_as("ann", "users", first, "team.*"), done),
+      (subscribe("users", first, "team.*"), done),
     ])
 
     options = "--max-failures 1 --pause-after 2 --first-delay 1ms --probe-every 10ms"
@@ -613,16 +578,16 @@ test "only its own deliveries follow a subscription, whatever its kinds are now"
 
 test "an unsubscribe leaves another account's subscription with that id alone" with scenarios {
   with_courier(() => {
-    no_longer = `{"result":"refused","reason":"that subscription no longer wants the event"}`
+    no_longer = refused("that subscription no longer wants the event")
     expect_answers("0 delivered, 1 abandoned, 2 pending", [
-      (subscribe_as("ann", "billing", "http://10.0.0.1/old"), done),
-      (subscribe_as("bob", "billing", "http://10.0.0.1/new"), done),
-      (event_of("ann", "e1"), accepted_once),
-      (event_of("ann", "e2"), accepted_once),
-      (event_of("bob", "b1"), accepted_once),
-      (unsubscribe_as("ann", "billing"), done),
+      (subscribe("billing", "http://10.0.0.1/old"), done),
+      (subscribe("billing", "http://10.0.0.1/new", account: "bob"), done),
+      (events("e1"), accepted(1)),
+      (events("e2"), accepted(1)),
+      (events("b1", account: "bob"), accepted(1)),
+      (unsubscribe("billing"), done),
       (resend("e1", "billing"), no_longer),
-      (subscribe_as("ann", "billing", "http://10.0.0.1/old"), done),
+      (subscribe("billing", "http://10.0.0.1/old"), done),
       (resend("e1", "billing"), done),
       (resend("e1", "billing"), duplicate),
       (resend("b1", "billing"), duplicate),
@@ -630,30 +595,28 @@ test "an unsubscribe leaves another account's subscription with that id alone" w
   })
 }
 
-const in_use = `{"result":"refused","reason":"another account uses that address"}`
-
 test "an address is kept to one account, until that has left it" with scenarios {
   with_courier(() => {
-    address = "https://hooks.example/in"
+    (address, in_use) = ("https://hooks.example/in", refused("another account uses that address"))
     expect_answers("0 delivered, 0 abandoned, 2 pending", [
-      (subscribe_as("ann", "billing", address, "invoice.*"), done),
-      (subscribe_as("bob", "all", "https://HOOKS.example:443/in"), in_use),
-      (event_of("bob", "b1", "invoice.paid"), `{"result":"accepted","deliveries":0}`),
-      (subscribe_as("ann", "users", address, "user.*"), done),
-      (subscribe_as("bob", "all", "{address}?account=bob"), done),
-      (subscribe_as("bob", "all", address, "user.*"), in_use),
-      (event_of("bob", "b2", "invoice.paid"), accepted_once),
-      (event_of("ann", "a1", "invoice.paid"), accepted_once),
+      (subscribe("billing", address, "invoice.*"), done),
+      (subscribe("all", "https://HOOKS.example:443/in", account: "bob"), in_use),
+      (events("b1", "invoice.paid", account: "bob"), accepted(0)),
+      (subscribe("users", address, "user.*"), done),
+      (subscribe("all", "{address}?account=bob", account: "bob"), done),
+      (subscribe("all", address, "user.*", account: "bob"), in_use),
+      (events("b2", "invoice.paid", account: "bob"), accepted(1)),
+      (events("a1", "invoice.paid"), accepted(1)),
     ])
 
     expect_answers("0 delivered, 1 abandoned, 1 pending", [
-      (subscribe_as("bob", "all", address), in_use),
-      (unsubscribe_as("ann", "billing"), done),
-      (subscribe_as("bob", "all", address), in_use),
-      (unsubscribe_as("ann", "users"), done),
-      (subscribe_as("bob", "all", address), done),
-      (subscribe_as("ann", "billing", address), in_use),
-      (subscribe_as("cat", "all", "{address}?account=bob"), done),
+      (subscribe("all", address, account: "bob"), in_use),
+      (unsubscribe("billing"), done),
+      (subscribe("all", address, account: "bob"), in_use),
+      (unsubscribe("users"), done),
+      (subscribe("all", address, account: "bob"), done),
+      (subscribe("billing", address), in_use),
+      (subscribe("all", "{address}?account=bob", account: "cat"), done),
     ])
   })
 }
@@ -665,13 +628,14 @@ test "an address isn't free until the last post of the account that left it has 
     courier = start_command("run state")
     courier.type_text(subscribe("a") + events("e1"))
     wait(1s)
-    bobs = subscribe_as("bob", "a", url_of("a"))
-    courier.type_text(each(unsubscribe_as("ann", "a"), move_to("new")) + bobs)
+    bobs = subscribe("a", url_of("a"), account: "bob")
+    courier.type_text(each(unsubscribe("a"), subscribe("a", url_of("new"))) + bobs)
     wait(5s)
-    courier.type_text(bobs + event_of("bob", "b1"))
+    courier.type_text(bobs + events("b1", account: "bob"))
     courier.close_input()
     expect courier.wait_for_exit(1m) == 0
-    expect courier.stdout().lines()[2..] == [done, in_use, done, accepted_once]
+    expect courier.stdout().lines()[2..]
+      == [done, refused("another account uses that address"), done, accepted(1)]
     expect events_at("a") == "e1 b1" and gaps_at("a") == [6]
   })
 }
@@ -679,7 +643,7 @@ test "an address isn't free until the last post of the account that left it has 
 test "the history's options narrow it together" with scenarios {
   with_courier(() => {
     reply_with("a", [200, 410])
-    bobs = subscribe_as("bob", "a", url_of("c")) + event_of("bob", "b1")
+    bobs = subscribe("a", url_of("c"), account: "bob") + events("b1", account: "bob")
     start_command("run state")
       .type_text(subscribe("a") + subscribe("b") + events("e1 e2 e3") + bobs)
     wait(1m)
@@ -692,19 +656,6 @@ test "the history's options narrow it together" with scenarios {
     expect run_command("history state --status lost").exit_code == 2
   })
 }
-
-// Returns a hold, a release or a recover.
-fn ask(request: Str, id: Str = "a", account: Str = "ann") -> Text {
-  "\{\"type\":\"{request}\",\"account\":\"{account}\",\"id\":\"{id}\"}\n"
-}
-
-fn recover_since(since: Str, id: Str = "a") -> Text {
-  ask("recover", id).replace("}", `,"since":` + json.quote(since) + "}")
-}
-
-fn accepted(deliveries: Int) -> Text { `{"result":"accepted","deliveries":` + "{deliveries}}" }
-
-const no_subscription = `{"result":"refused","reason":"no such subscription"}`
 
 // Sends each line to a worker that gives an event up at its first failure, and ends the input with
 // no drain. Checks each answer and the counts that are left.
@@ -719,20 +670,21 @@ test "a hold stops its whole endpoint, and follows its subscription until it's r
     with scenarios {
   with_courier(() => {
     (anns, bobs) = ("http://10.0.0.1/a", "http://10.0.0.1/b")
+    no_subscription = refused("no such subscription")
     expect_answers_and_exit("0 delivered, 1 abandoned, 3 pending", [
-      (subscribe_as("ann", "billing", anns, "invoice.*"), done),
-      (subscribe_as("ann", "users", anns, "user.*"), done),
-      (ask("hold", "billing"), done),
-      (ask("hold", "billing"), done),
-      (ask("release", "users"), done),
-      (ask("hold", "orders"), no_subscription),
-      (ask("release", "billing", "bob"), no_subscription),
-      (ask("recover", "billing", "bob"), no_subscription),
-      (event_of("ann", "e1", "invoice.paid"), accepted_once),
-      (event_of("ann", "e2", "user.new"), accepted_once),
-      (event_of("ann", "e3", "invoice.sent"), accepted_once),
-      (subscribe_as("bob", "billing", bobs), done),
-      (event_of("bob", "b1", "invoice.paid"), accepted_once),
+      (subscribe("billing", anns, "invoice.*"), done),
+      (subscribe("users", anns, "user.*"), done),
+      (hold("billing"), done),
+      (hold("billing"), done),
+      (release("users"), done),
+      (hold("orders"), no_subscription),
+      (release("billing", account: "bob"), no_subscription),
+      (recover("billing", account: "bob"), no_subscription),
+      (events("e1", "invoice.paid"), accepted(1)),
+      (events("e2", "user.new"), accepted(1)),
+      (events("e3", "invoice.sent"), accepted(1)),
+      (subscribe("billing", bobs, account: "bob"), done),
+      (events("b1", "invoice.paid", account: "bob"), accepted(1)),
     ])
 
     expect json.normalize(run_command("status state").stdout) == json.normalize("""
@@ -742,17 +694,15 @@ test "a hold stops its whole endpoint, and follows its subscription until it's r
       ]}
       """)
 
-    moved = subscribe_as("ann", "billing", "http://10.0.0.1/new", "invoice.*")
+    moved = subscribe("billing", "http://10.0.0.1/new", "invoice.*")
     expect_answers_and_exit("0 delivered, 2 abandoned, 2 pending", [(moved, done)])
-    expect_answers_and_exit("0 delivered, 4 abandoned, 0 pending", [
-      (ask("release", "billing"), done),
-    ])
+    expect_answers_and_exit("0 delivered, 4 abandoned, 0 pending", [(release("billing"), done)])
 
     expect_answers_and_exit("0 delivered, 2 abandoned, 2 pending", [
-      (ask("hold", "billing"), done),
-      (recover_since("2099-01-01T00:00:00Z", "billing"), accepted(0)),
-      (recover_since("2020-01-01T01:00:00+01:00", "billing"), accepted(2)),
-      (ask("recover", "billing"), accepted(0)),
+      (hold("billing"), done),
+      (recover("billing", since: "2099-01-01T00:00:00Z"), accepted(0)),
+      (recover("billing", since: "2020-01-01T01:00:00+01:00"), accepted(2)),
+      (recover("billing"), accepted(0)),
       (resend("e1", "billing"), duplicate),
     ])
 
@@ -764,9 +714,9 @@ test "a hold stops its whole endpoint, and follows its subscription until it's r
 test "the status lists an unused endpoint for as long as it's held" with scenarios {
   with_courier(() => {
     listing = `[{"url":"http://10.0.0.1/a","state":"held","pending":0}]`
-    _ = run_command("run state", input: subscribe("a", "http://10.0.0.1/a") + ask("hold"))
+    _ = run_command("run state", input: subscribe("a", "http://10.0.0.1/a") + hold("a"))
     expect json.parse(run_command("status state").stdout).at("endpoints").json() == listing
-    _ = run_command("run state", input: ask(each("release", "unsubscribe")))
+    _ = run_command("run state", input: each(release("a"), unsubscribe("a")))
     expect json.parse(run_command("status state").stdout).at("endpoints").json() == "[]"
   })
 }
@@ -775,7 +725,7 @@ test "a post in flight at a hold finishes as usual, and no other starts" with sc
   with_courier(() => {
     (ending, left): (Int?, Str) =
       each((200, "1 0 1"), (400, "0 1 1"), (429, "0 0 2"), (none, "0 0 2"))
-    change_in_flight(ask("hold"), ending)
+    change_in_flight(hold("a"), ending)
     expect counts() == left
   })
 }
@@ -784,7 +734,7 @@ test "a release neither ends a pause nor shortens a wait" with scenarios {
   with_courier(() => {
     reply_with("a", [500, 500])
     courier = start_command("run state --pause-after 1")
-    for line in [subscribe("a") + events("e1 e2"), ask("hold"), ask("release")] {
+    for line in [subscribe("a") + events("e1 e2"), hold("a"), release("a")] {
       courier.type_text(line)
       wait(1m)
     }
@@ -799,23 +749,23 @@ test "a recover takes what its subscription still wants, whatever it was abandon
   with_courier(() => {
     url = "http://10.0.0.1/a"
     expect_answers_and_exit("0 delivered, 3 abandoned, 0 pending", [
-      (subscribe_as("ann", "all", url), done),
-      (ask("hold", "all"), done),
-      (event_of("ann", "e1", "invoice.paid"), accepted_once),
-      (event_of("ann", "e2", "user.new"), accepted_once),
-      (event_of("ann", "e3", "invoice.sent"), accepted_once),
-      (unsubscribe_as("ann", "all"), done),
-      (ask("recover", "all"), no_subscription),
-      (subscribe_as("ann", "all", url, "invoice.*"), done),
-      (ask("recover", "all"), accepted(2)),
+      (subscribe("all", url), done),
+      (hold("all"), done),
+      (events("e1", "invoice.paid"), accepted(1)),
+      (events("e2", "user.new"), accepted(1)),
+      (events("e3", "invoice.sent"), accepted(1)),
+      (unsubscribe("all"), done),
+      (recover("all"), refused("no such subscription")),
+      (subscribe("all", url, "invoice.*"), done),
+      (recover("all"), accepted(2)),
     ])
 
     expect_answers_and_exit("0 delivered, 0 abandoned, 4 pending", [
-      (subscribe_as("ann", "all", url), done),
-      (ask("hold", "all"), done),
-      (ask("recover", "all"), accepted(3)),
-      (subscribe_as("ann", "all", url, "order.*"), done),
-      (event_of("ann", "e4", "order.new"), accepted_once),
+      (subscribe("all", url), done),
+      (hold("all"), done),
+      (recover("all"), accepted(3)),
+      (subscribe("all", url, "order.*"), done),
+      (events("e4", "order.new"), accepted(1)),
     ])
   })
 }
@@ -828,7 +778,7 @@ test "a time that the history printed recovers that delivery and the later ones"
       wait(1s + 700us)
     }
 
-    line = recover_since(json.decode<Text>(history_of("e2", "since")))
+    line = recover("a", since: json.decode<Text>(history_of("e2", "since")))
     expect run_command("run state", input: line).stdout.lines() == [accepted(2)]
     expect events_at("a") == "e1 e2 e3 e2 e3"
   })
@@ -840,7 +790,7 @@ test "whatever fails, a hold lasts, and a recover queues all that was lost or no
     reply_with("a", [400, 200, 400])
     _ = run_command("run state", input: subscribe("a") + events("z y x"))
 
-    lines = [ask("hold"), events("w"), ask("recover")]
+    lines = [hold("a"), events("w"), recover("a")]
     courier = start_command("run state")
     simulate(
       () => for line in lines {
@@ -855,19 +805,15 @@ test "whatever fails, a hold lasts, and a recover queues all that was lost or no
     expect run_command("run state", input: lines[answered..].join("")).exit_code == 0
     expect counts() == "1 0 3" and events_at("a") == "z y x"
 
-    expect run_command("run state", input: ask("release")).exit_code == 0
+    expect run_command("run state", input: release("a")).exit_code == 0
     expect counts() == "4 0 0" and events_at("a") == "z y x z x w"
   })
-}
-
-fn skip(id: Str, subscription: Str = "a") -> Text {
-  `{"type":"skip",` + "\"event\":\"{id}\",\"subscription\":\"{subscription}\"}\n"
 }
 
 test "a skip lasts through restarts, until its delivery is resent or recovered" with scenarios {
   with_courier(() => {
     url = "http://10.0.0.1/a"
-    unknown = `{"result":"refused","reason":"the history has no such delivery"}`
+    unknown = refused("the history has no such delivery")
     skips = skip("e2") + skip("e2") + skip("e9") + skip("e3", "audit")
 
     // With no newline, the drain is read after e1's post has started.
@@ -889,12 +835,12 @@ test "a skip lasts through restarts, until its delivery is resent or recovered" 
       """)
 
     expect_answers_and_exit("0 delivered, 1 abandoned, 3 pending", [
-      (ask("hold"), done),
-      (skip("e3"), `{"result":"refused","reason":"that delivery has ended"}`),
+      (hold("a"), done),
+      (skip("e3"), refused("that delivery has ended")),
       (skip("e1"), duplicate),
       (resend("e2"), done),
       (skip("e2"), done),
-      (ask("recover"), accepted(4)),
+      (recover("a"), accepted(4)),
       (skip("e3"), done),
     ])
   })
@@ -907,14 +853,14 @@ test "a skip works on hold and after a move, and leaves the other subscription's
     expect_answers_and_exit("0 delivered, 2 abandoned, 2 pending", [
       (subscribe("billing", first), done),
       (subscribe("audit", first), done),
-      (ask("hold", "billing"), done),
-      (ask("hold", "audit"), done),
+      (hold("billing"), done),
+      (hold("audit"), done),
       (events("e1"), accepted(2)),
       (events("e2"), accepted(2)),
       (skip("e2", "billing"), done),
       (subscribe("billing", second), done),
       (skip("e1", "billing"), done),
-      (ask("release", "billing"), done),
+      (release("billing"), done),
     ])
 
     expect json.normalize(run_command("status state").stdout) == json.normalize("""
@@ -974,13 +920,6 @@ test "whatever fails, a skipped event isn't posted again, and the rest come in o
   })
 }
 
-// Adds a member to a line.
-fn having(line: Str, name: Str, value: Str) -> Text {
-  line.replace("}", ",{json.quote(name)}:{json.quote(value)}}")
-}
-
-fn refused(reason: Str) -> Text { `{"result":"refused","reason":` + json.quote(reason) + "}" }
-
 test "a request with a name that it doesn't have is refused, and changes nothing" with scenarios {
   with_courier(() => {
     anns = subscribe("a", "http://10.0.0.1/a")
@@ -988,27 +927,24 @@ test "a request with a name that it doesn't have is refused, and changes nothing
       (having(anns, "secret", "x"), refused(`"secret": unknown name`)),
       (events("e0"), accepted(0)),
       (anns, done),
-      (ask("hold"), done),
-      (having(events("e1"), "created", "5"), accepted_once),
-      (events("e2"), accepted_once),
+      (hold("a"), done),
+      (having(events("e1"), "created", "5"), accepted(1)),
+      (events("e2"), accepted(1)),
       (skip("e2"), done),
       (having(skip("e1"), "account", "bob"), refused(`"account": unknown name`)),
-      (having(ask("recover"), "sinse", "2099-01-01T00:00:00Z"), refused(`"sinse": unknown name`)),
-      (having(having(ask("release"), "why", "fixed"), "at", "1"), refused(`"why": unknown name`)),
+      (having(recover("a"), "sinse", "2099-01-01T00:00:00Z"), refused(`"sinse": unknown name`)),
+      (having(having(release("a"), "why", "fixed"), "at", "1"), refused(`"why": unknown name`)),
       (having(drain, "why", "deploy"), done),
     ])
   })
 }
-
-fn marked(line: Str, id: Str) -> Text { having(line, "request_id", id) }
 
 test "marked lines that were saved but not answered can be sent again" with scenarios {
   with_courier(() => {
     Peers.scripts["a"] = Deque.of([FakeResponse { delay_ms: 300 }])
     _ = run_command("run state", input: subscribe("a"))
 
-    lines =
-      marked(ask("unsubscribe"), "r1") + marked(subscribe("a"), "r2") + events("e1 e2 e3 e4 e5")
+    lines = marked(unsubscribe("a"), "r1") + marked(subscribe("a"), "r2") + events("e1 e2 e3 e4 e5")
     courier = start_command("run state")
     courier.close_output()
     courier.type_text(lines)
@@ -1037,10 +973,10 @@ type Asked =
 fn line_for(asked: Asked, number: Int) -> Text {
   line = match asked {
     :subscribe(id, address) => subscribe("s{id}", "http://10.0.0.1/{address}")
-    :unsubscribe(id) => ask("unsubscribe", "s{id}")
-    :hold(id) => ask("hold", "s{id}")
-    :release(id) => ask("release", "s{id}")
-    :recover(id) => ask("recover", "s{id}")
+    :unsubscribe(id) => unsubscribe("s{id}")
+    :hold(id) => hold("s{id}")
+    :release(id) => release("s{id}")
+    :recover(id) => recover("s{id}")
     :resend(id, event) => resend("e{event + 1}", "s{id}")
     :skip(id, event) => skip("e{event + 1}", "s{id}")
     :event => return events("e{number}")
@@ -1077,8 +1013,7 @@ test "wherever a worker ends, sending the unanswered lines again is as if each w
 
     // Both addresses stay held, since a recover goes behind whatever a worker has begun to post.
     holds = [0, 1].map(address => {
-      subscribe_as("ann", "h{address}", "http://10.0.0.1/{address}", "none")
-        + ask("hold", "h{address}")
+      subscribe("h{address}", "http://10.0.0.1/{address}", "none") + hold("h{address}")
     })
 
     for folder in ["once", "twice"] { _ = run_command("run {folder}", input: holds.join("")) }
@@ -1100,14 +1035,14 @@ test "wherever a worker ends, sending the unanswered lines again is as if each w
 test "whatever fails, a marked request is carried out once" with scenarios {
   scenarios.run(main_with_early_snapshots, autostart: false, () => {
     anns = subscribe("a", "http://10.0.0.1/a")
-    _ = run_command("run state", input: anns + ask("hold") + events("e0"))
+    _ = run_command("run state", input: anns + hold("a") + events("e0"))
 
     // A second unsubscribe would abandon e1, and a second recover would bring e2 back.
-    lines = [marked(ask("unsubscribe"), "r1"), marked(anns, "r2"), marked(ask("hold"), "r3")].join(
-      ""
-    )
+    lines = marked(unsubscribe("a"), "r1")
+      + marked(anns, "r2")
+      + marked(hold("a"), "r3")
       + events("e1 e2")
-      + marked(ask("recover"), "r4")
+      + marked(recover("a"), "r4")
       + marked(skip("e2"), "r5")
     _ = simulate(() => run_command("run state", input: lines))
     power_loss()
@@ -1123,22 +1058,22 @@ test "a repeat gets its first answer, even a refusal, and another request can't 
     with scenarios {
   with_courier(() => {
     anns = subscribe("a", "http://10.0.0.1/a")
-    (leave, rejoin, hold) =
-      (marked(ask("unsubscribe"), "r1"), marked(anns, "r2"), marked(ask("hold"), "r3"))
+    (leave, rejoin, go_on_hold) =
+      (marked(unsubscribe("a"), "r1"), marked(anns, "r2"), marked(hold("a"), "r3"))
     expect_answers_and_exit("0 delivered, 0 abandoned, 3 pending", [
       (anns, done),
       (leave, done),
       (rejoin, done),
-      (hold, done),
-      (events("e1"), accepted_once),
-      (events("e2"), accepted_once),
-      (events("e3"), accepted_once),
+      (go_on_hold, done),
+      (events("e1"), accepted(1)),
+      (events("e2"), accepted(1)),
+      (events("e3"), accepted(1)),
     ])
 
     expect_answers_and_exit("0 delivered, 0 abandoned, 3 pending", [
       (leave, done),
       (rejoin, done),
-      (hold, done),
+      (go_on_hold, done),
       (events("e1"), duplicate),
       (`{"request_id": "r1", "id": "a", "account": "ann", "type": "unsubscribe"}` + "\n", done),
     ])
@@ -1146,26 +1081,26 @@ test "a repeat gets its first answer, even a refusal, and another request can't 
     (taken, unknown) =
       (refused("another request has that id"), refused("the history has no such delivery"))
     expect_answers_and_exit("0 delivered, 2 abandoned, 2 pending", [
-      (marked(ask("release"), "r3"), taken),
-      (marked(ask("unsubscribe", "a", "bob"), "r1"), taken),
+      (marked(release("a"), "r3"), taken),
+      (marked(unsubscribe("a", account: "bob"), "r1"), taken),
       (marked(resend("e1"), "r4"), duplicate),
       (marked(skip("e1"), "r5"), done),
       (marked(resend("e1"), "r4"), duplicate),
       (marked(skip("e1"), "r5"), done),
-      (marked(ask("recover"), "e1"), accepted(1)),
+      (marked(recover("a"), "e1"), accepted(1)),
       (skip("e1"), done),
       (skip("e2"), done),
-      (marked(ask("recover"), "e1"), accepted(1)),
+      (marked(recover("a"), "e1"), accepted(1)),
       (marked(skip("e4"), "r6"), unknown),
-      (marked(events("e4"), "r1"), accepted_once),
+      (marked(events("e4"), "r1"), accepted(1)),
       (marked(skip("e4"), "r6"), unknown),
-      (marked(ask("release"), ""), refused(`"request_id": can't be empty`)),
+      (marked(release("a"), ""), refused(`"request_id": can't be empty`)),
     ])
 
     expect_answers_and_exit("0 delivered, 0 abandoned, 4 pending", [
-      (marked(recover_since("soon"), "r7"), refused(`"since": must be an RFC 3339 time`)),
-      (marked(recover_since("9999-12-31T23:59:59-08:00"), "r7"), accepted(0)),
-      (recover_since("0000-01-01T00:00:00+23:59"), accepted(2)),
+      (marked(recover("a", since: "soon"), "r7"), refused(`"since": must be an RFC 3339 time`)),
+      (marked(recover("a", since: "9999-12-31T23:59:59-08:00"), "r7"), accepted(0)),
+      (recover("a", since: "0000-01-01T00:00:00+23:59"), accepted(2)),
       (marked(drain, "r1"), done),
     ])
   })
