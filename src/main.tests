@@ -9,7 +9,7 @@ import server/scenarios {
 
 import server/wal
 import ./ledger { Ledger }
-import ./scenes/helpers/commands { counts, history_of, listed }
+import ./scenes/helpers/commands { counts, expect_answers, history_of, listed, run_with_one_try }
 import ./scenes/helpers/customers {
   Customers, events_at, expect_in_order, gaps_at, reply_with, url_of,
 }
@@ -21,7 +21,14 @@ import ./subscriptions { Owner }
 
 with Peers = Customers {}
 
-fn with_courier(scene: fn()) { scenarios.run(main, autostart: false, scene) }
+pub fn with_courier(scene: fn()) { scenarios.run(main, autostart: false, scene) }
+
+// The same, but a worker writes a snapshot as soon as its journal has outgrown the last one.
+pub fn with_early_snapshots(scene: fn()) {
+  scenarios.run(main_with_early_snapshots, autostart: false, scene)
+}
+
+fn main_with_early_snapshots() -> u8 { run_courier(snapshot_bytes: 1) }
 
 test "each line is answered, and each event reaches every subscriber in order" with scenarios {
   with_courier(() => {
@@ -263,7 +270,7 @@ type Sessions = List<Session> where it.size <= 6
 
 test "the history has just what the latest --keep allows, or else three days" (sessions: Sessions)
     with scenarios {
-  scenarios.run(main_with_early_snapshots, autostart: false, () => {
+  with_early_snapshots(() => {
     var latest = Keep.usual, ages = Map<Text, Int>()
     for number, session in sessions {
       option = if session.keep is some(keep) { " --keep {keep.hours}h" } else { "" }
@@ -342,8 +349,6 @@ test "whatever fails, an event that was answered is delivered in order, and coun
   })
 }
 
-fn main_with_early_snapshots() -> u8 { run_courier(snapshot_bytes: 1) }
-
 // Returns the ledger in the latest snapshot, without the changes that were made since.
 fn latest_snapshot() -> Ledger? {
   main_host().run_function(() => {
@@ -360,7 +365,7 @@ fn latest_snapshot() -> Ledger? {
 }
 
 test "a folder that lacks one of the journal's files isn't called unused" with scenarios {
-  scenarios.run(main_with_early_snapshots, autostart: false, () => {
+  with_early_snapshots(() => {
     // A snapshot changes which of the two holds the ledger.
     for id in ["e1", "e2"].first_items(each(1, 2)) {
       large = events(id, payload: json.quote(id.repeat(3000)))
@@ -382,7 +387,7 @@ test "a folder that lacks one of the journal's files isn't called unused" with s
 // event that's larger than the last snapshot, so that the round which saves it writes another.
 // Last, cuts the power, and checks that the next run carries on exactly.
 fn with_snapshot_due(send: fn(HostProcess, Str)) {
-  scenarios.run(main_with_early_snapshots, autostart: false, () => {
+  with_early_snapshots(() => {
     reply_with("paused", [500])
     Peers.scripts["slow"] = Deque.of([FakeResponse { delay_ms: 180_000 }])
     command = "run state --pause-after 1 --timeout 4m"
@@ -518,7 +523,7 @@ test "a post in flight at an unsubscribe is delivered, or else abandoned" with s
 
 test "whatever fails, an address that was left gets no further post, and nothing is lost"
     with scenarios {
-  scenarios.run(main_with_early_snapshots, autostart: false, () => {
+  with_early_snapshots(() => {
     Peers.scripts["a"] = Deque.of([FakeResponse { status: 400, delay_ms: 5000 }])
 
     // If the line is lost unanswered, no retry is due before the next worker has been sent it.
@@ -542,19 +547,11 @@ test "whatever fails, an address that was left gets no further post, and nothing
   })
 }
 
-// Sends each line and then a drain, and checks each answer and the counts that are left.
-fn expect_answers(left: Str, exchanges: List<(Text, Text)>) {
-  result = run_command("run state", input: exchanges.map(((line, _)) => line).join("") + drain)
-  expect result.stdout.lines().join("\n")
-    == (exchanges.map(((_, answer)) => answer) + [done]).join("\n")
-  expect result.exit_code == 0 and result.stderr.ends_with("{left}\n")
-}
-
 test "only its own deliveries follow a subscription, whatever its kinds are now" with scenarios {
   with_courier(() => {
     // These addresses are private, so every post fails.
     (first, second) = ("http://10.0.0.1/old", "http://10.0.0.1/new")
-    expect_answers("0 delivered, 0 abandoned, 3 pending", [
+    expect_answers("run state", "0 delivered, 0 abandoned, 3 pending", [
       (subscribe("billing", first, "invoice.*"), done),
       (subscribe("users", first, "user.*"), done),
       (events("e1", "invoice.paid"), accepted(1)),
@@ -563,6 +560,7 @@ test "only its own deliveries follow a subscription, whatever its kinds are now"
       (subscribe("billing", second, "order.*"), done),
       (resend("e1", "billing"), duplicate),
       (subscribe("users", first, "team.*"), done),
+      (drain, done),
     ])
 
     options = "--max-failures 1 --pause-after 2 --first-delay 1ms --probe-every 10ms"
@@ -579,7 +577,7 @@ test "only its own deliveries follow a subscription, whatever its kinds are now"
 test "an unsubscribe leaves another account's subscription with that id alone" with scenarios {
   with_courier(() => {
     no_longer = refused("that subscription no longer wants the event")
-    expect_answers("0 delivered, 1 abandoned, 2 pending", [
+    expect_answers("run state", "0 delivered, 1 abandoned, 2 pending", [
       (subscribe("billing", "http://10.0.0.1/old"), done),
       (subscribe("billing", "http://10.0.0.1/new", account: "bob"), done),
       (events("e1"), accepted(1)),
@@ -591,6 +589,7 @@ test "an unsubscribe leaves another account's subscription with that id alone" w
       (resend("e1", "billing"), done),
       (resend("e1", "billing"), duplicate),
       (resend("b1", "billing"), duplicate),
+      (drain, done),
     ])
   })
 }
@@ -598,7 +597,7 @@ test "an unsubscribe leaves another account's subscription with that id alone" w
 test "an address is kept to one account, until that has left it" with scenarios {
   with_courier(() => {
     (address, in_use) = ("https://hooks.example/in", refused("another account uses that address"))
-    expect_answers("0 delivered, 0 abandoned, 2 pending", [
+    expect_answers("run state", "0 delivered, 0 abandoned, 2 pending", [
       (subscribe("billing", address, "invoice.*"), done),
       (subscribe("all", "https://HOOKS.example:443/in", account: "bob"), in_use),
       (events("b1", "invoice.paid", account: "bob"), accepted(0)),
@@ -607,9 +606,10 @@ test "an address is kept to one account, until that has left it" with scenarios 
       (subscribe("all", address, "user.*", account: "bob"), in_use),
       (events("b2", "invoice.paid", account: "bob"), accepted(1)),
       (events("a1", "invoice.paid"), accepted(1)),
+      (drain, done),
     ])
 
-    expect_answers("0 delivered, 1 abandoned, 1 pending", [
+    expect_answers("run state", "0 delivered, 1 abandoned, 1 pending", [
       (subscribe("all", address, account: "bob"), in_use),
       (unsubscribe("billing"), done),
       (subscribe("all", address, account: "bob"), in_use),
@@ -617,6 +617,7 @@ test "an address is kept to one account, until that has left it" with scenarios 
       (subscribe("all", address, account: "bob"), done),
       (subscribe("billing", address), in_use),
       (subscribe("all", "{address}?account=bob", account: "cat"), done),
+      (drain, done),
     ])
   })
 }
@@ -657,21 +658,12 @@ test "the history's options narrow it together" with scenarios {
   })
 }
 
-// Sends each line to a worker that gives an event up at its first failure, and ends the input with
-// no drain. Checks each answer and the counts that are left.
-fn expect_answers_and_exit(left: Str, exchanges: List<(Text, Text)>) {
-  input = exchanges.map(((line, _)) => line).join("")
-  result = run_command("run state --max-failures 1 --first-delay 1ms", input: input)
-  expect result.stdout == exchanges.map(((_, answer)) => "{answer}\n").join("")
-  expect result.exit_code == 0 and result.stderr.ends_with("{left}\n")
-}
-
 test "a hold stops its whole endpoint, and follows its subscription until it's released"
     with scenarios {
   with_courier(() => {
     (anns, bobs) = ("http://10.0.0.1/a", "http://10.0.0.1/b")
     no_subscription = refused("no such subscription")
-    expect_answers_and_exit("0 delivered, 1 abandoned, 3 pending", [
+    expect_answers(run_with_one_try, "0 delivered, 1 abandoned, 3 pending", [
       (subscribe("billing", anns, "invoice.*"), done),
       (subscribe("users", anns, "user.*"), done),
       (hold("billing"), done),
@@ -695,10 +687,12 @@ test "a hold stops its whole endpoint, and follows its subscription until it's r
       """)
 
     moved = subscribe("billing", "http://10.0.0.1/new", "invoice.*")
-    expect_answers_and_exit("0 delivered, 2 abandoned, 2 pending", [(moved, done)])
-    expect_answers_and_exit("0 delivered, 4 abandoned, 0 pending", [(release("billing"), done)])
+    expect_answers(run_with_one_try, "0 delivered, 2 abandoned, 2 pending", [(moved, done)])
+    expect_answers(run_with_one_try, "0 delivered, 4 abandoned, 0 pending", [
+      (release("billing"), done),
+    ])
 
-    expect_answers_and_exit("0 delivered, 2 abandoned, 2 pending", [
+    expect_answers(run_with_one_try, "0 delivered, 2 abandoned, 2 pending", [
       (hold("billing"), done),
       (recover("billing", since: "2099-01-01T00:00:00Z"), accepted(0)),
       (recover("billing", since: "2020-01-01T01:00:00+01:00"), accepted(2)),
@@ -748,7 +742,7 @@ test "a recover takes what its subscription still wants, whatever it was abandon
     with scenarios {
   with_courier(() => {
     url = "http://10.0.0.1/a"
-    expect_answers_and_exit("0 delivered, 3 abandoned, 0 pending", [
+    expect_answers(run_with_one_try, "0 delivered, 3 abandoned, 0 pending", [
       (subscribe("all", url), done),
       (hold("all"), done),
       (events("e1", "invoice.paid"), accepted(1)),
@@ -760,7 +754,7 @@ test "a recover takes what its subscription still wants, whatever it was abandon
       (recover("all"), accepted(2)),
     ])
 
-    expect_answers_and_exit("0 delivered, 0 abandoned, 4 pending", [
+    expect_answers(run_with_one_try, "0 delivered, 0 abandoned, 4 pending", [
       (subscribe("all", url), done),
       (hold("all"), done),
       (recover("all"), accepted(3)),
@@ -785,7 +779,7 @@ test "a time that the history printed recovers that delivery and the later ones"
 }
 
 test "whatever fails, a hold lasts, and a recover queues all that was lost or none" with scenarios {
-  scenarios.run(main_with_early_snapshots, autostart: false, () => {
+  with_early_snapshots(() => {
     // The ids don't sort in the order in which the events are accepted.
     reply_with("a", [400, 200, 400])
     _ = run_command("run state", input: subscribe("a") + events("z y x"))
@@ -826,7 +820,7 @@ test "a skip lasts through restarts, until its delivery is resent or recovered" 
     expect again.stdout.lines() == [duplicate, duplicate, done] and counts() == "0 1 3"
 
     began = Clock.now()
-    expect_answers_and_exit("0 delivered, 4 abandoned, 0 pending", [(skip("e1"), done)])
+    expect_answers(run_with_one_try, "0 delivered, 4 abandoned, 0 pending", [(skip("e1"), done)])
     expect Clock.now() - began < 1s
     expect json.normalize(run_command("status state").stdout) == json.normalize("""
       \{"matched": 4, "delivered": 0, "abandoned": 4, "pending": 0, "endpoints": [
@@ -834,7 +828,7 @@ test "a skip lasts through restarts, until its delivery is resent or recovered" 
       ]}
       """)
 
-    expect_answers_and_exit("0 delivered, 1 abandoned, 3 pending", [
+    expect_answers(run_with_one_try, "0 delivered, 1 abandoned, 3 pending", [
       (hold("a"), done),
       (skip("e3"), refused("that delivery has ended")),
       (skip("e1"), duplicate),
@@ -850,7 +844,7 @@ test "a skip works on hold and after a move, and leaves the other subscription's
     with scenarios {
   with_courier(() => {
     (first, second) = ("http://10.0.0.1/a", "http://10.0.0.1/new")
-    expect_answers_and_exit("0 delivered, 2 abandoned, 2 pending", [
+    expect_answers(run_with_one_try, "0 delivered, 2 abandoned, 2 pending", [
       (subscribe("billing", first), done),
       (subscribe("audit", first), done),
       (hold("billing"), done),
@@ -894,7 +888,7 @@ test "a stuck event is skipped with its attempts, and the next is the next probe
 
 test "whatever fails, a skipped event isn't posted again, and the rest come in order"
     with scenarios {
-  scenarios.run(main_with_early_snapshots, autostart: false, () => {
+  with_early_snapshots(() => {
     reply_with("a", [500])
 
     // If a line is lost unanswered, no retry is due before the next worker has been sent it.
@@ -923,7 +917,7 @@ test "whatever fails, a skipped event isn't posted again, and the rest come in o
 test "a request with a name that it doesn't have is refused, and changes nothing" with scenarios {
   with_courier(() => {
     anns = subscribe("a", "http://10.0.0.1/a")
-    expect_answers("0 delivered, 1 abandoned, 1 pending", [
+    expect_answers("run state", "0 delivered, 1 abandoned, 1 pending", [
       (having(anns, "secret", "x"), refused(`"secret": unknown name`)),
       (events("e0"), accepted(0)),
       (anns, done),
@@ -935,6 +929,7 @@ test "a request with a name that it doesn't have is refused, and changes nothing
       (having(recover("a"), "sinse", "2099-01-01T00:00:00Z"), refused(`"sinse": unknown name`)),
       (having(having(release("a"), "why", "fixed"), "at", "1"), refused(`"why": unknown name`)),
       (having(drain, "why", "deploy"), done),
+      (drain, done),
     ])
   })
 }
@@ -1005,7 +1000,7 @@ test "wherever a worker ends, sending the unanswered lines again is as if each w
   unsaved: u8,
   answered: u8,
 ) with scenarios {
-  scenarios.run(main_with_early_snapshots, autostart: false, () => {
+  with_early_snapshots(() => {
     asked = [Asked.subscribe(0, 0), :event, :event] + drawn.first_items(20)
     lines = List.filled_by(asked.size, number => line_for(asked[number], number))
     saved = lines.size - Int(unsaved) % lines.size
@@ -1033,7 +1028,7 @@ test "wherever a worker ends, sending the unanswered lines again is as if each w
 }
 
 test "whatever fails, a marked request is carried out once" with scenarios {
-  scenarios.run(main_with_early_snapshots, autostart: false, () => {
+  with_early_snapshots(() => {
     anns = subscribe("a", "http://10.0.0.1/a")
     _ = run_command("run state", input: anns + hold("a") + events("e0"))
 
@@ -1060,7 +1055,7 @@ test "a repeat gets its first answer, even a refusal, and another request can't 
     anns = subscribe("a", "http://10.0.0.1/a")
     (leave, rejoin, go_on_hold) =
       (marked(unsubscribe("a"), "r1"), marked(anns, "r2"), marked(hold("a"), "r3"))
-    expect_answers_and_exit("0 delivered, 0 abandoned, 3 pending", [
+    expect_answers(run_with_one_try, "0 delivered, 0 abandoned, 3 pending", [
       (anns, done),
       (leave, done),
       (rejoin, done),
@@ -1070,7 +1065,7 @@ test "a repeat gets its first answer, even a refusal, and another request can't 
       (events("e3"), accepted(1)),
     ])
 
-    expect_answers_and_exit("0 delivered, 0 abandoned, 3 pending", [
+    expect_answers(run_with_one_try, "0 delivered, 0 abandoned, 3 pending", [
       (leave, done),
       (rejoin, done),
       (go_on_hold, done),
@@ -1080,7 +1075,7 @@ test "a repeat gets its first answer, even a refusal, and another request can't 
 
     (taken, unknown) =
       (refused("another request has that id"), refused("the history has no such delivery"))
-    expect_answers_and_exit("0 delivered, 2 abandoned, 2 pending", [
+    expect_answers(run_with_one_try, "0 delivered, 2 abandoned, 2 pending", [
       (marked(release("a"), "r3"), taken),
       (marked(unsubscribe("a", account: "bob"), "r1"), taken),
       (marked(resend("e1"), "r4"), duplicate),
@@ -1097,7 +1092,7 @@ test "a repeat gets its first answer, even a refusal, and another request can't 
       (marked(release("a"), ""), refused(`"request_id": can't be empty`)),
     ])
 
-    expect_answers_and_exit("0 delivered, 0 abandoned, 4 pending", [
+    expect_answers(run_with_one_try, "0 delivered, 0 abandoned, 4 pending", [
       (marked(recover("a", since: "soon"), "r7"), refused(`"since": must be an RFC 3339 time`)),
       (marked(recover("a", since: "9999-12-31T23:59:59-08:00"), "r7"), accepted(0)),
       (recover("a", since: "0000-01-01T00:00:00+23:59"), accepted(2)),

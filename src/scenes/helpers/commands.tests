@@ -24,3 +24,14 @@ pub fn listed(options: Str) -> Text {
 pub fn history_of(id: Str, field: Str) -> Text {
   json.parse(run_command("history state --event {id}").stdout).at(field).json()
 }
+
+// This worker gives an event up at its first failure.
+pub const run_with_one_try = "run state --max-failures 1 --first-delay 1ms"
+
+// Runs a worker on these lines until it exits. Checks each answer, and the counts that are left.
+pub fn expect_answers(command: Str, left: Str, exchanges: List<(Text, Text)>) {
+  input = exchanges.map(((line, _)) => line).join("")
+  result = run_command(command, input: input)
+  expect result.stdout == exchanges.map(((_, answer)) => "{answer}\n").join("")
+  expect result.exit_code == 0 and result.stderr.ends_with("{left}\n")
+}
