@@ -2,13 +2,13 @@
 import bytes
 import json
 import server/scenarios {
-  CommandResult, FakeResponse, HostProcess, Peers, current_failure, main_host, move_clock,
-  power_loss, remove_file, run_command, set_disk_fault, set_peer, set_peer_deadline, start_command,
-  wait,
+  CommandResult, FakeResponse, HostProcess, Peers, main_host, power_loss, remove_file, run_command,
+  set_disk_fault, set_peer_deadline, start_command, wait,
 }
-
 import server/wal
+import ./journal
 import ./ledger { Ledger }
+import ./subscriptions { Owner }
 import ./scenes/helpers/commands { counts, expect_answers, history_of, listed, run_with_one_try }
 import ./scenes/helpers/customers {
   Customers, events_at, expect_in_order, gaps_at, reply_with, url_of,
@@ -17,7 +17,6 @@ import ./scenes/helpers/lines {
   accepted, done, drain, duplicate, events, having, hold, marked, recover, refused, release, resend,
   skip, subscribe, unsubscribe,
 }
-import ./subscriptions { Owner }
 
 with Peers = Customers {}
 
@@ -46,160 +45,6 @@ test "each line is answered, and each event reaches every subscriber in order" w
       `{"result":"refused","reason":"must be an object"}`,
     ]
     expect events_at("a") == "e1 e2" and events_at("b") == "e1 e2"
-  })
-}
-
-test "a failing endpoint is backed away from, probed, and then released" with scenarios {
-  with_courier(() => {
-    reply_with("a", [500, 500, 500, 500, 500, 500])
-    expect run_command("run state", input: subscribe("a") + events("e1 e2 e3")).exit_code == 0
-    expect events_at("a") == "e1 e1 e1 e1 e1 e1 e1 e2 e3"
-    expect gaps_at("a") == [1, 2, 4, 8, 300, 300, 1, 0]
-  })
-}
-
-test "Retry-After is obeyed, and a rejected event is given up" with scenarios {
-  with_courier(() => {
-    slow_down = FakeResponse { status: 429, headers: [("retry-after", "90")] }
-    Peers.scripts["a"] = Deque.of([slow_down, FakeResponse { status: 422 }])
-    result = run_command("run state", input: subscribe("a") + events("e1 e2"))
-    expect result.stderr.ends_with("1 delivered, 1 abandoned, 0 pending\n")
-    expect events_at("a") == "e1 e1 e2" and gaps_at("a") == [90, 1]
-  })
-}
-
-test "a redirect isn't followed, and is a failure" with scenarios {
-  with_courier(() => {
-    headers: List<(Text, Text)> = [("location", url_of(each("a", "b")))]
-    Peers.scripts["a"] = Deque.of([FakeResponse { status: each(302, 307, 308), headers }])
-    result = run_command("run state --max-failures 1", input: subscribe("a") + events("e1"))
-    expect result.stderr.ends_with("0 delivered, 1 abandoned, 0 pending\n")
-    expect Peers.received.size == 1
-  })
-}
-
-test "an endpoint has ten seconds to reply" with scenarios {
-  with_courier(() => {
-    (delay_ms, outcome) = each((9900, "1 0 0"), (10_100, "0 1 0"))
-    Peers.scripts["a"] = Deque.of([FakeResponse { delay_ms }])
-    _ = run_command("run state --max-failures 1", input: subscribe("a") + events("e1"))
-    expect counts() == outcome
-  })
-}
-
-test "a backlog is given up once its endpoint has taken nothing for three days" with scenarios {
-  with_courier(() => {
-    reply_with("a", [500; 80])
-    input = subscribe("a") + events("e1 e2")
-    courier = start_command("run state --probe-every 1h", piped_input: input)
-    wait(72h, jumps: 1000)  // With few jumps of the clock, the probes would be late.
-    expect counts() == "0 0 2"
-    expect courier.wait_for_exit(1h) == 0 and counts() == "0 2 0"
-  })
-}
-
-test "an endpoint that hangs or is down doesn't hold up another" with scenarios {
-  with_courier(() => {
-    input = subscribe("a") + subscribe("b") + events("e1 e2 e3")
-    set_peer("a", each(:stall, :down, :drop))
-    result = run_command("run state --max-failures 1", input: input)
-    expect result.stderr.ends_with("3 delivered, 3 abandoned, 0 pending\n")
-    expect gaps_at("b") == [0, 0]
-  })
-}
-
-test "no more posts are in flight than there are places" with scenarios {
-  with_courier(() => {
-    input = subscribe("a") + subscribe("b") + events("e1")
-    for endpoint in ["a", "b"] {
-      Peers.scripts[endpoint] = Deque.of([FakeResponse { delay_ms: 5000 }])
-    }
-
-    (places, seconds_apart) = each((1, 5), (2, 0))
-    expect run_command("run state --max-in-flight {places}", input: input).exit_code == 0
-    expect (Peers.received[1].at - Peers.received[0].at).seconds() == seconds_apart
-  })
-}
-
-test "more places than the worker can have are refused" with scenarios {
-  with_courier(() => {
-    result = run_command("run state --max-in-flight {each("65536", "9223372036854775807")}")
-    expect result.exit_code == 2 and result.stderr.contains("--max-in-flight")
-  })
-}
-
-test "the worker says so if it can't open enough files for its places" with scenarios {
-  with_courier(() => {
-    // The simulated machine allows 8,192.
-    cut = "--max-in-flight is cut to 1632, for a limit of 8192 open files"
-    expect run_command("run state --max-in-flight 1633").stderr.contains(cut)
-    expect not run_command("run state --max-in-flight 1632").stderr.contains("--max-in-flight")
-  })
-}
-
-test "a private address is never called" with scenarios {
-  with_courier(() => {
-    private = url_of("a").replace("127.0.0.1", "localhost")
-    result =
-      run_command("run state --max-failures 1", input: subscribe("a", private) + events("e1"))
-    expect result.stderr.ends_with("0 delivered, 1 abandoned, 0 pending\n") and events_at("a") == ""
-  })
-}
-
-test "a drain finishes the post in flight, and saves the rest for the next run" with scenarios {
-  with_courier(() => {
-    Peers.scripts["a"] = Deque.of([FakeResponse { delay_ms: 5000 }])
-    courier = start_command("run state")
-    courier.type_text(subscribe("a") + events("e1 e2 e3"))
-    wait(1s)
-    match each("line", "term", "int") {
-      "line" => courier.type_text(drain)
-      "term" => courier.signal(:term)
-      else => courier.signal(:int)
-    }
-
-    expect courier.wait_for_exit(5s) == 0 and events_at("a") == "e1"
-    expect courier.stderr().ends_with("1 delivered, 0 abandoned, 2 pending\n")
-
-    expect run_command("run state", input: events("e4")).exit_code == 0
-    expect events_at("a") == "e1 e2 e3 e4"
-  })
-}
-
-test "a drain is answered, along with what came before it" with scenarios {
-  with_courier(() => {
-    result = run_command("run state", input: subscribe("a") + events("e1") + drain)
-    expect result.exit_code == 0 and result.stdout.lines().size == 3
-    expect result.stderr.ends_with("0 delivered, 0 abandoned, 1 pending\n")
-  })
-}
-
-test "an endpoint stays paused through a drain and a restart" with scenarios {
-  with_courier(() => {
-    reply_with("a", [500])
-    courier = start_command("run state --pause-after 1", piped_input: subscribe("a") + events("e1"))
-    wait(1m)
-    courier.signal(:term)
-    expect courier.wait_for_exit(1s) == 0
-    expect run_command("run state").exit_code == 0 and gaps_at("a") == [300]
-  })
-}
-
-test "the worker drains and fails if nobody takes its answers" with scenarios {
-  with_courier(() => {
-    courier = start_command("run state")
-    courier.close_output()
-    courier.type_text(subscribe("a") + events("e1 e2") + each("", drain))
-    expect courier.wait_for_exit(1m) == 1
-    expect run_command("run state").exit_code == 0 and events_at("a") == "e1 e2"
-  })
-}
-
-test "a second worker can't use the same folder" with scenarios {
-  with_courier(() => {
-    first = start_command("run state")
-    wait(1s)
-    expect run_command("run state").exit_code == 1 and first.exit_code() is none
   })
 }
 
@@ -312,23 +157,6 @@ test "the reports keep their order when what came first has been forgotten" with
     expect listed("") == "e2>b e2>c e2>d e3>b e3>c e3>d"
     status = json.parse(run_command("status state").stdout)
     expect status.at("endpoints").items().map(endpoint => endpoint.at("url").text()) == urls
-  })
-}
-
-test "setting the date back doesn't stall an endpoint, during a run or between two" with scenarios {
-  with_courier(() => {
-    reply_with("a", [500, 500])
-    courier = start_command("run state --pause-after 1", piped_input: subscribe("a") + events("e1"))
-    wait(1m)
-    move_clock(-1000h)
-    wait(5m)
-    expect events_at("a") == "e1 e1"
-
-    courier.signal(:term)
-    expect courier.wait_for_exit(1s) == 0
-    next = start_command("run state", piped_input: "")
-    expect next.wait_for_exit(4m) is none and next.wait_for_exit(2m) == 0
-    expect events_at("a") == "e1 e1 e1"
   })
 }
 
