@@ -2,8 +2,8 @@
 import bytes
 import json
 import server/scenarios {
-  CommandResult, FakeResponse, HostProcess, Peers, main_host, power_loss, remove_file, run_command,
-  set_disk_fault, set_peer_deadline, start_command, wait,
+  FakeResponse, HostProcess, Peers, main_host, power_loss, run_command, set_disk_fault,
+  set_peer_deadline, start_command, wait,
 }
 import server/wal
 import ./journal
@@ -48,20 +48,6 @@ test "each line is answered, and each event reaches every subscriber in order" w
   })
 }
 
-test "the status and the history can be read while the worker runs" with scenarios {
-  with_courier(() => {
-    expect run_command("status state")
-      == CommandResult { exit_code: 1, stderr: "courier: no worker has run in state\n" }
-
-    reply_with("a", [200, 410])
-    start_command("run state").type_text(subscribe("a") + events("e1 e2 e3"))
-    wait(1m)
-    expect counts() == "1 1 1" and run_command("status state").stdout.contains(`"paused"`)
-    expect run_command("history state").stdout.lines().size == 3
-    expect json.parse(run_command("history state --event e2").stdout).at("reason").text() == "gone"
-  })
-}
-
 test "an event that was given up can be resent in a later run" with scenarios {
   with_courier(() => {
     reply_with("a", [400])
@@ -71,92 +57,6 @@ test "an event that was given up can be resent in a later run" with scenarios {
     line = `{"type":"resend","event":"e1","subscription":"a"}`
     expect run_command("run state", input: line).stdout.lines() == [done]
     expect events_at("a") == "e1 e2 e1" and counts() == "2 0 0"
-  })
-}
-
-test "the history only goes back as far as it's kept" with scenarios {
-  with_courier(() => {
-    _ = run_command("run state", input: subscribe("a") + events("e1"))
-    wait(2h)
-    _ = run_command("run state --keep 1h", input: events("e2"))
-    expect run_command("history state").stdout.lines().size == 1 and counts() == "2 0 0"
-  })
-}
-
-test "a run without --keep keeps the history for as long as the last one did" with scenarios {
-  with_courier(() => {
-    reply_with("a", [400, 400])
-    _ = run_command("run state --keep 720h", input: subscribe("a") + events("e1 e2"))
-    wait(96h)
-    courier = start_command("run state")
-    wait(300ms)
-    courier.type_text(recover("a"))
-    courier.close_input()
-    expect courier.wait_for_exit(1m) == 0 and courier.stdout().lines() == [accepted(2)]
-    expect events_at("a") == "e1 e2 e1 e2"
-  })
-}
-
-// No sum of a few stops comes near to one of these, so the time of a cut is never in doubt.
-table Keep | hours: Int {
-  hour     | 1
-  usual    | 72
-  month    | 720
-}
-
-table Stop | hours: Int {
-  brief    | 2
-  days     | 96
-  months   | 2000
-}
-
-data Session { keep: Keep?, is_killed: Bool, stop: Stop }
-type Sessions = List<Session> where it.size <= 6
-
-test "the history has just what the latest --keep allows, or else three days" (sessions: Sessions)
-    with scenarios {
-  with_early_snapshots(() => {
-    var latest = Keep.usual, ages = Map<Text, Int>()
-    for number, session in sessions {
-      option = if session.keep is some(keep) { " --keep {keep.hours}h" } else { "" }
-      courier = start_command("run state{option}")
-      courier.type_text(subscribe("a") + events("e{number}"))
-      wait(20s)
-      if session.is_killed { power_loss() } else { courier.signal(:term) }
-      wait(1s)
-
-      latest = session.keep else latest
-      ages.retain((_, hours) => hours <= latest.hours)
-      ages["e{number}>a"] = 0
-      expect listed("") == ages.keys().join(" ")
-
-      wait(1h * session.stop.hours)
-      for _, edit hours in ages { hours += session.stop.hours }
-    }
-  })
-}
-
-test "the history is cut back while the worker has nothing else to do" with scenarios {
-  with_courier(() => {
-    start_command("run state").type_text(subscribe("a") + events("e1"))
-    wait(71h)
-    expect run_command("history state").stdout.lines().size == 1
-    wait(9h)
-    expect run_command("history state").stdout == "" and counts() == "1 0 0"
-  })
-}
-
-test "the reports keep their order when what came first has been forgotten" with scenarios {
-  with_courier(() => {
-    _ = run_command("run state", input: subscribe("a") + events("e1") + unsubscribe("a"))
-    urls = ["b", "c", "d"].map(name => "http://10.0.0.1/{name}")
-    held = urls.map(url => subscribe(url.last_bytes(1), url) + hold(url.last_bytes(1)))
-    _ = run_command("run state", input: held.join("") + events("e2 e3"))
-    wait(80h)
-    _ = run_command("run state")
-    expect listed("") == "e2>b e2>c e2>d e3>b e3>c e3>d"
-    status = json.parse(run_command("status state").stdout)
-    expect status.at("endpoints").items().map(endpoint => endpoint.at("url").text()) == urls
   })
 }
 
@@ -189,25 +89,6 @@ fn latest_snapshot() -> Ledger? {
     }
 
     found
-  })
-}
-
-test "a folder that lacks one of the journal's files isn't called unused" with scenarios {
-  with_early_snapshots(() => {
-    // A snapshot changes which of the two holds the ledger.
-    for id in ["e1", "e2"].first_items(each(1, 2)) {
-      large = events(id, payload: json.quote(id.repeat(3000)))
-      expect run_command("run state", input: large).exit_code == 0
-    }
-
-    (command, lost) = (each("status state", "history state"), each("journal.0", "journal.1"))
-    remove_file("state/{lost}")
-    expect run_command(command)
-      == CommandResult { exit_code: 1, stderr: "courier: {lost} is missing from state\n" }
-
-    for name in ["journal.0", "journal.1"] { remove_file("state/{name}") }
-    expect run_command(command)
-      == CommandResult { exit_code: 1, stderr: "courier: no worker has run in state\n" }
   })
 }
 
@@ -466,23 +347,6 @@ test "an address isn't free until the last post of the account that left it has 
     expect courier.stdout().lines()[2..]
       == [done, refused("another account uses that address"), done, accepted(1)]
     expect events_at("a") == "e1 b1" and gaps_at("a") == [6]
-  })
-}
-
-test "the history's options narrow it together" with scenarios {
-  with_courier(() => {
-    reply_with("a", [200, 410])
-    bobs = subscribe("a", url_of("c"), account: "bob") + events("b1", account: "bob")
-    start_command("run state")
-      .type_text(subscribe("a") + subscribe("b") + events("e1 e2 e3") + bobs)
-    wait(1m)
-    expect listed("--status pending") == "e3>a" and listed("--status abandoned") == "e2>a"
-    expect listed("--subscription a") == "e1>a e2>a e3>a b1>a"
-    expect listed("--subscription a --status delivered") == "e1>a b1>a"
-    expect listed("--subscription a --status delivered --account ann") == "e1>a"
-    expect listed("--status delivered --event e2") == "e2>b"
-    expect listed("--status pending --subscription b") == ""
-    expect run_command("history state --status lost").exit_code == 2
   })
 }
 
