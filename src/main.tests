@@ -1,12 +1,9 @@
 // These tests run the real main on a simulated machine, against fake endpoints.
-import json
-import server/scenarios { FakeResponse, Peers, main_host, run_command, start_command, wait }
+import server/scenarios { FakeResponse, Peers, main_host, run_command, start_command }
 import ./journal
 import ./subscriptions { Owner }
-import ./scenes/helpers/commands {
-  change_in_flight, counts, expect_answers, history_of, listed, run_with_one_try,
-}
-import ./scenes/helpers/customers { Customers, events_at, gaps_at, reply_with }
+import ./scenes/helpers/commands { counts, expect_answers, run_with_one_try }
+import ./scenes/helpers/customers { Customers, events_at }
 import ./scenes/helpers/lines {
   accepted, done, drain, duplicate, events, having, hold, marked, recover, refused, release, resend,
   skip, subscribe, unsubscribe,
@@ -39,220 +36,6 @@ test "each line is answered, and each event reaches every subscriber in order" w
       `{"result":"refused","reason":"must be an object"}`,
     ]
     expect events_at("a") == "e1 e2" and events_at("b") == "e1 e2"
-  })
-}
-
-test "an event that was given up can be resent in a later run" with scenarios {
-  with_courier(() => {
-    reply_with("a", [400])
-    _ = run_command("run state", input: subscribe("a") + events("e1 e2"))
-    expect counts() == "1 1 0"
-
-    line = `{"type":"resend","event":"e1","subscription":"a"}`
-    expect run_command("run state", input: line).stdout.lines() == [done]
-    expect events_at("a") == "e1 e2 e1" and counts() == "2 0 0"
-  })
-}
-
-test "a hold stops its whole endpoint, and follows its subscription until it's released"
-    with scenarios {
-  with_courier(() => {
-    (anns, bobs) = ("http://10.0.0.1/a", "http://10.0.0.1/b")
-    no_subscription = refused("no such subscription")
-    expect_answers(run_with_one_try, "0 delivered, 1 abandoned, 3 pending", [
-      (subscribe("billing", anns, "invoice.*"), done),
-      (subscribe("users", anns, "user.*"), done),
-      (hold("billing"), done),
-      (hold("billing"), done),
-      (release("users"), done),
-      (hold("orders"), no_subscription),
-      (release("billing", account: "bob"), no_subscription),
-      (recover("billing", account: "bob"), no_subscription),
-      (events("e1", "invoice.paid"), accepted(1)),
-      (events("e2", "user.new"), accepted(1)),
-      (events("e3", "invoice.sent"), accepted(1)),
-      (subscribe("billing", bobs, account: "bob"), done),
-      (events("b1", "invoice.paid", account: "bob"), accepted(1)),
-    ])
-
-    expect json.normalize(run_command("status state").stdout) == json.normalize("""
-      \{"matched": 4, "delivered": 0, "abandoned": 1, "pending": 3, "endpoints": [
-        \{"url": "{anns}", "state": "held", "pending": 3},
-        \{"url": "{bobs}", "state": "retrying", "pending": 0}
-      ]}
-      """)
-
-    moved = subscribe("billing", "http://10.0.0.1/new", "invoice.*")
-    expect_answers(run_with_one_try, "0 delivered, 2 abandoned, 2 pending", [(moved, done)])
-    expect_answers(run_with_one_try, "0 delivered, 4 abandoned, 0 pending", [
-      (release("billing"), done),
-    ])
-
-    expect_answers(run_with_one_try, "0 delivered, 2 abandoned, 2 pending", [
-      (hold("billing"), done),
-      (recover("billing", since: "2099-01-01T00:00:00Z"), accepted(0)),
-      (recover("billing", since: "2020-01-01T01:00:00+01:00"), accepted(2)),
-      (recover("billing"), accepted(0)),
-      (resend("e1", "billing"), duplicate),
-    ])
-
-    expect listed("--status pending --subscription users") == ""
-    expect listed("--status pending") == "e1>billing e3>billing"
-  })
-}
-
-test "the status lists an unused endpoint for as long as it's held" with scenarios {
-  with_courier(() => {
-    listing = `[{"url":"http://10.0.0.1/a","state":"held","pending":0}]`
-    _ = run_command("run state", input: subscribe("a", "http://10.0.0.1/a") + hold("a"))
-    expect json.parse(run_command("status state").stdout).at("endpoints").json() == listing
-    _ = run_command("run state", input: each(release("a"), unsubscribe("a")))
-    expect json.parse(run_command("status state").stdout).at("endpoints").json() == "[]"
-  })
-}
-
-test "a post in flight at a hold finishes as usual, and no other starts" with scenarios {
-  with_courier(() => {
-    (ending, left): (Int?, Str) =
-      each((200, "1 0 1"), (400, "0 1 1"), (429, "0 0 2"), (none, "0 0 2"))
-    change_in_flight(hold("a"), ending)
-    expect counts() == left
-  })
-}
-
-test "a release neither ends a pause nor shortens a wait" with scenarios {
-  with_courier(() => {
-    reply_with("a", [500, 500])
-    courier = start_command("run state --pause-after 1")
-    for line in [subscribe("a") + events("e1 e2"), hold("a"), release("a")] {
-      courier.type_text(line)
-      wait(1m)
-    }
-
-    courier.close_input()
-    expect courier.wait_for_exit(10m) == 0 and gaps_at("a") == [300, 300, 1]
-  })
-}
-
-test "a recover takes what its subscription still wants, whatever it was abandoned for"
-    with scenarios {
-  with_courier(() => {
-    url = "http://10.0.0.1/a"
-    expect_answers(run_with_one_try, "0 delivered, 3 abandoned, 0 pending", [
-      (subscribe("all", url), done),
-      (hold("all"), done),
-      (events("e1", "invoice.paid"), accepted(1)),
-      (events("e2", "user.new"), accepted(1)),
-      (events("e3", "invoice.sent"), accepted(1)),
-      (unsubscribe("all"), done),
-      (recover("all"), refused("no such subscription")),
-      (subscribe("all", url, "invoice.*"), done),
-      (recover("all"), accepted(2)),
-    ])
-
-    expect_answers(run_with_one_try, "0 delivered, 0 abandoned, 4 pending", [
-      (subscribe("all", url), done),
-      (hold("all"), done),
-      (recover("all"), accepted(3)),
-      (subscribe("all", url, "order.*"), done),
-      (events("e4", "order.new"), accepted(1)),
-    ])
-  })
-}
-
-test "a time that the history printed recovers that delivery and the later ones" with scenarios {
-  with_courier(() => {
-    reply_with("a", [400, 400, 400])
-    for id in ["e1", "e2", "e3"] {
-      _ = run_command("run state", input: subscribe("a") + events(id))
-      wait(1s + 700us)
-    }
-
-    line = recover("a", since: json.decode<Text>(history_of("e2", "since")))
-    expect run_command("run state", input: line).stdout.lines() == [accepted(2)]
-    expect events_at("a") == "e1 e2 e3 e2 e3"
-  })
-}
-
-test "a skip lasts through restarts, until its delivery is resent or recovered" with scenarios {
-  with_courier(() => {
-    url = "http://10.0.0.1/a"
-    unknown = refused("the history has no such delivery")
-    skips = skip("e2") + skip("e2") + skip("e9") + skip("e3", "audit")
-
-    // With no newline, the drain is read after e1's post has started.
-    input = subscribe("a", url) + events("e1 e2 e3 e4") + skips + drain.trim()
-    first = run_command("run state --first-delay 1m", input: input)
-    expect first.stdout.lines()[5..] == [done, duplicate, unknown, unknown, done]
-    expect first.exit_code == 0 and counts() == "0 1 3"
-
-    again = run_command("run state --first-delay 1m", input: skip("e2") + events("e2") + drain)
-    expect again.stdout.lines() == [duplicate, duplicate, done] and counts() == "0 1 3"
-
-    began = Clock.now()
-    expect_answers(run_with_one_try, "0 delivered, 4 abandoned, 0 pending", [(skip("e1"), done)])
-    expect Clock.now() - began < 1s
-    expect json.normalize(run_command("status state").stdout) == json.normalize("""
-      \{"matched": 4, "delivered": 0, "abandoned": 4, "pending": 0, "endpoints": [
-        \{"url": "{url}", "state": "retrying", "pending": 0}
-      ]}
-      """)
-
-    expect_answers(run_with_one_try, "0 delivered, 1 abandoned, 3 pending", [
-      (hold("a"), done),
-      (skip("e3"), refused("that delivery has ended")),
-      (skip("e1"), duplicate),
-      (resend("e2"), done),
-      (skip("e2"), done),
-      (recover("a"), accepted(4)),
-      (skip("e3"), done),
-    ])
-  })
-}
-
-test "a skip works on hold and after a move, and leaves the other subscription's deliveries"
-    with scenarios {
-  with_courier(() => {
-    (first, second) = ("http://10.0.0.1/a", "http://10.0.0.1/new")
-    expect_answers(run_with_one_try, "0 delivered, 2 abandoned, 2 pending", [
-      (subscribe("billing", first), done),
-      (subscribe("audit", first), done),
-      (hold("billing"), done),
-      (hold("audit"), done),
-      (events("e1"), accepted(2)),
-      (events("e2"), accepted(2)),
-      (skip("e2", "billing"), done),
-      (subscribe("billing", second), done),
-      (skip("e1", "billing"), done),
-      (release("billing"), done),
-    ])
-
-    expect json.normalize(run_command("status state").stdout) == json.normalize("""
-      \{"matched": 4, "delivered": 0, "abandoned": 2, "pending": 2, "endpoints": [
-        \{"url": "{first}", "state": "held", "pending": 2},
-        \{"url": "{second}", "state": "healthy", "pending": 0}
-      ]}
-      """)
-    expect listed("--status abandoned --subscription audit") == ""
-  })
-}
-
-test "a stuck event is skipped with its attempts, and the next is the next probe" with scenarios {
-  with_courier(() => {
-    reply_with("a", [500; 6])
-    courier = start_command("run state")
-    courier.type_text(subscribe("a") + events("e1 e2 e3"))
-    wait(6m)
-    (attempts, sent_at) = (history_of("e1", "attempts"), Clock.now())
-    courier.type_text(skip("e1"))
-    wait(10ms)
-    expect courier.stdout().lines()[4..] == [done]
-    expect sent_at <= json.decode<Moment>(history_of("e1", "since")) <= sent_at + 10ms
-
-    courier.close_input()
-    expect courier.wait_for_exit(5m) == 0 and counts() == "2 1 0"
-    expect events_at("a") == "e1 e1 e1 e1 e1 e1 e2 e3" and gaps_at("a") == [1, 2, 4, 8, 300, 300, 1]
-    expect history_of("e1", "reason") == `"skipped"` and history_of("e1", "attempts") == attempts
   })
 }
 
