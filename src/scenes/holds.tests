@@ -17,8 +17,8 @@ test "a hold stops its whole endpoint, and follows its subscription until it's r
     (anns, bobs) = ("http://10.0.0.1/a", "http://10.0.0.1/b")
     no_subscription = refused("no such subscription")
     expect_answers(run_with_one_try, "0 delivered, 1 abandoned, 3 pending", [
-      (subscribe("billing", anns, "invoice.*"), done),
-      (subscribe("users", anns, "user.*"), done),
+      (subscribe("billing", anns, ["invoice.*"]), done),
+      (subscribe("users", anns, ["user.*"]), done),
       (hold("billing"), done),
       (hold("billing"), done),
       (release("users"), done),
@@ -39,7 +39,7 @@ test "a hold stops its whole endpoint, and follows its subscription until it's r
       ]}
       """)
 
-    moved = subscribe("billing", "http://10.0.0.1/new", "invoice.*")
+    moved = subscribe("billing", "http://10.0.0.1/new", ["invoice.*"])
     expect_answers(run_with_one_try, "0 delivered, 2 abandoned, 2 pending", [(moved, done)])
     expect_answers(run_with_one_try, "0 delivered, 4 abandoned, 0 pending", [
       (release("billing"), done),

@@ -2,9 +2,11 @@
 import json
 import server/scenarios { Peers, power_loss, run_command, start_command, wait }
 import ../main { with_courier, with_early_snapshots }
-import ./helpers/commands { counts, listed }
+import ./helpers/commands { counts, expect_answers, listed }
 import ./helpers/customers { Customers, events_at, reply_with }
-import ./helpers/lines { accepted, events, hold, recover, subscribe, unsubscribe }
+import ./helpers/lines {
+  accepted, done, events, hold, marked, recover, refused, subscribe, unsubscribe,
+}
 
 with Peers = Customers {}
 
@@ -91,5 +93,22 @@ test "the reports keep their order when what came first has been forgotten" with
     expect listed("") == "e2>b e2>c e2>d e3>b e3>c e3>d"
     status = json.parse(run_command("status state").stdout)
     expect status.at("endpoints").items().map(endpoint => endpoint.at("url").text()) == urls
+  })
+}
+
+test "the ids of a request and an event are free again once --keep has passed" with scenarios {
+  with_courier(() => {
+    command = "run state --keep 1ms --max-failures 2 --first-delay 200ms"
+    expect_answers(command, "0 delivered, 1 abandoned, 0 pending", [
+      (marked(hold("b"), "r1"), refused("no such subscription")),
+      (events("e0"), accepted(0)),
+      (subscribe("b", "http://10.0.0.1/a"), done),
+      (events("e1"), accepted(1)),
+    ])
+
+    expect_answers("run state", "0 delivered, 1 abandoned, 1 pending", [
+      (marked(hold("b"), "r1"), done),
+      (events("e0", payload: "2"), accepted(1)),
+    ])
   })
 }

@@ -35,14 +35,14 @@ test "only its own deliveries follow a subscription, whatever its kinds are now"
     // These addresses are private, so every post fails.
     (first, second) = ("http://10.0.0.1/old", "http://10.0.0.1/new")
     expect_answers("run state", "0 delivered, 0 abandoned, 3 pending", [
-      (subscribe("billing", first, "invoice.*"), done),
-      (subscribe("users", first, "user.*"), done),
+      (subscribe("billing", first, ["invoice.*"]), done),
+      (subscribe("users", first, ["user.*"]), done),
       (events("e1", "invoice.paid"), accepted(1)),
       (events("e2", "user.new"), accepted(1)),
       (events("e3", "invoice.sent"), accepted(1)),
-      (subscribe("billing", second, "order.*"), done),
+      (subscribe("billing", second, ["order.*"]), done),
       (resend("e1", "billing"), duplicate),
-      (subscribe("users", first, "team.*"), done),
+      (subscribe("users", first, ["team.*"]), done),
       (drain, done),
     ])
 
@@ -115,12 +115,12 @@ test "an address is kept to one account, until that has left it" with scenarios 
   with_courier(() => {
     (address, in_use) = ("https://hooks.example/in", refused("another account uses that address"))
     expect_answers("run state", "0 delivered, 0 abandoned, 2 pending", [
-      (subscribe("billing", address, "invoice.*"), done),
+      (subscribe("billing", address, ["invoice.*"]), done),
       (subscribe("all", "https://HOOKS.example:443/in", account: "bob"), in_use),
       (events("b1", "invoice.paid", account: "bob"), accepted(0)),
-      (subscribe("users", address, "user.*"), done),
+      (subscribe("users", address, ["user.*"]), done),
       (subscribe("all", "{address}?account=bob", account: "bob"), done),
-      (subscribe("all", address, "user.*", account: "bob"), in_use),
+      (subscribe("all", address, ["user.*"], account: "bob"), in_use),
       (events("b2", "invoice.paid", account: "bob"), accepted(1)),
       (events("a1", "invoice.paid"), accepted(1)),
       (drain, done),

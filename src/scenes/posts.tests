@@ -1,9 +1,9 @@
 // What a reply leads to, and how the places for posts are shared.
 import server/scenarios { FakeResponse, Peers, run_command, set_peer, start_command, wait }
 import ../main { with_courier }
-import ./helpers/commands { counts }
+import ./helpers/commands { counts, expect_answers, history_of }
 import ./helpers/customers { Customers, events_at, gaps_at, reply_with, url_of }
-import ./helpers/lines { events, subscribe }
+import ./helpers/lines { accepted, done, events, subscribe }
 
 with Peers = Customers {}
 
@@ -53,6 +53,20 @@ test "a backlog is given up once its endpoint has taken nothing for three days" 
     wait(72h, jumps: 1000)  // With few jumps of the clock, the probes would be late.
     expect counts() == "0 0 2"
     expect courier.wait_for_exit(1h) == 0 and counts() == "0 2 0"
+  })
+}
+
+test "--give-up-after sets how long a backlog is kept for an endpoint that fails" with scenarios {
+  with_courier(() => {
+    command = "run state --give-up-after 400ms --first-delay 200ms --probe-every 200ms"
+    expect_answers(command, "0 delivered, 3 abandoned, 0 pending", [
+      (subscribe("b", "http://10.0.0.1/a"), done),
+      (events("e1"), accepted(1)),
+      (events("e2"), accepted(1)),
+      (events("e3"), accepted(1)),
+    ])
+
+    expect ["e1", "e2", "e3"].all(id => history_of(id, "reason") == `"expired"`)
   })
 }
 

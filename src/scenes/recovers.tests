@@ -32,7 +32,7 @@ test "a recover takes what its subscription still wants, whatever it was abandon
       (events("e3", "invoice.sent"), accepted(1)),
       (unsubscribe("all"), done),
       (recover("all"), refused("no such subscription")),
-      (subscribe("all", url, "invoice.*"), done),
+      (subscribe("all", url, ["invoice.*"]), done),
       (recover("all"), accepted(2)),
     ])
 
@@ -40,7 +40,7 @@ test "a recover takes what its subscription still wants, whatever it was abandon
       (subscribe("all", url), done),
       (hold("all"), done),
       (recover("all"), accepted(3)),
-      (subscribe("all", url, "order.*"), done),
+      (subscribe("all", url, ["order.*"]), done),
       (events("e4", "order.new"), accepted(1)),
     ])
   })

@@ -82,6 +82,26 @@ test "a repeat gets its first answer, even a refusal, and another request can't 
   })
 }
 
+test "a repeat may spell its address or its time another way, but not reorder its kinds"
+    with scenarios {
+  with_courier(() => {
+    (url, taken) = ("http://10.0.0.1/a", refused("another request has that id"))
+    expect_answers("run state", "0 delivered, 1 abandoned, 0 pending", [
+      (marked(subscribe("b", url, ["x", "y"]), "r1"), done),
+      (hold("b"), done),
+      (events("e1", "x"), accepted(1)),
+      (skip("e1", "b"), done),
+      (marked(recover("b", since: "2020-01-01T00:00:00Z"), "r2"), accepted(1)),
+      (marked(recover("b", since: "2020-01-01 01:00:00+01:00"), "r2"), accepted(1)),
+      (marked(recover("b"), "r2"), taken),
+      (unsubscribe("b"), done),
+      (marked(subscribe("b", "HTTP://10.0.0.1:80/a", ["x", "y"]), "r1"), done),
+      (marked(subscribe("b", url, ["y", "x"]), "r1"), taken),
+      (events("e2", "x"), accepted(0)),
+    ])
+  })
+}
+
 type Few = Int where 0 <= it < 2
 
 type Asked =
@@ -138,7 +158,7 @@ test "wherever a worker ends, sending the unanswered lines again is as if each w
 
     // Both addresses stay held, since a recover goes behind whatever a worker has begun to post.
     holds = [0, 1].map(address => {
-      subscribe("h{address}", "http://10.0.0.1/{address}", "none") + hold("h{address}")
+      subscribe("h{address}", "http://10.0.0.1/{address}", ["none"]) + hold("h{address}")
     })
 
     for folder in ["once", "twice"] { _ = run_command("run {folder}", input: holds.join("")) }

@@ -57,3 +57,10 @@ test "a folder that lacks one of the journal's files isn't called unused" with s
       == CommandResult { exit_code: 1, stderr: "courier: no worker has run in state\n" }
   })
 }
+
+test "there's no history of a folder that doesn't exist" with scenarios {
+  with_courier(() => {
+    expect run_command("history nowhere")
+      == CommandResult { exit_code: 1, stderr: "courier: no worker has run in nowhere\n" }
+  })
+}

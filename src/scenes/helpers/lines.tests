@@ -16,9 +16,9 @@ fn for_delivery(name: Str, event: Str, subscription: Str) -> json.Writer {
 fn as_line(take members: json.Writer) -> Text { members.finish() + "\n" }
 
 // With no `url`, it's for the fake endpoint that has the subscription's name.
-pub fn subscribe(id: Str, url: Str = "", kind: Str = "*", account: Str = "ann") -> Text {
+pub fn subscribe(id: Str, url: Str = "", kinds: List<Text> = ["*"], account: Str = "ann") -> Text {
   address = if url == "" { url_of(id) } else { copy url }
-  as_line(for_subscription("subscribe", id, account).text("url", address).texts("kinds", [kind]))
+  as_line(for_subscription("subscribe", id, account).text("url", address).texts("kinds", kinds))
 }
 
 pub fn unsubscribe(id: Str, account: Str = "ann") -> Text {
