@@ -23,7 +23,7 @@ pub type Dispatcher {
   policy: Policy,
   cut_back_to: Moment,  // by the last cut, even if that found nothing and so wasn't saved
   is_draining: Bool = false,
-  turns: Turns,  // has one for each endpoint with a backlog, unless it's held or held back
+  turns: Turns,  // has one for each backlog, unless it's held or waits for a post that was left
   unsaved: List<Change> = [],
 }
   claim is_index_of(@addresses, @ledger.subscriptions)
@@ -35,7 +35,7 @@ pub fn Dispatcher.new(
   max_in_flight: pacing.Count,
   now: Moment,
 ) -> Dispatcher {
-  // A restart releases no endpoint.
+  // A restart ends no pause.
   claim every url: Text {
     not (old saved).is_paused(url) or result.ledger.is_paused(url)
   }
@@ -108,7 +108,7 @@ pub fn Dispatcher.take_unsaved(edit self) -> List<Change> { replace(edit @unsave
 fn Dispatcher.update_turn(edit self, url: Str, now: Moment) {
   endpoint = @ledger.endpoints.get(url) else return
   due = endpoint.due_at() else return @turns.withdraw(url)
-  if @ledger.holds.is_held(url) or @ledger.is_held_back(endpoint.backlog[0]) {
+  if @ledger.holds.is_held(url) or @ledger.waits_for_left_post(endpoint.backlog[0]) {
     return @turns.withdraw(url)
   }
 
@@ -362,7 +362,7 @@ fn Dispatcher.release(edit self, owner: Owner, now: Moment) -> Answer {
   :done
 }
 
-spec fn has_same_deliveries(before: Ledger, after: Ledger) -> Bool {
+spec fn keeps_subscriptions_history_and_posts(before: Ledger, after: Ledger) -> Bool {
   identical(after.subscriptions, before.subscriptions)
     and identical(after.events, before.events)
     and identical(after.deliveries, before.deliveries)
@@ -372,7 +372,7 @@ spec fn has_same_deliveries(before: Ledger, after: Ledger) -> Bool {
 }
 
 fn Dispatcher.begin_hold(edit self, owner: Owner, url: Str, now: Moment) {
-  claim has_same_deliveries(old @ledger, @ledger)
+  claim keeps_subscriptions_history_and_posts(old @ledger, @ledger)
   claim every address: Text, other: Owner {
     @ledger.holds.has(address, other)
       == ((old @ledger.holds).has(address, other) or (address == url and other == owner))
@@ -384,7 +384,7 @@ fn Dispatcher.begin_hold(edit self, owner: Owner, url: Str, now: Moment) {
 }
 
 fn Dispatcher.end_hold(edit self, owner: Owner, url: Str, now: Moment) {
-  claim has_same_deliveries(old @ledger, @ledger)
+  claim keeps_subscriptions_history_and_posts(old @ledger, @ledger)
   claim every address: Text, other: Owner {
     @ledger.holds.has(address, other)
       == ((old @ledger.holds).has(address, other) and (address != url or other != owner))
@@ -581,7 +581,7 @@ fn Dispatcher.next_cut(self) -> Moment {
 // From now on no call is started. Events are still accepted, and wait for the next run.
 pub fn Dispatcher.drain(edit self) { @is_draining = true }
 
-pub fn Dispatcher.is_drained(self) -> Bool { @is_draining and @turns.held() == 0 }
+pub fn Dispatcher.is_drained(self) -> Bool { @is_draining and @turns.places_taken() == 0 }
 
 // Returns when to call `forget_if_due` and `start_due` next, or none in a drain, which only waits
 // for replies.
@@ -600,7 +600,9 @@ pub spec fn is_busy(saved: Ledger, url: Str) -> Bool {
 // Starts every call that's due and has room. Each needs one `record_reply`.
 pub fn Dispatcher.start_due(edit self, now: Moment) -> List<Call> {
   claim if old @is_draining { result.is_empty() }
-  claim @turns.held() == old @turns.held() + result.size  // Each call takes a place.
+
+  // Each call takes a place.
+  claim @turns.places_taken() == old @turns.places_taken() + result.size
 
   // A call carries the first delivery in the backlog at its address, and no backlog changes.
   claim every call in result {
@@ -638,7 +640,7 @@ pub fn Dispatcher.start_due(edit self, now: Moment) -> List<Call> {
   var calls = List<Call>()
   if @is_draining { return calls }
   while @turns.start_next(now) is some(url) {
-    invariant @turns.held() == old @turns.held() + calls.size
+    invariant @turns.places_taken() == old @turns.places_taken() + calls.size
     invariant identical(@ledger.events, old @ledger.events)
     invariant identical(@ledger.holds, old @ledger.holds)
     invariant identical(@ledger.subscriptions, old @ledger.subscriptions)

@@ -132,7 +132,7 @@ pub fn Ledger.oldest_first(self) -> List<Int> {
 }
 
 // Returns whether this delivery has to wait for its subscription's post to an address that it left.
-pub fn Ledger.is_held_back(self, key: Key) -> Bool {
+pub fn Ledger.waits_for_left_post(self, key: Key) -> Bool {
   not @left_posts.is_empty() and @left_posts.has(@owner_of(key))
 }
 
@@ -238,7 +238,7 @@ pub spec fn Ledger.is_paused(self, url: Str) -> Bool {
 }
 
 pub fn Ledger.apply(edit self, change: Change) {
-  // Only the outcome of a post to it can release a paused endpoint.
+  // Only the outcome of a post to it can end an endpoint's pause.
   claim every url: Text {
     if (old self).is_paused(url) and not @is_paused(url) {
       change is :finished(address, outcome, _) and address == url and not outcome.pace.is_paused
@@ -373,7 +373,7 @@ fn Ledger.add_delivery(edit self, key: Key, url: Str, now: Moment) {
 
 fn Ledger.start(edit self, url: Str, now: Moment) {
   first = @endpoints.get(url)?.backlog.first() else fail Impossible {}
-  if @holds.is_held(url) or @is_held_back(first) { fail Impossible {} }
+  if @holds.is_held(url) or @waits_for_left_post(first) { fail Impossible {} }
   if not @endpoints[url].start(now) { fail Impossible {} }
 }
 
@@ -401,7 +401,7 @@ fn Ledger.finish(edit self, url: Str, outcome: Outcome, now: Moment) {
     @aging.add_if_idle(url, endpoint)
   }
 
-  if @is_held_back(post.key) { @left_posts.swap_remove(@owner_of(post.key)) }
+  if @waits_for_left_post(post.key) { @left_posts.swap_remove(@owner_of(post.key)) }
 }
 
 fn Ledger.move(edit self, move: Move, now: Moment) {
@@ -425,7 +425,7 @@ fn Ledger.move(edit self, move: Move, now: Moment) {
   }
 
   claim every url: Text { keeps_post_and_pace(old @endpoints, @endpoints, url) }
-  claim has_only_requeued(old self, self)
+  claim keeps_all_but_deliveries_and_endpoints(old self, self)
 
   if move.ahead_of is some(next) and @endpoints.get(move.to)?.in_flight?.key == next {
     fail Impossible {}
@@ -449,8 +449,8 @@ fn Ledger.move(edit self, move: Move, now: Moment) {
     .insert_all(keys, move.ahead_of)
 }
 
-// Nothing has changed but deliveries and endpoints, and the record of their numbers and ages.
-spec fn has_only_requeued(before: Ledger, after: Ledger) -> Bool {
+// The record of their numbers and ages may change with them.
+spec fn keeps_all_but_deliveries_and_endpoints(before: Ledger, after: Ledger) -> Bool {
   identical(after, Ledger {
     ..before,
     deliveries: after.deliveries,
@@ -528,7 +528,7 @@ fn Ledger.abandon(edit self, owner: Owner, url: Str, now: Moment) {
   }
 
   claim every address: Text { keeps_post_and_pace(old @endpoints, @endpoints, address) }
-  claim has_only_requeued(old self, self)
+  claim keeps_all_but_deliveries_and_endpoints(old self, self)
 
   edit endpoint = @endpoints.get(url) else fail Impossible {}
   keys = endpoint.take_out(key => belongs_to(key, owner, @events))
@@ -619,7 +619,7 @@ fn Ledger.expire(edit self, url: Str, now: Moment) {
 // This delivery is abandoned with its attempts, and is in no backlog. The others are as they were,
 // in the same order, and only an endpoint at which it was first can have another pace.
 pub spec fn has_only_skipped(before: Ledger, after: Ledger, key: Key, now: Moment) -> Bool {
-  has_only_requeued(before, after)
+  keeps_all_but_deliveries_and_endpoints(before, after)
     and before.deliveries.get(key) is some(was)
     and after.deliveries.get(key) == Delivery { ..was, status: :abandoned(:skipped), since: now }
     and every other: Key {
@@ -685,7 +685,7 @@ fn Ledger.recover(edit self, keys: [Key], url: Str, now: Moment) {
 
   claim if succeeds { are_resent(old @deliveries, @deliveries, keys, url, now) }
   claim every address: Text { keeps_post_and_pace(old @endpoints, @endpoints, address) }
-  claim has_only_requeued(old self, self)
+  claim keeps_all_but_deliveries_and_endpoints(old self, self)
 
   if not @can_recover(keys) { fail Impossible {} }
 

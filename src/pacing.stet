@@ -54,7 +54,7 @@ pub fn Pace.is_failing(self) -> Bool { @is_paused or @failures > 0 }
 
 // Returns the endpoint's pace once this reply has come.
 pub fn Pace.after(self, reply: Reply, policy: Policy, now: Moment) -> Pace {
-  // A 2xx releases a paused endpoint, and nothing else does.
+  // A 2xx ends a pause, and nothing else does.
   claim if reply is :status(200..=299, _) { not result.is_paused }
   claim if @is_paused and reply is not :status(200..=299, _) { result.is_paused }
 

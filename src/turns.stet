@@ -10,29 +10,30 @@ pub data Turn { url: Text, account: Text, is_failing: Bool, due: Moment }
 data Ticket is Ordered { due: Moment, number: Size }
 data Waiting { turn: Turn, ticket: Ticket }
 
-// The lowest rank goes first: whoever holds the fewest places, and then whoever has waited longest.
-data Rank is Ordered { held: Size, ticket: Ticket }
+// The lowest rank goes first: whoever has taken the fewest places, and then has waited longest.
+data Rank is Ordered { taken: Size, ticket: Ticket }
 
 // One account's places, and the addresses of its turns that are due.
-data Share { held: Size = 0, waiting: SortedMap<Ticket, Text> = SortedMap.new() }
+data Share { taken: Size = 0, waiting: SortedMap<Ticket, Text> = SortedMap.new() }
 
-fn Share.rank(self) -> Rank? { Rank { held: @held, ticket: (try @waiting.first()).key } }
+fn Share.rank(self) -> Rank? { Rank { taken: @taken, ticket: (try @waiting.first()).key } }
 
 // The places and the due turns of the healthy endpoints, or of the failing ones, by account.
 type Line {
   shares: Map<Text, Share> = Map(),
   by_rank: SortedMap<Rank, Text> = SortedMap.new(),  // the accounts that have a turn waiting
-  held: Size = 0,
+  taken: Size = 0,
 }
-  claim @held == @shares.values().sum(share => share.held)
+  claim @taken == @shares.values().sum(share => share.taken)
   claim @by_rank.is_valid()
 
-spec fn Line.held_by(self, account: Str) -> Int { @shares.get(account)?.held else 0 }
+spec fn Line.taken_by(self, account: Str) -> Int { @shares.get(account)?.taken else 0 }
 
 fn Line.first_rank(self) -> Rank? { @shares[try @by_rank.first()?.value].rank() }
 
 fn Line.join(edit self, next: Waiting) {
-  claim @held == old @held and every other: Text { @held_by(other) == (old self).held_by(other) }
+  claim @taken == old @taken
+    and every other: Text { @taken_by(other) == (old self).taken_by(other) }
 
   edit share = @shares.get_or_insert(next.turn.account, Share {})
   if share.rank() is some(rank) { _ = @by_rank.remove(rank) }
@@ -41,46 +42,47 @@ fn Line.join(edit self, next: Waiting) {
 }
 
 fn Line.leave(edit self, gone: Waiting) {
-  claim @held == old @held and every other: Text { @held_by(other) == (old self).held_by(other) }
+  claim @taken == old @taken
+    and every other: Text { @taken_by(other) == (old self).taken_by(other) }
 
   edit share = @shares[gone.turn.account]
   if share.rank() is some(rank) { _ = @by_rank.remove(rank) }
   _ = share.waiting.remove(gone.ticket)
   if share.rank() is some(rank) {
     _ = @by_rank.put(rank, gone.turn.account)
-  } else if share.held == 0 {
+  } else if share.taken == 0 {
     @shares.swap_remove(gone.turn.account)
   }
 }
 
 fn Line.take_first(edit self) -> Text {
-  claim @held == old @held + 1
+  claim @taken == old @taken + 1
   claim every other: Text {
-    @held_by(other) == (old self).held_by(other)
-      or (@held_by(other) == (old self).held_by(other) + 1
-        and (old self).first_rank()?.held == (old self).held_by(other))
+    @taken_by(other) == (old self).taken_by(other)
+      or (@taken_by(other) == (old self).taken_by(other) + 1
+        and (old self).first_rank()?.taken == (old self).taken_by(other))
   }
 
   account = @by_rank.pop_first()?.value else panic("a turn is waiting")
   edit share = @shares[account]
   first = share.waiting.pop_first() else panic("an account that has a rank has a turn")
-  share.held += 1
-  @held += 1
+  share.taken += 1
+  @taken += 1
   if share.rank() is some(rank) { _ = @by_rank.put(rank, account) }
   first.value
 }
 
 fn Line.give_back(edit self, account: Str) {
-  claim @held == old @held - 1
-    and every other: Text { @held_by(other) <= (old self).held_by(other) }
+  claim @taken == old @taken - 1
+    and every other: Text { @taken_by(other) <= (old self).taken_by(other) }
 
   edit share = @shares[account]
   if share.rank() is some(rank) { _ = @by_rank.remove(rank) }
-  share.held -= 1
-  @held -= 1
+  share.taken -= 1
+  @taken -= 1
   if share.rank() is some(rank) {
     _ = @by_rank.put(rank, account)
-  } else if share.held == 0 {
+  } else if share.taken == 0 {
     @shares.swap_remove(account)
   }
 }
@@ -94,16 +96,16 @@ pub type Turns {
   in_flight: Map<Text, Turn> = Map(),
   added: Size = 0,
 }
-  claim @healthy.held + @failing.held <= @places
+  claim @healthy.taken + @failing.taken <= @places
 
   // The failing endpoints can't take every place, even with the help of any one account.
   claim if @places >= 8 {
-    every account: Text { @failing.held + @healthy.held_by(account) < @places }
+    every account: Text { @failing.taken + @healthy.taken_by(account) < @places }
   }
 
   // Neither has more than three quarters.
-  claim @failing.held <= @places - @places / 4
-  claim every account: Text { @healthy.held_by(account) <= @places - @places / 4 }
+  claim @failing.taken <= @places - @places / 4
+  claim every account: Text { @healthy.taken_by(account) <= @places - @places / 4 }
 
 pub fn Turns.new(places: Count) -> Turns { Turns { places } }
 
@@ -130,20 +132,22 @@ pub fn Turns.withdraw(edit self, url: Str) {
   if gone.turn.is_failing { @failing.leave(gone) } else { @healthy.leave(gone) }
 }
 
-pub fn Turns.held(self) -> Int { @healthy.held + @failing.held }
+pub fn Turns.places_taken(self) -> Int { @healthy.taken + @failing.taken }
 
 pub fn Turns.is_empty(self) -> Bool {
   @not_yet_due.is_empty() and @healthy.shares.is_empty() and @failing.shares.is_empty()
 }
 
-// An account has to leave as many places free as it already holds, up to a quarter of them.
-fn Turns.has_room_for(self, rank: Rank) -> Bool { @places - @held() > min(rank.held, @places / 4) }
+// An account has to leave as many places free as it has taken, up to a quarter of them.
+fn Turns.has_room_for(self, rank: Rank) -> Bool {
+  @places - @places_taken() > min(rank.taken, @places / 4)
+}
 
 // Failing endpoints compete for an eighth of the places, so that a busy worker still retries them.
-// Beyond that they rank last, as if they held every place.
+// Beyond that they rank last, as if they had taken every place.
 fn Turns.failing_rank(self) -> Rank? {
   rank = try @failing.first_rank()
-  if @failing.held < max(@places / 8, 1) { rank } else { Rank { ..rank, held: @places } }
+  if @failing.taken < max(@places / 8, 1) { rank } else { Rank { ..rank, taken: @places } }
 }
 
 // Returns the rank of the due turn that goes next, and whether it's a failing endpoint's. If
@@ -162,12 +166,12 @@ fn Turns.next_up(self) -> (Rank, Bool)? {
 // Returns when to call `start_next`, or none if there's no point until a turn is added or finished.
 pub fn Turns.next_due(self) -> Moment? {
   if @next_up() is some((rank, _)) { return rank.ticket.due }
-  if @held() < @places { @not_yet_due.first()?.key.due } else { none }
+  if @places_taken() < @places { @not_yet_due.first()?.key.due } else { none }
 }
 
 // Gives a place to a turn that's due, if there's room for one, and returns its address.
 pub fn Turns.start_next(edit self, now: Moment) -> Text? {
-  claim @held() == old @held() + Int(result is not none)
+  claim @places_taken() == old @places_taken() + Int(result is not none)
 
   while @not_yet_due.first() is some(soonest) and soonest.key.due <= now {
     next = @waiting[@not_yet_due.pop_first()?.value else panic("a turn is due")]
@@ -182,7 +186,7 @@ pub fn Turns.start_next(edit self, now: Moment) -> Text? {
 
 // Frees the place that this endpoint was given.
 pub fn Turns.finish(edit self, url: Str) {
-  claim @held() == old @held() - 1
+  claim @places_taken() == old @places_taken() - 1
 
   turn = @in_flight.swap_remove(url) else panic("a reply follows a post")
   if turn.is_failing { @failing.give_back(turn.account) } else { @healthy.give_back(turn.account) }

@@ -26,7 +26,7 @@ test "accounts with one endpoint each can use every place" {
 test "failing endpoints leave a quarter of the places, however many accounts have them" {
   var turns = Turns.new(256)
   for number in 0..1000 { _ = turns.offer("a{number}-", 1, is_failing: true) }
-  expect turns.held() == 192 and turns.offer("a0-", 1) == 1
+  expect turns.places_taken() == 192 and turns.offer("a0-", 1) == 1
 }
 
 test "failing endpoints get an eighth of the places beside a busy account" {

@@ -37,7 +37,7 @@ fn LedgerV1.upgraded(take self) -> Ledger {
   for at in 0..deliveries.size { deliveries.value_at(at).number = at }
   for at in 0..endpoints.size { endpoints.value_at(at).number = at }
   last_number = max(events.size, max(deliveries.size, endpoints.size))
-  unused = aging_of(events, deliveries, endpoints)
+  aging = aging_of(events, deliveries, endpoints)
   Ledger {
     subscriptions: @subscriptions,
     events,
@@ -50,7 +50,7 @@ fn LedgerV1.upgraded(take self) -> Ledger {
     left_posts: @left_posts,
     holds: @holds,
     last_number,
-    aging: unused,
+    aging,
   }
 }
 

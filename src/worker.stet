@@ -105,15 +105,15 @@ fn Worker.coordinate(edit self) {
 // Everything that has happened since the last round is saved with one sync.
 fn Worker.handle_news(edit self, take all_news: List<News>) {
   // Nothing is answered or posted until this round's changes are on disk.
-  claim before release(_, _) { Journal.save returned _ }
+  claim before hand_out(_, _) { Journal.save returned _ }
 
   // What's saved is what the dispatcher changed, and what's posted is what it started.
   claim before Journal.save(_, saved, _) {
     last Dispatcher.take_unsaved returned taken and identical(taken, saved)
   }
 
-  claim before release(_, released) {
-    last Dispatcher.start_due returned due and identical(due, released)
+  claim before hand_out(_, posted) {
+    last Dispatcher.start_due returned due and identical(due, posted)
   }
 
   claim before Dispatcher.start_due(_, _) { not Dispatcher.take_unsaved called }
@@ -133,10 +133,10 @@ fn Worker.handle_news(edit self, take all_news: List<News>) {
   started = @dispatcher.start_due(now)
   changes = @dispatcher.take_unsaved()
   @journal.save(changes, @dispatcher.ledger)
-  release(answered, started)
+  hand_out(answered, started)
 }
 
-fn release(take answered: List<Answer>?, take started: List<Call>) {
+fn hand_out(take answered: List<Answer>?, take started: List<Call>) {
   if take answered is some(batch) and not queue.try_put(answers, batch) {
     panic("the reader takes each batch of answers before it reads on")
   }
