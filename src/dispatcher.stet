@@ -28,11 +28,13 @@ pub type Dispatcher {
 }
   claim is_index_of(@addresses, @ledger.subscriptions)
 
-// Carries on from a saved ledger. A post that was in flight then ends as interrupted.
+// Carries on from a saved ledger. A post that was in flight then ends as interrupted. A
+// `new_keep` replaces the ledger's `keep`, which is the one in force.
 pub fn Dispatcher.new(
   take saved: Ledger,
   policy: Policy,
   max_in_flight: pacing.Count,
+  new_keep: pacing.Wait?,
   now: Moment,
 ) -> Dispatcher {
   // A restart ends no pause.
@@ -41,7 +43,7 @@ pub fn Dispatcher.new(
   }
 
   claim keeps_holds(old saved, result.ledger)
-  claim result.ledger.keep == (policy.keep else old saved.keep)
+  claim result.ledger.keep == (new_keep else old saved.keep)
 
   addresses = saved.subscriptions.addresses()
   var dispatcher = Dispatcher {
@@ -71,7 +73,7 @@ pub fn Dispatcher.new(
     dispatcher.change(change)
   }
 
-  if policy.keep is some(keep) and keep != dispatcher.ledger.keep {
+  if new_keep is some(keep) and keep != dispatcher.ledger.keep {
     dispatcher.change(:keep_set(keep))
   }
 

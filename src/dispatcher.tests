@@ -5,7 +5,7 @@ import ./subscriptions { Subscription }
 
 // Each of the account's subscriptions has the same name as its endpoint.
 fn dispatcher_for(urls: [Str], max_in_flight: pacing.Count = 9) -> Dispatcher {
-  var dispatcher = Dispatcher.new(Ledger.new(), policy, max_in_flight, start)
+  var dispatcher = Dispatcher.new(Ledger.new(), policy, max_in_flight, samples.keep, start)
   for url in urls {
     subscription = Subscription { account: "ann", id: url, url, kinds: ["*"] }
     expect dispatcher.handle(:subscribe(subscription), start) == :done
@@ -49,7 +49,7 @@ test "endpoints take turns when there isn't room for them all" {
 // accounts are taken in turn from this many. Bob's endpoint answers at once, and gets an event each
 // second. Returns how many seconds each of his events waited.
 fn waits_beside_hanging(accounts: Int) -> List<Int> {
-  var dispatcher = Dispatcher.new(Ledger.new(), policy, 256, start)
+  var dispatcher = Dispatcher.new(Ledger.new(), policy, 256, samples.keep, start)
   for number in 0..=1000 {
     (account, url) = if number < 1000 {
       ("a{number % accounts}", "u{number}")
@@ -115,7 +115,7 @@ test "a post that was in flight at a crash is made again, once it's had time to 
   crashed.publish_all(["e1", "e2"])
   expect crashed.posts() == ["e1>a"]
 
-  var dispatcher = Dispatcher.new(crashed.ledger, policy, 9, start)
+  var dispatcher = Dispatcher.new(crashed.ledger, policy, 9, samples.keep, start)
   expect dispatcher.posts(start + 9s).is_empty() and dispatcher.posts(start + 10s) == ["e1>a"]
 }
 
@@ -210,7 +210,7 @@ test "a wait that starts again on hold, as the date was set back, doesn't count 
   stopped.put_off(start + 1000h, 1h)
   expect stopped.handle(:hold(owner_a), start + 1000h) == :done
 
-  var dispatcher = Dispatcher.new(stopped.ledger, policy, 9, start)
+  var dispatcher = Dispatcher.new(stopped.ledger, policy, 9, samples.keep, start)
   expect dispatcher.handle(:release(owner_a), start + 2h) == :done
   dispatcher.put_off(start + 2h, 1m)
   expect dispatcher.ledger.counts() == Counts { pending: 1 }
@@ -251,7 +251,7 @@ test "old history is forgotten, but not its counts or anything that's pending" {
 test "an idle worker sleeps for at least a second after a cut, however short or long the history" {
   now = start + 500_000h
   keep: pacing.Wait = each(1us, 1s, 72h, 300_000_000h)
-  var dispatcher = Dispatcher.new(Ledger.new(), Policy { ..policy, keep }, 9, now)
+  var dispatcher = Dispatcher.new(Ledger.new(), policy, 9, keep, now)
   dispatcher.forget_if_due(now)
   expect dispatcher.next_due() is some(at) and at > now + 1s
 }
@@ -261,7 +261,7 @@ test "once nothing is left to forget, time alone saves nothing, however short th
   keep: pacing.Wait,
   pending: u8,
 ) {
-  var dispatcher = Dispatcher.new(Ledger.new(), Policy { ..policy, keep }, 9, start)
+  var dispatcher = Dispatcher.new(Ledger.new(), policy, 9, keep, start)
   dispatcher.move_a_to("a")
   expect dispatcher.handle(:hold(owner_a), start) == :done
   for number in 0..Int(pending) { dispatcher.publish_all(["e{number}"]) }
@@ -279,7 +279,7 @@ test "history is cut back on time after the date has been set back" {
   expect stopped.posts(later) == ["e1>a", "e1>b"]
   stopped.record_reply("a", status(200), later)
 
-  var dispatcher = Dispatcher.new(stopped.ledger, policy, 9, start)
+  var dispatcher = Dispatcher.new(stopped.ledger, policy, 9, samples.keep, start)
   expect dispatcher.posts(start + 10s) == ["e1>b"]
   dispatcher.record_reply("b", status(200), start + 10s)
   dispatcher.forget_if_due(start + 2h)

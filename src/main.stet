@@ -64,12 +64,11 @@ fn run(folder: Path, options: Run, snapshot_bytes: Int) {
     probe_every: options.probe_every,
     max_failures: options.max_failures,
     give_up_after: options.give_up_after,
-    keep: options.keep,
   }
 
   places = usable_places(options.max_in_flight)
   counts = sockets.receive_signals([:term, :int], signals => {
-    worker.run(folder, policy, places, snapshot_bytes, signals)
+    worker.run(folder, policy, places, options.keep, snapshot_bytes, signals)
   })
 
   Log.line("{counts.delivered} delivered, {counts.abandoned} abandoned, {counts.pending} pending")

@@ -132,7 +132,12 @@ fn World.new(room: Room) -> World {
   }
 
   places = room.places
-  var world = World { dispatcher: Dispatcher.new(saved, policy, places, start), saved, places }
+  var world = World {
+    dispatcher: Dispatcher.new(saved, policy, places, samples.keep, start),
+    saved,
+    places,
+  }
+
   world.subscriptions[(:ann, :third)] = (:b, :everything)
   world.subscriptions[(:bob, :first)] = (:b, :everything)
   world.subscribe(:ann, :first, :a, :everything)
@@ -468,7 +473,7 @@ fn World.restart(edit self, room: Room, from_snapshot: Bool) {
   }
 
   (@places, @is_draining) = (room.places, false)
-  @dispatcher = Dispatcher.new(@saved, policy, @places, @now)
+  @dispatcher = Dispatcher.new(@saved, policy, @places, samples.keep, @now)
   @last_cut = @saved.forgotten_before  // A cut that found nothing isn't remembered.
 
   // No rule says in which order the posts that were in flight end.

@@ -12,7 +12,6 @@ pub data Policy {
   probe_every: Wait,    // the wait between probes, and the longest of any backoff
   max_failures: Count,  // how many times one delivery may fail
   give_up_after: Wait,  // how long a backlog is kept for an endpoint that takes nothing
-  keep: Wait?,          // how long the history is kept from now on, or none to leave that as it is
 }
 
 // `retry_after` is the wait that the endpoint asked for, or zero. A post is `interrupted` if the

@@ -11,7 +11,6 @@ pub const policy = Policy {
   probe_every: 1m,
   max_failures: 8,
   give_up_after: 10m,
-  keep,
 }
 
 pub const start = Moment.epoch()

@@ -68,7 +68,8 @@ fn OldFolder.resend(edit self, url: Str) {
 // Opens the folder, and lets every post succeed. Returns each one's delivery and address.
 fn OldFolder.deliver(self) -> (List<(Key, Text)>, Counts) {
   var replayed = bytes.try_decode<Ledger>(bytes.encode(@saved)) else panic("it can be read")
-  var dispatcher = Dispatcher.new(replayed, policy, 9, @now), posts = List<(Key, Text)>()
+  var dispatcher = Dispatcher.new(replayed, policy, 9, samples.keep, @now)
+  var posts = List<(Key, Text)>()
   later = @now + policy.timeout
   while not dispatcher.is_finished() {
     calls = dispatcher.start_due(later)

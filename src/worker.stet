@@ -45,13 +45,14 @@ pub fn run(
   folder: Path,
   policy: Policy,
   max_in_flight: pacing.Count,
+  new_keep: pacing.Wait?,
   snapshot_bytes: Int,
   signals: sockets.SignalQueue,
 ) -> Counts {
   (log, saved) = journal.open(folder, snapshot_bytes)
   clock = SteadyClock { date: Clock.now(), began: Clock.monotonic() }
   var worker = Worker {
-    dispatcher: Dispatcher.new(saved, policy, max_in_flight, clock.now()),
+    dispatcher: Dispatcher.new(saved, policy, max_in_flight, new_keep, clock.now()),
     journal: log,
     clock,
   }
