@@ -1,6 +1,7 @@
 // The JSON that the worker reads, answers and posts.
 import bytes { Bytes }
 import client
+import format
 import json { Json }
 import time
 import ./endpoints { Key }
@@ -32,6 +33,7 @@ pub data Receipt is Bytes { request: Request, answer: Answer, at: Moment }
 
 pub fn refusal(reason: Str) -> Answer { :refused(Refusal { reason }) }
 
+// To give a request another name, add a field to its record. `names_by_type` is made from these.
 type Line =
   | subscribe(SubscribeLine)
   | unsubscribe(OwnerLine)
@@ -63,15 +65,14 @@ data EventLine { id: Name, account: Name, kind: Name, stet_version: json.RawJson
 data PayloadMember is Json { payload: json.RawJson, stet_version: json.RawJson? }
 data DrainLine { stet_version: json.RawJson? }
 
-// Returns the names that a line may have besides "type", or none if it may have any.
-fn names_of(line_type: Str) -> List<Str>? {
-  match line_type {
-    "subscribe" => ["account", "id", "url", "kinds", "request_id"]
-    "unsubscribe" | "hold" | "release" => ["account", "id", "request_id"]
-    "resend" | "skip" => ["event", "subscription", "request_id"]
-    "recover" => ["account", "id", "since", "request_id"]
-    else => none
-  }
+// The names that each type of line may have besides "type", which are the fields of its record. An
+// event or a drain may have any, so those aren't here.
+const names_by_type: Map<Text, List<Text>> = {
+  :cases(choices, _) = format.layout<Line, json.Format>.shape() else panic("Line is a variant")
+  Map.of(choices.filter(choice => choice.name is not "event" | "drain"), choice => {
+    [:record(fields)] = choice.values else panic("each case of Line holds a record")
+    (choice.name, fields.map(field => copy field.name))
+  })
 }
 
 // Returns a request for each line that this chunk of input completes, and keeps the start of the
@@ -87,15 +88,21 @@ pub fn take_requests(edit unread: List<u8>, chunk: List<u8>?) -> List<Marked> {
   replace(edit unread, copy next_line).split('\n').map(line => read_line(line))
 }
 
-// Names are read strictly, since `json.decode` reads every half of a surrogate pair as the same
-// character. A payload is read apart from them, because it may be any JSON.
+// An unknown name is reported ahead of any other fault, since a misspelled name would otherwise be
+// reported as a missing one. It takes a second parse to find, so events, which may have any names
+// and are most of the input, return before that.
 fn read_line(text: [u8]) -> Marked {
-  line = json.decode_strict<Line>(text, ignores_unknown_names: true) catch e {
-    return Marked { request: :unreadable(fault_in_names(text) else "{e}") }
-  }
+  marked = decode_line(text)
+  if marked.request is :publish(_) | :drain { return marked }
+  name = first_unknown_name(text) else return marked
+  Marked { request: :unreadable("{json.quote(name)}: unknown name") }
+}
 
-  if line is not :event(_) | :drain(_) and fault_in_names(text) is some(reason) {
-    return Marked { request: :unreadable(reason) }
+// Ids and addresses are read strictly, since `json.decode` reads every half of a surrogate pair as
+// the same character.
+fn decode_line(text: [u8]) -> Marked {
+  line = json.decode_strict<Line>(text, ignores_unknown_names: true) catch e {
+    return Marked { request: :unreadable("{e}") }
   }
 
   // A line that can't be read doesn't use up its id.
@@ -121,6 +128,7 @@ fn Line.request(self, text: [u8]) -> Request {
     }
     :unsubscribe(OwnerLine { account, id, .. }) => :unsubscribe(account, id)
     :event(EventLine { id, account, kind, .. }) => {
+      // The payload may be any JSON, so it has a parse of its own that isn't strict.
       member = json.decode<PayloadMember>(text) catch e { return :unreadable("{e}") }
       :publish(Event { id, account, kind, payload: member.payload.text() })
     }
@@ -137,16 +145,14 @@ fn Line.request(self, text: [u8]) -> Request {
   }
 }
 
-// Returns why a request is refused, if it has a name that its type doesn't. `json.decode_strict`
-// could find one too, but doesn't always say which it is.
-fn fault_in_names(text: [u8]) -> Text? {
+// Returns the first name in the line that its type doesn't have. `json.decode_strict` could find
+// one too, but doesn't always say which it is.
+fn first_unknown_name(text: [u8]) -> Text? {
   options = json.Options { allow_duplicates: true, keep_deeper_raw: true }
   line = json.parse_with(text, options) catch _ { return none }
-  known = try names_of(try line.at("type").as_text())
+  known = try names_by_type.get(try line.at("type").as_text())
   for member in try line.root().as_object() {
-    if member.name != "type" and not known.has(member.name) {
-      return "{json.quote(member.name)}: unknown name"
-    }
+    if member.name != "type" and not known.has(member.name) { return member.name }
   }
 
   none
