@@ -120,6 +120,18 @@ fn count_up(edit last: Size) -> Size {
   last
 }
 
+// Returns the endpoint at this address, which is added if it's new. That uses up a number even if
+// it isn't, which is harmless, since numbers are only ever compared. It takes two fields, and not
+// the ledger, because it's called midway through a change, when the ledger's claims don't hold.
+fn endpoint_for(
+  edit endpoints: Map<Text, Endpoint>,
+  url: Str,
+  edit last_number: Size,
+  now: Moment,
+) -> edit Endpoint {
+  endpoints.get_or_insert(url, Endpoint.new(now, count_up(edit last_number)))
+}
+
 pub fn Ledger.owner_of(self, key: Key) -> Owner {
   Owner { account: @events[key.event].event.account, id: key.subscription }
 }
@@ -367,7 +379,7 @@ fn Ledger.add_delivery(edit self, key: Key, url: Str, now: Moment) {
 
   @deliveries[key] = Delivery { url, since: now, number: count_up(edit @last_number) }
   @events[key.event].deliveries += 1
-  @endpoints.get_or_insert(url, Endpoint.new(now, count_up(edit @last_number))).add(key)
+  endpoint_for(edit @endpoints, url, edit @last_number, now).add(key)
   @matched += 1
 }
 
@@ -445,8 +457,7 @@ fn Ledger.move(edit self, move: Move, now: Moment) {
 
   if keys.is_empty() { return }
   readdress(edit @deliveries, keys, move.to)
-  @endpoints.get_or_insert(move.to, Endpoint.new(now, count_up(edit @last_number)))
-    .insert_all(keys, move.ahead_of)
+  endpoint_for(edit @endpoints, move.to, edit @last_number, now).insert_all(keys, move.ahead_of)
 }
 
 // The record of their numbers and ages may change with them.
@@ -661,7 +672,7 @@ fn Ledger.resend(edit self, key: Key, url: Str, now: Moment) {
   if delivery.status is :pending { fail Impossible {} }
 
   delivery.resend(url, now)
-  @endpoints.get_or_insert(url, Endpoint.new(now, count_up(edit @last_number))).add(key)
+  endpoint_for(edit @endpoints, url, edit @last_number, now).add(key)
 }
 
 fn Delivery.resend(edit self, url: Str, now: Moment) {
@@ -689,7 +700,7 @@ fn Ledger.recover(edit self, keys: [Key], url: Str, now: Moment) {
 
   if not @can_recover(keys) { fail Impossible {} }
 
-  edit endpoint = @endpoints.get_or_insert(url, Endpoint.new(now, count_up(edit @last_number)))
+  edit endpoint = endpoint_for(edit @endpoints, url, edit @last_number, now)
   endpoint.merge(keys, endpoint.is_first_tried(@deliveries), @events)
   requeue(edit @deliveries, keys, url, now)
 }
