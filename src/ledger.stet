@@ -456,7 +456,7 @@ fn Ledger.move(edit self, move: Move, now: Moment) {
   }
 
   if keys.is_empty() { return }
-  readdress(edit @deliveries, keys, move.to)
+  revise_all(edit @deliveries, keys, :moved(move.to))
   endpoint_for(edit @endpoints, move.to, edit @last_number, now).insert_all(keys, move.ahead_of)
 }
 
@@ -484,32 +484,74 @@ spec fn pending_count(deliveries: Map<Key, Delivery>) -> Int {
   deliveries.values().count(delivery => delivery.status is :pending)
 }
 
-fn readdress(edit deliveries: Map<Key, Delivery>, keys: [Key], url: Str) {
-  claim deliveries.keys() == old deliveries.keys()
-    and pending_count(deliveries) == pending_count(old deliveries)
-  claim every key: Key {
-    deliveries.get(key)
-      == if keys.count_of(key) > 0 and (old deliveries).get(key) is some(was) {
-        Delivery { ..was, url, failures: 0 }
+// What a move, an unsubscribe or a resend does to a delivery's record.
+type Revision = moved(to: Str) | unsubscribed(at: Moment) | resent(to: Str, at: Moment)
+
+spec fn is_revised(before: Delivery, after: Delivery, revision: Revision) -> Bool {
+  match revision {
+    :moved(url) => after == Delivery { ..before, url, failures: 0 }
+    :unsubscribed(since) => after == Delivery { ..before, status: :abandoned(:unsubscribed), since }
+    :resent(url, now) => is_resent(before, after, url, now)
+  }
+}
+
+fn Delivery.revise(edit self, revision: Revision) {
+  match revision {
+    :moved(url) => (@url, @failures) = (url, 0)
+    :unsubscribed(now) => (@status, @since) = (:abandoned(:unsubscribed), now)
+    :resent(url, now) => {
+      (@url, @status, @since, @failures) = (url, :pending, now, 0)
+      @resends += 1
+    }
+  }
+}
+
+// Only a delivery that has ended can be resent, and only a pending one can be moved or given up.
+spec fn Revision.fits(self, delivery: Delivery) -> Bool {
+  (delivery.status is :pending) == (self is not :resent(_, _))
+}
+
+// How many more are pending once this many have been revised.
+spec fn Revision.pending_added(self, count: Int) -> Int {
+  match self {
+    :moved(_) => 0
+    :unsubscribed(_) => -count
+    :resent(_, _) => count
+  }
+}
+
+spec fn are_revised(
+  before: Map<Key, Delivery>,
+  after: Map<Key, Delivery>,
+  keys: [Key],
+  revision: Revision,
+) -> Bool {
+  after.keys() == before.keys()
+    and pending_count(after) == pending_count(before) + revision.pending_added(keys.size)
+    and every key: Key {
+      if keys.count_of(key) > 0 {
+        before.get(key) is some(was)
+          and after.get(key) is some(revised)
+          and is_revised(was, revised, revision)
       } else {
-        (old deliveries).get(key)
+        after.get(key) == before.get(key)
       }
+    }
+}
+
+// Revises each of these deliveries once, and leaves their backlogs to the caller.
+fn revise_all(edit deliveries: Map<Key, Delivery>, keys: [Key], revision: Revision) {
+  proved require every key: Key {
+    keys.count_of(key) <= Int(deliveries.get(key) is some(delivery) and revision.fits(delivery))
   }
 
-  for at, moved in keys {
-    invariant deliveries.keys() == old deliveries.keys()
-      and pending_count(deliveries) == pending_count(old deliveries)
-    invariant every key: Key {
-      deliveries.get(key)
-        == if keys[..at].count_of(key) > 0 and (old deliveries).get(key) is some(was) {
-          Delivery { ..was, url, failures: 0 }
-        } else {
-          (old deliveries).get(key)
-        }
-    }
+  claim are_revised(old deliveries, deliveries, keys, revision)
 
-    edit delivery = deliveries[moved]
-    (delivery.url, delivery.failures) = (url, 0)
+  for at, key in keys {
+    invariant are_revised(old deliveries, deliveries, keys[..at], revision)
+
+    prove keys.count_of(key) > keys[..at].count_of(key)
+    deliveries[key].revise(revision)
   }
 }
 
@@ -552,41 +594,7 @@ fn Ledger.abandon(edit self, owner: Owner, url: Str, now: Moment) {
     )
   }
 
-  give_up(edit @deliveries, keys, now)
-}
-
-fn give_up(edit deliveries: Map<Key, Delivery>, keys: [Key], now: Moment) {
-  proved require every key: Key {
-    keys.count_of(key) <= Int(deliveries.get(key)?.status is some(:pending))
-  }
-
-  claim deliveries.keys() == old deliveries.keys()
-    and pending_count(deliveries) == pending_count(old deliveries) - keys.size
-  claim every key: Key {
-    deliveries.get(key)
-      == if keys.count_of(key) > 0 and (old deliveries).get(key) is some(was) {
-        Delivery { ..was, status: :abandoned(:unsubscribed), since: now }
-      } else {
-        (old deliveries).get(key)
-      }
-  }
-
-  for at, ended in keys {
-    invariant deliveries.keys() == old deliveries.keys()
-      and pending_count(deliveries) == pending_count(old deliveries) - at
-    invariant every key: Key {
-      deliveries.get(key)
-        == if keys[..at].count_of(key) > 0 and (old deliveries).get(key) is some(was) {
-          Delivery { ..was, status: :abandoned(:unsubscribed), since: now }
-        } else {
-          (old deliveries).get(key)
-        }
-    }
-
-    prove keys.count_of(ended) > keys[..at].count_of(ended)
-    edit delivery = deliveries[ended]
-    (delivery.status, delivery.since) = (:abandoned(:unsubscribed), now)
-  }
+  revise_all(edit @deliveries, keys, :unsubscribed(now))
 }
 
 fn Ledger.restart_wait(edit self, url: Str, now: Moment) {
@@ -671,13 +679,8 @@ fn Ledger.resend(edit self, key: Key, url: Str, now: Moment) {
   edit delivery = @deliveries.get(key) else fail Impossible {}
   if delivery.status is :pending { fail Impossible {} }
 
-  delivery.resend(url, now)
+  delivery.revise(:resent(url, now))
   endpoint_for(edit @endpoints, url, edit @last_number, now).add(key)
-}
-
-fn Delivery.resend(edit self, url: Str, now: Moment) {
-  (@url, @status, @since, @failures) = (url, :pending, now, 0)
-  @resends += 1
 }
 
 // Resends abandoned deliveries, which are given in the order in which their events were accepted.
@@ -702,7 +705,7 @@ fn Ledger.recover(edit self, keys: [Key], url: Str, now: Moment) {
 
   edit endpoint = endpoint_for(edit @endpoints, url, edit @last_number, now)
   endpoint.merge(keys, endpoint.is_first_tried(@deliveries), @events)
-  requeue(edit @deliveries, keys, url, now)
+  revise_all(edit @deliveries, keys, :resent(url, now))
 }
 
 // What was waiting keeps its order, and a first delivery that has been tried stays first. If the
@@ -770,25 +773,6 @@ pub spec fn are_resent(
     } else {
       after.get(key) == before.get(key)
     }
-  }
-}
-
-fn requeue(edit deliveries: Map<Key, Delivery>, keys: [Key], url: Str, now: Moment) {
-  proved require every key: Key {
-    keys.count_of(key) <= Int(deliveries.get(key)?.status is some(:abandoned(_)))
-  }
-
-  claim deliveries.keys() == old deliveries.keys()
-    and pending_count(deliveries) == pending_count(old deliveries) + keys.size
-  claim are_resent(old deliveries, deliveries, keys, url, now)
-
-  for at, lost in keys {
-    invariant deliveries.keys() == old deliveries.keys()
-      and pending_count(deliveries) == pending_count(old deliveries) + at
-    invariant are_resent(old deliveries, deliveries, keys[..at], url, now)
-
-    prove keys.count_of(lost) > keys[..at].count_of(lost)
-    deliveries[lost].resend(url, now)
   }
 }
 
