@@ -1,6 +1,9 @@
 // All that the worker has to remember. It only changes by `apply`, so applying the saved changes
 // again brings it back.
 part upgrades
+part ledger/applying
+part ledger/accepting
+part ledger/posting
 
 import bytes { Bytes }
 import ./aging { Aging }
@@ -183,25 +186,6 @@ fn count_statuses(deliveries: Map<Key, Delivery>) -> Counts {
   }
 }
 
-// All that a change may do to the backlog at this address. Deliveries join at the end, and leave
-// from the front when they've succeeded or been given up. Only one that's skipped may do otherwise,
-// or a batch that's moved, abandoned or recovered, and then both it and the rest keep their order.
-pub spec fn keeps_order(change: Change, url: Str, earlier: Ledger, after: [Key]) -> Bool {
-  before = backlog_at(earlier.endpoints, url)
-  match change {
-    :accepted(event, _, _) => is_joined_by(event.id, before, after)
-    :resent(key, address, _) if address == url => after == before + [key]
-    :finished(address, outcome, _) if address == url and outcome.status is not :pending =>
-      before.size > 0 and after == before[1..]
-    :expired(address, _) if address == url => before.size > 0 and after == before[1..]
-    :moved(move, _) => after == earlier.after_move(move, url)
-    :abandoned(owner, address, _) if address == url => after == earlier.staying(:all_of(owner), url)
-    :recovered(keys, address, _) if address == url => after == earlier.after_recover(keys, url)
-    :skipped(key, _) => after == before.filter(other => other != key)
-    else => after == before
-  }
-}
-
 pub spec fn Ledger.is_leaving(self, batch: Batch, url: Str, key: Key) -> Bool {
   @endpoints.get(url)?.in_flight?.key != key and batch.has(key, @events)
 }
@@ -239,181 +223,6 @@ pub spec fn is_resent(before: Delivery, after: Delivery, url: Str, now: Moment) 
     and after.failures == 0
     and after.resends == before.resends + 1
     and after.attempts == before.attempts
-}
-
-pub spec fn is_joined_by(event: Str, before: [Key], after: [Key]) -> Bool {
-  before.is_prefix_of(after) and every at in before.size..after.size { after[at].event == event }
-}
-
-pub spec fn Ledger.is_paused(self, url: Str) -> Bool {
-  @endpoints.get(url) is some(endpoint) and endpoint.pace.is_paused
-}
-
-pub fn Ledger.apply(edit self, change: Change) {
-  // Only the outcome of a post to it can end an endpoint's pause.
-  claim every url: Text {
-    if (old self).is_paused(url) and not @is_paused(url) {
-      change is :finished(address, outcome, _) and address == url and not outcome.pace.is_paused
-    }
-  }
-
-  claim if succeeds {
-    every url: Text {
-      keeps_order(change, url, old self, backlog_at(@endpoints, url))
-    }
-  }
-
-  // Only a resend or a recover of it brings back a delivery that was skipped.
-  claim if succeeds {
-    every key: Key {
-      if (old @deliveries).get(key)?.status is some(:abandoned(:skipped))
-          and @deliveries.get(key)?.status is some(:pending) {
-        (change is :resent(resent, _, _) and resent == key)
-          or (change is :recovered(keys, _, _) and keys.count_of(key) > 0)
-      }
-    }
-  }
-
-  // Only its release ends a hold.
-  claim every url: Text, owner: Owner {
-    if (old @holds).has(url, owner) and not @holds.has(url, owner) {
-      change is :released(released, address, _) and released == owner and address == url
-    }
-  }
-
-  claim if succeeds and change is :started(url, _) { not @holds.is_held(url) }
-
-  // Only a cut takes anything out of the history, and only what's older than its time.
-  claim if change is :forgot(before) {
-    keeps_history(old self, self, before)
-  } else {
-    every key, _ in old @deliveries { @deliveries.has(key) }
-      and every id, _ in old @events { @events.has(id) }
-  }
-
-  claim if change is not :forgot(_) {
-    every id: Text {
-      @receipts.get(id)
-        == if change is :answered(used, receipt) and used == id {
-          receipt
-        } else {
-          (old @receipts).get(id)
-        }
-    }
-  }
-
-  claim @keep == if change is :keep_set(keep) { keep } else { old @keep }
-
-  match change {
-    :subscribed(subscription) => @subscriptions.put(subscription)
-    :unsubscribed(account, id) => @subscriptions.remove(account, id)
-    :accepted(event, targets, at) => @accept(event, targets, at)
-    :started(url, at) => @start(url, at)
-    :finished(url, outcome, at) => @finish(url, outcome, at)
-    :expired(url, at) => @expire(url, at)
-    :resent(key, url, at) => @resend(key, url, at)
-    :wait_restarted(url, at) => @restart_wait(url, at)
-    :forgot(before) => @forget(before)
-    :moved(move, at) => @move(move, at)
-    :abandoned(owner, url, at) => @abandon(owner, url, at)
-    :left_post(owner, fate) => @left_posts[owner] = fate
-    :held(owner, url, at) => @holds.add(url, owner, at)
-    :released(owner, url, at) => @release(owner, url, at)
-    :recovered(keys, url, at) => @recover(keys, url, at)
-    :skipped(key, at) => @skip(key, at)
-    :keep_set(keep) => @keep = keep
-    :answered(id, receipt) => {
-      @receipts[id] = receipt
-      @aging.add(:receipt(id), receipt.at)
-    }
-  }
-}
-
-fn Ledger.accept(edit self, event: Event, targets: Map<Text, Text>, now: Moment) {
-  claim fails == (old @events).has(event.id)
-  claim if succeeds { @matched == old @matched + targets.size }
-  claim if succeeds {
-    every subscription, url in targets {
-      is_pending_at(@deliveries, Key { event: event.id, subscription }, url)
-    }
-  }
-
-  claim every url: Text {
-    is_joined_by(event.id, backlog_at(old @endpoints, url), backlog_at(@endpoints, url))
-  }
-
-  claim if succeeds {
-    @events[event.id].event == event and every subscription: Text {
-      @deliveries.has(Key { event: event.id, subscription }) == targets.has(subscription)
-    }
-  }
-
-  if @events.has(event.id) { fail Impossible {} }
-  @events[event.id] = Accepted { event, at: now, number: count_up(edit @last_number) }
-  if targets.is_empty() { @aging.add(:event(event.id), now) }
-  for subscription, url in targets {
-    invariant every other, address in targets {
-      _rest.has(other)
-        or is_pending_at(@deliveries, Key { event: event.id, subscription: other }, address)
-    }
-
-    invariant every address: Text {
-      is_joined_by(event.id, backlog_at(old @endpoints, address), backlog_at(@endpoints, address))
-    }
-
-    invariant every other: Text {
-      @deliveries.has(Key { event: event.id, subscription: other })
-        == (targets.has(other) and not _rest.has(other))
-    }
-
-    @add_delivery(Key { event: event.id, subscription }, url, now)
-  }
-}
-
-fn Ledger.add_delivery(edit self, key: Key, url: Str, now: Moment) {
-  require @events.has(key.event) and not @deliveries.has(key)
-  claim every address: Text {
-    backlog_at(@endpoints, address)
-      == backlog_at(old @endpoints, address) + if address == url { [key] } else { [] }
-  }
-
-  @deliveries[key] = Delivery { url, since: now, number: count_up(edit @last_number) }
-  @events[key.event].deliveries += 1
-  endpoint_for(edit @endpoints, url, edit @last_number, now).add(key)
-  @matched += 1
-}
-
-fn Ledger.start(edit self, url: Str, now: Moment) {
-  first = @endpoints.get(url)?.backlog.first() else fail Impossible {}
-  if @holds.is_held(url) or @waits_for_left_post(first) { fail Impossible {} }
-  if not @endpoints[url].start(now) { fail Impossible {} }
-}
-
-fn Ledger.finish(edit self, url: Str, outcome: Outcome, now: Moment) {
-  claim fails == ((old @endpoints).get(url)?.in_flight is none)
-
-  // The delivery that was posted gets the outcome, and only makes way if that ends it.
-  claim if succeeds and (old @endpoints[url]).in_flight is some(posted) {
-    @deliveries[posted.key].status == outcome.status
-      and (outcome.status is not :pending or @endpoints[url].backlog.first() == posted.key)
-  }
-
-  edit endpoint = @endpoints.get(url) else fail Impossible {}
-  post = endpoint.in_flight else fail Impossible {}
-  edit delivery = @deliveries.get(post.key) else fail Impossible {}
-  if delivery.status is not :pending { fail Impossible {} }
-
-  delivery.attempts.push(Attempt { at: post.started_at, reply: outcome.reply })
-  if pacing.meaning(outcome.reply) is :failure { delivery.failures += 1 }
-  endpoint.finish(outcome.pace)
-  if outcome.status is not :pending {
-    (delivery.status, delivery.since) = (outcome.status, now)
-    endpoint.remove_first()
-    @aging.add(:delivery(post.key), now)
-    @aging.add_if_idle(url, endpoint)
-  }
-
-  if @waits_for_left_post(post.key) { @left_posts.swap_remove(@owner_of(post.key)) }
 }
 
 fn Ledger.move(edit self, move: Move, now: Moment) {
@@ -595,44 +404,6 @@ fn Ledger.abandon(edit self, owner: Owner, url: Str, now: Moment) {
   }
 
   revise_all(edit @deliveries, keys, :unsubscribed(now))
-}
-
-fn Ledger.restart_wait(edit self, url: Str, now: Moment) {
-  edit endpoint = @endpoints.get(url) else fail Impossible {}
-  endpoint.restart_wait(now)
-  @aging.add_if_idle(url, endpoint)
-  @holds.set_back(url, now)
-}
-
-fn Ledger.release(edit self, owner: Owner, url: Str, now: Moment) {
-  held_at = @holds.since(url) else fail Impossible {}
-  @holds.remove(url, owner)
-  if not @holds.is_held(url) and edit @endpoints.get(url) is some(endpoint) {
-    endpoint.end_hold(held_at, now)
-  }
-}
-
-// Gives up the first delivery in the endpoint's backlog.
-fn Ledger.expire(edit self, url: Str, now: Moment) {
-  claim succeeds
-    == ((old @endpoints).get(url) is some(found)
-      and found.backlog.size > 0
-      and found.in_flight is none)
-  claim if succeeds {
-    @deliveries[(old @endpoints[url]).backlog[0]].status == :abandoned(:expired)
-  }
-
-  claim every address: Text { keeps_post_and_pace(old @endpoints, @endpoints, address) }
-
-  edit endpoint = @endpoints.get(url) else fail Impossible {}
-  key = endpoint.backlog.first() else fail Impossible {}
-  edit delivery = @deliveries.get(key) else fail Impossible {}
-  if delivery.status is not :pending or endpoint.in_flight is not none { fail Impossible {} }
-
-  (delivery.status, delivery.since) = (:abandoned(:expired), now)
-  endpoint.remove_first()
-  @aging.add(:delivery(key), now)
-  @aging.add_if_idle(url, endpoint)
 }
 
 // This delivery is abandoned with its attempts, and is in no backlog. The others are as they were,
