@@ -4,6 +4,9 @@ part upgrades
 part ledger/applying
 part ledger/accepting
 part ledger/posting
+part ledger/moving
+part ledger/recovering
+part ledger/revising
 
 import bytes { Bytes }
 import ./aging { Aging }
@@ -155,13 +158,6 @@ pub fn belongs_to(key: Key, owner: Owner, events: Map<Text, Accepted>) -> Bool {
   key.subscription == owner.id and events.get(key.event)?.event.account == owner.account
 }
 
-fn Batch.has(self, key: Key, events: Map<Text, Accepted>) -> Bool {
-  match self {
-    :all_of(owner) => belongs_to(key, owner, events)
-    :only(keys) => keys.has(key)
-  }
-}
-
 pub data Counts { pending: Size = 0, delivered: Size = 0, abandoned: Size = 0 }
 
 pub fn Ledger.counts(self) -> Counts {
@@ -186,89 +182,6 @@ fn count_statuses(deliveries: Map<Key, Delivery>) -> Counts {
   }
 }
 
-pub spec fn Ledger.is_leaving(self, batch: Batch, url: Str, key: Key) -> Bool {
-  @endpoints.get(url)?.in_flight?.key != key and batch.has(key, @events)
-}
-
-pub spec fn Ledger.leaving(self, batch: Batch, url: Str) -> [Key] {
-  backlog_at(@endpoints, url).filter(key => @is_leaving(batch, url, key))
-}
-
-pub spec fn Ledger.staying(self, batch: Batch, url: Str) -> [Key] {
-  backlog_at(@endpoints, url).filter(key => not @is_leaving(batch, url, key))
-}
-
-pub spec fn Ledger.after_move(self, move: Move, url: Str) -> [Key] {
-  rest = if url == move.from { @staying(move.batch, url) } else { backlog_at(@endpoints, url) }
-  if url == move.to {
-    with_inserted(rest, @leaving(move.batch, move.from), move.ahead_of)
-  } else {
-    rest
-  }
-}
-
-pub spec fn Ledger.is_first_tried(self, url: Str) -> Bool {
-  @endpoints.get(url) is some(endpoint) and endpoint.is_first_tried(@deliveries)
-}
-
-pub spec fn Ledger.after_recover(self, keys: [Key], url: Str) -> [Key] {
-  merged_behind(backlog_at(@endpoints, url), @is_first_tried(url), keys, @events)
-}
-
-// It has its record and its attempts still, and is pending afresh.
-pub spec fn is_resent(before: Delivery, after: Delivery, url: Str, now: Moment) -> Bool {
-  after.status is :pending
-    and after.url == url
-    and after.since == now
-    and after.failures == 0
-    and after.resends == before.resends + 1
-    and after.attempts == before.attempts
-}
-
-fn Ledger.move(edit self, move: Move, now: Moment) {
-  claim if succeeds {
-    every url: Text {
-      backlog_at(@endpoints, url) == (old self).after_move(move, url)
-    }
-  }
-
-  // The deliveries keep their records, with their age and their attempts.
-  claim if succeeds {
-    every key: Key {
-      @deliveries.get(key)
-        == if is_pending_at(old @deliveries, key, move.from)
-            and (old self).is_leaving(move.batch, move.from, key) {
-              Delivery { ..(old @deliveries)[key], url: move.to, failures: 0 }
-            } else {
-              (old @deliveries).get(key)
-            }
-    }
-  }
-
-  claim every url: Text { keeps_post_and_pace(old @endpoints, @endpoints, url) }
-  claim keeps_all_but_deliveries_and_endpoints(old self, self)
-
-  if move.ahead_of is some(next) and @endpoints.get(move.to)?.in_flight?.key == next {
-    fail Impossible {}
-  }
-
-  edit source = @endpoints.get(move.from) else fail Impossible {}
-  keys = source.take_out(key => move.batch.has(key, @events))
-  @aging.add_if_idle(move.from, source)
-  prove keys == (old self).leaving(move.batch, move.from)
-  prove backlog_at(@endpoints, move.from) == (old self).staying(move.batch, move.from)
-  prove every key: Key {
-    keys.count_of(key) == Int(
-      is_pending_at(@deliveries, key, move.from)
-        and (old self).is_leaving(move.batch, move.from, key)
-    )
-  }
-
-  if keys.is_empty() { return }
-  revise_all(edit @deliveries, keys, :moved(move.to))
-  endpoint_for(edit @endpoints, move.to, edit @last_number, now).insert_all(keys, move.ahead_of)
-}
-
 // The record of their numbers and ages may change with them.
 spec fn keeps_all_but_deliveries_and_endpoints(before: Ledger, after: Ledger) -> Bool {
   identical(after, Ledger {
@@ -287,123 +200,6 @@ pub spec fn keeps_post_and_pace(
 ) -> Bool {
   after.get(url)?.in_flight == before.get(url)?.in_flight
     and (not before.has(url) or after.get(url)?.pace == before[url].pace)
-}
-
-spec fn pending_count(deliveries: Map<Key, Delivery>) -> Int {
-  deliveries.values().count(delivery => delivery.status is :pending)
-}
-
-// What a move, an unsubscribe or a resend does to a delivery's record.
-type Revision = moved(to: Str) | unsubscribed(at: Moment) | resent(to: Str, at: Moment)
-
-spec fn is_revised(before: Delivery, after: Delivery, revision: Revision) -> Bool {
-  match revision {
-    :moved(url) => after == Delivery { ..before, url, failures: 0 }
-    :unsubscribed(since) => after == Delivery { ..before, status: :abandoned(:unsubscribed), since }
-    :resent(url, now) => is_resent(before, after, url, now)
-  }
-}
-
-fn Delivery.revise(edit self, revision: Revision) {
-  match revision {
-    :moved(url) => (@url, @failures) = (url, 0)
-    :unsubscribed(now) => (@status, @since) = (:abandoned(:unsubscribed), now)
-    :resent(url, now) => {
-      (@url, @status, @since, @failures) = (url, :pending, now, 0)
-      @resends += 1
-    }
-  }
-}
-
-// Only a delivery that has ended can be resent, and only a pending one can be moved or given up.
-spec fn Revision.fits(self, delivery: Delivery) -> Bool {
-  (delivery.status is :pending) == (self is not :resent(_, _))
-}
-
-// How many more are pending once this many have been revised.
-spec fn Revision.pending_added(self, count: Int) -> Int {
-  match self {
-    :moved(_) => 0
-    :unsubscribed(_) => -count
-    :resent(_, _) => count
-  }
-}
-
-spec fn are_revised(
-  before: Map<Key, Delivery>,
-  after: Map<Key, Delivery>,
-  keys: [Key],
-  revision: Revision,
-) -> Bool {
-  after.keys() == before.keys()
-    and pending_count(after) == pending_count(before) + revision.pending_added(keys.size)
-    and every key: Key {
-      if keys.count_of(key) > 0 {
-        before.get(key) is some(was)
-          and after.get(key) is some(revised)
-          and is_revised(was, revised, revision)
-      } else {
-        after.get(key) == before.get(key)
-      }
-    }
-}
-
-// Revises each of these deliveries once, and leaves their backlogs to the caller.
-fn revise_all(edit deliveries: Map<Key, Delivery>, keys: [Key], revision: Revision) {
-  proved require every key: Key {
-    keys.count_of(key) <= Int(deliveries.get(key) is some(delivery) and revision.fits(delivery))
-  }
-
-  claim are_revised(old deliveries, deliveries, keys, revision)
-
-  for at, key in keys {
-    invariant are_revised(old deliveries, deliveries, keys[..at], revision)
-
-    prove keys.count_of(key) > keys[..at].count_of(key)
-    deliveries[key].revise(revision)
-  }
-}
-
-// Gives up the subscription's deliveries at this address, except one that's being posted.
-fn Ledger.abandon(edit self, owner: Owner, url: Str, now: Moment) {
-  claim if succeeds {
-    every address: Text {
-      backlog_at(@endpoints, address)
-        == if address == url {
-          (old self).staying(:all_of(owner), url)
-        } else {
-          backlog_at(old @endpoints, address)
-        }
-    }
-  }
-
-  claim if succeeds {
-    every key: Key {
-      @deliveries.get(key)
-        == if is_pending_at(old @deliveries, key, url)
-            and (old self).is_leaving(:all_of(owner), url, key) {
-              Delivery { ..(old @deliveries)[key], status: :abandoned(:unsubscribed), since: now }
-            } else {
-              (old @deliveries).get(key)
-            }
-    }
-  }
-
-  claim every address: Text { keeps_post_and_pace(old @endpoints, @endpoints, address) }
-  claim keeps_all_but_deliveries_and_endpoints(old self, self)
-
-  edit endpoint = @endpoints.get(url) else fail Impossible {}
-  keys = endpoint.take_out(key => belongs_to(key, owner, @events))
-  @aging.add_if_idle(url, endpoint)
-  for key in keys { @aging.add(:delivery(key), now) }
-  prove backlog_at(@endpoints, url) == (old self).staying(:all_of(owner), url)
-  prove every key: Key {
-    keys.count_of(key) == Int(
-      is_pending_at(@deliveries, key, url) and (old self).is_leaving(:all_of(owner), url, key)
-    )
-  }
-
-  revise_all(edit @deliveries, keys, :unsubscribed(now))
 }
 
 // This delivery is abandoned with its attempts, and is in no backlog. The others are as they were,
@@ -440,111 +236,6 @@ fn Ledger.skip(edit self, key: Key, now: Moment) {
   @aging.add_if_idle(delivery.url, endpoint)
   edit skipped = @deliveries[key]
   (skipped.status, skipped.since) = (:abandoned(:skipped), now)
-}
-
-// The delivery keeps its record, so it's still counted once, and joins the end of the backlog.
-fn Ledger.resend(edit self, key: Key, url: Str, now: Moment) {
-  claim @matched == old @matched
-  claim succeeds == ((old @deliveries).get(key) is some(found) and found.status is not :pending)
-
-  edit delivery = @deliveries.get(key) else fail Impossible {}
-  if delivery.status is :pending { fail Impossible {} }
-
-  delivery.revise(:resent(url, now))
-  endpoint_for(edit @endpoints, url, edit @last_number, now).add(key)
-}
-
-// Resends abandoned deliveries, which are given in the order in which their events were accepted.
-fn Ledger.recover(edit self, keys: [Key], url: Str, now: Moment) {
-  claim if fails { identical(self, old self) } else { is_in_order(keys, @events) }
-  claim if succeeds {
-    every address: Text {
-      backlog_at(@endpoints, address)
-        == if address == url {
-          (old self).after_recover(keys, url)
-        } else {
-          backlog_at(old @endpoints, address)
-        }
-    }
-  }
-
-  claim if succeeds { are_resent(old @deliveries, @deliveries, keys, url, now) }
-  claim every address: Text { keeps_post_and_pace(old @endpoints, @endpoints, address) }
-  claim keeps_all_but_deliveries_and_endpoints(old self, self)
-
-  if not @can_recover(keys) { fail Impossible {} }
-
-  edit endpoint = endpoint_for(edit @endpoints, url, edit @last_number, now)
-  endpoint.merge(keys, endpoint.is_first_tried(@deliveries), @events)
-  revise_all(edit @deliveries, keys, :resent(url, now))
-}
-
-// What was waiting keeps its order, and a first delivery that has been tried stays first. If the
-// backlog was in its events' order, apart from that one, it still is.
-pub proof fn a_recover_keeps_order(saved: Ledger, keys: [Key], url: Str) {
-  require is_in_order(keys, saved.events)
-  require every key in keys { saved.deliveries.get(key)?.status is some(:abandoned(_)) }
-
-  spec before = backlog_at(saved.endpoints, url)
-  spec after = saved.after_recover(keys, url)
-  spec kept = Int(saved.is_first_tried(url))
-  claim after.filter(key => is_pending_at(saved.deliveries, key, url)) == before
-  claim after[..kept] == before[..kept]
-  claim if is_in_order(before[kept..], saved.events) { is_in_order(after[kept..], saved.events) }
-
-  prove every key in before { before.count_of(key) > 0 }
-  merging.others_keep_order(
-    before[kept..],
-    keys,
-    saved.events,
-    key => is_pending_at(saved.deliveries, key, url),
-  )
-  if is_in_order(before[kept..], saved.events) {
-    merging.order_is_kept(before[kept..], keys, saved.events)
-  }
-}
-
-fn Ledger.can_recover(self, keys: [Key]) -> Bool {
-  claim if result { is_in_order(keys, @events) }
-  claim if result {
-    every key: Key {
-      keys.count_of(key) <= Int(@deliveries.get(key)?.status is some(:abandoned(_)))
-    }
-  }
-
-  for at, key in keys {
-    invariant is_in_order(keys[..at], @events)
-    invariant every other: Key {
-      keys[..at].count_of(other) <= Int(
-        @deliveries.get(other)?.status is some(:abandoned(_))
-          and at > 0
-          and rank(other, @events) <= rank(keys[at - 1], @events)
-      )
-    }
-
-    if @deliveries.get(key)?.status is not some(:abandoned(_)) { return false }
-    if at > 0 and arrival(keys[at - 1], @events) >= arrival(key, @events) { return false }
-  }
-
-  true
-}
-
-pub spec fn are_resent(
-  before: Map<Key, Delivery>,
-  after: Map<Key, Delivery>,
-  keys: [Key],
-  url: Str,
-  now: Moment,
-) -> Bool {
-  every key: Key {
-    if keys.count_of(key) > 0 {
-      before.get(key) is some(was)
-        and after.get(key) is some(again)
-        and is_resent(was, again, url, now)
-    } else {
-      after.get(key) == before.get(key)
-    }
-  }
 }
 
 // All that was pending, or had ended, been accepted or been answered at or after this time, is
