@@ -1,5 +1,6 @@
 // All that the worker has to remember. It only changes by `apply`, so applying the saved changes
-// again brings it back.
+// again brings it back. This file has the saved types and what the parts share. Each part has one
+// kind of change, with the spec functions that describe it.
 part upgrades
 part ledger/applying
 part ledger/accepting
@@ -7,6 +8,8 @@ part ledger/posting
 part ledger/moving
 part ledger/recovering
 part ledger/revising
+part ledger/skipping
+part ledger/forgetting
 
 import bytes { Bytes }
 import ./aging { Aging }
@@ -200,115 +203,4 @@ pub spec fn keeps_post_and_pace(
 ) -> Bool {
   after.get(url)?.in_flight == before.get(url)?.in_flight
     and (not before.has(url) or after.get(url)?.pace == before[url].pace)
-}
-
-// This delivery is abandoned with its attempts, and is in no backlog. The others are as they were,
-// in the same order, and only an endpoint at which it was first can have another pace.
-pub spec fn has_only_skipped(before: Ledger, after: Ledger, key: Key, now: Moment) -> Bool {
-  keeps_all_but_deliveries_and_endpoints(before, after)
-    and before.deliveries.get(key) is some(was)
-    and after.deliveries.get(key) == Delivery { ..was, status: :abandoned(:skipped), since: now }
-    and every other: Key {
-      other == key or after.deliveries.get(other) == before.deliveries.get(other)
-    }
-    and every url: Text {
-      backlog_at(after.endpoints, url)
-        == backlog_at(before.endpoints, url).filter(other => other != key)
-    }
-    and every url, earlier in before.endpoints {
-      after.endpoints.get(url) is some(later)
-        and later.in_flight == earlier.in_flight
-        and pacing.is_only_cut_short(earlier.pace, later.pace)
-        and (earlier.backlog.first() == key or later.pace == earlier.pace)
-    }
-}
-
-// Gives up a pending delivery, unless it's being posted.
-fn Ledger.skip(edit self, key: Key, now: Moment) {
-  claim if fails { identical(self, old self) } else { has_only_skipped(old self, self, key, now) }
-
-  delivery = @deliveries.get(key) else fail Impossible {}
-  edit endpoint = @endpoints.get(delivery.url) else fail Impossible {}
-  if delivery.status is not :pending or endpoint.is_posting(key) { fail Impossible {} }
-
-  endpoint.skip(key, @deliveries, now)
-  @aging.add(:delivery(key), now)
-  @aging.add_if_idle(delivery.url, endpoint)
-  edit skipped = @deliveries[key]
-  (skipped.status, skipped.since) = (:abandoned(:skipped), now)
-}
-
-// All that was pending, or had ended, been accepted or been answered at or after this time, is
-// still there.
-pub spec fn keeps_history(earlier: Ledger, later: Ledger, since: Moment) -> Bool {
-  every key, was in earlier.deliveries {
-    (was.status is not :pending and was.since < since) or later.deliveries.get(key) == was
-  }
-    and every id, accepted in earlier.events {
-      accepted.at < since or later.events.get(id)?.at == accepted.at
-    }
-    and every id, receipt in earlier.receipts {
-      receipt.at < since or later.receipts.get(id) == receipt
-    }
-}
-
-// Drops the deliveries that ended before this time, and the older receipts, events and healthy
-// endpoints that nothing needs any more.
-fn Ledger.forget(edit self, before: Moment) {
-  claim @counts() == old @counts()
-  claim every url: Text {
-    backlog_at(@endpoints, url) == backlog_at(old @endpoints, url)
-  }
-
-  claim keeps_history(old self, self, before)
-
-  @forgotten_before = before
-  while @aging.take_older(before) is some(item) {
-    invariant @counts() == old @counts() and keeps_history(old self, self, before)
-    invariant every url: Text {
-      backlog_at(@endpoints, url) == backlog_at(old @endpoints, url)
-        and @is_paused(url) == (old self).is_paused(url)
-    }
-
-    match item {
-      :delivery(key) => @forget_delivery(key, before)
-      :event(id) => @forget_event(id, before)
-      :endpoint(url) => @forget_endpoint(url, before)
-      :receipt(id) => if @receipts.get(id) is some(receipt) and receipt.at < before {
-        @receipts.swap_remove(id)
-      }
-    }
-  }
-}
-
-fn Ledger.forget_delivery(edit self, key: Key, before: Moment) {
-  claim @counts() == old @counts() and keeps_history(old self, self, before)
-
-  delivery = @deliveries.get(key) else return
-  if delivery.status is :pending or delivery.since >= before { return }
-
-  if delivery.status is :delivered { @forgotten_delivered += 1 } else { @forgotten_abandoned += 1 }
-  @deliveries.swap_remove(key)
-  @events[key.event].deliveries -= 1
-  @forget_event(key.event, before)
-}
-
-fn Ledger.forget_event(edit self, id: Str, before: Moment) {
-  claim keeps_history(old self, self, before)
-
-  accepted = @events.get(id) else return
-  if accepted.deliveries > 0 { return }
-  prove every key, _ in @deliveries { key.event != id }
-
-  // It's only newer than its deliveries' ends if the date was set back.
-  if accepted.at < before { @events.swap_remove(id) } else { @aging.add(:event(id), accepted.at) }
-}
-
-fn Ledger.forget_endpoint(edit self, url: Str, before: Moment) {
-  endpoint = @endpoints.get(url) else return
-  if endpoint.is_idle() and endpoint.pace.next_at < before {
-    @endpoints.swap_remove(url)
-  } else {
-    @aging.add_if_idle(url, endpoint)
-  }
 }
