@@ -1,5 +1,10 @@
 // Turns requests, replies and the passing of time into changes to the ledger. It uses no ports. The
 // caller has to save the changes before it passes on any answer or call that came with them.
+part dispatcher/requests
+part dispatcher/subscribing
+part dispatcher/sharing
+part dispatcher/holding
+
 import ./addresses { Addresses }
 import ./backlogs { backlog_at, is_pending_at }
 import ./endpoints { Key }
@@ -13,7 +18,6 @@ import ./turns { Turn, Turns }
 
 pub data Call { url: Text, body: Text }
 
-const address_in_use = "another account uses that address"
 const no_subscription = "no such subscription"
 const no_delivery = "the history has no such delivery"
 
@@ -122,92 +126,6 @@ fn Dispatcher.has_backlog(self, url: Str) -> Bool {
   @ledger.endpoints.get(url) is some(endpoint) and not endpoint.backlog.is_empty()
 }
 
-fn Dispatcher.has_pending_at(self, url: Str, owner: Owner) -> Bool {
-  claim result or every key: Key {
-    not is_pending_at(@ledger.deliveries, key, url) or not belongs_to(key, owner, @ledger.events)
-  }
-
-  @ledger.endpoints.get(url) is some(endpoint)
-    and endpoint.backlog.any(key => belongs_to(key, owner, @ledger.events))
-}
-
-// The endpoint at this subscription's present address is held on its behalf.
-pub spec fn is_on_hold(saved: Ledger, owner: Owner) -> Bool {
-  saved.subscriptions.find(owner.account, owner.id) is some(found)
-    and saved.holds.has(found.url, owner)
-}
-
-pub spec fn keeps_holds(before: Ledger, after: Ledger) -> Bool {
-  every owner: Owner { not is_on_hold(before, owner) or is_on_hold(after, owner) }
-}
-
-// A hold lasts until its release or an unsubscribe, even if its address changes.
-pub spec fn ends_only_its_hold(request: Request, before: Ledger, after: Ledger) -> Bool {
-  every owner: Owner {
-    if is_on_hold(before, owner) {
-      is_on_hold(after, owner)
-        or (request is :release(released) and released == owner)
-        or (request is :unsubscribe(account, id) and account == owner.account and id == owner.id)
-    }
-  }
-}
-
-// Carries out the request, unless its id has been used within the last `keep`.
-pub fn Dispatcher.answer(edit self, marked: Marked, now: Moment) -> Answer {
-  // While an id is remembered, nothing that has it changes anything, and only the same request gets
-  // the first answer. Any other request is carried out, and is remembered if it has an id.
-  claim if marked.id is some(id)
-      and (old @ledger.receipts).get(id) is some(first)
-      and now - first.at <= old @ledger.keep {
-    identical(self, old self)
-      and if marked.request == first.request {
-        result == first.answer
-      } else {
-        result is :refused(_)
-      }
-  } else {
-    Dispatcher.handle.calls.size == 1
-      and last Dispatcher.handle returned given
-      and given == result
-      and if marked.id is some(id) {
-        @ledger.receipts.get(id) == Receipt { request: marked.request, answer: result, at: now }
-      }
-  }
-
-  claim before Dispatcher.handle(_, request, _) { request == marked.request }
-  claim ends_only_its_hold(marked.request, old @ledger, @ledger)
-
-  id = marked.id else return @handle(marked.request, now)
-  if @ledger.receipts.get(id) is some(first) and first.at >= now - @ledger.keep {
-    if first.request == marked.request { return first.answer }
-    return protocol.refusal("another request has that id")
-  }
-
-  answer = @handle(marked.request, now)
-  @change(:answered(id, Receipt { request: marked.request, answer, at: now }))
-  answer
-}
-
-pub fn Dispatcher.handle(edit self, request: Request, now: Moment) -> Answer {
-  claim if request is :hold(owner) and result is :done { is_on_hold(@ledger, owner) }
-  claim ends_only_its_hold(request, old @ledger, @ledger)
-
-  match request {
-    :subscribe(subscription) => return @subscribe(subscription, now)
-    :unsubscribe(account, id) => @unsubscribe(Owner { account, id }, now)
-    :publish(event) => return @publish(event, now)
-    :resend(key) => return @resend(key, now)
-    :skip(key) => return @skip(key, now)
-    :hold(owner) => return @hold(owner, now)
-    :release(owner) => return @release(owner, now)
-    :recover(owner, since) => return @recover(owner, since, now)
-    :drain => @drain()
-    :unreadable(reason) => return protocol.refusal(reason)
-  }
-
-  :done
-}
-
 fn Dispatcher.address_of(self, owner: Owner) -> Text? {
   @ledger.subscriptions.find(owner.account, owner.id)?.url
 }
@@ -215,186 +133,6 @@ fn Dispatcher.address_of(self, owner: Owner) -> Text? {
 // Returns the subscription whose event is being posted to this address.
 fn Dispatcher.poster_at(self, url: Str) -> Owner? {
   @ledger.owner_of(try @ledger.endpoints.get(url)?.in_flight?.key)
-}
-
-// A pending delivery is at its subscription's address unless it's being posted, so there's no need
-// to search the backlog.
-fn Dispatcher.is_used_by_another(self, url: Str, account: Str) -> Bool {
-  @addresses.has_other_account(url, account)
-    or (@poster_at(url) is some(owner) and owner.account != account)
-}
-
-spec fn is_subscribed_by_another(saved: Ledger, wanted: Subscription) -> Bool {
-  any owner: Owner {
-    owner.account != wanted.account
-      and saved.subscriptions.find(owner.account, owner.id)?.url == wanted.url
-  }
-}
-
-spec fn is_posted_to_for_another(saved: Ledger, wanted: Subscription) -> Bool {
-  saved.endpoints.get(wanted.url)?.in_flight is some(post)
-    and saved.events.get(post.key.event)?.event.account != wanted.account
-}
-
-// It's this subscription's, and is pending at its address, but isn't being posted.
-spec fn waits_for(saved: Ledger, key: Key, owner: Owner) -> Bool {
-  saved.subscriptions.find(owner.account, owner.id) is some(found)
-    and is_pending_at(saved.deliveries, key, found.url)
-    and key.subscription == owner.id
-    and saved.events.get(key.event)?.event.account == owner.account
-    and saved.endpoints.get(found.url)?.in_flight?.key != key
-}
-
-fn Dispatcher.subscribe(edit self, subscription: Subscription, now: Moment) -> Answer {
-  // It's refused just if another account subscribes that address, or has a post in flight there.
-  claim (result is not :done)
-    == old (is_subscribed_by_another(@ledger, subscription)
-      or is_posted_to_for_another(@ledger, subscription))
-  claim if result is not :done { identical(self, old self) }
-  claim if result is :done {
-    @ledger.subscriptions.find(subscription.account, subscription.id) == subscription
-  }
-
-  // What waited for it at another address is now at this one, and no other delivery is touched.
-  claim if result is :done {
-    every key, was in old @ledger.deliveries {
-      if was.url != subscription.url and waits_for(old @ledger, key, subscription.owner()) {
-        @ledger.deliveries.get(key) == Delivery { ..was, url: subscription.url, failures: 0 }
-      } else {
-        @ledger.deliveries.get(key) == was
-      }
-    }
-  }
-
-  claim keeps_holds(old @ledger, @ledger)
-
-  if @is_used_by_another(subscription.url, subscription.account) {
-    return protocol.refusal(address_in_use)
-  }
-
-  owner = subscription.owner()
-  earlier = @address_of(owner)
-  @change(:subscribed(subscription))
-  if earlier is some(from) and from != subscription.url {
-    if @has_pending_at(from, owner) { @move_backlog(owner, from, subscription.url, now) }
-    if @ledger.holds.has(from, owner) {
-      @end_hold(owner, from, now)
-      @begin_hold(owner, subscription.url, now)
-    }
-  }
-
-  :done
-}
-
-fn Dispatcher.move_backlog(edit self, owner: Owner, from: Str, to: Str, now: Moment) {
-  claim identical(@ledger.subscriptions, old @ledger.subscriptions)
-  claim identical(@ledger.holds, old @ledger.holds)
-  claim every key, was in old @ledger.deliveries {
-    if is_pending_at(old @ledger.deliveries, key, from)
-        and (old @ledger).is_leaving(:all_of(owner), from, key) {
-      @ledger.deliveries.get(key) == Delivery { ..was, url: to, failures: 0 }
-    } else {
-      @ledger.deliveries.get(key) == was
-    }
-  }
-
-  // A post that was in flight at an unsubscribe is still abandoned.
-  if @poster_at(from) == owner and not @ledger.left_posts.has(owner) {
-    @change(:left_post(owner, :move))
-  }
-
-  @change(:moved(Move { batch: :all_of(owner), from, to }, now))
-  @update_turn(from, now)
-  @update_turn(to, now)
-}
-
-fn Dispatcher.unsubscribe(edit self, owner: Owner, now: Moment) {
-  claim @ledger.subscriptions.find(owner.account, owner.id) is none
-
-  // What waited for it is abandoned, and no other delivery is touched.
-  claim every key, was in old @ledger.deliveries {
-    if waits_for(old @ledger, key, owner) {
-      @ledger.deliveries.get(key)
-        == Delivery { ..was, status: :abandoned(:unsubscribed), since: now }
-    } else {
-      @ledger.deliveries.get(key) == was
-    }
-  }
-
-  claim every other: Owner {
-    other == owner or not is_on_hold(old @ledger, other) or is_on_hold(@ledger, other)
-  }
-
-  url = @address_of(owner) else return
-  @change(:unsubscribed(owner.account, owner.id))
-  @end_hold(owner, url, now)
-  if @poster_at(url) == owner or @ledger.left_posts.has(owner) {
-    @change(:left_post(owner, :abandon))
-  }
-
-  if not @has_pending_at(url, owner) { return }
-  @change(:abandoned(owner, url, now))
-  @update_turn(url, now)
-}
-
-fn Dispatcher.hold(edit self, owner: Owner, now: Moment) -> Answer {
-  claim (result is :done)
-    == old (@ledger.subscriptions.find(owner.account, owner.id) is some(found)
-      and not is_subscribed_by_another(@ledger, found)
-      and not is_posted_to_for_another(@ledger, found))
-  claim every other: Owner {
-    is_on_hold(@ledger, other)
-      == ((other == owner and result is :done) or is_on_hold(old @ledger, other))
-  }
-
-  url = @address_of(owner) else return protocol.refusal(no_subscription)
-  if @is_used_by_another(url, owner.account) { return protocol.refusal(address_in_use) }
-  @begin_hold(owner, url, now)
-  :done
-}
-
-fn Dispatcher.release(edit self, owner: Owner, now: Moment) -> Answer {
-  claim (result is :done) == ((old @ledger).subscriptions.find(owner.account, owner.id) is not none)
-  claim every other: Owner {
-    is_on_hold(@ledger, other) == (other != owner and is_on_hold(old @ledger, other))
-  }
-
-  url = @address_of(owner) else return protocol.refusal(no_subscription)
-  @end_hold(owner, url, now)
-  :done
-}
-
-spec fn keeps_subscriptions_history_and_posts(before: Ledger, after: Ledger) -> Bool {
-  identical(after.subscriptions, before.subscriptions)
-    and identical(after.events, before.events)
-    and identical(after.deliveries, before.deliveries)
-    and every url: Text {
-      after.endpoints.get(url)?.in_flight == before.endpoints.get(url)?.in_flight
-    }
-}
-
-fn Dispatcher.begin_hold(edit self, owner: Owner, url: Str, now: Moment) {
-  claim keeps_subscriptions_history_and_posts(old @ledger, @ledger)
-  claim every address: Text, other: Owner {
-    @ledger.holds.has(address, other)
-      == ((old @ledger.holds).has(address, other) or (address == url and other == owner))
-  }
-
-  if @ledger.holds.has(url, owner) { return }
-  @change(:held(owner, url, now))
-  @update_turn(url, now)
-}
-
-fn Dispatcher.end_hold(edit self, owner: Owner, url: Str, now: Moment) {
-  claim keeps_subscriptions_history_and_posts(old @ledger, @ledger)
-  claim every address: Text, other: Owner {
-    @ledger.holds.has(address, other)
-      == ((old @ledger.holds).has(address, other) and (address != url or other != owner))
-  }
-
-  if not @ledger.holds.has(url, owner) { return }
-  @change(:released(owner, url, now))
-  @update_turn(url, now)
 }
 
 // This subscription of the event's own account wants it, at this address.
