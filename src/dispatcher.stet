@@ -4,6 +4,9 @@ part dispatcher/requests
 part dispatcher/subscribing
 part dispatcher/sharing
 part dispatcher/holding
+part dispatcher/publishing
+part dispatcher/skipping
+part dispatcher/recovering
 
 import ./addresses { Addresses }
 import ./backlogs { backlog_at, is_pending_at }
@@ -122,10 +125,6 @@ fn Dispatcher.update_turn(edit self, url: Str, now: Moment) {
   @turns.add(Turn { url, account, is_failing: endpoint.pace.is_failing(), due: max(due, now) })
 }
 
-fn Dispatcher.has_backlog(self, url: Str) -> Bool {
-  @ledger.endpoints.get(url) is some(endpoint) and not endpoint.backlog.is_empty()
-}
-
 fn Dispatcher.address_of(self, owner: Owner) -> Text? {
   @ledger.subscriptions.find(owner.account, owner.id)?.url
 }
@@ -133,173 +132,6 @@ fn Dispatcher.address_of(self, owner: Owner) -> Text? {
 // Returns the subscription whose event is being posted to this address.
 fn Dispatcher.poster_at(self, url: Str) -> Owner? {
   @ledger.owner_of(try @ledger.endpoints.get(url)?.in_flight?.key)
-}
-
-// This subscription of the event's own account wants it, at this address.
-spec fn is_wanted_at(saved: Ledger, event: Event, subscription: Str, url: Str) -> Bool {
-  saved.subscriptions.find(event.account, subscription) is some(found)
-    and found.wants(event)
-    and found.url == url
-}
-
-fn Dispatcher.publish(edit self, event: Event, now: Moment) -> Answer {
-  claim (result is :accepted(_)) == not (old @ledger.events).has(event.id)
-  claim if result is not :accepted(_) { identical(self, old self) }
-
-  // It's kept as it came, and is pending for each subscription that wants it, and for no other.
-  claim if result is :accepted(_) { @ledger.events[event.id].event == event }
-  claim if result is :accepted(_) {
-    every subscription: Text, url: Text {
-      is_pending_at(@ledger.deliveries, Key { event: event.id, subscription }, url)
-        == is_wanted_at(old @ledger, event, subscription, url)
-    }
-  }
-
-  if @ledger.events.get(event.id) is some(earlier) {
-    if earlier.event == event { return :duplicate }
-    return protocol.refusal("another event has that id")
-  }
-
-  targets = @ledger.subscriptions.targets(event)
-  idle = Set.of(targets.values().filter(url => not @has_backlog(url)))
-  @change(:accepted(event, targets, now))
-  for url in idle { @update_turn(url, now) }
-  :accepted(protocol.Matched { deliveries: targets.size })
-}
-
-// It goes to the address that the subscription has now, since a customer may have mended that.
-fn Dispatcher.resend(edit self, key: Key, now: Moment) -> Answer {
-  // It's done just when the delivery has ended, is in the history and is still wanted.
-  claim (result is :done)
-    == old (@ledger.deliveries.get(key) is some(ended)
-      and ended.status is not :pending
-      and @ledger.subscriptions.find(@ledger.events[key.event].event.account, key.subscription)
-        is some(found)
-      and found.wants(@ledger.events[key.event].event))
-  claim if result is not :done { identical(self, old self) }
-  claim if result is :done {
-    every url: Text {
-      is_pending_at(@ledger.deliveries, key, url)
-        == is_wanted_at(old @ledger, (old @ledger.events)[key.event].event, key.subscription, url)
-    }
-  }
-
-  delivery = @ledger.deliveries.get(key) else return protocol.refusal(no_delivery)
-  if delivery.status is :pending { return :duplicate }
-
-  targets = @ledger.subscriptions.targets(@ledger.events[key.event].event)
-  url = targets.get(key.subscription)
-    else return protocol.refusal("that subscription no longer wants the event")
-  prove every address: Text {
-    is_wanted_at(@ledger, @ledger.events[key.event].event, key.subscription, address)
-      == (address == url)
-  }
-
-  was_idle = not @has_backlog(url)
-  @change(:resent(key, url, now))
-  prove is_pending_at(@ledger.deliveries, key, url)
-  if was_idle { @update_turn(url, now) }
-  :done
-}
-
-fn Dispatcher.skip(edit self, key: Key, now: Moment) -> Answer {
-  // It's done just when the delivery is pending and isn't being posted.
-  claim (result is :done)
-    == old (@ledger.deliveries.get(key) is some(found)
-      and found.status is :pending
-      and @ledger.endpoints.get(found.url)?.in_flight?.key != key)
-  claim if result is :done {
-    ledger.has_only_skipped(old @ledger, @ledger, key, now)
-  } else {
-    identical(self, old self)
-  }
-
-  // A call only carries what's in a backlog, so none can carry this.
-  claim if result is :done {
-    every url: Text { backlog_at(@ledger.endpoints, url).count_of(key) == 0 }
-  }
-
-  claim keeps_holds(old @ledger, @ledger)
-
-  delivery = @ledger.deliveries.get(key) else return protocol.refusal(no_delivery)
-  if delivery.status is :abandoned(:skipped) { return :duplicate }
-  if delivery.status is not :pending { return protocol.refusal("that delivery has ended") }
-
-  url = copy delivery.url
-  if @ledger.endpoints[url].is_posting(key) {
-    return protocol.refusal("that delivery is being posted")
-  }
-
-  @change(:skipped(key, now))
-  @update_turn(url, now)
-  :done
-}
-
-// It's this subscription's, was abandoned at or after that time, and is still wanted.
-spec fn is_lost(saved: Ledger, key: Key, wanted: Subscription, since: Moment?) -> Bool {
-  saved.deliveries.get(key) is some(delivery)
-    and delivery.status is :abandoned(_)
-    and delivery.since >= (since else delivery.since)
-    and key.subscription == wanted.id
-    and saved.events.get(key.event) is some(accepted)
-    and accepted.event.account == wanted.account
-    and wanted.wants(accepted.event)
-}
-
-fn Dispatcher.recover(edit self, owner: Owner, since: Moment?, now: Moment) -> Answer {
-  claim (result is :accepted(_))
-    == ((old @ledger).subscriptions.find(owner.account, owner.id) is not none)
-  claim if result is not :accepted(_) { identical(self, old self) }
-  claim @unsaved.size <= old @unsaved.size + 1  // So a kill can't leave it half done.
-  claim @ledger.matched == old @ledger.matched and keeps_holds(old @ledger, @ledger)
-  claim every url: Text {
-    ledger.keeps_post_and_pace(old @ledger.endpoints, @ledger.endpoints, url)
-  }
-
-  // All that it lost is resent to its present address, and no other delivery is touched.
-  claim if (old @ledger).subscriptions.find(owner.account, owner.id) is some(found) {
-    every key, was in old @ledger.deliveries {
-      if is_lost(old @ledger, key, found, since) {
-        @ledger.deliveries.get(key) is some(again) and is_resent(was, again, found.url, now)
-      } else {
-        @ledger.deliveries.get(key) == was
-      }
-    }
-  }
-
-  subscription = @ledger.subscriptions.find(owner.account, owner.id)
-    else return protocol.refusal(no_subscription)
-  url = copy subscription.url
-  keys = lost_by(subscription, since, @ledger)
-  deliveries = keys.size
-  if deliveries > 0 {
-    @change(:recovered(keys, url, now))
-    @update_turn(url, now)
-  }
-
-  :accepted(protocol.Matched { deliveries })
-}
-
-// Returns the abandoned deliveries that it still wants, oldest event first.
-fn lost_by(subscription: Subscription, since: Moment?, saved: Ledger) -> List<Key> {
-  claim every key: Key {
-    (result.count_of(key) > 0) == is_lost(saved, key, subscription, since)
-  }
-
-  var keys = List<Key>()
-  for key, delivery in saved.deliveries {
-    invariant every other: Key {
-      (keys.count_of(other) > 0)
-        == (not _rest.has(other) and is_lost(saved, other, subscription, since))
-    }
-
-    if delivery.status is not :abandoned(_) or key.subscription != subscription.id { continue }
-    if since is some(earliest) and delivery.since < earliest { continue }
-    if subscription.wants(saved.events[key.event].event) { keys.push(key) }
-  }
-
-  keys.sort_by_int(key => arrival(key, saved.events))
-  keys
 }
 
 // Cuts the history back. That takes a write, so it's only done ten times in each `keep`.
