@@ -20,7 +20,7 @@ import ./ledger { Change, Delivery, Fate, Ledger, Move, Outcome, belongs_to, is_
 import ./merging { arrival }
 import ./pacing { Pace, Policy, Reply, Status }
 import ./protocol { Answer, Marked, Receipt, Request }
-import ./strays
+import ./old_folders/strays
 import ./subscriptions { Event, Owner, Subscription, is_index_of }
 import ./turns { Turn, Turns }
 

@@ -1,4 +1,6 @@
 // One endpoint's backlog. Every post begins at `start`, so this is where the order is kept.
+part old_folders/unrecorded
+
 import bytes { Bytes }
 import ./ledger { Accepted, Delivery }
 import ./merging
@@ -11,7 +13,7 @@ pub data Key is Bytes { event: Text, subscription: Text }
 pub data Post is Bytes { key: Key, started_at: Moment }
 
 // Whether the first delivery has been posted since it joined the backlog, leaving aside a post
-// that's in flight. A snapshot from an earlier release doesn't say.
+// that's in flight. A snapshot from before recovers doesn't say (see old_folders/README.md).
 type Front = untried | tried | unrecorded
 
 pub type Endpoint {
@@ -19,7 +21,7 @@ pub type Endpoint {
   pub readonly in_flight: Post? = none,
   pub readonly pace: Pace,
   front: Front = :unrecorded,
-  pub number: Size = 0,
+  pub number: Size = 0,  // as in `ledger.Accepted`
 }
   // What's being posted is always the oldest delivery that hasn't succeeded or been given up.
   claim if @in_flight is some(post) { @backlog.first() == post.key }
@@ -48,16 +50,6 @@ pub fn Endpoint.is_first_tried(self, deliveries: Map<Key, Delivery>) -> Bool {
     :tried => true
     :unrecorded => seems_tried(deliveries[first], @pace)
   }
-}
-
-// A move or a resend clears the failures, so any that are left were here. Other endings that leave
-// a delivery pending aren't counted, but they do give the endpoint a wait.
-fn seems_tried(first: Delivery, pace: Pace) -> Bool {
-  if first.failures > 0 { return true }
-  last = first.attempts.last() else return false
-  pacing.meaning(last.reply) is :slow_down | :unknown
-    and (first.resends == 0 or last.at >= first.since)
-    and pace.next_at > pace.decided_at
 }
 
 // Takes out the deliveries that are picked, except one that's being posted, and returns them in

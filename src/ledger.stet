@@ -1,7 +1,6 @@
 // All that the worker has to remember. It only changes by `apply`, so applying the saved changes
 // again brings it back. This file has the saved types and what the parts share. Each part has one
 // kind of change, with the spec functions that describe it.
-part upgrades
 part ledger/applying
 part ledger/accepting
 part ledger/posting
@@ -10,6 +9,7 @@ part ledger/recovering
 part ledger/revising
 part ledger/skipping
 part ledger/forgetting
+part old_folders/unnumbered
 
 import bytes { Bytes }
 import ./aging { Aging }
@@ -22,6 +22,8 @@ import ./protocol { Receipt }
 import ./subscriptions { Event, Owner, Subscription, Subscriptions }
 import ./tallies { check_tallies, is_tallied }
 
+// A `number` says in which order things were added (see `Ledger.last_number`). It's always given,
+// and only has a default so that a snapshot from before numbering can be read and then numbered.
 pub data Accepted is Bytes {
   event: Event,
   at: Moment,
@@ -38,7 +40,7 @@ pub data Delivery is Bytes {
   failures: Size = 0,  // since it was last resent
   resends: Size = 0,
   attempts: List<Attempt> = [],
-  number: Size = 0,
+  number: Size = 0,  // as in Accepted
 }
 
 // How a post ended, and what that made of its delivery and its endpoint.

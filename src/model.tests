@@ -124,7 +124,7 @@ fn subscription(account: Account, slot: Slot, url: Address, interest: Interest) 
 }
 
 // Two of ann's subscriptions share an endpoint. The third shares one with bob, as it may in a
-// folder from an earlier release.
+// folder from before moves.
 fn World.new(room: Room) -> World {
   var saved = Ledger.new()
   for (account, slot) in [(Account.ann, Slot.third), (:bob, :first)] {

@@ -1,8 +1,9 @@
-// Earlier releases left a subscription's deliveries behind when it changed its address or was
-// removed. These strays are dealt with as a worker starts, so that nothing else has to expect them.
-import ./endpoints { Key }
-import ./ledger { Change, Ledger, Move }
-import ./subscriptions { Owner }
+// In a folder from before moves, a subscription's deliveries were left behind when it changed its
+// address or was removed. These strays are dealt with as a worker starts, so that nothing else has
+// to expect them. README.md, in this folder, lists the kinds of old folder.
+import ../endpoints { Key }
+import ../ledger { Change, Ledger, Move }
+import ../subscriptions { Owner }
 
 // Returns the changes that move each stray to its subscription's address, or abandon it if there's
 // none. No post may be in flight.

@@ -1,4 +1,4 @@
-// Reads the snapshots that earlier releases wrote.
+// Reads a snapshot from before numbering. README.md, in this folder, lists the kinds of old folder.
 part of ledger
 
 // Nothing in it is numbered or tallied. Its Maps are in the order in which their entries were

@@ -1,10 +1,10 @@
 import bytes
 import json
-import ./dispatcher { Dispatcher }
-import ./ledger { Counts, Outcome }
-import ./pacing { Pace }
-import ./samples { event, policy, start, status }
-import ./subscriptions { Subscription }
+import ../dispatcher { Dispatcher }
+import ../ledger { Counts, Outcome }
+import ../pacing { Pace }
+import ../samples { event, policy, start, status }
+import ../subscriptions { Subscription }
 
 type Account = ann | bob
 type Slot = first | second
@@ -18,7 +18,7 @@ type Step =
   | resend(Address)  // Its first delivery is rejected, and resent a second later.
   | pass
 
-// What an earlier release would have saved, and the order in which it queued the deliveries.
+// What a program from before moves would have saved, and the order in which it queued deliveries.
 type OldFolder { saved: Ledger = Ledger.new(), queued: List<Key> = [], now: Moment = start }
 
 fn OldFolder.address_of(self, key: Key) -> Text? {
