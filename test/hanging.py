@@ -1,11 +1,11 @@
 #!/usr/bin/env python3
 # One account has 1,000 endpoints that hang. The built worker has to keep posting to another
 # account's endpoint at once, through their first tries and their retries.
-import asyncio, json, os, time
+import asyncio, json, time
+from helpers import ENV, PROGRAM, event, line, subscribe
 
 HANGING, TIMEOUT, PLACES = 1000, 3, 256
-ENV = {**os.environ, "STET_TREAT_AS_PUBLIC": "127.0.0.1/32"}
-RUN = [os.environ["PROGRAM"], "run", "state", f"--timeout={TIMEOUT}s", "--first-delay=100ms"]
+RUN = [PROGRAM, "run", "state", f"--timeout={TIMEOUT}s", "--first-delay=100ms"]
 
 
 async def main():
@@ -25,8 +25,8 @@ async def main():
                 pass
         writer.close()
 
-    async def send(**line):
-        worker.stdin.write(json.dumps(line).encode() + b"\n")
+    async def send(request):
+        worker.stdin.write(request.encode())
         assert json.loads(await worker.stdout.readline())["result"] in ("done", "accepted")
 
     server = await asyncio.start_server(endpoint, "127.0.0.1", 0, backlog=PLACES)
@@ -34,16 +34,16 @@ async def main():
     pipe = asyncio.subprocess.PIPE
     worker = await asyncio.create_subprocess_exec(*RUN, env=ENV, stdin=pipe, stdout=pipe)
     try:
-        await send(type="subscribe", account="bob", id="s", url=f"{address}/healthy", kinds=["*"])
+        await send(subscribe("s", f"{address}/healthy", account="bob"))
         for n in range(HANGING):
-            await send(type="subscribe", account="ann", id=f"s{n}", url=f"{address}/{n}", kinds=["*"])
-        await send(type="event", id="hangs", account="ann", kind="k", payload=1)
+            await send(subscribe(f"s{n}", f"{address}/{n}"))
+        await send(event("hangs"))
 
         waits = []
         while len(set(hung)) < HANGING:
             await asyncio.sleep(0.1)
             began = time.monotonic()
-            await send(type="event", id=f"e{len(waits)}", account="bob", kind="k", payload=1)
+            await send(event(f"e{len(waits)}", account="bob"))
             await delivered.get()
             waits.append(time.monotonic() - began)
 
@@ -52,7 +52,7 @@ async def main():
         assert max(waits) < TIMEOUT * 0.7
         assert len(hung) > HANGING, "none was retried"
 
-        await send(type="drain")
+        await send(line("drain"))
         assert await worker.wait() == 0
     finally:
         if worker.returncode is None:

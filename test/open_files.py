@@ -1,9 +1,7 @@
 #!/usr/bin/env python3
 # Runs the built worker where it may open only a few files, and so only a few connections.
 import asyncio, json, os, resource, ssl, subprocess, tempfile
-
-PROGRAM = os.environ["PROGRAM"]
-ENV = {**os.environ, "STET_TREAT_AS_PUBLIC": "127.0.0.1/32", "SSL_CERT_FILE": os.path.abspath("ca.pem")}
+from helpers import ENV, PROGRAM, courier, event, subscribe
 
 
 # It always works, and is slow enough for the posts to overlap.
@@ -18,19 +16,19 @@ async def endpoint(reader, writer):
 async def check(address, open_files, places, accounts):
     folder = tempfile.mkdtemp(dir=".")
     names = [f"a{n}" for n in range(accounts)]
-    lines = [dict(type="subscribe", account=a, id="s", url=f"{address}/{a}", kinds=["*"]) for a in names]
-    lines += [dict(type="event", id=a, account=a, kind="k", payload=1) for a in names]
+    lines = [subscribe("s", f"{address}/{name}", account=name) for name in names]
+    lines += [event(name, account=name) for name in names]
     await asyncio.to_thread(
         subprocess.run,
         ["sh", "-c", f'ulimit -n {open_files} && exec "$0" run {folder} --max-in-flight={places}', PROGRAM],
-        input="".join(json.dumps(line) + "\n" for line in lines).encode(),
+        input="".join(lines).encode(),
         stdout=subprocess.DEVNULL,
-        env=ENV,
+        env={**ENV, "SSL_CERT_FILE": os.path.abspath("ca.pem")},
         check=True,
         timeout=60,
     )
 
-    history = subprocess.run([PROGRAM, "history", folder], capture_output=True, check=True).stdout
+    history = courier("history", folder)
     replies = [[a.get("status") for a in json.loads(line)["attempts"]] for line in history.splitlines()]
     assert replies == [[204]] * accounts, (
         f"with {open_files} files and {places} places, {accounts - replies.count([204])} posts to {address} failed"

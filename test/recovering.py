@@ -1,51 +1,25 @@
 #!/usr/bin/env python3
 # Recovers 100,000 deliveries into a backlog of a million in the built worker, which is then killed.
-import json, os, subprocess, time
+import time
+from helpers import courier, event, line, running, status, subscribe
 
-EVENTS = 1_100_000
-PROGRAM = os.environ["PROGRAM"]
-
-
-def ask(type, id, **more):
-    return json.dumps(dict(type=type, account="ann", id=id, **more)) + "\n"
-
-
-def subscribe(id):
-    return ask("subscribe", id, url="http://10.0.0.1/hook", kinds=[id])
-
-
-def courier(command, *options, input=""):
-    args = [PROGRAM, command, "state", *options]
-    return subprocess.run(args, input=input, text=True, capture_output=True, check=True, timeout=120).stdout
-
+EVENTS, URL = 1_100_000, "http://10.0.0.1/hook"
 
 # Every eleventh event is lost to an unsubscribe, so the recovered ones are spread all through.
-events = (ask("event", f"e{n}", kind="kept" if n % 11 else "lost", payload=1) for n in range(EVENTS))
-setup = subscribe("kept") + subscribe("lost") + ask("hold", "kept")
-assert '"refused"' not in courier("run", input=setup + "".join(events) + ask("unsubscribe", "lost"))
+setup = subscribe("kept", URL, ["kept"]) + subscribe("lost", URL, ["lost"]) + line("hold", account="ann", id="kept")
+events = "".join(event(f"e{n}", "kept" if n % 11 else "lost") for n in range(EVENTS))
+assert '"refused"' not in courier("run", "state", input=setup + events + line("unsubscribe", account="ann", id="lost"))
 
-worker = subprocess.Popen([PROGRAM, "run", "state"], stdin=subprocess.PIPE, stdout=subprocess.PIPE, text=True)
-
-
-def answer(line):
-    worker.stdin.write(line)
-    worker.stdin.flush()
-    return json.loads(worker.stdout.readline())
-
-
-try:
-    assert answer(subscribe("lost")) == dict(result="done")
+with running() as worker:
+    assert worker.ask(subscribe("lost", URL, ["lost"])) == dict(result="done")
     began = time.monotonic()
-    assert answer(ask("recover", "lost")) == dict(result="accepted", deliveries=100_000)
+    assert worker.ask(line("recover", account="ann", id="lost")) == dict(result="accepted", deliveries=100_000)
     seconds = time.monotonic() - began
-finally:
-    worker.kill()
-    worker.wait()
 
 print(f"the recover took {seconds:.2f} s")
 assert seconds < 5
 
-status = json.loads(courier("status"))
-assert status["abandoned"] == 0
-assert status["endpoints"] == [dict(url="http://10.0.0.1/hook", state="held", pending=EVENTS)]
-assert courier("history", "--status", "pending", "--subscription", "lost").count("\n") == 100_000
+report = status()
+assert report["abandoned"] == 0
+assert report["endpoints"] == [dict(url=URL, state="held", pending=EVENTS)]
+assert courier("history", "state", "--status", "pending", "--subscription", "lost").count("\n") == 100_000

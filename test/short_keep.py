@@ -1,10 +1,10 @@
 #!/usr/bin/env python3
 # Ann has a large backlog. In the built worker, a short --keep mustn't slow bob's posts, or whatever
 # reads the folder afterwards, and his history still has to be cut back.
-import http.server, json, os, resource, shutil, subprocess, threading, time
+import http.server, resource, shutil, threading, time
+from helpers import courier, event, line, running, subscribe
 
-PROGRAM, BOBS_EVENTS = os.environ["PROGRAM"], 200
-ENV = {**os.environ, "STET_TREAT_AS_PUBLIC": "127.0.0.1/32"}
+BOBS_EVENTS = 200
 posts = threading.Semaphore(0)
 
 
@@ -19,22 +19,9 @@ class Endpoint(http.server.BaseHTTPRequestHandler):
         pass
 
 
-def line(**members):
-    return json.dumps(members) + "\n"
-
-
-def subscribe(account, id, url):
-    return line(type="subscribe", account=account, id=id, url=url, kinds=["*"])
-
-
 def events(account, count):
-    one = line(type="event", id=f"{account}%d", account=account, kind="k", payload="x" * 200)
+    one = event(f"{account}%d", account=account, payload="x" * 200)
     return "".join(one % n for n in range(count))
-
-
-def courier(*args, input=""):
-    done = subprocess.run([PROGRAM, *args], input=input, text=True, capture_output=True, check=True, timeout=120)
-    return done.stdout
 
 
 # Returns the processor time that's been used by commands that have ended. Other scripts run beside
@@ -48,20 +35,17 @@ def costs(keep, is_short):
     shutil.rmtree("state", ignore_errors=True)
     shutil.copytree("backlog", "state")
     began = used()
-    run = [PROGRAM, "run", "state", "--keep", keep]
-    worker = subprocess.Popen(run, env=ENV, text=True, stdin=subprocess.PIPE, stdout=subprocess.DEVNULL)
-    try:
-        worker.stdin.write(subscribe("bob", "s", f"http://127.0.0.1:{server.server_port}/") + events("bob", BOBS_EVENTS))
+    with running("--keep", keep) as worker:
+        worker.stdin.write(subscribe("s", f"http://127.0.0.1:{server.server_port}/", account="bob"))
+        worker.stdin.write(events("bob", BOBS_EVENTS))
         worker.stdin.flush()
         deadline = time.monotonic() + 60
         for _ in range(BOBS_EVENTS):
             assert posts.acquire(timeout=max(deadline - time.monotonic(), 0)), f"bob is held up at --keep {keep}"
 
         time.sleep(3 if is_short else 0)
-        worker.communicate(line(type="drain"), timeout=60)
+        worker.communicate(line("drain"), timeout=60)
         assert worker.returncode == 0
-    finally:
-        worker.kill()
 
     ran = used()
     assert courier("history", "state", "--account", "bob").count("\n") == (0 if is_short else BOBS_EVENTS)
@@ -70,7 +54,7 @@ def costs(keep, is_short):
 
 def compare(name, backlog, short_keeps):
     shutil.rmtree("backlog", ignore_errors=True)
-    assert '"refused"' not in courier("run", "backlog", input=backlog + line(type="drain"))
+    assert '"refused"' not in courier("run", "backlog", input=backlog + line("drain"))
     usual = costs("72h", is_short=False)
     for keep in short_keeps:
         for job, taken, by_default in zip(["the run", "the history"], costs(keep, is_short=True), usual):
@@ -81,13 +65,13 @@ def compare(name, backlog, short_keeps):
 server = http.server.ThreadingHTTPServer(("127.0.0.1", 0), Endpoint)
 threading.Thread(target=server.serve_forever, daemon=True).start()
 
-down = subscribe("ann", "s", "http://10.0.0.1/down")
+down = subscribe("s", "http://10.0.0.1/down")
 compare("a million at an endpoint that's down", down + events("ann", 1_000_000), ["1s"])
 
 # Each of these is large in another way. At 1us, every round of the worker cuts the history.
 for endpoints, subscriptions, count in [(1, 1, 100_000), (1, 1000, 100), (100_000, 100_000, 1)]:
     backlog = "".join(
-        subscribe("ann", f"s{n}", f"http://10.0.0.1/{n % endpoints}") + line(type="hold", account="ann", id=f"s{n}")
+        subscribe(f"s{n}", f"http://10.0.0.1/{n % endpoints}") + line("hold", account="ann", id=f"s{n}")
         for n in range(subscriptions)
     )
     name = f"{count} events on hold for {subscriptions} subscriptions at {endpoints} endpoints"
