@@ -218,6 +218,4 @@ fn Endpoint.place_of(self, key: Key) -> Int? {
 proof fn one_is_filtered_out(keys: [Key], key: Key, place: Int) {
   require 0 <= place < keys.size, keys[place] == key, keys.count_of(key) == 1
   claim keys.filter(other => other != key) == keys[..place] + keys[place + 1..]
-
-  prove keys[..place].filter(other => other != key) == keys[..place]
 }
