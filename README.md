@@ -1,38 +1,86 @@
 # courier
+courier delivers webhooks. You tell it which events each customer wants and at what address, and then send it the events. It posts them to each address in order, and keeps them on disk until they've been taken or given up. When an endpoint fails, courier backs away from it, and probes it gently before it sends the backlog.
 
-A worker that posts events to customers' endpoints in order. It backs away from failing ones, and probes them gently before it releases their backlog.
+## Deliver an event
+Build the program with `stet release -o out/courier`. To install it elsewhere, copy the whole of out/.
 
-Build it with `stet release -o out/courier`, and ship the whole folder.
+In one terminal, play a customer called ann. Her endpoint prints one post, answers it and exits.
 
-    out/courier run state <<'END'
-    {"type":"subscribe","account":"ann","id":"billing","url":"https://ann.example/hook","kinds":["invoice.*"]}
-    {"type":"event","id":"e1","account":"ann","kind":"invoice.paid","payload":{"cents":1200}}
-    {"type":"drain"}
+    python3 - <<'END'
+    from http.server import BaseHTTPRequestHandler, HTTPServer
+    class Hook(BaseHTTPRequestHandler):
+        def do_POST(self):
+            print(self.rfile.read(int(self.headers["content-length"])).decode())
+            self.send_response(204)
+            self.end_headers()
+    HTTPServer(("127.0.0.1", 8080), Hook).handle_request()
     END
-    out/courier status state                  # the counts, and how each endpoint is doing
-    out/courier history state --account ann   # each delivery and its attempts
 
-`run` keeps everything in the folder, here state/, and carries on from what's there. The other two commands can be used while it runs. `out/courier run --help` lists the waits and limits. `history` takes `--account`, `--event`, `--subscription` and `--status` (`pending`, `delivered` or `abandoned`), which all narrow it together.
+In another, subscribe her and send an event. courier only calls public addresses, so this example needs the variable to let it call a local one.
 
-`--keep` is how long the history goes back, and is the only option that the folder remembers. A run without it uses the last one that the folder was given, or three days if there's no record of one. One that's given takes effect at once.
+    STET_TREAT_AS_PUBLIC=127.0.0.1/32 out/courier run state <<'END'
+    {"type":"subscribe","account":"ann","id":"billing","url":"http://127.0.0.1:8080/hook","kinds":["invoice.*"]}
+    {"type":"event","id":"e1","account":"ann","kind":"invoice.paid","payload":{"cents":1200}}
+    END
+
+The worker makes the folder state/, answers each line, delivers the event and exits. The first and last of these lines are its log, on standard error.
+
+    journal: journal wasn't in state, so a new empty one was created there
+    {"result":"done"}
+    {"result":"accepted","deliveries":1}
+    1 delivered, 0 abandoned, 0 pending
+
+Ann's terminal shows the body of the post, and then Python's own log line.
+
+    {"id":"e1","subscription":"billing","account":"ann","kind":"invoice.paid","payload":{"cents":1200}}
+
+An event for one subscription is a *delivery*. `out/courier history state` prints each one, with its attempts.
+
+    {"event":"e1","account":"ann","subscription":"billing","url":"http://127.0.0.1:8080/hook","status":"delivered","since":"2027-01-07T09:30:00.613198Z","resends":0,"attempts":[{"at":"2027-01-07T09:30:00.611655Z","status":204}]}
+
+## Commands
+- **`run FOLDER`** is the worker. It keeps everything in the folder, and carries on from what's there. `out/courier run --help` lists its waits and limits.
+- **`status FOLDER`** prints the counts, and how each endpoint is doing.
+- **`history FOLDER`** prints the deliveries. `--account`, `--event`, `--subscription` and `--status` (`pending`, `delivered` or `abandoned`) all narrow it together.
+
+You can use `status` and `history` while the worker runs.
+
+A drain request, SIGTERM or Ctrl-C lets the posts in flight finish, and the worker then exits with the rest saved. If the input ends without a drain, it goes on until no post is in flight and nothing is pending, except at held endpoints.
+
+`run --keep` says how long a delivery stays in the history once it has ended, and takes effect at once. It's the only option that the folder remembers. A run without it uses the last one that the folder was given, or three days if there's no record of one.
+
+## Posts and replies
+An endpoint is an address, and has one backlog. It gets one POST at a time, with a body like the one above. It may get a post again after a timeout or a crash, and can tell by `id` and `subscription`. Its reply decides what happens next.
+
+| Reply | What the worker does, by default |
+|-|-|
+| 2xx | Counts the event as delivered |
+| 429, or 503 with a Retry-After that asks for a wait | Slows down, and retries |
+| 400, 413, 422 | Gives up the event |
+| 410 | Gives up the event, and pauses the endpoint |
+| Anything else, even a redirect, or none in 10 s | Retries after 1, 2, 4 and 8 s, and then pauses the endpoint. Gives up the event at its 100th failure |
+
+A paused endpoint is probed with its oldest event every 5 minutes. After a 2xx, its backlog is sent slowly at first. If it takes nothing for three days, its events are given up as they reach that age.
 
 ## Requests
-`run` reads one request from each line of standard input. Besides those above, there are:
+`run` reads one request from each line of standard input, and prints one answer for each, in order, once the request is on disk. The answer's `result` is `accepted`, `done`, `duplicate` or `refused`.
 
-    {"type":"resend","event":"e1","subscription":"billing"}
-    {"type":"skip","event":"e1","subscription":"billing"}
-    {"type":"unsubscribe","account":"ann","id":"billing"}
-    {"type":"hold","account":"ann","id":"billing"}
-    {"type":"recover","account":"ann","id":"billing","since":"2027-01-06T09:00:00Z"}
-    {"type":"release","account":"ann","id":"billing"}
+| `type` | Its other names | What it does |
+|-|-|-|
+| `subscribe` | `account`, `id`, `url`, `kinds` | Adds a subscription, or replaces the one with that account and id. A kind is exact, or ends in `*` to match whatever starts with the rest |
+| `event` | `id`, `account`, `kind`, `payload` | Queues the event for each of its account's subscriptions that wants it. The payload may be any JSON, and is posted as it was written |
+| `unsubscribe` | `account`, `id` | Removes a subscription |
+| `resend` | `event`, `subscription` | Queues a delivery that has ended again, at the end of the backlog at the subscription's present address |
+| `skip` | `event`, `subscription` | Gives up a pending delivery |
+| `hold`, `release` | `account`, `id` | Stops the posts to a subscription's address, and starts them again |
+| `recover` | `account`, `id`, and optionally `since` | Resends all of a subscription's abandoned deliveries |
+| `drain` | | Stops the worker |
 
-It prints one line for each, in order, once the request is on disk. That line's `result` is `accepted`, `done`, `duplicate` or `refused`. A request with a name that it doesn't have is refused, with a reason such as `"sinse": unknown name`. Events and drains ignore such names.
+A request with a name that it doesn't have is refused, with a reason such as `"sinse": unknown name`. Events and drains ignore such names.
 
-A drain, SIGTERM or Ctrl-C lets the posts in flight finish, and exits with the rest saved. If the input ends without a drain, the worker goes on until no post is in flight and nothing is pending, except at held endpoints.
+A subscription's pending deliveries follow it. If you subscribe again with a new address, they move to the end of that endpoint's backlog, in order. If you unsubscribe, they're abandoned as `unsubscribed`, and can be resent after you subscribe again. A post in flight is left to finish first, and counts if it gets a 2xx.
 
 An address belongs to one account at a time, which may have several subscriptions there. A subscribe is refused with `another account uses that address` while another has a subscription or a pending delivery at it. A customer with two accounts can add a query, such as `?account=bob`.
-
-A subscription's pending deliveries follow it. If you subscribe again with a new address, they move to the end of that endpoint's backlog, in order. If you unsubscribe, they're abandoned, and can be resent after you subscribe again. A post in flight is left to finish first, and counts if it gets a 2xx.
 
 ## Sending lines again
 A worker can end when it has saved lines but not answered them. To be safe:
@@ -106,72 +154,69 @@ Ann's endpoint answers e1 with a 500 every time. Nothing behind it is posted unt
 
 The history shows e1 as abandoned, with the reason `skipped`, the time of the skip and the attempts that it had. It can be resent. A recover takes it like any other abandoned delivery, so if it would still get stuck, skip it again.
 
-## Folders from earlier releases
-They open with nothing lost or held, but an earlier release can't be relied on to read a folder once this one has run in it. They have no record of their `--keep`, so **give your usual one on the first run,** or their history is cut back to three days.
+## Limits and warnings
+- **Posts aren't signed.** A customer can only tell that one is yours by a secret in its address.
+- **A skip or a resend names no account.** If you pass one on for a customer, check first whose event it is.
+- **A run of rejections doesn't pause an endpoint.** One that answers everything with a 400 loses its whole backlog in seconds, until you recover it.
+- **A 2xx counts even if the endpoint hadn't read the whole post.** One that answers early and then reads a large body slowly can be cut off, with the event counted as delivered.
+- **A journal that has lost its end,** as in a copy of the folder that was cut short, looks like one after a power cut. The worker goes on without the lost events, and may not say so.
 
-Accounts that already share an address keep their subscriptions there, and go on sharing its backlog and its pause, so one's failures can still cost the other its events. Neither can hold its subscription, or subscribe there again, even to change its kinds, until the other has left. To part them, subscribe one with a query added, which takes its backlog along. `history` shows each delivery's account and address.
+### Endpoints that hang
+There are 256 places for posts in flight (`--max-in-flight`), or fewer if the worker may not open enough files. An endpoint that hangs keeps its place until the timeout. So one account gets at most 192 places, and so do all the failing endpoints together.
 
-Earlier releases left deliveries behind at a subscription's old address. The first `run` moves them to its present one, ahead of those of its deliveries that were queued later, unless that endpoint has already been tried with one. If the subscription has been removed, they're abandoned as `unsubscribed`, and stay in the history to be resent. Until that run, `status` and `history` show them where they were.
+An endpoint only counts as failing once a post to it has failed, so a healthy one can still wait for those first timeouts. That happens if its own account's share is full, or if two or more other accounts fill the places between them. When 1,000 accounts began to hang at once, another was held up for four timeouts, and then not again.
 
-## Posts and replies
-An endpoint gets a POST of `{"id":…,"subscription":…,"account":…,"kind":…,"payload":…}`. It may get one again after a timeout or a crash, and can tell by the first two fields. Only public addresses are called. To try a local one, set `STET_TREAT_AS_PUBLIC=127.0.0.1/32`.
+### Memory
+A backlog has no limit, and all of the backlogs and the history are kept in memory too. A million deliveries with 200-byte payloads took 1.2 to 1.4 GB, and about 7 s to accept. A million request ids took 0.35 GB. Each post in flight has its own copy of its payload.
 
-| Reply | What the worker does, by default |
+Now and then the worker writes everything out as a *snapshot*, which takes twice the memory of the payloads.
+
+### Work that stops the worker
+Nothing is answered or posted during these jobs, and a post that's still connecting can time out and count as a failure.
+
+| Job | How long it took |
 |-|-|
-| 2xx | Counts the event as delivered |
-| 429, or 503 with a Retry-After that asks for a wait | Slows down, and retries |
-| 400, 413, 422 | Gives up the event |
-| 410 | Gives up the event, and pauses the endpoint |
-| Anything else, or none in 10 s | Retries after 1, 2, 4 and 8 s, and then pauses the endpoint. Gives up the event at its 100th failure |
+| Writing a snapshot | 4 s with 1 GB of payloads, and 12 s with 2 GB |
+| A new address or an unsubscribe, which searches the old endpoint's whole backlog | 0.6 s to move a million deliveries |
+| A recover, which searches the whole history | 0.5 s to put 100,000 into a backlog of a million. Finding nothing among a million took 0.01 to 0.12 s |
+| A skip, which searches its backlog from the front | 6 ms at the end of a million, and 6 to 18 s for 1,000 there at once |
+| Cutting the history back, which visits only what it drops | 0.6 s for a million that had ended at once |
 
-A paused endpoint is probed with its oldest event every 5 minutes. After a 2xx, its backlog is released slowly at first. If it takes nothing for three days, its events are given up as they reach that age.
+So **send thousands of recovers or skips a few at a time.** Until the next snapshot, each start, `status` and `history` repeats the work of moving, recovering and skipping those deliveries. A short `--keep` costs nothing for what's pending.
 
-There are 256 places for posts in flight (`--max-in-flight`), or fewer if the worker may not open enough files, and an endpoint that hangs keeps one until the timeout. One account gets at most 192 of them, and so do all the failing endpoints together. The rest are kept for other accounts. An endpoint only counts as failing once a post to it has failed, so healthy ones can still wait for the first timeouts:
-- behind their own account's endpoints, if that account's share is full.
-- behind other accounts', if enough of those start to hang within one timeout to fill the places. One account can't do that, even beside any number of failing endpoints, but two can. When 1,000 accounts did so at once, another was held up for four timeouts, and then not again.
+### Folders from earlier releases
+They open with nothing lost or held, but an earlier release can't be relied on to read a folder once this one has run in it. [src/old_folders](src/old_folders/README.md) lists the kinds that there are.
 
-The backlog and the history are held in memory too. A million deliveries with 200-byte payloads took 1.2 to 1.4 GB, and about 7 s to accept, and a million request ids took 0.35 GB. Now and then the worker stops to write all of that out, which takes twice the memory of the payloads. With 1 GB of payloads it stopped for 4 s, and with 2 GB for 12 s. Each post in flight has its own copy of its payload. A new address or an unsubscribe searches the old endpoint's whole backlog, and moving a million deliveries stopped the worker for 0.6 s. Recovering 100,000 into a backlog of a million stopped it for 0.5 s. Until the next snapshot, each start, `status` and `history` repeats that work. A recover also searches the whole history, even if it finds nothing. Among a million deliveries that took 0.01 s, or 0.12 s if all of them had been abandoned by another account's subscription with the same id, so send thousands of recovers a few at a time. A skip searches its backlog from the front, which took 6 ms at the end of a million. That's also repeated until the next snapshot, and 1,000 such skips at once stopped the worker for 6 s, so send those a few at a time too. Cutting the history back visits only what it drops, so a short `--keep` costs nothing for what's pending. Dropping a million deliveries that had ended at once stopped the worker for 0.6 s.
+- A folder from before `--keep` was remembered has no record of it, so **give your usual one on the first run,** or its history is cut back to three days.
+- Accounts that already share an address go on sharing its backlog and its pause, so one's failures can cost the other its events. Neither can hold its subscription or subscribe there again until the other has left. To part them, find them in `history`, and subscribe one with a query added, which takes its backlog along.
+- The oldest releases left deliveries behind at a subscription's old address, and `status` and `history` show them there until the first `run`. That moves them to its present one, ahead of those of its deliveries that were queued later, unless that endpoint has already been tried with one. If the subscription is gone, they're abandoned as `unsubscribed`.
 
 ## What's proved
-The numbers are those of the rules in NOTES.md. The *ledger* is the worker's record of subscriptions, deliveries and backlogs, and each request or reply is turned into *changes* to it.
+`stet prove` proves the following of the code that decides what each request and reply changes. The numbers are those of the rules in [NOTES.md](NOTES.md). What's said of a request doesn't apply to a repeat of it.
 
-Several rules share these gaps, which are only tested:
-- Reading a request and passing it to the proved code.
-- That a request, a reply or a restart makes just the changes that it should, beyond what's said of it below. For example, only the change for a resend or a recover can bring back a skipped delivery, but it isn't proved that a release or a restart never makes one.
-- That a wait, once set, lasts through a restart and through other requests, except where that's said below.
-- That a post really starts once it's due and has a place.
-- That anything lasts through a kill.
+- **Order (1).** Each post carries the first delivery in its endpoint's backlog. Deliveries join at the end, and leave from the front once they've ended. The only exceptions are a recover, a skip, and moving or abandoning a subscription's deliveries, and those keep the order of the rest.
+- **Pauses (2).** A 2xx ends a pause, and no other reply does. Any other reply from a paused endpoint sets a wait of at least `--probe-every`.
+- **Counts (3).** Delivered, abandoned and pending always add up to the number matched. A posted delivery counts as delivered just if the reply is a 2xx.
+- **Saving (4).** The worker saves its list of changes before it gives the answers or starts the posts that came with them. That the list is complete is only tested.
+- **Matching (5).** A new event becomes pending for exactly those subscriptions of its own account that want it. Which kinds a pattern wants is only tested, and so is that no address comes to be shared.
+- **Places (6).** No more places are taken than there are. One account's healthy endpoints get at most three quarters, rounded up, and so do all the failing ones together. Whose share a post counts against is only tested.
+- **Leaving an address (7, 8).** A subscribe moves the deliveries that wait at the subscription's earlier address, an unsubscribe abandons them, and neither changes any other. Their order around a post in flight is only tested, so these two rules as a whole are too.
+- **Holds (9).** A hold lasts until its release or an unsubscribe, even through a new address or a restart. That nothing expires on hold is only tested.
+- **Recovering (10, 11).** A recover makes pending, in one change, exactly those of the subscription's abandoned deliveries that it still wants and that `since` allows. A backlog that was in its events' order still is, apart from a first delivery that has been tried. Knowing which event came first, and what has been tried, is only tested.
+- **Skipping (12, 13).** A skip is done just if its delivery is pending and isn't being posted. That delivery is then in no backlog, and no other changes. When the next event is due is only tested.
+- **History (15).** Cutting it back drops nothing that's pending, or that ended within `--keep`.
+- **Repeats (16).** While a `request_id` is remembered, a request that has it changes nothing, and the same request gets its first answer.
 
-The rules, where what's said of a request is for one that has no `request_id`, or a new one:
-- **Order (1).** Deliveries join a backlog at its end, and leave from its front once they've succeeded or been given up. The only exceptions are a recover, a skip, and moving or abandoning a subscription's deliveries. Moving or abandoning keeps the order of those that go and of those that stay, and never takes one that's being posted.
-- **Posts (1, 2).** Each post goes to an endpoint's address, and carries the first delivery in its backlog. It's one POST, with a timeout and no redirects, and nothing else uses the network. That the endpoint has no post in flight, and that its wait is over, is checked before every post. The JSON in the body, the clock, and passing posts and replies between the worker's tasks, are only tested.
-- **Replies (2, 3).** The delivery that was posted counts as delivered just if the reply is a 2xx, and no other does. A 2xx ends a pause, and no other reply does, nor a restart, nor forgetting old history. Any other reply from a paused endpoint sets a wait of at least `--probe-every`, and no reply sets one that's shorter than its Retry-After. Reading that header, how long a backoff is, and when a delivery is abandoned, are only tested.
-- **Counts (3).** Each pending delivery waits exactly once, in its own endpoint's backlog, and nothing else waits there. Delivered, abandoned and pending always add up to the number matched. Forgetting old history changes no count.
-- **Saving (4).** The worker saves its list of changes to the journal before it gives the answers or starts the posts that came with them. That no change is left off the list, and that it's saved whole or not at all and can be read back, is only tested.
-- **Matching (5).** An event whose id is new is accepted, and becomes pending for exactly those subscriptions of its own account that want it, at their addresses. A resend is done just if its delivery has ended, is in the history and is still wanted, and goes to the subscription's present address. Storing or removing a subscription changes no other. Which kinds a pattern wants is only tested.
-- **One account at an address (5).** A subscribe is refused just if another account has a subscription or a post in flight at that address, and then changes nothing. That no other delivery of another account can be waiting there is only tested.
-- **A new address or an unsubscribe (7, 8).** A subscribe moves the deliveries that wait at the subscription's earlier address to the new one, and only resets their failures. An unsubscribe abandons them. Neither changes any other delivery. A post in flight is marked to move or be abandoned too, and it's proved that the mark is obeyed unless the post gets a 2xx. Making that mark, keeping the others waiting until the post ends, and where each goes in the new backlog, are only tested, so rules 7 and 8 as a whole are too.
-- **Holds (9).** A hold is done just if the subscription exists, and no other account has a subscription or a post in flight at its address. It lasts until its release or an unsubscribe, even through a new address or a restart from the saved ledger. That an address isn't held is checked before every post. A release takes that subscription off hold, and no other. That an address is free once a hold has left it, that a release keeps a pause, and that nothing expires on hold or for the time spent there, are only tested.
-- **Recovering (10, 11).** A recover makes pending, at the subscription's present address, exactly those of its abandoned deliveries that it still wants and that `since` allows. It does so in one change, and leaves alone every other delivery, the number matched, and each endpoint's pause, wait and post in flight. What was waiting keeps its order, and a first delivery that's known to have been tried stays first. A backlog that was in its events' order, apart from that one, still is. That the recovered ones are in order is checked on every recover. Knowing whether the first has been tried, that events are numbered in the order in which they were accepted, and the number in the answer, are only tested.
-- **Skipping (12, 13).** A skip is done just if its delivery is pending and isn't being posted, and otherwise changes nothing. That delivery is then abandoned as `skipped`, with its attempts, and is in no backlog, so no post carries it. While it's in the history, only the change for a resend or a recover makes it pending again. No other delivery changes, and the rest of every backlog keeps its order. Which answer is given when it isn't `done` is only tested.
-- **The wait after a skip (2).** A skip leaves each endpoint's pause, run of failures and gap between posts alone, and lengthens no wait. It can only shorten the wait of an endpoint that isn't paused, where its delivery was first. The formula for the new wait is proved to keep a Retry-After and the gap, and to drop the backoff after a 500. That a skip uses it, at the right times and with the right reply, isn't proved. So it's only tested that a skip obeys a Retry-After and the gap, and otherwise makes the next event due at once.
-- **Places (6).** Each post takes a place, and no more are taken than there are. One account's healthy endpoints get at most three quarters of them, rounded up, and so do all the failing endpoints together. With at least 8 places, one account and the failing endpoints can't take them all between them. Whose share a post counts against, and that `--max-in-flight` sets the number, are only tested.
-- **Keeping history (15).** A start takes the `--keep` that it's given, and otherwise leaves the folder's as it was. A cut drops no delivery that's pending or that ended within that time, and no event or request id that came within it. No other change drops any. That a cut does drop what's older, on time, and that the default is three days, are only tested.
-- **Repeats (16).** While a `request_id` is remembered, a request that has it changes nothing. It gets the first answer if it's the same request, and is otherwise refused. Any other request is carried out once, and its id is remembered with that answer. That the id is saved together with what the request changed is only tested.
-
-## What's checked at run time
-- The ledger refuses a change that doesn't fit, such as a second post to an endpoint, one that's early, held back or to a held endpoint, a reply with no post, or a recover whose deliveries are out of order. The worker then panics before it has saved or sent anything of that round. So the proofs above show that it never makes such a change, and only tests show that it doesn't panic.
-- A snapshot is checked against the ledger's rules when it's read, and so is each change that follows it.
+Some rules are checked on every call. Before each post, the worker checks that the endpoint has no post in flight, isn't held and has had its wait. Before each recover, it checks that the deliveries are in order. If a check fails, it panics before it saves or sends anything more, and only tests show that it doesn't.
 
 ## What's only tested
-- **The parts together.** src/model.tests compares each answer, post, wait and status with a model, through changed subscriptions, resends, holds, recovers, skips, expiry, drains, restarts and too few places. It also checks that no endpoint waits for a place that it's entitled to, that each subscription's events are posted in order and to its present address, and that no address comes to be shared.
-- **What's done with an earlier release's folder.** src/strays.tests draws such folders, src/endpoints.tests has the cases of a snapshot that doesn't say what has been tried, and src/ledger.tests reads one that the last release wrote.
-- **That no answered event is lost or reordered** by a kill, a power cut, a bad disk or a failing endpoint, in simulation. That includes the middle of a snapshot, with a paused endpoint and a post in flight, a new address or an unsubscribe during a post, a hold followed by a recover, skips, and marked requests that are sent again. test/deliver.py kills and drains the built program.
-- **That endpoints that hang don't hold up another account's,** within the limit that's given above. test/hanging.py tries the built program with 1,000 of them.
-- **That a large recover, or a skip in a large backlog, is quick.** test/recovering.py puts 100,000 deliveries into a backlog of a million in the built program, and then kills it. test/skipping.py skips 100 in such a backlog, and kills it too.
-- **That a short `--keep` doesn't make a backlog slow (14).** test/short_keep.py compares the built program with the default, for a million pending at one endpoint, and for backlogs of many subscriptions or endpoints, down to `--keep 1us`.
-- **That sending unanswered lines again is as if each was sent once,** for drawn lines and wherever the worker ended.
-- **That a low limit on open files doesn't make posts fail.** test/open_files.py tries the built program over HTTP and HTTPS.
-- Reading requests and options and passing them to the proved code, waking in time, the spelling of addresses, signals, and the reports and their order.
+Everything else is only tested, including these:
+- Everything that was answered lasts through a kill, a power cut or a bad disk, and sending unanswered lines again is as if each was sent once.
+- A request, a reply or a restart changes nothing that it shouldn't, beyond what's said above. For example, a restart doesn't bring back a skipped delivery.
+- A backoff has the right length and lasts through a restart, a post starts once it's due, and events are given up and forgotten at the right times.
+- Endpoints that hang don't hold up another account's, and nor does a large backlog with a short `--keep` (6, 14).
+- Requests, options, replies and old folders are read correctly, and the posts and reports are written correctly.
 
-Hosts whose names are slow to look up, or that have several addresses, haven't been tried.
+`stet test --scripts` runs the tests. src/model.tests compares the worker's decisions with a simple model. src/scenes has a file for each subject, which runs the whole program on a simulated machine. The scripts in test/ try the built program with real endpoints, kills and backlogs of a million.
+
+Hosts whose names are slow to look up, or that have several addresses, haven't been tried. Setting the date during a run has only been simulated.
